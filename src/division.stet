@@ -1,0 +1,100 @@
+// The initial division of jobs among runners, from the estimates alone.
+import ./cost { Load, cold_setups_ms }
+import ./suite { Job, Setup, Suite }
+
+// `owners` has a runner for each job.
+data Plan { owners: List<Size>, finish: Int }
+
+// Returns each runner's jobs, in the order that it should run them.
+//
+// Spreading balances long jobs well, but tends to repeat every setup on every runner. Packing
+// repeats few setups, but needs a finish to aim for, so we search for one that beats spreading.
+pub fn divide(suite: Suite, runner_count: Int) -> List<List<Job>> {
+  require runner_count >= 1
+  claim result.size == runner_count
+
+  // No job is left out, dealt twice or made up.
+  claim every job: Job {
+    times_dealt(result, job) == suite.jobs.count(own => own == job)
+  }
+
+  jobs = grouped_by_setups(suite)
+  var best = spread(suite.setups, jobs, runner_count), too_early = -1
+  while best.finish - too_early > 1 {
+    target = (too_early + best.finish) / 2
+    match pack(suite.setups, jobs, runner_count, target) {
+      some(plan) => best = plan
+      none => too_early = target
+    }
+  }
+
+  deal(jobs, best.owners, runner_count)
+}
+
+fn deal(jobs: [Job], owners: [Size], runner_count: Size) -> List<List<Job>> {
+  claim result.size == runner_count
+  claim every job: Job { times_dealt(result, job) == jobs.count(own => own == job) }
+
+  var queues = List.filled(runner_count, List<Job>())
+  for at, next in jobs {
+    invariant every job: Job {
+      times_dealt(queues, job) == jobs[..at].count(own => own == job)
+    }
+
+    queues[owners[at]].push(next)
+  }
+
+  queues
+}
+
+spec fn times_dealt(queues: [List<Job>], job: Job) -> Int {
+  queues.sum(queue => queue.count(dealt => dealt == job))
+}
+
+// Jobs with costly setups come first, and longer jobs first among those with the same setups. So
+// what's left at the end of a queue is what's cheapest to hand over.
+fn grouped_by_setups(suite: Suite) -> List<Job> {
+  suite.jobs.sorted_by(job => {
+    (-cold_setups_ms(suite.setups, Set(), job), job.setups[..], -job.estimate_ms)
+  })
+}
+
+// Gives each job, longest first, to the runner that would finish it soonest.
+fn spread(setups: [Setup], jobs: [Job], runner_count: Int) -> Plan {
+  var loads = List.filled(runner_count, Load {}), owners = List.filled(jobs.size, Size(0))
+  for at in List.filled_by(jobs.size, at => at).sorted_by(at => -jobs[at].estimate_ms) {
+    owner = loads.find_min_by(load => load.finish_with(setups, jobs[at])) else panic("no runners")
+    loads[owner].add(setups, jobs[at])
+    owners[at] = owner
+  }
+
+  Plan { owners, finish: latest_finish(loads) }
+}
+
+// Fills runners up to `target`, keeping jobs beside the setups that they need. Returns none if some
+// job fits nowhere.
+fn pack(setups: [Setup], jobs: [Job], runner_count: Int, target: Int) -> Plan? {
+  var loads = List.filled(runner_count, Load {}), owners = List<Size>(), owner: Size = 0
+  for job in jobs {
+    is_warm = cold_setups_ms(setups, loads[owner].warm, job) == 0
+    if not is_warm or loads[owner].finish_with(setups, job) > target {
+      owner = try cheapest_with_room(setups, loads, job, target)
+    }
+
+    loads[owner].add(setups, job)
+    owners.push(owner)
+  }
+
+  Plan { owners, finish: latest_finish(loads) }
+}
+
+fn cheapest_with_room(setups: [Setup], loads: [Load], job: Job, target: Int) -> Size? {
+  best = try loads.find_min_by(load => {
+    finish = load.finish_with(setups, job)
+    (finish > target, finish - load.finish)
+  })
+
+  if loads[best].finish_with(setups, job) <= target { best } else { none }
+}
+
+fn latest_finish(loads: [Load]) -> Int { loads.map(load => load.finish).max() else 0 }

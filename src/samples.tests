@@ -1,0 +1,59 @@
+// Builders that the tests of several modules share.
+import random
+import ./suite { Job, Millis, Outcome, Setup, Suite, SuiteFile, Test }
+
+pub fn setup_of(name: Str, estimate_ms: Millis) -> Setup {
+  Setup { name, estimate_ms, actual_ms: none }
+}
+
+pub fn test_of(name: Str, estimate_ms: Millis, setups: List<Text> = []) -> Test {
+  Test { name, estimate_ms, setups, actual_ms: none }
+}
+
+pub fn job_of(id: Size, estimate_ms: Int, setups: List<Size> = []) -> Job {
+  Job { tests: [id], setups, estimate_ms }
+}
+
+// Draws a small suite with shared setups, sequences, flaky tests and estimates that are often far
+// off. Some durations are zero, and many are equal.
+pub fn random_file(seed: Int) -> SuiteFile {
+  var rng = random.new(seed), file = SuiteFile { tests: [] }
+  for id in 0..rng.below(4) {
+    estimate_ms = random_ms(edit rng)
+    file.setups.push(Setup { name: "s{id}", estimate_ms, actual_ms: random_actual(edit rng) })
+  }
+
+  for id in 0..rng.below(40) {
+    var drawn = test_of("t{id}", random_ms(edit rng))
+    drawn.actual_ms = random_actual(edit rng)
+    for setup in file.setups {
+      if rng.below(3) == 0 { drawn.setups.push(setup.name) }
+    }
+
+    for _ in 0..rng.below(3) {
+      drawn.outcomes.push(if rng.below(3) == 0 { Outcome.fail } else { Outcome.pass })
+    }
+
+    file.tests.push(drawn)
+  }
+
+  var names = file.tests.map(drawn => drawn.name)
+  rng.shuffle(edit names)
+  for chunk in names.chunks(3) {
+    if rng.below(4) == 0 { file.sequences.push(copy chunk) }
+  }
+
+  file
+}
+
+pub fn random_suite(seed: Int) -> Suite { Suite(random_file(seed)) }
+
+fn random_ms(edit rng: random.Rng) -> Millis { rng.below(9) * 500 }
+
+fn random_actual(edit rng: random.Rng) -> Millis? {
+  match rng.below(6) {
+    0 => rng.below(30_000)
+    1 | 2 => rng.below(2_000)
+    else => none
+  }
+}
