@@ -1,0 +1,63 @@
+// The collector's record of runs, and the final report that's made from it.
+import ./suite { Outcome, Suite }
+
+pub type Step = setup(Size) | test(Size)
+
+// `serial` counts the runner's runs. It tells a second run from a second copy of a message.
+pub data Run { runner: Size, serial: Int, step: Step, start: Int, end: Int, outcome: Outcome }
+
+// The runs that have been reported for each test and each setup.
+pub type Record { pub readonly tests: List<List<Run>>, pub readonly setups: List<List<Run>> }
+  // No test is added or dropped, and no run is forgotten, so a failure is never erased.
+  claim every method {
+    @tests.size == old @tests.size and every id, runs in old @tests {
+      every run in runs { @tests[id].has(run) }
+    }
+  }
+
+pub fn Record.new(suite: Suite) -> Record {
+  claim result.tests.size == suite.tests.size
+  claim every runs in result.tests { runs.is_empty() }
+
+  Record {
+    tests: List.filled(suite.tests.size, List<Run>()),
+    setups: List.filled(suite.setups.size, List<Run>()),
+  }
+}
+
+pub fn Record.add(edit self, run: Run) {
+  // The run is filed once, under its own test, and the other tests are left alone.
+  claim every id, runs in old @tests {
+    @tests[id] == if run.step == :test(id) and not runs.has(run) { runs + [run] } else { runs }
+  }
+
+  match run.step {
+    :test(id) => @tests[id].push_unique(run)
+    :setup(id) => @setups[id].push_unique(run)
+  }
+}
+
+pub data Row { test_id: Size, outcome: Outcome, runs: List<Run> }
+
+// Returns the final report, or none while some test has no result.
+pub fn Record.rows(self) -> List<Row>? {
+  claim (result is none) == any runs in @tests { runs.is_empty() }
+  claim if result is some(rows) {
+    rows.size == @tests.size and every id, row in rows {
+      row.test_id == id
+        and row.runs == @tests[id]
+        and (row.outcome == :fail) == any run in @tests[id] { run.outcome == :fail }
+    }
+  }
+
+  if @tests.any(runs => runs.is_empty()) { return none }
+
+  List.filled_by(@tests.size, test_id => {
+    runs = @tests[test_id]
+    Row {
+      test_id,
+      outcome: if runs.any(run => run.outcome == :fail) { :fail } else { :pass },
+      runs,
+    }
+  })
+}

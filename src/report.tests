@@ -1,0 +1,28 @@
+import ./samples { test_of }
+import ./suite { SuiteFile }
+
+fn record_of(runs: [Run]) -> Record {
+  var record = Record(Suite(SuiteFile { tests: [test_of("a", 1), test_of("b", 1)] }))
+  for run in runs { record.add(run) }
+  record
+}
+
+fn run_of(id: Size, runner: Size, outcome: Outcome) -> Run {
+  Run { runner, serial: 0, step: :test(id), start: 0, end: 1, outcome }
+}
+
+test "there's no report until every test has a result" {
+  expect record_of([run_of(0, 0, :pass), run_of(0, 1, :pass)]).rows() is none
+}
+
+test "a pass doesn't erase a failure, whichever arrives first" {
+  var runs: List<Run> = [run_of(0, 0, :fail), run_of(0, 1, :pass), run_of(1, 2, :pass)]
+  if each(false, true) { runs.reverse() }
+  rows = record_of(runs).rows() else panic("both tests ran")
+  expect rows.map(row => (row.outcome, row.runs.size)) == [(:fail, 2), (:pass, 1)]
+}
+
+test "a repeated message counts as one run" {
+  run = run_of(0, 0, :pass)
+  expect record_of([run, run, Run { ..run, serial: 1 }]).tests[0].size == 2
+}
