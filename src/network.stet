@@ -1,0 +1,52 @@
+// The simulated network, which decides when each message arrives, if it does.
+import random
+import ./suite { Millis }
+
+pub type Node = runner(Size) | collector
+
+pub type Percent = Int where 0 <= it <= 100
+
+// If everything were lost, no report could ever arrive.
+pub type LossPercent = Int where 0 <= it <= 99
+
+// A runner can neither send nor receive from `from` until just before `until`.
+pub data Outage { runner: Size, from: Millis, until: Millis }
+
+pub data Conditions {
+  loss: LossPercent = 0,
+  duplication: Percent = 0,
+  max_delay_ms: Millis = 1,
+  outages: List<Outage> = [],
+} where max_delay_ms >= 1
+
+pub data Traffic { sent: Int = 0, lost: Int = 0, duplicated: Int = 0 }
+
+pub type Network { conditions: Conditions, rng: random.Rng, pub readonly traffic: Traffic }
+
+pub fn Network.new(conditions: Conditions, take rng: random.Rng) -> Network {
+  Network { conditions, rng, traffic: Traffic {} }
+}
+
+// Returns the time at which each copy of a message arrives. Every copy has its own delay, so
+// messages overtake each other.
+pub fn Network.carry(edit self, from: Node, to: Node, now: Int) -> List<Int> {
+  var arrivals = List<Int>()
+  if not @is_cut_off(from, now) and @rng.below(100) >= @conditions.loss {
+    copies = if @rng.below(100) < @conditions.duplication { 2 } else { 1 }
+    for _ in 0..copies {
+      arrival = now + 1 + @rng.below(@conditions.max_delay_ms)
+      if not @is_cut_off(to, arrival) { arrivals.push(arrival) }
+    }
+  }
+
+  @traffic.sent += 1
+  if arrivals.is_empty() { @traffic.lost += 1 }
+  if arrivals.size > 1 { @traffic.duplicated += 1 }
+  arrivals
+}
+
+fn Network.is_cut_off(self, node: Node, time: Int) -> Bool {
+  @conditions.outages.any(outage => {
+    node == :runner(outage.runner) and outage.from <= time < outage.until
+  })
+}
