@@ -1,0 +1,143 @@
+// Drives the runners, the collector and the network on a simulated clock.
+import random
+import ./division { divide }
+import ./network { Conditions, Network, Node, Percent, Traffic }
+import ./protocol { Event, Message, Pool, Turn }
+import ./reality { Reality }
+import ./report { Record, Row, Step }
+import ./runner { Runner }
+import ./suite { Job, Outcome, Suite }
+
+pub data Settings {
+  runner_count: Int,
+  conditions: Conditions = Conditions {},
+  drift: Percent = 0,
+  seed: Int = 1,
+} where runner_count >= 1
+
+pub type Activity = ran(step: Step, end: Int, outcome: Outcome)
+pub data Entry { at: Int, activity: Activity }
+
+// What a runner really did, as seen from outside, whatever it reported.
+pub data Timeline { dealt: List<Job>, entries: List<Entry> = [] }
+
+pub data History {
+  record: Record,
+  rows: List<Row>,
+  timelines: List<Timeline>,
+  traffic: Traffic,
+  ended_at: Int,
+}
+
+// Events at the same time happen in the order of their `serial`.
+data Scheduled { at: Int, serial: Int, node: Node, event: Event }
+
+fn is_earlier(a: Scheduled, b: Scheduled) -> Bool { (a.at, a.serial) < (b.at, b.serial) }
+
+type World {
+  pool: Pool,
+  runners: List<Runner>,
+  record: Record,
+  network: Network,
+  reality: Reality,
+  timelines: List<Timeline>,
+  agenda: Heap<Scheduled> = Heap(),
+  events_scheduled: Int = 0,
+  now: Int = 0,
+  unsettled: Int,  // how many runners still have work to do or results to deliver
+}
+
+pub fn run_suite(suite: Suite, settings: Settings) -> History {
+  // The report has one row for each test, which is a failure just if a recorded run of it failed.
+  claim result.rows.size == suite.tests.size
+  claim every id, row in result.rows {
+    row.test_id == id
+      and not result.record.tests[id].is_empty()
+      and (row.outcome == :fail) == any run in result.record.tests[id] { run.outcome == :fail }
+  }
+
+  var world = World(suite, settings)
+  while world.unsettled > 0 {
+    invariant world.record.tests.size == suite.tests.size
+
+    world.advance(suite)
+  }
+
+  rows = world.record.rows() else panic("the runners have settled, but a test has no result")
+  History {
+    record: world.record,
+    rows,
+    timelines: world.timelines,
+    traffic: world.network.traffic,
+    ended_at: world.now,
+  }
+}
+
+fn World.new(suite: Suite, settings: Settings) -> World {
+  claim result.record.tests.size == suite.tests.size
+
+  runner_count = settings.runner_count
+  queues = divide(suite, runner_count)
+  runners = List.filled_by(runner_count, id => Runner(id, queues[id]))
+  var world = World {
+    pool: Pool { runner_count, round_trip_ms: 2 * settings.conditions.max_delay_ms + 1 },
+    unsettled: runners.count(runner => not runner.is_settled()),
+    runners,
+    record: Record(suite),
+    network: Network(settings.conditions, random.stream(settings.seed, 0)),
+    reality: Reality(suite, settings.drift, settings.seed),
+    timelines: queues.map(dealt => Timeline { dealt }),
+  }
+
+  for id in 0..runner_count { world.schedule(0, :runner(id), :boot) }
+  world
+}
+
+fn World.advance(edit self, suite: Suite) {
+  claim @record.tests.size == old @record.tests.size
+
+  next = @agenda.pop(is_earlier) else panic("a runner that isn't settled is waiting for something")
+  @now = next.at
+  match next.node {
+    :runner(id) => @give_turn(suite, id, next.event)
+    :collector => @collect(next.event)
+  }
+}
+
+// The collector's one rule is to record each batch and confirm it, as often as it arrives.
+fn World.collect(edit self, event: Event) {
+  :received(from, :results(batch, runs)) = event else panic("the collector only gets results")
+  for run in runs.value { @record.add(run) }
+  @send(:collector, from, :recorded(batch))
+}
+
+fn World.give_turn(edit self, suite: Suite, id: Size, event: Event) {
+  var turn = Turn { now: @now, pool: @pool }
+  if @runners[id].is_settled() { @unsettled += 1 }
+  @runners[id].handle(edit turn, event)
+  if @runners[id].is_settled() { @unsettled -= 1 }
+
+  for action in turn.actions {
+    match action {
+      :begin(step) => @begin(suite, id, step)
+      :send(to, message) => @send(:runner(id), to, message)
+      :set_timer(at, timer) => @schedule(at, :runner(id), :timer(timer))
+    }
+  }
+}
+
+fn World.begin(edit self, suite: Suite, id: Size, step: Step) {
+  end = @now + @reality.duration(step)
+  outcome = @reality.next_outcome(suite, step)
+  @timelines[id].entries.push(Entry { at: @now, activity: :ran(step, end, outcome) })
+  @schedule(end, :runner(id), :step_ended(outcome))
+}
+
+fn World.send(edit self, from: Node, to: Node, message: Message) {
+  for arrival in @network.carry(from, to, @now) { @schedule(arrival, to, :received(from, message)) }
+}
+
+fn World.schedule(edit self, at: Int, node: Node, take event: Event) {
+  @agenda.push(Scheduled { at, serial: @events_scheduled, node, event }, is_earlier)
+  @events_scheduled += 1
+}
