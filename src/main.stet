@@ -3,15 +3,44 @@ import cli
 import io
 import json
 import system
-import ./suite { Suite, SuiteFile }
+import ./network { Conditions, LossPercent, Outage, Percent }
+import ./render { render }
+import ./simulation { Settings, run_suite }
+import ./suite { Millis, Suite, SuiteFile }
 
 // Shares a test suite among simulated runners.
 data Options {
   suite: cli.File,  // the suite, as JSON
+  runners: Int = 4,  // how many runners share it
+  drift: Percent = 0,  // how far a duration strays from its estimate, if the suite doesn't say
+  loss: LossPercent = 10,  // how many messages are lost
+  duplication: Percent = 5,  // how many messages arrive twice
+  delay: Millis = 50,  // the longest that a message takes
+  outages: List<(Int, Millis, Millis)>,  // cut a runner off from the network for a while
+  seed: Int = 1,  // the same seed gives the same run
+}
+  where runners >= 1, "--runners must be at least 1",
+    delay >= 1, "--delay must be at least 1",
+    outages.all(((runner, _, _)) => 1 <= runner <= runners), "--outage names no runner",
+    outages.all(((_, from, until)) => from <= until), "--outage ends before it starts"
+
+Options is cli.Cli {
+  suite as "SUITE",
+  runners as "-n --runners N",
+  drift as "--drift PERCENT",
+  loss as "--loss PERCENT",
+  duplication as "--duplication PERCENT",
+  delay as "--delay MS",
+  outages as "--outage RUNNER FROM_MS UNTIL_MS"
 }
 
-Options is cli.Cli { suite as "SUITE" }
+fn Options.settings(self) -> Settings {
+  outages = @outages.map(((runner, from, until)) => Outage { runner: runner - 1, from, until })
+  conditions = Conditions { loss: @loss, duplication: @duplication, max_delay_ms: @delay, outages }
+  Settings { runner_count: @runners, conditions, drift: @drift, seed: @seed }
+}
 
+const exit_tests_failed: u8 = 1
 const exit_bad_input: u8 = 2
 const exit_output_lost: u8 = 3
 
@@ -27,7 +56,8 @@ fn main() -> u8 {
 
   suite = Suite(file) catch e { return complain(exit_bad_input, e.text()) }
 
-  output = "{suite.tests.size} tests in {suite.jobs.size} jobs\n"
+  history = run_suite(suite, options.settings())
+  output = render(suite, history)
   io.write_stdout(output) catch e { return complain(exit_output_lost, "output was lost: {e}") }
-  0
+  if history.rows.any(row => row.outcome == :fail) { exit_tests_failed } else { 0 }
 }

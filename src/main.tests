@@ -9,9 +9,77 @@ fn refusal(message: Str) -> CommandResult {
   CommandResult { exit_code: 2, stderr: "shareout: {message}\n" }
 }
 
-test "a suite is read" with scenarios {
-  with_suite(`{"tests": [{"name": "a", "estimate_ms": 1}]}`, () => {
-    expect run_command("suite.json") == CommandResult { stdout: "1 tests in 1 jobs\n" }
+const small_suite = `
+  {
+    "setups": [{"name": "db", "estimate_ms": 1000}],
+    "tests": [
+      {"name": "read", "estimate_ms": 1000, "setups": ["db"]},
+      {"name": "write", "estimate_ms": 1000, "setups": ["db"]},
+      {"name": "lint", "estimate_ms": 2000, "actual_ms": 1500, "outcomes": ["fail"]}
+    ],
+    "sequences": [["write", "read"]]
+  }
+  `
+
+test "a run prints the report and the timelines, and exits with 1 for a failure" with scenarios {
+  stdout = """
+    REPORT
+    pass  read   passed on runner 1 in 1.000s
+    pass  write  passed on runner 1 in 1.000s
+    FAIL  lint   failed on runner 2 in 1.500s
+
+    TIMELINES (s setup, = pass, X fail, . idle)
+    runner 1  |ssssssssssssssssssss========================================|  3.000s
+    runner 2  |XXXXXXXXXXXXXXXXXXXXXXXXXXXXXX..............................|  1.500s
+
+    runner 1 was dealt 2 tests, estimated at 3.000s
+    0.000s  set up db in 1.000s
+    1.000s  passed write in 1.000s
+    2.000s  passed read in 1.000s
+
+    runner 2 was dealt 1 test, estimated at 2.000s
+    0.000s  failed lint in 1.500s
+
+    SUMMARY
+    tests             2 passed, 1 failed, 0 ran more than once
+    messages          8 sent, 0 lost, 0 duplicated
+    estimated finish  3.000s
+    actual finish     3.000s
+    report complete   3.002s
+
+    """
+
+  with_suite(small_suite, () => {
+    expect run_command("suite.json -n 2 --loss 0 --duplication 0 --delay 1")
+      == CommandResult { exit_code: 1, stdout }
+  })
+}
+
+test "an empty suite passes, and so does one that takes no time" with scenarios {
+  with_suite(each(`{"tests": []}`, `{"tests": [{"name": "a", "estimate_ms": 0}]}`), () => {
+    expect run_command("suite.json").exit_code == 0
+  })
+}
+
+test "a name can't forge a line of the report" with scenarios {
+  with_suite(`{"tests": [{"name": "a\npass  b", "estimate_ms": 1}]}`, () => {
+    expect run_command("suite.json").stdout.lines().count(line => line.starts_with("pass")) == 1
+  })
+}
+
+test "an option that is out of range is refused" with scenarios {
+  (option, message) = each(
+    ("-n 0", "--runners must be at least 1"),
+    ("--delay 0", "--delay must be at least 1"),
+    ("--loss 100", "0 to 99"),
+    ("--outage 0 1 2", "--outage names no runner"),
+    ("--outage 5 1 2", "--outage names no runner"),
+    ("--outage 1 2 1", "--outage ends before it starts"),
+  )
+
+  with_suite(small_suite, () => {
+    result = run_command("suite.json {option}")
+    expect result.exit_code == 2 and result.stdout == "" and result.stderr.contains(message)
   })
 }
 

@@ -1,0 +1,116 @@
+// Turns a finished run into text. People count runners from 1.
+import unicode
+import ./cost { work_ms }
+import ./report { Row }
+import ./simulation { Entry, History, Timeline }
+import ./suite { Outcome, Suite }
+
+const chart_width = 60
+
+pub fn render(suite: Suite, history: History) -> Text {
+  sections = [
+    report_section(suite, history),
+    timelines_section(suite, history),
+    summary(suite, history),
+  ]
+  sections.join("\n")
+}
+
+fn report_section(suite: Suite, history: History) -> Text {
+  rows: List<List<Text>> =
+    history.rows.map(row => [verdict(row.outcome), suite.tests[row.test_id].name, runs_text(row)])
+  "REPORT\n" + unicode.format_table(rows, [])
+}
+
+fn runs_text(row: Row) -> Text {
+  row.runs
+    .sorted_by(run => run.start)
+    .map(run => {
+      "{past_tense(run.outcome)} on runner {run.runner + 1} in {seconds(run.end - run.start)}"
+    })
+    .join(", ")
+}
+
+fn timelines_section(suite: Suite, history: History) -> Text {
+  finish = last_finish(history)
+  var chart = List<List<Text>>(), details = ""
+  for id, timeline in history.timelines {
+    chart.push(["runner {id + 1}", "|{bar(timeline, finish)}|", seconds(finish_of(timeline))])
+    tests = timeline.dealt.sum(job => job.tests.size).with_noun("test", "tests")
+    estimate = seconds(work_ms(suite.setups, Set(), timeline.dealt))
+    details += "\nrunner {id + 1} was dealt {tests}, estimated at {estimate}\n"
+    rows: List<List<Text>> =
+      timeline.entries.map(entry => [seconds(entry.at), describe(suite, entry)])
+    details += unicode.format_table(rows, [:right])
+  }
+
+  "TIMELINES (s setup, = pass, X fail, . idle)\n"
+    + unicode.format_table(chart, [:left, :left, :right])
+    + details
+}
+
+// A step marks every column that it touches, and nothing is drawn over a failure.
+fn bar(timeline: Timeline, finish: Int) -> Text {
+  var columns = List.filled(chart_width, u8('.'))
+  span = max(finish, 1)
+  for entry in timeline.entries {
+    :ran(step, end, outcome) = entry.activity else continue
+    mark: u8 = if outcome == :fail { 'X' } else if step is :setup(_) { 's' } else { '=' }
+    first = min(entry.at * chart_width / span, chart_width - 1)
+    for column in first..max((end * chart_width).ceil_div(span), first + 1) {
+      if columns[column] != 'X' { columns[column] = mark }
+    }
+  }
+
+  columns.utf8_lossy()
+}
+
+fn describe(suite: Suite, entry: Entry) -> Text {
+  match entry.activity {
+    :ran(:setup(id), end, _) => "set up {suite.setups[id].name} in {seconds(end - entry.at)}"
+    :ran(:test(id), end, outcome) =>
+      "{past_tense(outcome)} {suite.tests[id].name} in {seconds(end - entry.at)}"
+  }
+}
+
+fn summary(suite: Suite, history: History) -> Text {
+  failed = history.rows.count(row => row.outcome == :fail)
+  repeated = history.rows.count(row => row.runs.size > 1)
+  estimates = history.timelines.map(timeline => work_ms(suite.setups, Set(), timeline.dealt))
+  traffic = history.traffic
+  "SUMMARY\n" + unicode.format_table(
+    [
+      [
+        "tests",
+        "{history.rows.size - failed} passed, {failed} failed, {repeated} ran more than once",
+      ],
+      ["messages", "{traffic.sent} sent, {traffic.lost} lost, {traffic.duplicated} duplicated"],
+      ["estimated finish", seconds(estimates.max() else 0)],
+      ["actual finish", seconds(last_finish(history))],
+      ["report complete", seconds(history.ended_at)],
+    ],
+    [],
+  )
+}
+
+fn finish_of(timeline: Timeline) -> Int {
+  ends = timeline.entries.filter_map(entry => {
+    if entry.activity is :ran(_, end, _) { end } else { none }
+  })
+
+  ends.max() else 0
+}
+
+fn last_finish(history: History) -> Int { history.timelines.map(finish_of).max() else 0 }
+
+fn seconds(ms: Int) -> Text { "{ms / 1_000}.{(ms % 1_000).zero_pad(3)}s" }
+
+table verdict(outcome: Outcome) -> Text {
+  :pass => "pass"
+  :fail => "FAIL"
+}
+
+table past_tense(outcome: Outcome) -> Str {
+  :pass => "passed"
+  :fail => "failed"
+}
