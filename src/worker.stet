@@ -1,6 +1,8 @@
 // One runner's own work: the job in progress, and the unstarted jobs behind it.
+import ./cost { Load, price, work_ms }
 import ./report { Step }
-import ./suite { Job }
+import ./share { choose_share }
+import ./suite { Job, Suite }
 
 // Only the jobs in `queue` can move, so a sequence that has begun stays where it is.
 pub type Worker {
@@ -54,4 +56,122 @@ pub fn Worker.end_step(edit self, now: Int) {
 
   @steps_done += 1
   @step_start = now
+}
+
+// Estimates when the job in progress will end. A step that has overrun is expected to need as long
+// again as it has overrun, or else the jobs behind a hung test would never seem worth moving.
+pub fn Worker.free_at(self, suite: Suite, now: Int) -> Int {
+  claim if @is_idle() { result == now }
+
+  step = @current_step() else return now
+  due = @step_start + estimate_ms(suite, step)
+  now + (due - now).abs() + @steps[@steps_done + 1..].sum(later => estimate_ms(suite, later))
+}
+
+fn estimate_ms(suite: Suite, step: Step) -> Int {
+  match step {
+    :setup(id) => suite.setups[id].estimate_ms
+    :test(id) => suite.tests[id].estimate_ms
+  }
+}
+
+// Estimates when all of this runner's work will be done.
+pub fn Worker.finish(self, suite: Suite, now: Int) -> Int {
+  claim result == @free_at(suite, now) + price(suite.setups, @warm, @queue)
+
+  @free_at(suite, now) + work_ms(suite.setups, @warm, @queue)
+}
+
+// Unstarted jobs, with the giver's estimated finish if it keeps them and if it doesn't.
+pub data Offer { jobs: List<Job>, finish_if_kept: Int, finish_if_given: Int }
+
+// The rule for moving work: both runners have to finish before the giver alone would have.
+fn Offer.is_worthwhile(self, taker_finish: Int) -> Bool {
+  max(@finish_if_given, taker_finish) < @finish_if_kept
+}
+
+// Works out what could be offered to `taker`, and returns it with the queue that would be left.
+pub fn Worker.plan_offer(self, suite: Suite, now: Int, taker: Load) -> (Offer, List<Job>)? {
+  claim if result is some((offer, kept)) {
+    is_split(@queue, offer.jobs, kept)
+      and offer.finish_if_kept == @free_at(suite, now) + price(suite.setups, @warm, @queue)
+      and offer.finish_if_given == @free_at(suite, now) + price(suite.setups, @warm, kept)
+      and offer.finish_if_given < offer.finish_if_kept
+      and taker.finish + price(suite.setups, taker.warm, offer.jobs) < offer.finish_if_kept
+  }
+
+  if @queue.is_empty() { return none }
+  giver = Load { finish: @free_at(suite, now), warm: @warm }
+  (jobs, kept) = split(@queue, choose_share(suite.setups, giver, @queue, taker))
+  offer = Offer {
+    jobs,
+    finish_if_kept: @finish(suite, now),
+    finish_if_given: giver.finish + work_ms(suite.setups, @warm, kept),
+  }
+
+  taker_finish = taker.finish + work_ms(suite.setups, taker.warm, offer.jobs)
+  if offer.is_worthwhile(taker_finish) { (offer, kept) } else { none }
+}
+
+// Each of the whole's jobs is in one part or the other, and they have no others.
+spec fn is_split(whole: [Job], given: [Job], kept: [Job]) -> Bool {
+  every job: Job {
+    whole.count(own => own == job) == given.count(own => own == job) + kept.count(own => own == job)
+  }
+}
+
+fn split(queue: [Job], is_given: [Bool]) -> (List<Job>, List<Job>) {
+  claim is_split(queue, result.0, result.1)
+
+  var given = List<Job>(), kept = List<Job>()
+  for at, job in queue {
+    invariant is_split(queue[..at], given, kept)
+
+    if is_given[at] { given.push(job) } else { kept.push(job) }
+  }
+
+  (given, kept)
+}
+
+// Takes a share out of the queue, if one is worth offering to `taker`.
+pub fn Worker.give(edit self, suite: Suite, now: Int, taker: Load) -> Offer? {
+  claim identical(self, Worker { ..old self, queue: @queue })
+  claim if result is none { @queue == old @queue }
+  claim if result is some(offer) {
+    is_split(old @queue, offer.jobs, @queue)
+      and offer.finish_if_kept == (old self).finish(suite, now)
+      and offer.finish_if_given == @finish(suite, now)
+  }
+
+  (offer, kept) = try @plan_offer(suite, now, taker)
+  @queue = kept
+  offer
+}
+
+// Queues the offered jobs if that's still worthwhile. The giver went by old news of this runner,
+// and the offer may have been slow to arrive, so the last word is the taker's.
+pub fn Worker.take_over(edit self, suite: Suite, now: Int, offer: Offer) -> Bool {
+  claim identical(self, Worker { ..old self, queue: @queue })
+  claim @queue == if result { offer.jobs + old @queue } else { old @queue }
+  spec finish = old @free_at(suite, now) + price(suite.setups, old @warm, offer.jobs + old @queue)
+  claim result == (finish < offer.finish_if_kept and offer.finish_if_given < offer.finish_if_kept)
+
+  // Nobody waits longer for the pair of runners because work has moved.
+  claim if result {
+    max(offer.finish_if_given, @finish(suite, now))
+      < max(offer.finish_if_kept, (old self).finish(suite, now))
+  }
+
+  queue = offer.jobs + @queue
+  taker_finish = @free_at(suite, now) + work_ms(suite.setups, @warm, queue)
+  if not offer.is_worthwhile(taker_finish) { return false }
+  @queue = queue
+  true
+}
+
+// Puts back the jobs of an offer that this runner made.
+pub fn Worker.take_back(edit self, offer: Offer) {
+  claim identical(self, Worker { ..old self, queue: @queue }) and @queue == offer.jobs + old @queue
+
+  @queue = offer.jobs + @queue
 }

@@ -1,4 +1,6 @@
-import ./samples { job_of }
+import random
+import ./samples { job_of, random_suite, setup_of, test_of }
+import ./suite { Millis, SuiteFile, Test }
 
 test "jobs run in order, each after the setups that are still cold" {
   sequence = Job { tests: [5, 3, 4], setups: [0, 1], estimate_ms: 3 }
@@ -12,4 +14,81 @@ test "jobs run in order, each after the setups that are still cold" {
   }
 
   expect steps == [:setup(1), :test(0), :setup(0), :test(5), :test(3), :test(4)]
+}
+
+// A worker that began the first of these tests at time 0, and has the rest in its queue.
+fn busy_with(tests: List<Test>, setup_ms: Millis = 0) -> (Suite, Worker) {
+  suite = Suite(SuiteFile { setups: [setup_of("db", setup_ms)], tests })
+  var worker = Worker(suite.jobs)
+  expect worker.start_job(0)
+  (suite, worker)
+}
+
+fn offered(suite: Suite, worker: Worker, now: Int, warm: List<Size> = []) -> List<Size> {
+  taker = Load { finish: now, warm: Set.of(warm) }
+  (offer, _) = worker.plan_offer(suite, now, taker) else return []
+  offer.jobs.flat_map(job => job.tests).sorted()
+}
+
+test "an idle taker is offered the later half" {
+  (suite, worker) = busy_with(List.filled_by(6, id => test_of("t{id}", 10)))
+  expect offered(suite, worker, 0) == [3, 4, 5]
+}
+
+test "work stays if repeating its setup would cost as much as it saves" {
+  (suite, before) = busy_with([test_of("a", 30, ["db"]), test_of("b", 10, ["db"])], setup_ms: 20)
+  var worker = copy before
+  worker.end_step(20)
+  expect offered(suite, worker, 29) == [1]
+  expect offered(suite, worker, 30) == []
+  expect offered(suite, worker, 30, warm: [0]) == [1]
+}
+
+test "a job behind a test that overruns becomes worth moving" {
+  (suite, worker) = busy_with([test_of("a", 10), test_of("b", 10, ["db"])], setup_ms: 5)
+  expect offered(suite, worker, 10) == []
+  expect offered(suite, worker, 11) == [1]
+  expect worker.free_at(suite, 100) == 190
+}
+
+test "the jobs that a taker is set up for are preferred" {
+  tests = [test_of("a", 1, ["db"]), test_of("b", 10, ["db"]), test_of("c", 10, ["web"])]
+  suite = Suite(SuiteFile { setups: [setup_of("db", 5), setup_of("web", 5)], tests })
+  var worker = Worker([Job { tests: [0], setups: [0, 1], estimate_ms: 1 }] + suite.jobs[1..])
+  expect worker.start_job(0)
+  worker.end_step(5)
+  worker.end_step(10)
+  expect offered(suite, worker, 10, warm: [0]) == [1]
+  expect offered(suite, worker, 10, warm: [1]) == [2]
+}
+
+test "an offer that arrives too late is declined" {
+  (suite, before) = busy_with([test_of("a", 30), test_of("b", 10)])
+  var giver = copy before, taker = Worker([])
+  offer = giver.give(suite, 0, Load {}) else panic("b is worth moving")
+  expect (offer.finish_if_kept, offer.finish_if_given) == (40, 30)
+  expect not taker.take_over(suite, 30, offer)
+  expect taker.take_over(suite, 29, offer)
+  giver.take_back(offer)
+  expect giver.queue == before.queue
+}
+
+test "something is offered whenever any share would help" (seed: Int) {
+  suite = random_suite(seed)
+  var rng = random.new(seed)
+  var worker = Worker(suite.jobs.filter(job => job.estimate_ms > 0).first_items(7))
+  if not worker.start_job(0) { return }
+  now = rng.below(5_000)
+  warm = Set.of(List.filled_by(rng.below(3), _ => Size(rng.below(3))))
+  taker = Load { finish: now + rng.below(20_000), warm }
+
+  helps = List.filled_by(1 << worker.queue.size, mask => mask).any(mask => {
+    (given, kept) =
+      split(worker.queue, List.filled_by(worker.queue.size, at => (mask >> at) % 2 == 1))
+    giver_finish = worker.free_at(suite, now) + work_ms(suite.setups, worker.warm, kept)
+    taker_finish = taker.finish + work_ms(suite.setups, warm, given)
+    max(giver_finish, taker_finish) < worker.finish(suite, now)
+  })
+
+  expect (worker.plan_offer(suite, now, taker) is not none) == helps
 }
