@@ -3,17 +3,32 @@
 import ./network { Node }
 import ./report { Run, Step }
 import ./suite { Outcome }
+import ./worker { Offer }
 
 // Any of these may be lost, repeated or overtaken. Large parts are frozen, so a resend is cheap.
 pub type Message =
   | results(batch: Int, runs: Frozen<List<Run>>)  // to the collector, until it answers
   | recorded(batch: Int)
+  | poll(warm: Set<Size>)     // "I'm idle, and have these setups. Could I help you?"
+  | quote(finish: Int)        // "Yes, and this is my estimated finish."
+  | request(warm: Set<Size>)  // "You're the latest to finish, so make me an offer."
+  | offer(serial: Int, Frozen<Offer>)
+  | answer(serial: Int, is_accepted: Bool)
 
-pub type Timer = resend_results(batch: Int)
+pub type Timer = resend_results(batch: Int) | resend_offer(taker: Size, serial: Int)
 
 pub type Event = boot | step_ended(Outcome) | received(from: Node, Message) | timer(Timer)
 
-pub type Action = begin(Step) | send(to: Node, Message) | set_timer(at: Int, Timer)
+pub type Action = begin(Step) | send(to: Node, Message) | set_timer(at: Int, Timer) | note(Note)
+
+// A decision that goes in the runner's timeline.
+pub type Note =
+  | offered(taker: Size, Frozen<Offer>)
+  | accepted(giver: Size, Frozen<Offer>, finish: Int)
+  | declined(giver: Size, Frozen<Offer>)
+  | took_back(taker: Size, Frozen<Offer>, Refusal)
+
+pub type Refusal = declined | unanswered
 
 // What every runner knows about the others. An answer that isn't lost takes less than
 // `round_trip_ms`.
@@ -23,6 +38,8 @@ pub data Pool { runner_count: Int, round_trip_ms: Int }
 pub data Turn { now: Int, pool: Pool, actions: List<Action> = [] }
 
 pub fn Turn.send(edit self, to: Node, take message: Message) { @actions.push(:send(to, message)) }
+
+pub fn Turn.note(edit self, take note: Note) { @actions.push(:note(note)) }
 
 pub fn Turn.after_round_trip(edit self, timer: Timer) {
   @actions.push(:set_timer(@now + @pool.round_trip_ms, timer))

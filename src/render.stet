@@ -1,9 +1,11 @@
 // Turns a finished run into text. People count runners from 1.
 import unicode
 import ./cost { work_ms }
+import ./protocol { Note }
 import ./report { Row }
 import ./simulation { Entry, History, Timeline }
-import ./suite { Outcome, Suite }
+import ./suite { Job, Outcome, Suite }
+import ./worker { Offer }
 
 const chart_width = 60
 
@@ -36,7 +38,7 @@ fn timelines_section(suite: Suite, history: History) -> Text {
   var chart = List<List<Text>>(), details = ""
   for id, timeline in history.timelines {
     chart.push(["runner {id + 1}", "|{bar(timeline, finish)}|", seconds(finish_of(timeline))])
-    tests = timeline.dealt.sum(job => job.tests.size).with_noun("test", "tests")
+    tests = test_count(timeline.dealt)
     estimate = seconds(work_ms(suite.setups, Set(), timeline.dealt))
     details += "\nrunner {id + 1} was dealt {tests}, estimated at {estimate}\n"
     rows: List<List<Text>> =
@@ -70,8 +72,31 @@ fn describe(suite: Suite, entry: Entry) -> Text {
     :ran(:setup(id), end, _) => "set up {suite.setups[id].name} in {seconds(end - entry.at)}"
     :ran(:test(id), end, outcome) =>
       "{past_tense(outcome)} {suite.tests[id].name} in {seconds(end - entry.at)}"
+    :decided(note) => describe_note(suite, note)
   }
 }
+
+fn describe_note(suite: Suite, note: Note) -> Text {
+  match note {
+    :offered(taker, offer) => "offered runner {taker + 1}: {test_names(suite, offer.value)}"
+    :accepted(giver, offer, finish) => {
+      before = seconds(offer.finish_if_kept)
+      after = seconds(max(finish, offer.finish_if_given))
+      "took over {test_count(offer.jobs)} from runner {giver + 1}: estimated finish {before} -> {after}"
+    }
+    :declined(giver, offer) => "declined {test_count(offer.jobs)} from runner {giver + 1}"
+    :took_back(taker, offer, :declined) =>
+      "took back {test_count(offer.jobs)}: runner {taker + 1} declined"
+    :took_back(taker, offer, :unanswered) =>
+      "took back {test_count(offer.jobs)}: no answer from runner {taker + 1}"
+  }
+}
+
+fn test_names(suite: Suite, offer: Offer) -> Text {
+  offer.jobs.reversed().flat_map(job => job.tests).map(id => suite.tests[id].name).join(", ")
+}
+
+fn test_count(jobs: [Job]) -> Text { jobs.sum(job => job.tests.size).with_noun("test", "tests") }
 
 fn summary(suite: Suite, history: History) -> Text {
   failed = history.rows.count(row => row.outcome == :fail)

@@ -1,30 +1,59 @@
 // The rules that each runner follows. A runner knows only its own state, the estimates and the
 // messages that reach it.
+import ./handover { Giver, Taker }
 import ./outbox { Outbox }
 import ./protocol { Event, Message, Turn }
 import ./report { Run }
-import ./suite { Job, Outcome }
+import ./suite { Job, Outcome, Suite }
 import ./worker { Worker }
 
-pub type Runner { id: Size, worker: Worker, outbox: Outbox = Outbox(), runs_ended: Int = 0 }
+pub type Runner {
+  id: Size,
+  worker: Worker,
+  outbox: Outbox = Outbox(),
+  giver: Giver = Giver(),
+  taker: Taker = Taker(),
+  runs_ended: Int = 0,
+}
 
 pub fn Runner.new(id: Size, jobs: [Job]) -> Runner { Runner { id, worker: Worker(jobs) } }
 
 // Whether nothing would be lost if this runner were shut down now.
 pub fn Runner.is_settled(self) -> Bool {
-  @worker.is_idle() and @worker.queue.is_empty() and @outbox.is_empty()
+  @worker.is_idle()
+    and @worker.queue.is_empty()
+    and @outbox.is_empty()
+    and not @giver.has_open_offers()
 }
 
-pub fn Runner.handle(edit self, edit turn: Turn, event: Event) {
+pub fn Runner.handle(edit self, edit turn: Turn, suite: Suite, event: Event) {
   match event {
     :boot => {}
     :step_ended(outcome) => @end_step(edit turn, outcome)
-    :received(_, :recorded(batch)) => @outbox.confirm(edit turn, batch)
-    :received(_, :results(_, _)) => panic("results go only to the collector")
+    :received(:collector, :recorded(batch)) => @outbox.confirm(edit turn, batch)
+    :received(:collector, _) => panic("the collector only confirms results")
+    :received(:runner(peer), message) => @negotiate(edit turn, suite, peer, message)
     :timer(:resend_results(batch)) => @outbox.send(edit turn, batch)
+    :timer(:resend_offer(taker, serial)) =>
+      @giver.send_or_take_back(edit turn, edit @worker, taker, serial)
   }
 
   if @worker.start_job(turn.now) { @begin_step(edit turn) }
+}
+
+fn Runner.negotiate(edit self, edit turn: Turn, suite: Suite, peer: Size, message: Message) {
+  match message {
+    :poll(warm) => @giver.quote(edit turn, suite, @worker, peer, warm)
+    :quote(_) => {}
+    :request(warm) => @giver.make_offer(edit turn, suite, edit @worker, peer, warm)
+    :offer(serial, offer) => {
+      is_accepted = @taker.consider(edit turn, suite, edit @worker, peer, serial, offer)
+      turn.send(:runner(peer), :answer(serial, is_accepted))
+    }
+    :answer(serial, is_accepted) =>
+      @giver.hear_answer(edit turn, edit @worker, peer, serial, is_accepted)
+    :results(_, _) | :recorded(_) => panic("results pass only between a runner and the collector")
+  }
 }
 
 fn Runner.end_step(edit self, edit turn: Turn, outcome: Outcome) {

@@ -1,11 +1,13 @@
 import ./protocol { Action, Pool }
-import ./samples { job_of }
+import ./samples { job_of, test_of }
+import ./suite { SuiteFile }
 
 const pool = Pool { runner_count: 3, round_trip_ms: 10 }
 
 fn Runner.react(edit self, now: Int, event: Event) -> ignorable List<Action> {
   var turn = Turn { now, pool }
-  @handle(edit turn, event)
+  suite = Suite(SuiteFile { tests: [test_of("a", 100), test_of("b", 50)] })
+  @handle(edit turn, suite, event)
   turn.actions
 }
 
@@ -33,4 +35,59 @@ test "results are sent again until their own batch is confirmed" {
 
   runner.react(27, :received(:collector, :recorded(2)))
   expect runner.is_settled()
+}
+
+fn sent_to(peer: Size, actions: [Action]) -> List<Message> {
+  actions.filter_map(action => {
+    if action is :send(:runner(to), message) and to == peer { message } else { none }
+  })
+}
+
+// Runner 0 is running test 0, and has just offered test 1 to runner 1.
+fn giver_with_offer() -> (Runner, Message) {
+  var giver = Runner(0, [job_of(0, 100), job_of(1, 50)])
+  giver.react(0, :boot)
+  expect sent_to(1, giver.react(0, :received(:runner(1), :poll(Set())))) == [:quote(150)]
+  [offer] =
+    sent_to(1, giver.react(0, :received(:runner(1), :request(Set())))) else panic("no offer")
+  (giver, offer)
+}
+
+test "a second copy of an offer is accepted again, but its jobs aren't queued again" {
+  (_, offer) = giver_with_offer()
+  var taker = Runner(1, [])
+  actions = taker.react(5, :received(:runner(0), offer))
+  expect actions.has(:begin(:test(1))) and sent_to(0, actions) == [:answer(1, true)]
+  expect taker.react(200, :received(:runner(0), offer)) == [:send(:runner(0), :answer(1, true))]
+  expect taker.worker.queue.is_empty()
+}
+
+test "an offer that no longer helps is declined, and its jobs go back to the giver" {
+  (before, offer) = giver_with_offer()
+  var giver = copy before, taker = Runner(1, [])
+  expect sent_to(0, taker.react(100, :received(:runner(0), offer))) == [:answer(1, false)]
+  for _ in 0..2 { giver.react(105, :received(:runner(1), :answer(1, false))) }
+  expect giver.worker.queue == [job_of(1, 50)] and taker.is_settled()
+}
+
+test "offered jobs aren't offered to anyone else, and an old answer doesn't release them" {
+  var giver = giver_with_offer().0
+  expect giver.react(1, :received(:runner(each(1, 2)), :request(Set()))) == []
+  giver.react(2, :received(:runner(1), :answer(1, false)))
+  giver.react(3, :received(:runner(1), :request(Set())))
+  giver.react(4, :received(:runner(1), :answer(1, each(true, false))))
+  expect giver.giver.has_open_offers() and giver.worker.queue.is_empty()
+}
+
+test "an unanswered offer is repeated while the giver is busy, and then taken back" {
+  (before, offer) = giver_with_offer()
+  var giver = copy before
+  for now in 10..100 by 10 {
+    expect sent_to(1, giver.react(now, :timer(:resend_offer(1, 1)))) == [offer]
+  }
+
+  giver.react(100, :step_ended(:pass))
+  giver.react(100, :received(:collector, :recorded(1)))
+  expect not giver.is_settled()
+  expect giver.react(100, :timer(:resend_offer(1, 1))).has(:begin(:test(1)))
 }

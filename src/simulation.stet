@@ -2,7 +2,7 @@
 import random
 import ./division { divide }
 import ./network { Conditions, Network, Node, Percent, Traffic }
-import ./protocol { Event, Message, Pool, Turn }
+import ./protocol { Event, Message, Note, Pool, Turn }
 import ./reality { Reality }
 import ./report { Record, Row, Step }
 import ./runner { Runner }
@@ -15,7 +15,7 @@ pub data Settings {
   seed: Int = 1,
 } where runner_count >= 1
 
-pub type Activity = ran(step: Step, end: Int, outcome: Outcome)
+pub type Activity = ran(step: Step, end: Int, outcome: Outcome) | decided(Note)
 pub data Entry { at: Int, activity: Activity }
 
 // What a runner really did, as seen from outside, whatever it reported.
@@ -114,7 +114,7 @@ fn World.collect(edit self, event: Event) {
 fn World.give_turn(edit self, suite: Suite, id: Size, event: Event) {
   var turn = Turn { now: @now, pool: @pool }
   if @runners[id].is_settled() { @unsettled += 1 }
-  @runners[id].handle(edit turn, event)
+  @runners[id].handle(edit turn, suite, event)
   if @runners[id].is_settled() { @unsettled -= 1 }
 
   for action in turn.actions {
@@ -122,6 +122,7 @@ fn World.give_turn(edit self, suite: Suite, id: Size, event: Event) {
       :begin(step) => @begin(suite, id, step)
       :send(to, message) => @send(:runner(id), to, message)
       :set_timer(at, timer) => @schedule(at, :runner(id), :timer(timer))
+      :note(note) => @timelines[id].entries.push(Entry { at: @now, activity: :decided(note) })
     }
   }
 }
