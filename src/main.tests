@@ -42,7 +42,7 @@ test "a run prints the report and the timelines, and exits with 1 for a failure"
 
     SUMMARY
     tests             2 passed, 1 failed, 0 ran more than once
-    messages          8 sent, 0 lost, 0 duplicated
+    messages          51 sent, 0 lost, 0 duplicated
     estimated finish  3.000s
     actual finish     3.000s
     report complete   3.002s

@@ -15,7 +15,10 @@ pub type Message =
   | offer(serial: Int, Frozen<Offer>)
   | answer(serial: Int, is_accepted: Bool)
 
-pub type Timer = resend_results(batch: Int) | resend_offer(taker: Size, serial: Int)
+pub type Timer =
+  | resend_results(batch: Int)
+  | resend_offer(taker: Size, serial: Int)
+  | search(serial: Int)
 
 pub type Event = boot | step_ended(Outcome) | received(from: Node, Message) | timer(Timer)
 

@@ -4,19 +4,23 @@ import ./handover { Giver, Taker }
 import ./outbox { Outbox }
 import ./protocol { Event, Message, Turn }
 import ./report { Run }
+import ./search { Search }
 import ./suite { Job, Outcome, Suite }
 import ./worker { Worker }
 
 pub type Runner {
   id: Size,
   worker: Worker,
+  search: Search,
   outbox: Outbox = Outbox(),
   giver: Giver = Giver(),
   taker: Taker = Taker(),
   runs_ended: Int = 0,
 }
 
-pub fn Runner.new(id: Size, jobs: [Job]) -> Runner { Runner { id, worker: Worker(jobs) } }
+pub fn Runner.new(id: Size, jobs: [Job]) -> Runner {
+  Runner { id, worker: Worker(jobs), search: Search(id) }
+}
 
 // Whether nothing would be lost if this runner were shut down now.
 pub fn Runner.is_settled(self) -> Bool {
@@ -34,17 +38,19 @@ pub fn Runner.handle(edit self, edit turn: Turn, suite: Suite, event: Event) {
     :received(:collector, _) => panic("the collector only confirms results")
     :received(:runner(peer), message) => @negotiate(edit turn, suite, peer, message)
     :timer(:resend_results(batch)) => @outbox.send(edit turn, batch)
+    :timer(:search(serial)) => @search.wake(edit turn, @worker.warm, serial)
     :timer(:resend_offer(taker, serial)) =>
       @giver.send_or_take_back(edit turn, edit @worker, taker, serial)
   }
 
   if @worker.start_job(turn.now) { @begin_step(edit turn) }
+  if @worker.is_idle() { @search.start(edit turn, @worker.warm) } else { @search.stop() }
 }
 
 fn Runner.negotiate(edit self, edit turn: Turn, suite: Suite, peer: Size, message: Message) {
   match message {
     :poll(warm) => @giver.quote(edit turn, suite, @worker, peer, warm)
-    :quote(_) => {}
+    :quote(finish) => @search.hear_quote(peer, finish)
     :request(warm) => @giver.make_offer(edit turn, suite, edit @worker, peer, warm)
     :offer(serial, offer) => {
       is_accepted = @taker.consider(edit turn, suite, edit @worker, peer, serial, offer)

@@ -65,7 +65,8 @@ test "a second copy of an offer is accepted again, but its jobs aren't queued ag
 test "an offer that no longer helps is declined, and its jobs go back to the giver" {
   (before, offer) = giver_with_offer()
   var giver = copy before, taker = Runner(1, [])
-  expect sent_to(0, taker.react(100, :received(:runner(0), offer))) == [:answer(1, false)]
+  expect sent_to(0, taker.react(100, :received(:runner(0), offer)))
+    == [:answer(1, false), :poll(Set())]
   for _ in 0..2 { giver.react(105, :received(:runner(1), :answer(1, false))) }
   expect giver.worker.queue == [job_of(1, 50)] and taker.is_settled()
 }

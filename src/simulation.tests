@@ -1,8 +1,8 @@
 // These check the rules in NOTES.md against the timelines, which are what really happened. They go
 // by the names in the suite's file, and not by the jobs that were made from it.
 import ./network { Outage }
-import ./samples { random_file }
-import ./suite { SuiteFile }
+import ./samples { random_file, setup_of, test_of }
+import ./suite { Millis, SuiteFile, Test }
 
 fn random_settings(seed: Int) -> Settings {
   var rng = random.stream(seed, 9), outages = List<Outage>()
@@ -94,4 +94,60 @@ test "a seed repeats a run exactly" (seed: Int) {
 test "the run ends even if nearly everything is lost" {
   conditions = Conditions { loss: 99, max_delay_ms: 50 }
   check_rules(random_file(each(1, 2, 3)), Settings { runner_count: 3, conditions })
+}
+
+fn notes_in(history: History) -> List<Note> {
+  history.timelines.flat_map(timeline => timeline.entries).filter_map(entry => {
+    if entry.activity is :decided(note) { note } else { none }
+  })
+}
+
+// If the random runs never got this far, the rules would pass without being tried.
+test "random runs reach every turn of a handover" {
+  histories = List.filled_by(200, seed => check_rules(random_file(seed), random_settings(seed)))
+  notes = histories.flat_map(notes_in)
+  expect notes.any(
+    note => note is :accepted(_, offer, _) and offer.jobs.any(job => job.tests.size > 1)
+  )
+  expect notes.any(note => note is :took_back(_, _, :declined))
+  expect notes.any(note => note is :took_back(_, _, :unanswered))
+  expect histories.flat_map(history => history.rows).any(row => {
+    row.outcome == :fail and row.runs.any(run => run.outcome == :pass)
+  })
+}
+
+fn slow(name: Str, estimate_ms: Millis, actual_ms: Millis, setups: List<Text> = []) -> Test {
+  Test { ..test_of(name, estimate_ms, setups), actual_ms }
+}
+
+test "the tests behind a slow one are run elsewhere meanwhile" {
+  quick = List.filled_by(59, id => test_of("t{id}", 1_000))
+  file = SuiteFile { tests: [slow("stuck", 1_001, 60_000)] + quick }
+  conditions = Conditions { loss: each(0, 30), duplication: 20, max_delay_ms: 50 }
+  history = check_rules(file, Settings { runner_count: 3, conditions })
+  expect seen_on(history, 0).size == 1 and history.ended_at < 61_000
+}
+
+test "an idle runner stays idle if the setup would cost more than it saves" {
+  tests = [slow("a", 1_000, 9_000, ["db"]), test_of("b", 1_000, ["db"]), slow("c", 62_000, 60_000)]
+  file = SuiteFile { setups: [setup_of("db", 60_000)], tests }
+  history = check_rules(file, Settings { runner_count: 2 })
+  expect notes_in(history).is_empty() and history.ended_at == 70_002
+}
+
+// Runner 0 takes over "flaky" at 1,006 ms, and runner 1 doesn't hear its answer in time.
+test "a failure survives a second run that passes, whichever is reported first" {
+  outcomes: List<Outcome> = each([Outcome.fail, Outcome.pass], [Outcome.pass, Outcome.fail])
+  flaky = Test { ..test_of("flaky", 1_000), outcomes }
+  file = SuiteFile { tests: [slow("early", 6_000, 1_001), test_of("long", 5_000), flaky] }
+  outages: List<Outage> = [Outage { runner: 1, from: 1_007, until: 20_000 }]
+  history = check_rules(file, Settings { runner_count: 2, conditions: Conditions { outages } })
+  expect history.rows[2].outcome == :fail
+  expect history.rows[2].runs.map(run => run.outcome) == outcomes
+}
+
+test "a year's wait takes few messages" {
+  year = 31_536_000_000
+  history = check_rules(SuiteFile { tests: [slow("a", 1, year)] }, Settings { runner_count: 2 })
+  expect history.traffic.sent < 300
 }
