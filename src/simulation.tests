@@ -73,15 +73,102 @@ fn check_order(file: SuiteFile, seen: [Seen]) {
   }
 }
 
+// A slow model of one runner's estimate, rebuilt from its timeline.
+data Model { unstarted: List<Size>, set_up: List<Text> = [], latest: Seen? = none }
+
+fn Model.finish(self, file: SuiteFile, now: Int) -> Int {
+  var finish = now
+  if @latest is some(run) {
+    due = run.start + match run.step {
+      :setup(id) => file.setups[id].estimate_ms
+      :test(id) => file.tests[id].estimate_ms
+    }
+
+    finish += if now <= due { due - now } else { now - due }
+  }
+
+  for id in @unstarted { finish += file.tests[id].estimate_ms }
+  for setup in file.setups {
+    is_needed = @unstarted.any(id => file.tests[id].setups.has(setup.name))
+    if is_needed and not @set_up.has(setup.name) { finish += setup.estimate_ms }
+  }
+
+  finish
+}
+
+// Returns the estimates that the runner could hold. If its latest step ends this very millisecond,
+// the timeline doesn't say whether it knew that yet.
+fn Model.finishes(self, file: SuiteFile, now: Int) -> List<Int> {
+  running = @finish(file, now)
+  ended = Model { ..self, latest: none }.finish(file, now)
+  end = @latest?.end else 0
+  if now < end { [running] } else if now > end { [ended] } else { [running, ended] }
+}
+
+fn Model.remove(edit self, id: Size) {
+  @unstarted.remove(@unstarted.find(id) else panic("a runner used a test that it didn't hold"))
+}
+
+fn tests_in(jobs: [Job]) -> List<Size> { jobs.flat_map(job => job.tests) }
+
+fn check_moves(file: SuiteFile, timeline: Timeline) {
+  var model = Model { unstarted: tests_in(timeline.dealt) }
+  for entry in timeline.entries {
+    match entry.activity {
+      :ran(step, end, outcome) => {
+        model.latest = Seen { runner: 0, step, start: entry.at, end, outcome }
+        match step {
+          :setup(id) => model.set_up.push(file.setups[id].name)
+          :test(id) => model.remove(id)
+        }
+      }
+      :decided(:offered(_, offer)) => {
+        expect model.finishes(file, entry.at).has(offer.finish_if_kept)
+        for id in tests_in(offer.jobs) { model.remove(id) }
+        expect model.finishes(file, entry.at).has(offer.finish_if_given)
+      }
+      :decided(:accepted(_, offer, finish)) => {
+        model.unstarted.extend(tests_in(offer.jobs))
+        expect model.finishes(file, entry.at).has(finish)
+        expect finish < offer.finish_if_kept and offer.finish_if_given < offer.finish_if_kept
+      }
+      :decided(:took_back(_, offer, _)) => model.unstarted.extend(tests_in(offer.jobs))
+      :decided(:declined(_, _)) => {}
+    }
+  }
+
+  expect model.unstarted.is_empty()
+}
+
+// A test runs again only if it was in an offer that went unanswered.
+fn check_repeats(history: History) {
+  doubtful = notes_in(history).flat_map(note => {
+    if note is :took_back(_, offer, :unanswered) { tests_in(offer.jobs) } else { List<Size>() }
+  })
+
+  for row in history.rows {
+    expect row.runs.size <= 1 + doubtful.count(id => id == row.test_id)
+  }
+}
+
 fn check_rules(file: SuiteFile, settings: Settings) -> ignorable History {
   history = run_suite(Suite(file), settings)
   check_report(file, history)
   for runner in 0..settings.runner_count { check_order(file, seen_on(history, runner)) }
+  for timeline in history.timelines { check_moves(file, timeline) }
+  check_repeats(history)
   history
 }
 
 test "the rules hold for any suite on any network" (seed: Int) {
   check_rules(random_file(seed), random_settings(seed))
+}
+
+test "on a network that loses nothing, nothing runs twice" (seed: Int) {
+  var settings = random_settings(seed)
+  settings.conditions.loss = 0
+  settings.conditions.outages = []
+  expect check_rules(random_file(seed), settings).rows.all(row => row.runs.size == 1)
 }
 
 test "a seed repeats a run exactly" (seed: Int) {
