@@ -3,6 +3,7 @@ import cli
 import io
 import json
 import system
+import ./estimates { update_estimates }
 import ./network { Conditions, LossPercent, Outage, Percent }
 import ./render { render }
 import ./simulation { Settings, run_suite }
@@ -18,6 +19,7 @@ data Options {
   delay: Millis = 50,  // the longest that a message takes
   outages: List<(Int, Millis, Millis)>,  // cut a runner off from the network for a while
   seed: Int = 1,  // the same seed gives the same run
+  save: cli.File?,  // write the suite with its updated estimates here
 }
   where runners >= 1, "--runners must be at least 1",
     delay >= 1, "--delay must be at least 1",
@@ -31,7 +33,8 @@ Options is cli.Cli {
   loss as "--loss PERCENT",
   duplication as "--duplication PERCENT",
   delay as "--delay MS",
-  outages as "--outage RUNNER FROM_MS UNTIL_MS"
+  outages as "--outage RUNNER FROM_MS UNTIL_MS",
+  save as "--save FILE"
 }
 
 fn Options.settings(self) -> Settings {
@@ -57,7 +60,14 @@ fn main() -> u8 {
   suite = Suite(file) catch e { return complain(exit_bad_input, e.text()) }
 
   history = run_suite(suite, options.settings())
-  output = render(suite, history)
+  updated = update_estimates(file, history.record)
+  output = render(suite, history, updated)
   io.write_stdout(output) catch e { return complain(exit_output_lost, "output was lost: {e}") }
+  if options.save is some(target) {
+    io.save(target.path(), json.pretty(json.encode(updated)) + "\n") catch e {
+      return complain(exit_output_lost, "the estimates weren't saved: {e}")
+    }
+  }
+
   if history.rows.any(row => row.outcome == :fail) { exit_tests_failed } else { 0 }
 }

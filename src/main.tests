@@ -1,5 +1,5 @@
 // These tests run the real main on a simulated machine.
-import server/scenarios { CommandResult, run_command }
+import server/scenarios { CommandResult, check_all_or_nothing, read_file, run_command }
 
 fn with_suite(suite: Str, scene: fn()) {
   scenarios.run(main, autostart: false, files: [("suite.json", suite)], scene)
@@ -21,7 +21,7 @@ const small_suite = `
   }
   `
 
-test "a run prints the report and the timelines, and exits with 1 for a failure" with scenarios {
+test "a run prints all of its sections, and exits with 1 for a failure" with scenarios {
   stdout = """
     REPORT
     pass  read   passed on runner 1 in 1.000s
@@ -40,6 +40,13 @@ test "a run prints the report and the timelines, and exits with 1 for a failure"
     runner 2 was dealt 1 test, estimated at 2.000s
     0.000s  failed lint in 1.500s
 
+    ESTIMATES
+                   old  measured     new
+    setup db    1.000s    1.000s  1.000s
+    test read   1.000s    1.000s  1.000s
+    test write  1.000s    1.000s  1.000s
+    test lint   2.000s    1.500s  1.750s
+
     SUMMARY
     tests             2 passed, 1 failed, 0 ran more than once
     messages          51 sent, 0 lost, 0 duplicated
@@ -52,6 +59,30 @@ test "a run prints the report and the timelines, and exits with 1 for a failure"
   with_suite(small_suite, () => {
     expect run_command("suite.json -n 2 --loss 0 --duplication 0 --delay 1")
       == CommandResult { exit_code: 1, stdout }
+  })
+}
+
+test "a saved suite differs only in its estimates, and can be run again" with scenarios {
+  with_suite(small_suite, () => {
+    expect run_command("suite.json --save next.json").exit_code == 1
+    expect run_command("next.json --save next.json").exit_code == 1
+    var expected = json.decode_strict<SuiteFile>(small_suite)
+    expected.tests[2].estimate_ms = 1_625
+    expect json.decode_strict<SuiteFile>(read_file("next.json") else "") == expected
+  })
+}
+
+test "a save that fails is reported, after the report" with scenarios {
+  with_suite(small_suite, () => {
+    result = run_command("suite.json --save missing/next.json")
+    expect result.exit_code == 3 and result.stdout.contains("FAIL  lint")
+    expect result.stderr.contains("the estimates weren't saved")
+  })
+}
+
+test "whatever fails, saving over the suite leaves the old one or the new one" with scenarios {
+  with_suite(`{"tests": [{"name": "a", "estimate_ms": 1, "actual_ms": 2}]}`, () => {
+    check_all_or_nothing("suite.json --save suite.json", reads: ["suite.json"])
   })
 }
 

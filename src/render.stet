@@ -1,18 +1,20 @@
 // Turns a finished run into text. People count runners from 1.
 import unicode
 import ./cost { work_ms }
+import ./estimates { measured_ms }
 import ./protocol { Note }
-import ./report { Row }
+import ./report { Row, Run }
 import ./simulation { Entry, History, Timeline }
-import ./suite { Job, Outcome, Suite }
+import ./suite { Job, Outcome, Suite, SuiteFile }
 import ./worker { Offer }
 
 const chart_width = 60
 
-pub fn render(suite: Suite, history: History) -> Text {
+pub fn render(suite: Suite, history: History, updated: SuiteFile) -> Text {
   sections = [
     report_section(suite, history),
     timelines_section(suite, history),
+    estimates_section(suite, history, updated),
     summary(suite, history),
   ]
   sections.join("\n")
@@ -97,6 +99,27 @@ fn test_names(suite: Suite, offer: Offer) -> Text {
 }
 
 fn test_count(jobs: [Job]) -> Text { jobs.sum(job => job.tests.size).with_noun("test", "tests") }
+
+fn estimates_section(suite: Suite, history: History, updated: SuiteFile) -> Text {
+  var rows: List<List<Text>> = [["", "old", "measured", "new"]]
+  for id, setup in suite.setups {
+    runs = history.record.setups[id]
+    rows.push(
+      estimate_row("setup {setup.name}", setup.estimate_ms, runs, updated.setups[id].estimate_ms)
+    )
+  }
+
+  for id, own in suite.tests {
+    runs = history.record.tests[id]
+    rows.push(estimate_row("test {own.name}", own.estimate_ms, runs, updated.tests[id].estimate_ms))
+  }
+
+  "ESTIMATES\n" + unicode.format_table(rows, [:left, :right, :right, :right])
+}
+
+fn estimate_row(label: Str, old_ms: Int, runs: [Run], new_ms: Int) -> List<Text> {
+  [label, seconds(old_ms), measured_ms(runs).map(seconds) else "not run", seconds(new_ms)]
+}
 
 fn summary(suite: Suite, history: History) -> Text {
   failed = history.rows.count(row => row.outcome == :fail)

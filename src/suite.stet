@@ -2,7 +2,9 @@
 import json { Json }
 
 // A year is the limit, so that the sum of any suite's durations fits in an Int.
-pub type Millis = Int where 0 <= it <= 31_536_000_000
+pub const max_millis = 31_536_000_000
+
+pub type Millis = Int where 0 <= it <= max_millis
 
 pub type Outcome = pass | fail
 pub Outcome is Json
@@ -20,7 +22,7 @@ pub data Test {
 
 pub data SuiteFile { setups: List<Setup> = [], tests: List<Test>, sequences: List<List<Text>> = [] }
 
-pub SuiteFile is Json
+pub SuiteFile is Json { is_saved = true }
 
 // The smallest piece of work that is dealt out or moved: a whole sequence, or a test that is in
 // none. Tests and setups are named by their positions in the file.
