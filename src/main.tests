@@ -48,11 +48,13 @@ test "a run prints all of its sections, and exits with 1 for a failure" with sce
     test lint   2.000s    1.500s  1.750s
 
     SUMMARY
-    tests             2 passed, 1 failed, 0 ran more than once
-    messages          51 sent, 0 lost, 0 duplicated
-    estimated finish  3.000s
-    actual finish     3.000s
-    report complete   3.002s
+    tests              2 passed, 1 failed, 0 ran more than once
+    transfers          0
+    messages           51 sent, 0 lost, 0 duplicated
+    estimated finish   3.000s
+    without transfers  3.000s
+    actual finish      3.000s
+    report complete    3.002s
 
     """
 

@@ -2,7 +2,7 @@
 import random
 import ./network { Percent }
 import ./report { Step }
-import ./suite { Millis, Outcome, Suite }
+import ./suite { Job, Millis, Outcome, Suite }
 
 pub type Reality { setup_ms: List<Int>, test_ms: List<Int>, times_run: List<Int> }
 
@@ -26,6 +26,12 @@ pub fn Reality.duration(self, step: Step) -> Int {
     :setup(id) => @setup_ms[id]
     :test(id) => @test_ms[id]
   }
+}
+
+// How long one runner would take over all of these jobs and their setups.
+pub fn Reality.total_duration(self, jobs: [Job]) -> Int {
+  setups = Set.of(jobs.flat_map(job => job.setups)).keys()
+  setups.sum(id => @setup_ms[id]) + jobs.sum(job => job.tests.sum(id => @test_ms[id]))
 }
 
 // A test's runs, on whichever runners, take its outcomes in turn, and the last one repeats.

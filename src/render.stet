@@ -125,6 +125,10 @@ fn summary(suite: Suite, history: History) -> Text {
   failed = history.rows.count(row => row.outcome == :fail)
   repeated = history.rows.count(row => row.runs.size > 1)
   estimates = history.timelines.map(timeline => work_ms(suite.setups, Set(), timeline.dealt))
+  moved = history.timelines.sum(timeline => {
+    timeline.entries.count(entry => entry.activity is :decided(:accepted(_, _, _)))
+  })
+
   traffic = history.traffic
   "SUMMARY\n" + unicode.format_table(
     [
@@ -132,8 +136,10 @@ fn summary(suite: Suite, history: History) -> Text {
         "tests",
         "{history.rows.size - failed} passed, {failed} failed, {repeated} ran more than once",
       ],
+      ["transfers", "{moved}"],
       ["messages", "{traffic.sent} sent, {traffic.lost} lost, {traffic.duplicated} duplicated"],
       ["estimated finish", seconds(estimates.max() else 0)],
+      ["without transfers", seconds(history.finish_without_transfers)],
       ["actual finish", seconds(last_finish(history))],
       ["report complete", seconds(history.ended_at)],
     ],

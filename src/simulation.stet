@@ -27,6 +27,7 @@ pub data History {
   timelines: List<Timeline>,
   traffic: Traffic,
   ended_at: Int,
+  finish_without_transfers: Int,
 }
 
 // Events at the same time happen in the order of their `serial`.
@@ -64,12 +65,15 @@ pub fn run_suite(suite: Suite, settings: Settings) -> History {
   }
 
   rows = world.record.rows() else panic("the runners have settled, but a test has no result")
+  lengths = world.timelines.map(timeline => world.reality.total_duration(timeline.dealt))
+  finish_without_transfers = lengths.max() else 0
   History {
     record: world.record,
     rows,
     timelines: world.timelines,
     traffic: world.network.traffic,
     ended_at: world.now,
+    finish_without_transfers,
   }
 }
 
