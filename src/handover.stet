@@ -75,7 +75,7 @@ pub fn Giver.send_or_take_back(
   } else {
     open.sends += 1
     turn.send(:runner(taker), :offer(serial, open.offer))
-    turn.after_round_trip(:resend_offer(taker, serial))
+    turn.set_resend_timer(open.sends, :resend_offer(taker, serial))
   }
 }
 

@@ -4,6 +4,7 @@ import ./report { Run }
 
 pub type Outbox {
   batch: Int = 0,
+  sends: Int = 0,
   unconfirmed: Frozen<List<Run>>? = none,
   waiting: List<Run> = [],  // These ended after the unconfirmed batch was first sent.
 }
@@ -24,16 +25,18 @@ pub fn Outbox.confirm(edit self, edit turn: Turn, batch: Int) {
 }
 
 // Sends the batch, unless it has been confirmed.
-pub fn Outbox.send(self, edit turn: Turn, batch: Int) {
+pub fn Outbox.send(edit self, edit turn: Turn, batch: Int) {
   if batch == @batch and @unconfirmed is some(runs) {
     turn.send(:collector, :results(batch, runs))
-    turn.after_round_trip(:resend_results(batch))
+    @sends += 1
+    turn.set_resend_timer(@sends, :resend_results(batch))
   }
 }
 
 fn Outbox.send_next_batch(edit self, edit turn: Turn) {
   if @unconfirmed is not none or @waiting.is_empty() { return }
   @batch += 1
+  @sends = 0
   @unconfirmed = Frozen.of(replace(edit @waiting, []))
   @send(edit turn, @batch)
 }

@@ -44,6 +44,11 @@ pub fn Turn.send(edit self, to: Node, take message: Message) { @actions.push(:se
 
 pub fn Turn.note(edit self, take note: Note) { @actions.push(:note(note)) }
 
-pub fn Turn.after_round_trip(edit self, timer: Timer) {
-  @actions.push(:set_timer(@now + @pool.round_trip_ms, timer))
+// Loss isn't a sign of congestion here, so resends slow down only gently: just enough that a long
+// outage doesn't take billions of them.
+const sends_per_slowdown = 10_000
+
+pub fn Turn.set_resend_timer(edit self, sends: Int, timer: Timer) {
+  round_trips = 1 + sends / sends_per_slowdown
+  @actions.push(:set_timer(@now + round_trips * @pool.round_trip_ms, timer))
 }

@@ -238,3 +238,10 @@ test "a year's wait takes few messages" {
   history = check_rules(SuiteFile { tests: [slow("a", 1, year)] }, Settings { runner_count: 2 })
   expect history.traffic.sent < 300
 }
+
+test "results outlast a long outage, and their resends slow down" {
+  outages: List<Outage> = [Outage { runner: 0, from: 0, until: 3_600_000 }]
+  settings = Settings { runner_count: 1, conditions: Conditions { outages } }
+  history = check_rules(SuiteFile { tests: [test_of("a", 1)] }, settings)
+  expect history.traffic.sent < 200_000 and history.ended_at < 3_600_100
+}
