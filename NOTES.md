@@ -12,3 +12,15 @@
 4. Work moves only if the estimated finish gets earlier, counting the setups that the taker has to run.
 5. A test starts only after its setups have run on that runner, and no runner runs a setup twice.
 6. Whatever the network loses, repeats or delays, the run ends, and the same seed gives the same run.
+
+## Other rules
+- A setup never fails or expires, and a runner can hold any number of them. All of a sequence's setups run before its first test.
+- A sequence carries on after a failure. A test can be in only one sequence, once, and an empty sequence is ignored.
+- A step that overruns its estimate is expected to need as long again as it has overrun. A step that has started is never moved or stopped.
+- Any improvement is enough to move work, even a millisecond. A real finish can still get worse, since estimates can be wrong.
+- Work that's taken back stays with the giver even if the taker's yes turns up later.
+- Runners share one clock. Every runner has the suite and the initial division from the start, so those don't cross the network.
+- A step takes the same time on every runner. Its new estimate is halfway from the old one to the mean of its runs, failed ones included, and is at most a year. A setup that nothing needed keeps its estimate.
+- Durations are whole milliseconds, from 0 to a year, so that their sums can't overflow. Loss is at most 99%, or no report could arrive.
+- Names can't be blank or repeated, though a test and a setup may share one. An unknown field in the suite is refused.
+- `--save` may name the suite itself, which is then replaced whole or not at all.
