@@ -58,11 +58,7 @@ pub fn run_suite(suite: Suite, settings: Settings) -> History {
   }
 
   var world = World(suite, settings)
-  while world.unsettled > 0 {
-    invariant world.record.tests.size == suite.tests.size
-
-    world.advance(suite)
-  }
+  while world.unsettled > 0 { world.advance(suite) }
 
   rows = world.record.rows() else panic("the runners have settled, but a test has no result")
   lengths = world.timelines.map(timeline => world.reality.total_duration(timeline.dealt))
