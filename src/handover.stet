@@ -6,7 +6,7 @@
 import ./cost { Load }
 import ./protocol { Turn }
 import ./suite { Suite }
-import ./worker { Offer, Worker }
+import ./worker { Offer, Worker, helps }
 
 // Even a giver with nothing else to do sends an offer this often before it gives up on an answer.
 const min_sends = 5
@@ -128,6 +128,10 @@ pub fn Taker.consider(
   claim match (old @answers).get((giver, serial)) {
     some(earlier) => result == earlier and worker.queue == old worker.queue
     none => worker.queue == if result { offer.jobs + old worker.queue } else { old worker.queue }
+  }
+
+  claim if not (old @answers).has((giver, serial)) {
+    result == helps(suite, old turn.now, old worker, offer.value)
   }
 
   if @answers.get((giver, serial)) is some(earlier) { return earlier }

@@ -31,6 +31,10 @@ pub fn Worker.start_job(edit self, now: Int) -> Bool {
       and @steps == setup_steps(job, old @warm) + job.tests.map(id => Step.test(id))
   }
 
+  claim if result and (old @queue).last() is some(job) {
+    every id: Size { @warm.has(id) == ((old @warm).has(id) or job.setups.has(id)) }
+  }
+
   if not @is_idle() { return false }
   job = @queue.pop() else return false
   @steps = setup_steps(job, @warm) + job.tests.map(id => Step.test(id))
@@ -52,7 +56,7 @@ fn setup_steps(job: Job, warm: Set<Size>) -> List<Step> {
 
 pub fn Worker.end_step(edit self, now: Int) {
   require not @is_idle()
-  claim @steps == old @steps and @steps_done == old @steps_done + 1 and @queue == old @queue
+  claim identical(self, Worker { ..old self, steps_done: old @steps_done + 1, step_start: now })
 
   @steps_done += 1
   @step_start = now
@@ -148,13 +152,19 @@ pub fn Worker.give(edit self, suite: Suite, now: Int, taker: Load) -> Offer? {
   offer
 }
 
+// With the offered jobs moved, and the taker's setups paid for, both runners are estimated to
+// finish before the giver would have.
+pub spec fn helps(suite: Suite, now: Int, taker: Worker, offer: Offer) -> Bool {
+  finish = taker.free_at(suite, now) + price(suite.setups, taker.warm, offer.jobs + taker.queue)
+  finish < offer.finish_if_kept and offer.finish_if_given < offer.finish_if_kept
+}
+
 // Queues the offered jobs if that's still worthwhile. The giver went by old news of this runner,
 // and the offer may have been slow to arrive, so the last word is the taker's.
 pub fn Worker.take_over(edit self, suite: Suite, now: Int, offer: Offer) -> Bool {
   claim identical(self, Worker { ..old self, queue: @queue })
   claim @queue == if result { offer.jobs + old @queue } else { old @queue }
-  spec finish = old @free_at(suite, now) + price(suite.setups, old @warm, offer.jobs + old @queue)
-  claim result == (finish < offer.finish_if_kept and offer.finish_if_given < offer.finish_if_kept)
+  claim result == helps(suite, now, old self, offer)
 
   // Nobody waits longer for the pair of runners because work has moved.
   claim if result {
