@@ -129,3 +129,76 @@ test "a misspelled field is refused" with scenarios {
       == refusal("line 1: sequence isn't allowed here. Did you mean sequences?")
   })
 }
+
+// Runner 1 is idle from 1.000s, and is offered "c" at 1.004s. Runner 2 then expects to finish at
+// 86.000s, and learns better only as "a" ends or overruns.
+fn late_offer_suite(a_ms: Int = 5_000, c_fields: Str = `"setups": ["db"]`) -> Text {
+  """
+    \{"setups": [\{"name": "db", "estimate_ms": 20000}],
+     "tests": [
+      \{"name": "a", "estimate_ms": 60000, "actual_ms": {a_ms}, "setups": ["db"]},
+      \{"name": "b", "estimate_ms": 5000, "setups": ["db"]},
+      \{"name": "c", "estimate_ms": 1000, {c_fields}},
+      \{"name": "d", "estimate_ms": 86000, "actual_ms": 1000}],
+     "sequences": [["a", "b"]]}
+    """
+}
+
+fn run_pair(options: Str) -> CommandResult {
+  run_command("suite.json -n 2 --loss 0 --duplication 0 --delay 1 {options}")
+}
+
+// Returns what follows `label` on each line of output that has it.
+fn after(result: CommandResult, label: Str) -> List<Text> {
+  result.stdout.lines().filter_map(line => line.cut_text(label).1.map(rest => "{rest.trim()}"))
+}
+
+test "a late offer moves nothing once the giver expects to finish sooner" with scenarios {
+  with_suite(late_offer_suite(), () => {
+    result = run_pair("--outage 1 1005 29000")
+    expect after(result, "took over") == [] and after(result, "transfers")[0] == "0"
+    expect after(result, "set up db").size == 1
+    expect after(result, "pass  c") == ["passed on runner 2 in 1.000s"]
+    expect after(result, "actual finish") == ["31.000s"]
+  })
+}
+
+test "an offer moves work, on time or late, while the giver's estimate stands" with scenarios {
+  with_suite(late_offer_suite(), () => {
+    (outage, at) = each(("", "1.005s"), ("--outage 1 1005 5000", "5.001s"))
+    result = run_pair(outage)
+    expect after(result, "{at}  took over")
+      == ["1 test from runner 2: estimated finish 86.000s -> 85.000s"]
+    expect after(result, "pass  c") == ["passed on runner 1 in 1.000s"]
+    expect after(result, "actual finish") == ["30.000s"]
+  })
+}
+
+test "a late move that still helps shows the figures that it was judged by" with scenarios {
+  with_suite(late_offer_suite(c_fields: `"setups": []`), () => {
+    result = run_pair("--outage 1 1005 27000")
+    expect after(result, "took over")
+      == ["1 test from runner 2: estimated finish 31.000s -> 30.000s"]
+    expect after(result, "pass  c") == ["passed on runner 1 in 1.000s"]
+    expect after(result, "actual finish") == ["30.000s"]
+  })
+}
+
+test "a late offer moves work if the giver has fallen behind meanwhile" with scenarios {
+  with_suite(late_offer_suite(a_ms: 200_000), () => {
+    result = run_pair("--outage 1 1005 100000")
+    expect after(result, "transfers")[0] == "1"
+    expect after(result, "pass  c") == ["passed on runner 1 in 1.000s"]
+    expect after(result, "actual finish") == ["225.000s"]
+  })
+}
+
+test "a failure on the taker stands when a giver that's cut off passes the test" with scenarios {
+  with_suite(late_offer_suite(c_fields: `"setups": ["db"], "outcomes": ["fail", "pass"]`), () => {
+    result = run_pair("--outage 2 1005 40000")
+    expect after(result, "took back") == ["1 test: no answer from runner 1"]
+    expect after(result, "FAIL  c")
+      == ["failed on runner 1 in 1.000s, passed on runner 2 in 1.000s"]
+    expect after(result, "pass  c") == [] and result.exit_code == 1
+  })
+}
