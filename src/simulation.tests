@@ -3,6 +3,7 @@
 import ./network { Outage }
 import ./samples { random_file, setup_of, test_of }
 import ./suite { Millis, SuiteFile, Test }
+import ./worker { Offer }
 
 fn random_settings(seed: Int) -> Settings {
   var rng = random.stream(seed, 9), outages = List<Outage>()
@@ -76,33 +77,37 @@ fn check_order(file: SuiteFile, seen: [Seen]) {
 // A slow model of one runner's estimate, rebuilt from its timeline.
 data Model { unstarted: List<Size>, set_up: List<Text> = [], latest: Seen? = none }
 
-fn Model.finish(self, file: SuiteFile, now: Int) -> Int {
-  var finish = now
-  if @latest is some(run) {
-    due = run.start + match run.step {
-      :setup(id) => file.setups[id].estimate_ms
-      :test(id) => file.tests[id].estimate_ms
-    }
-
-    finish += if now <= due { due - now } else { now - due }
-  }
-
-  for id in @unstarted { finish += file.tests[id].estimate_ms }
+fn Model.unstarted_ms(self, file: SuiteFile) -> Int {
+  var total = 0
+  for id in @unstarted { total += file.tests[id].estimate_ms }
   for setup in file.setups {
     is_needed = @unstarted.any(id => file.tests[id].setups.has(setup.name))
-    if is_needed and not @set_up.has(setup.name) { finish += setup.estimate_ms }
+    if is_needed and not @set_up.has(setup.name) { total += setup.estimate_ms }
   }
 
-  finish
+  total
 }
 
-// Returns the estimates that the runner could hold. If its latest step ends this very millisecond,
+// Returns when the runner could expect its latest step to end. If that ends this very millisecond,
 // the timeline doesn't say whether it knew that yet.
+fn Model.step_ends(self, file: SuiteFile, now: Int) -> List<Int> {
+  run = @latest else return [now]
+  due = run.start + match run.step {
+    :setup(id) => file.setups[id].estimate_ms
+    :test(id) => file.tests[id].estimate_ms
+  }
+
+  running = if now <= due { due } else { now + (now - due) }
+  if now < run.end { [running] } else if now > run.end { [now] } else { [running, now] }
+}
+
+// Returns the estimates that the runner could hold.
 fn Model.finishes(self, file: SuiteFile, now: Int) -> List<Int> {
-  running = @finish(file, now)
-  ended = Model { ..self, latest: none }.finish(file, now)
-  end = @latest?.end else 0
-  if now < end { [running] } else if now > end { [ended] } else { [running, ended] }
+  @step_ends(file, now).map(end => end + @unstarted_ms(file))
+}
+
+fn Model.holding(self, jobs: [Job]) -> Model {
+  Model { ..self, unstarted: @unstarted + tests_in(jobs) }
 }
 
 fn Model.remove(edit self, id: Size) {
@@ -111,9 +116,14 @@ fn Model.remove(edit self, id: Size) {
 
 fn tests_in(jobs: [Job]) -> List<Size> { jobs.flat_map(job => job.tests) }
 
-fn check_moves(file: SuiteFile, timeline: Timeline) {
-  var model = Model { unstarted: tests_in(timeline.dealt) }
+// How a runner stood between two entries of its timeline.
+data Span { from: Int, until: Int, model: Model }
+
+fn check_moves(file: SuiteFile, timeline: Timeline, ended_at: Int) -> List<Span> {
+  var model = Model { unstarted: tests_in(timeline.dealt) }, spans = List<Span>(), from = 0
   for entry in timeline.entries {
+    spans.push(Span { from, until: entry.at, model })
+    from = entry.at
     match entry.activity {
       :ran(step, end, outcome) => {
         model.latest = Seen { runner: 0, step, start: entry.at, end, outcome }
@@ -133,11 +143,38 @@ fn check_moves(file: SuiteFile, timeline: Timeline) {
         expect finish < offer.finish_if_kept and offer.finish_if_given < offer.finish_if_kept
       }
       :decided(:took_back(_, offer, _)) => model.unstarted.extend(tests_in(offer.jobs))
-      :decided(:declined(_, _)) => {}
+      :decided(:declined(_, offer)) => {
+        finishes = model.holding(offer.jobs).finishes(file, entry.at)
+        expect finishes.any(finish => max(finish, offer.finish_if_given) >= offer.finish_if_kept)
+      }
     }
   }
 
   expect model.unstarted.is_empty()
+  spans + [Span { from, until: ended_at, model }]
+}
+
+// Whether both of the offer's figures were this runner's estimates at one moment in a period.
+fn Span.bears_out(self, file: SuiteFile, offer: Offer, from: Int, until: Int) -> Bool {
+  if until < @from or @until < from { return false }
+  step_end = offer.finish_if_given - @model.unstarted_ms(file)
+  if offer.finish_if_kept != step_end + @model.holding(offer.jobs).unstarted_ms(file) {
+    return false
+  }
+
+  for now in max(from, @from)..=min(until, @until) {
+    if @model.step_ends(file, now).has(step_end) { return true }
+  }
+
+  false
+}
+
+// A taker says yes or no by estimates that the giver held at most `max_age` before.
+fn check_news(file: SuiteFile, timeline: Timeline, spans: [List<Span>], max_age: Int) {
+  for entry in timeline.entries {
+    :decided(:accepted(giver, offer, _) | :declined(giver, offer)) = entry.activity else continue
+    expect spans[giver].any(span => span.bears_out(file, offer.value, entry.at - max_age, entry.at))
+  }
 }
 
 // A test runs again only if it was in an offer that went unanswered.
@@ -155,7 +192,9 @@ fn check_rules(file: SuiteFile, settings: Settings) -> ignorable History {
   history = run_suite(Suite(file), settings)
   check_report(file, history)
   for runner in 0..settings.runner_count { check_order(file, seen_on(history, runner)) }
-  for timeline in history.timelines { check_moves(file, timeline) }
+  spans = history.timelines.map(timeline => check_moves(file, timeline, history.ended_at))
+  max_age = settings.conditions.max_delay_ms
+  for timeline in history.timelines { check_news(file, timeline, spans, max_age) }
   check_repeats(history)
   history
 }
