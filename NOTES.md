@@ -9,15 +9,18 @@
 1. Every test of mine is in the final report exactly once, with a result from a real run.
 2. If any run of a test failed, the report says that it failed, however many passes arrive before or after.
 3. A sequence runs on one runner, in my order, with nothing else in between.
-4. Work moves only if the estimated finish gets earlier, counting the setups that the taker has to run.
+4. Work moves only if the estimated finish gets earlier, counting the setups that the taker has to run, by estimates that are at most `--delay` old. A tie doesn't move work.
 5. A test starts only after its setups have run on that runner, and no runner runs a setup twice.
 6. Whatever the network loses, repeats or delays, the run ends, and the same seed gives the same run.
+7. However late or often an offer arrives, its taker queues the work at most once, and no test is lost.
 
 ## Other rules
 - A setup never fails or expires, and a runner can hold any number of them. All of a sequence's setups run before its first test.
 - A sequence carries on after a failure. A test can be in only one sequence, once, and an empty sequence is ignored.
 - A step that overruns its estimate is expected to need as long again as it has overrun. A step that has started is never moved or stopped.
 - Any improvement is enough to move work, even a millisecond. A real finish can still get worse, since estimates can be wrong.
+- An offer's tests are fixed when it's made, and only its estimates change. The first copy to arrive settles the answer.
+- A runner's estimates leave out the work that it has on offer to others, which may already have been taken.
 - Work that's taken back stays with the giver even if the taker's yes turns up later.
 - Runners share one clock. Every runner has the suite and the initial division from the start, so those don't cross the network.
 - A step takes the same time on every runner. Its new estimate is halfway from the old one to the mean of its runs, failed ones included, and is at most a year. A setup that nothing needed keeps its estimate.

@@ -43,8 +43,10 @@ Only `tests`, and each `name` and `estimate_ms`, are required. Two fields script
 1. An idle runner **polls** its peers, and says which setups it has.
 2. A peer with unstarted work that's worth moving **quotes** its estimated finish.
 3. The idle runner **requests** work from the one that would finish last.
-4. That one sets a share aside, and repeats an **offer** until it's answered.
+4. That one sets a share aside, and repeats an **offer** until it's answered. Each copy has the giver's estimated finishes, with the work and without it, as they stand when that copy is sent.
 5. The taker checks that the move still helps, and **answers**. Declined work goes back to the giver, and so does unanswered work once the giver is idle, which is how a test can run twice.
+
+So a move is judged by estimates that are at most `--delay` old, and its "took over" line shows those figures. A taker can't know what the giver learned while the offer was on its way, so it may still take work that the giver has just found it could finish sooner.
 
 Runners repeat their results until the collector confirms them. Start reading at src/runner.stet for a runner's rules, and src/simulation.stet for the world around them.
 
@@ -55,12 +57,14 @@ A *job* is a whole sequence, or a test that's in none. These are proved:
 - A recorded run is never forgotten, and a row is a failure exactly when one of its recorded runs failed.
 - The initial division deals every job once, and making an offer neither loses nor changes a job.
 - A runner starts a job only when the last has ended. The job's steps are the setups that the runner lacks, and then all of its tests in order.
+- Each copy of an offer has the jobs that were set aside, and the giver's estimated finishes with and without them when that copy is written.
 - An offer is accepted exactly when both runners' estimated finishes, with the setups that each still has to run, are earlier than the giver's was with the work. The estimate for the job in progress, which is part of those, is only tested.
 - A taker says yes only when it has queued the jobs, and gives a repeated offer the same answer. A giver that hears no puts them back in its queue.
 - A new estimate's formula lands halfway between the old one and the measurement.
 
 These are only tested, mostly by random suites on random networks, whose timelines are checked against a slow model:
 - That the parts add up: every run ends, no job is lost between runners, and every result reaches the collector.
+- That the estimates in an offer are at most `--delay` old when it's judged.
 - Reading the suite, grouping its sequences into jobs, measuring durations, and printing.
 - That the division and the shares are good ones. Both are heuristics.
 

@@ -4,14 +4,15 @@
 // when the taker says that it has queued them. So a lost message can make a job run twice, but
 // can't make it vanish.
 import ./cost { Load }
-import ./protocol { Turn }
-import ./suite { Suite }
-import ./worker { Offer, Worker, helps }
+import ./protocol { Message, Turn }
+import ./suite { Job, Suite }
+import ./worker { Offer, Worker, helps, is_current }
 
 // Even a giver with nothing else to do sends an offer this often before it gives up on an answer.
 const min_sends = 5
 
-data OpenOffer { serial: Int, offer: Frozen<Offer>, sends: Int = 0 }
+// This holds no estimates, since they would be out of date by the time that it was sent again.
+data OpenOffer { serial: Int, jobs: List<Job>, sends: Int = 0 }
 
 // The giver's side. It has at most one open offer for each taker, so a repeated request is
 // harmless.
@@ -47,7 +48,7 @@ pub fn Giver.make_offer(
   if @open.has(taker) { return }
   offer = Frozen.of(worker.give(suite, turn.now, idle_load(turn, warm)) else return)
   @offers_made += 1
-  @open[taker] = OpenOffer { serial: @offers_made, offer }
+  @open[taker] = OpenOffer { serial: @offers_made, jobs: offer.jobs }
   turn.note(:offered(taker, offer))
   @send_or_take_back(edit turn, edit worker, taker, @offers_made)
 }
@@ -69,14 +70,26 @@ pub fn Giver.send_or_take_back(
   if open.serial != serial { return }
 
   if worker.is_idle() and open.sends >= min_sends {
-    worker.take_back(open.offer.value)
-    turn.note(:took_back(taker, open.offer, :unanswered))
+    worker.take_back(open.jobs)
+    turn.note(:took_back(taker, open.jobs, :unanswered))
     @open.swap_remove(taker)
   } else {
     open.sends += 1
-    turn.send(:runner(taker), :offer(serial, open.offer))
+    turn.actions.push(:send_offer(taker))
     turn.set_resend_timer(open.sends, :resend_offer(taker, serial))
   }
+}
+
+// Writes out the open offer to `taker`, with our estimates as they stand.
+pub fn Giver.write_offer(self, suite: Suite, now: Int, worker: Worker, taker: Size) -> Message {
+  claim result is :offer(serial, offer)
+    and @open.get(taker) is some(open)
+    and serial == open.serial
+    and offer.jobs == open.jobs
+    and is_current(suite, now, worker, offer.value)
+
+  open = @open.get(taker) else panic("only an open offer is sent")
+  :offer(open.serial, Frozen.of(worker.offer_of(suite, now, open.jobs)))
 }
 
 pub fn Giver.hear_answer(
@@ -90,8 +103,7 @@ pub fn Giver.hear_answer(
   // An answer closes only the offer that it names, and declined jobs go back in the queue.
   claim if (old @open).get(taker) is some(open) and open.serial == serial {
     not @open.has(taker)
-      and worker.queue
-        == if is_accepted { old worker.queue } else { open.offer.jobs + old worker.queue }
+      and worker.queue == if is_accepted { old worker.queue } else { open.jobs + old worker.queue }
   } else {
     identical(self, old self) and identical(worker, old worker)
   }
@@ -100,8 +112,8 @@ pub fn Giver.hear_answer(
   if open.serial != serial { return }
 
   if not is_accepted {
-    worker.take_back(open.offer.value)
-    turn.note(:took_back(taker, open.offer, :declined))
+    worker.take_back(open.jobs)
+    turn.note(:took_back(taker, open.jobs, :declined))
   }
 
   @open.swap_remove(taker)

@@ -2,7 +2,7 @@
 // and answer with actions.
 import ./network { Node }
 import ./report { Run, Step }
-import ./suite { Outcome }
+import ./suite { Job, Outcome }
 import ./worker { Offer }
 
 // Any of these may be lost, repeated or overtaken. Large parts are frozen, so a resend is cheap.
@@ -22,14 +22,19 @@ pub type Timer =
 
 pub type Event = boot | step_ended(Outcome) | received(from: Node, Message) | timer(Timer)
 
-pub type Action = begin(Step) | send(to: Node, Message) | set_timer(at: Int, Timer) | note(Note)
+pub type Action =
+  | begin(Step)
+  | send(to: Node, Message)
+  | send_offer(taker: Size)  // send what Runner.write_offer returns, as this turn ends
+  | set_timer(at: Int, Timer)
+  | note(Note)
 
 // A decision that goes in the runner's timeline.
 pub type Note =
   | offered(taker: Size, Frozen<Offer>)
   | accepted(giver: Size, Frozen<Offer>, finish: Int)
   | declined(giver: Size, Frozen<Offer>)
-  | took_back(taker: Size, Frozen<Offer>, Refusal)
+  | took_back(taker: Size, List<Job>, Refusal)
 
 pub type Refusal = declined | unanswered
 

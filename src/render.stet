@@ -87,10 +87,10 @@ fn describe_note(suite: Suite, note: Note) -> Text {
       "took over {test_count(offer.jobs)} from runner {giver + 1}: estimated finish {before} -> {after}"
     }
     :declined(giver, offer) => "declined {test_count(offer.jobs)} from runner {giver + 1}"
-    :took_back(taker, offer, :declined) =>
-      "took back {test_count(offer.jobs)}: runner {taker + 1} declined"
-    :took_back(taker, offer, :unanswered) =>
-      "took back {test_count(offer.jobs)}: no answer from runner {taker + 1}"
+    :took_back(taker, jobs, :declined) =>
+      "took back {test_count(jobs)}: runner {taker + 1} declined"
+    :took_back(taker, jobs, :unanswered) =>
+      "took back {test_count(jobs)}: no answer from runner {taker + 1}"
   }
 }
 

@@ -30,6 +30,10 @@ pub fn Runner.is_settled(self) -> Bool {
     and not @giver.has_open_offers()
 }
 
+pub fn Runner.write_offer(self, suite: Suite, now: Int, taker: Size) -> Message {
+  @giver.write_offer(suite, now, @worker, taker)
+}
+
 pub fn Runner.handle(edit self, edit turn: Turn, suite: Suite, event: Event) {
   match event {
     :boot => {}

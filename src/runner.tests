@@ -8,7 +8,10 @@ fn Runner.react(edit self, now: Int, event: Event) -> ignorable List<Action> {
   var turn = Turn { now, pool }
   suite = Suite(SuiteFile { tests: [test_of("a", 100), test_of("b", 50)] })
   @handle(edit turn, suite, event)
-  turn.actions
+  turn.actions.map(action => match action {
+    :send_offer(taker) => Action.send(:runner(taker), @write_offer(suite, now, taker))
+    else => action
+  })
 }
 
 // Returns the start time of each run that's sent to the collector.

@@ -121,6 +121,7 @@ fn World.give_turn(edit self, suite: Suite, id: Size, event: Event) {
     match action {
       :begin(step) => @begin(suite, id, step)
       :send(to, message) => @send(:runner(id), to, message)
+      :send_offer(taker) => @send_offer(suite, id, taker)
       :set_timer(at, timer) => @schedule(at, :runner(id), :timer(timer))
       :note(note) => @timelines[id].entries.push(Entry { at: @now, activity: :decided(note) })
     }
@@ -136,6 +137,15 @@ fn World.begin(edit self, suite: Suite, id: Size, step: Step) {
 
 fn World.send(edit self, from: Node, to: Node, message: Message) {
   for arrival in @network.carry(from, to, @now) { @schedule(arrival, to, :received(from, message)) }
+}
+
+// Only a copy that will arrive is written out. Its estimates take a pass over the giver's queue,
+// and a long outage can lose millions of copies.
+fn World.send_offer(edit self, suite: Suite, giver: Size, taker: Size) {
+  for arrival in @network.carry(:runner(giver), :runner(taker), @now) {
+    message = @runners[giver].write_offer(suite, @now, taker)
+    @schedule(arrival, :runner(taker), :received(:runner(giver), message))
+  }
 }
 
 fn World.schedule(edit self, at: Int, node: Node, take event: Event) {

@@ -142,7 +142,7 @@ fn check_moves(file: SuiteFile, timeline: Timeline, ended_at: Int) -> List<Span>
         expect model.finishes(file, entry.at).has(finish)
         expect finish < offer.finish_if_kept and offer.finish_if_given < offer.finish_if_kept
       }
-      :decided(:took_back(_, offer, _)) => model.unstarted.extend(tests_in(offer.jobs))
+      :decided(:took_back(_, jobs, _)) => model.unstarted.extend(tests_in(jobs))
       :decided(:declined(_, offer)) => {
         finishes = model.holding(offer.jobs).finishes(file, entry.at)
         expect finishes.any(finish => max(finish, offer.finish_if_given) >= offer.finish_if_kept)
@@ -180,7 +180,7 @@ fn check_news(file: SuiteFile, timeline: Timeline, spans: [List<Span>], max_age:
 // A test runs again only if it was in an offer that went unanswered.
 fn check_repeats(history: History) {
   doubtful = notes_in(history).flat_map(note => {
-    if note is :took_back(_, offer, :unanswered) { tests_in(offer.jobs) } else { List<Size>() }
+    if note is :took_back(_, jobs, :unanswered) { tests_in(jobs) } else { List<Size>() }
   })
 
   for row in history.rows {
@@ -283,4 +283,14 @@ test "results outlast a long outage, and their resends slow down" {
   settings = Settings { runner_count: 1, conditions: Conditions { outages } }
   history = check_rules(SuiteFile { tests: [test_of("a", 1)] }, settings)
   expect history.traffic.sent < 200_000 and history.ended_at < 3_600_100
+}
+
+// This would run out of time if each of the lost offers took a pass over the giver's queue.
+test "an offer from a long queue outlasts a long outage" {
+  quick = List.filled_by(20_000, id => test_of("t{id}", 1_000))
+  suite = Suite(SuiteFile { tests: [slow("early", 20_000_000, 1_000)] + quick })
+  outages: List<Outage> = [Outage { runner: 0, from: 1_005, until: 3_600_000 }]
+  history = run_suite(suite, Settings { runner_count: 2, conditions: Conditions { outages } })
+  expect history.traffic.lost > 100_000 and history.rows.all(row => row.runs.size == 1)
+  expect history.timelines[0].entries[1].activity is :decided(:accepted(1, _, _))
 }

@@ -152,6 +152,24 @@ pub fn Worker.give(edit self, suite: Suite, now: Int, taker: Load) -> Offer? {
   offer
 }
 
+// The offer's figures are the giver's estimated finishes at `now`, with its jobs and without them.
+pub spec fn is_current(suite: Suite, now: Int, giver: Worker, offer: Offer) -> Bool {
+  free_at = giver.free_at(suite, now)
+  offer.finish_if_kept == free_at + price(suite.setups, giver.warm, offer.jobs + giver.queue)
+    and offer.finish_if_given == free_at + price(suite.setups, giver.warm, giver.queue)
+}
+
+// Estimates afresh for jobs that `give` took out of the queue.
+pub fn Worker.offer_of(self, suite: Suite, now: Int, jobs: List<Job>) -> Offer {
+  claim result.jobs == jobs and is_current(suite, now, self, result)
+
+  Offer {
+    jobs,
+    finish_if_kept: @free_at(suite, now) + work_ms(suite.setups, @warm, jobs + @queue),
+    finish_if_given: @finish(suite, now),
+  }
+}
+
 // With the offered jobs moved, and the taker's setups paid for, both runners are estimated to
 // finish before the giver would have.
 pub spec fn helps(suite: Suite, now: Int, taker: Worker, offer: Offer) -> Bool {
@@ -180,8 +198,8 @@ pub fn Worker.take_over(edit self, suite: Suite, now: Int, offer: Offer) -> Bool
 }
 
 // Puts back the jobs of an offer that this runner made.
-pub fn Worker.take_back(edit self, offer: Offer) {
-  claim identical(self, Worker { ..old self, queue: @queue }) and @queue == offer.jobs + old @queue
+pub fn Worker.take_back(edit self, jobs: List<Job>) {
+  claim identical(self, Worker { ..old self, queue: @queue }) and @queue == jobs + old @queue
 
-  @queue = offer.jobs + @queue
+  @queue = jobs + @queue
 }

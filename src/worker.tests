@@ -69,7 +69,7 @@ test "an offer that arrives too late is declined" {
   expect (offer.finish_if_kept, offer.finish_if_given) == (40, 30)
   expect not taker.take_over(suite, 30, offer)
   expect taker.take_over(suite, 29, offer)
-  giver.take_back(offer)
+  giver.take_back(offer.jobs)
   expect giver.queue == before.queue
 }
 
