@@ -30,6 +30,9 @@ pub fn Network.new(conditions: Conditions, take rng: random.Rng) -> Network {
 // Returns the time at which each copy of a message arrives. Every copy has its own delay, so
 // messages overtake each other.
 pub fn Network.carry(edit self, from: Node, to: Node, now: Int) -> List<Int> {
+  // Nothing arrives more than the delay after it's sent, which bounds the age of its estimates.
+  claim every arrival in result { now < arrival <= now + @conditions.max_delay_ms }
+
   var arrivals = List<Int>()
   if not @is_cut_off(from, now) and @rng.below(100) >= @conditions.loss {
     copies = if @rng.below(100) < @conditions.duplication { 2 } else { 1 }

@@ -95,3 +95,27 @@ test "an unanswered offer is repeated while the giver is busy, and then taken ba
   expect not giver.is_settled()
   expect giver.react(100, :timer(:resend_offer(1, 1))).has(:begin(:test(1)))
 }
+
+fn Runner.resend(edit self, now: Int) -> Message {
+  [offer] = sent_to(1, @react(now, :timer(:resend_offer(1, 1)))) else panic("no offer")
+  offer
+}
+
+test "a resent offer that only ties is declined, and one that gains a millisecond is accepted" {
+  // The giver's test was due at 100, so at 105 it expects to finish at 160 with the offered one.
+  var giver = giver_with_offer().0, taker = Runner(1, [])
+  (arrival, is_accepted) = each((109, true), (110, false))
+  actions = taker.react(arrival, :received(:runner(0), giver.resend(105)))
+  expect sent_to(0, actions)[0] == :answer(1, is_accepted)
+}
+
+test "the first answer stands, though a later copy of the offer has better figures" {
+  (before, first) = giver_with_offer()
+  var giver = copy before, taker = Runner(1, [])
+  (arrival, is_accepted) = each((5, true), (100, false))
+  taker.react(arrival, :received(:runner(0), first))
+  if is_accepted { taker.react(55, :step_ended(:pass)) }
+  expect taker.react(300, :received(:runner(0), giver.resend(299)))
+    == [:send(:runner(0), :answer(1, is_accepted))]
+  expect taker.worker.queue.is_empty()
+}

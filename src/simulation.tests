@@ -294,3 +294,10 @@ test "an offer from a long queue outlasts a long outage" {
   expect history.traffic.lost > 100_000 and history.rows.all(row => row.runs.size == 1)
   expect history.timelines[0].entries[1].activity is :decided(:accepted(1, _, _))
 }
+
+test "the rules hold for 300 tests when loss alone makes offers late" {
+  var rng = random.new(1)
+  tests = List.filled_by(300, id => slow("t{id}", rng.below(10_000), rng.below(10_000)))
+  conditions = Conditions { loss: 60, max_delay_ms: 500 }
+  check_rules(SuiteFile { tests }, Settings { runner_count: 6, conditions, seed: each(1..=10) })
+}

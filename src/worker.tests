@@ -92,3 +92,15 @@ test "something is offered whenever any share would help" (seed: Int) {
 
   expect (worker.plan_offer(suite, now, taker) is not none) == helps
 }
+
+test "an offer stops helping once its giver has to run the setup anyway" {
+  (suite, before) = busy_with([test_of("a", 30), test_of("b", 0, ["db"])], setup_ms: 20)
+  var giver = copy before, taker = Worker([])
+  first = giver.give(suite, 0, Load {}) else panic("b's setup is worth moving")
+  expect giver.offer_of(suite, 0, first.jobs) == first
+
+  giver.take_back([job_of(2, 10, [0])])
+  later = giver.offer_of(suite, 1, first.jobs)
+  expect (later.finish_if_kept, later.finish_if_given) == (60, 60)
+  expect not taker.take_over(suite, 2, later)
+}
