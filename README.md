@@ -57,7 +57,7 @@ A *job* is a whole sequence, or a test that's in none. These are proved:
 - A recorded run is never forgotten, and a row is a failure exactly when one of its recorded runs failed.
 - The initial division deals every job once, and making an offer neither loses nor changes a job.
 - A runner starts a job only when the last has ended. The job's steps are the setups that the runner lacks, and then all of its tests in order.
-- Each copy of an offer has the jobs that were set aside, and the giver's estimated finishes with and without them when that copy is written. The network never picks an arrival more than `--delay` after the sending.
+- Each copy of an offer has the giver's estimated finishes, with its jobs and without them, as they stand when that copy is written. The network never picks an arrival more than `--delay` after the sending.
 - An offer is accepted exactly when both runners' estimated finishes, with the setups that each still has to run, are earlier than the giver's was with the work. The estimate for the job in progress, which is part of those, is only tested.
 - A taker says yes only when it has queued the jobs, and gives a repeated offer the same answer. A giver that hears no puts them back in its queue.
 - A new estimate's formula lands halfway between the old one and the measurement.
