@@ -28,6 +28,7 @@ pub fn Worker.start_job(edit self, now: Int) -> Bool {
   claim if result and (old @queue).last() is some(job) {
     @queue + [job] == old @queue
       and @steps_done == 0
+      and @step_start == now
       and @steps == setup_steps(job, old @warm) + job.tests.map(id => Step.test(id))
   }
 
@@ -66,13 +67,37 @@ pub fn Worker.end_step(edit self, now: Int) {
 // again as it has overrun, or else the jobs behind a hung test would never seem worth moving.
 pub fn Worker.free_at(self, suite: Suite, now: Int) -> Int {
   claim if @is_idle() { result == now }
+  claim if @current_step() is some(running) {
+    result
+      == now
+        + time_left(stated_ms(suite, running), now - @step_start)
+        + @steps[@steps_done + 1..].sum(later => stated_ms(suite, later))
+  }
+
+  // However late a step is, the job is never expected to have ended already.
+  claim result >= now
 
   step = @current_step() else return now
   due = @step_start + estimate_ms(suite, step)
   now + (due - now).abs() + @steps[@steps_done + 1..].sum(later => estimate_ms(suite, later))
 }
 
+spec fn time_left(estimate: Int, elapsed: Int) -> Int {
+  if elapsed <= estimate { estimate - elapsed } else { elapsed - estimate }
+}
+
+// The estimate that the suite gives for a step.
+spec fn stated_ms(suite: Suite, step: Step) -> Int {
+  match step {
+    :setup(id) if id < suite.setups.size => suite.setups[id].estimate_ms
+    :test(id) if id < suite.tests.size => suite.tests[id].estimate_ms
+    else => 0
+  }
+}
+
 fn estimate_ms(suite: Suite, step: Step) -> Int {
+  claim result == stated_ms(suite, step)
+
   match step {
     :setup(id) => suite.setups[id].estimate_ms
     :test(id) => suite.tests[id].estimate_ms

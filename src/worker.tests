@@ -1,6 +1,6 @@
 import random
 import ./samples { job_of, random_suite, setup_of, test_of }
-import ./suite { Millis, SuiteFile, Test }
+import ./suite { Millis, SuiteFile, Test, max_millis }
 
 test "jobs run in order, each after the setups that are still cold" {
   sequence = Job { tests: [5, 3, 4], setups: [0, 1], estimate_ms: 3 }
@@ -28,6 +28,12 @@ fn offered(suite: Suite, worker: Worker, now: Int, warm: List<Size> = []) -> Lis
   taker = Load { finish: now, warm: Set.of(warm) }
   (offer, _) = worker.plan_offer(suite, now, taker) else return []
   offer.jobs.flat_map(job => job.tests).sorted()
+}
+
+test "a job's estimate is what's left of its step, or the overrun, and then its later steps" {
+  (suite, worker) = busy_with([test_of("a", 30, ["db"]), test_of("queued", 500)], setup_ms: 20)
+  (now, free_at) = each((0, 50), (19, 50), (20, 50), (21, 52), (max_millis, 2 * max_millis + 10))
+  expect worker.free_at(suite, now) == free_at
 }
 
 test "an idle taker is offered the later half" {
