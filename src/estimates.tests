@@ -1,4 +1,4 @@
-import ./samples { setup_of, test_of }
+import ./samples { random_file, setup_of, test_of }
 import ./suite { Suite }
 
 fn lasting(ms: Int) -> Run {
@@ -19,4 +19,16 @@ test "setups are updated too, unless they never ran" {
   record.add(Run { ..lasting(50), step: :setup(1) })
   expect update_estimates(file, record)
     == SuiteFile { setups: [setup_of("db", 10), setup_of("web", 30)], tests: [test_of("a", 20)] }
+}
+
+test "each test learns from its own runs, failed ones too, and nothing else changes" (seed: Int) {
+  file = random_file(seed)
+  var record = Record(Suite(file)), expected = copy file
+  for id, own in file.tests {
+    record.add(Run { ..lasting(own.estimate_ms), step: :test(id) })
+    record.add(Run { ..lasting(own.estimate_ms + 4 * id), step: :test(id), outcome: :fail })
+    expected.tests[id].estimate_ms += id
+  }
+
+  expect update_estimates(file, record) == expected
 }

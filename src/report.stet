@@ -8,6 +8,13 @@ pub data Run { runner: Size, serial: Int, step: Step, start: Int, end: Int, outc
 
 // The runs that have been reported for each test and each setup.
 pub type Record { pub readonly tests: List<List<Run>>, pub readonly setups: List<List<Run>> }
+  // Every run is filed under its own step.
+  claim every id, runs in @tests {
+    every run in runs { run.step == :test(id) }
+  }
+  claim every id, runs in @setups {
+    every run in runs { run.step == :setup(id) }
+  }
   // No test is added or dropped, and no run is forgotten, so a failure is never erased.
   claim every method {
     @tests.size == old @tests.size and every id, runs in old @tests {
@@ -17,7 +24,9 @@ pub type Record { pub readonly tests: List<List<Run>>, pub readonly setups: List
 
 pub fn Record.new(suite: Suite) -> Record {
   claim result.tests.size == suite.tests.size
+  claim result.setups.size == suite.setups.size
   claim every runs in result.tests { runs.is_empty() }
+  claim every runs in result.setups { runs.is_empty() }
 
   Record {
     tests: List.filled(suite.tests.size, List<Run>()),
@@ -26,9 +35,13 @@ pub fn Record.new(suite: Suite) -> Record {
 }
 
 pub fn Record.add(edit self, run: Run) {
-  // The run is filed once, under its own test, and the other tests are left alone.
+  // The run is filed once, under its own step, and the other steps are left alone.
   claim every id, runs in old @tests {
     @tests[id] == if run.step == :test(id) and not runs.has(run) { runs + [run] } else { runs }
+  }
+
+  claim @setups.size == old @setups.size and every id, runs in old @setups {
+    @setups[id] == if run.step == :setup(id) and not runs.has(run) { runs + [run] } else { runs }
   }
 
   match run.step {
