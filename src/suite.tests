@@ -47,3 +47,14 @@ test "a duration is from nothing to a year" {
     ..,
   }
 }
+
+test "a setup that a test names twice is run once, and may share the test's name" {
+  suite = parse(`
+    {
+      "setups": [{"name": "unused", "estimate_ms": 9}, {"name": "db", "estimate_ms": 5}],
+      "tests": [{"name": "db", "estimate_ms": 0, "setups": ["db", "db"]}]
+    }
+    `)
+
+  expect suite.jobs == [Job { tests: [0], setups: [1], estimate_ms: 0 }]
+}
