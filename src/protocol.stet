@@ -45,6 +45,18 @@ pub data Pool { runner_count: Int, round_trip_ms: Int }
 // The handling of one event.
 pub data Turn { now: Int, pool: Pool, actions: List<Action> = [] }
 
+// This is the turn `before`, with at most some more actions.
+pub spec fn Turn.follows(self, before: Turn) -> Bool {
+  @now == before.now
+    and @pool == before.pool
+    and @actions.size >= before.actions.size
+    and identical(@actions[..before.actions.size], before.actions[..])
+}
+
+pub spec fn Turn.since(self, before: Turn) -> [Action] {
+  @actions[min(before.actions.size, @actions.size)..]
+}
+
 pub fn Turn.send(edit self, to: Node, take message: Message) { @actions.push(:send(to, message)) }
 
 pub fn Turn.note(edit self, take note: Note) { @actions.push(:note(note)) }

@@ -24,6 +24,12 @@ pub fn Runner.new(id: Size, jobs: [Job]) -> Runner {
 
 // Whether nothing would be lost if this runner were shut down now.
 pub fn Runner.is_settled(self) -> Bool {
+  claim result
+    == (@worker.current_step() is none
+      and @worker.queue.size == 0
+      and @outbox.held().size == 0
+      and not @giver.has_open_offers())
+
   @worker.is_idle()
     and @worker.queue.is_empty()
     and @outbox.is_empty()
@@ -35,6 +41,23 @@ pub fn Runner.write_offer(self, suite: Suite, now: Int, taker: Size) -> Message 
 }
 
 pub fn Runner.handle(edit self, edit turn: Turn, suite: Suite, event: Event) {
+  // A run is kept from when it ends until the collector confirms the batch that it was sent in.
+  claim match event {
+    :step_ended(outcome) => @keeps_run(old self, turn.now, outcome)
+    :received(:collector, :recorded(batch)) if batch == old @outbox.batch =>
+      (old @outbox).on_the_way() + @outbox.held() == (old @outbox).held()
+    else => @outbox.held() == (old @outbox).held()
+  }
+
+  // An unconfirmed batch is sent again whenever its timer fires.
+  claim if event is :timer(:resend_results(batch)) and batch == old @outbox.batch {
+    @outbox.on_the_way().size == 0 or any action in turn.since(old turn) {
+      action is :send(:collector, :results(sent, runs))
+        and sent == batch
+        and runs.value == @outbox.on_the_way()
+    }
+  }
+
   match event {
     :boot => {}
     :step_ended(outcome) => @end_step(edit turn, outcome)
@@ -66,7 +89,17 @@ fn Runner.negotiate(edit self, edit turn: Turn, suite: Suite, peer: Size, messag
   }
 }
 
+// The outbox has gained just the step that `before` was running, under a serial of its own.
+spec fn Runner.keeps_run(self, before: Runner, now: Int, outcome: Outcome) -> Bool {
+  step = before.worker.current_step() else return false
+  start = before.worker.step_start
+  run = Run { runner: before.id, serial: before.runs_ended, step, start, end: now, outcome }
+  @outbox.held() == before.outbox.held() + [run] and @runs_ended == before.runs_ended + 1
+}
+
 fn Runner.end_step(edit self, edit turn: Turn, outcome: Outcome) {
+  claim @keeps_run(old self, turn.now, outcome)
+
   step = @worker.current_step() else panic("only a step that began can end")
   start = @worker.step_start
   run = Run { runner: @id, serial: @runs_ended, step, start, end: turn.now, outcome }
