@@ -6,21 +6,44 @@
 import ./cost { Load }
 import ./protocol { Message, Turn }
 import ./suite { Job, Suite }
-import ./worker { Offer, Worker, helps, is_current }
+import ./worker { Offer, Worker, helps, is_current, is_split }
 
 // Even a giver with nothing else to do sends an offer this often before it gives up on an answer.
 const min_sends = 5
 
 // This holds no estimates, since they would be out of date by the time that it was sent again.
-data OpenOffer { serial: Int, jobs: List<Job>, sends: Int = 0 }
+pub data OpenOffer { serial: Int, jobs: List<Job>, sends: Int = 0 }
 
 // The giver's side. It has at most one open offer for each taker, so a repeated request is
 // harmless.
-pub type Giver { open: Map<Size, OpenOffer> = Map(), offers_made: Int = 0 }
+pub type Giver {
+  pub readonly open: Map<Size, OpenOffer> = Map(),
+  pub readonly offers_made: Int = 0,
+}
+  // No serial is used twice, so an answer to an earlier offer can't be taken for a later one's.
+  claim every _, offer in @open { offer.serial <= @offers_made }
+  claim every method { @offers_made >= old @offers_made }
+
+// The offers to all other takers are as they were.
+spec fn Giver.changes_only(self, before: Giver, taker: Size) -> Bool {
+  every other: Size { other == taker or @open.get(other) == before.open.get(other) }
+}
+
+// The turn has gone on to send the open offer to `taker`, and to set a timer for sending it again.
+spec fn was_sent(before: Turn, turn: Turn, taker: Size, serial: Int) -> Bool {
+  turn.follows(before)
+    and turn.since(before).last_items(2) is [:send_offer(to), :set_timer(_, timer)]
+    and to == taker
+    and timer == :resend_offer(taker, serial)
+}
 
 pub fn Giver.new() -> Giver { Giver {} }
 
-pub fn Giver.has_open_offers(self) -> Bool { not @open.is_empty() }
+pub fn Giver.has_open_offers(self) -> Bool {
+  claim result == (@open.size > 0)
+
+  not @open.is_empty()
+}
 
 // Tells an idle runner our estimated finish, if we have anything worth offering it.
 pub fn Giver.quote(
@@ -45,6 +68,24 @@ pub fn Giver.make_offer(
   taker: Size,
   warm: Set<Size>,
 ) {
+  claim @changes_only(old self, taker)
+  claim identical(worker, (old worker).with_queue(worker.queue))
+
+  // An offer is made just if the taker has none open, and some share is worth moving.
+  claim (@offers_made > old @offers_made)
+    == (not (old @open).has(taker)
+      and (old worker).plan_offer(suite, turn.now, idle_load(turn, warm)) is not none)
+
+  // Whatever leaves the queue is in the new offer, which is sent at once.
+  claim if @offers_made > old @offers_made {
+    @open.get(taker) is some(open)
+      and open.serial == @offers_made
+      and is_split(old worker.queue, open.jobs, worker.queue)
+      and was_sent(old turn, turn, taker, open.serial)
+  } else {
+    identical(self, old self) and identical(worker, old worker) and identical(turn, old turn)
+  }
+
   if @open.has(taker) { return }
   offer = Frozen.of(worker.give(suite, turn.now, idle_load(turn, warm)) else return)
   @offers_made += 1
@@ -66,6 +107,22 @@ pub fn Giver.send_or_take_back(
   taker: Size,
   serial: Int,
 ) {
+  claim @changes_only(old self, taker) and @offers_made == old @offers_made
+  claim identical(worker, (old worker).with_queue(worker.queue))
+
+  // The offer is either put back whole, by a giver that's idle, or stays open and is sent again.
+  claim if (old @open).get(taker) is some(open) and open.serial == serial {
+    if (old worker).is_idle() and open.sends >= min_sends {
+      not @open.has(taker) and worker.queue == open.jobs + old worker.queue
+    } else {
+      @open.get(taker) == OpenOffer { ..open, sends: open.sends + 1 }
+        and worker.queue == old worker.queue
+        and was_sent(old turn, turn, taker, serial)
+    }
+  } else {
+    identical(self, old self) and identical(worker, old worker) and identical(turn, old turn)
+  }
+
   edit open = @open.get(taker) else return
   if open.serial != serial { return }
 
@@ -100,6 +157,9 @@ pub fn Giver.hear_answer(
   serial: Int,
   is_accepted: Bool,
 ) {
+  claim @changes_only(old self, taker) and @offers_made == old @offers_made
+  claim identical(worker, (old worker).with_queue(worker.queue))
+
   // An answer closes only the offer that it names, and declined jobs go back in the queue.
   claim if (old @open).get(taker) is some(open) and open.serial == serial {
     not @open.has(taker)
@@ -121,7 +181,11 @@ pub fn Giver.hear_answer(
 
 // The taker's side. It remembers its answer to each giver's offers, since to accept an offer that
 // it had declined, or the same one twice, would run the jobs twice.
-pub type Taker { answers: Map<(Size, Int), Bool> = Map() }
+pub type Taker { pub readonly answers: Map<(Size, Int), Bool> = Map() }
+  // An answer is never changed or forgotten.
+  claim every method {
+    every offer, answer in old @answers { @answers.get(offer) == answer }
+  }
 
 pub fn Taker.new() -> Taker { Taker {} }
 
@@ -135,6 +199,11 @@ pub fn Taker.consider(
   serial: Int,
   offer: Frozen<Offer>,
 ) -> Bool {
+  claim identical(worker, (old worker).with_queue(worker.queue))
+  claim every other: (Size, Int) {
+    other == (giver, serial) or @answers.get(other) == (old @answers).get(other)
+  }
+
   // An offer is accepted only by queuing its jobs, and a second copy gets the same answer.
   claim @answers.get((giver, serial)) == result
   claim match (old @answers).get((giver, serial)) {

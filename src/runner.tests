@@ -119,3 +119,24 @@ test "the first answer stands, though a later copy of the offer has better figur
     == [:send(:runner(0), :answer(1, is_accepted))]
   expect taker.worker.queue.is_empty()
 }
+
+test "an answer closes only its own taker's offer" {
+  var giver = Runner(0, [job_of(0, 100), job_of(1, 50), job_of(2, 50), job_of(3, 50)])
+  giver.react(0, :boot)
+  for taker in [Size(1), 2] { giver.react(0, :received(:runner(taker), :request(Set()))) }
+  [first, second] = giver.giver.open.values() else panic("each taker is offered something")
+
+  // Runner 2 can't answer for runner 1.
+  giver.react(1, :received(:runner(2), :answer(first.serial, each(true, false))))
+  expect giver.giver.open.values() == [first, second]
+  giver.react(2, :received(:runner(1), :answer(first.serial, each(true, false))))
+  expect giver.giver.open.values() == [second]
+}
+
+test "two givers' offers with the same serial each get their own answer" {
+  (_, offer) = giver_with_offer()
+  var taker = Runner(1, [])
+  expect sent_to(0, taker.react(5, :received(:runner(0), offer))) == [:answer(1, true)]
+  expect sent_to(2, taker.react(80, :received(:runner(2), offer))) == [:answer(1, false)]
+  expect sent_to(0, taker.react(81, :received(:runner(0), offer))) == [:answer(1, true)]
+}

@@ -19,6 +19,8 @@ pub fn Worker.current_step(self) -> Step? { @steps.get(@steps_done) }
 
 pub fn Worker.is_idle(self) -> Bool { @steps_done >= @steps.size }
 
+pub spec fn Worker.with_queue(self, queue: List<Job>) -> Worker { Worker { ..self, queue } }
+
 // Starts the next job, unless there's none or another is still in progress.
 pub fn Worker.start_job(edit self, now: Int) -> Bool {
   claim result == ((old self).is_idle() and not (old @queue).is_empty())
@@ -143,7 +145,7 @@ pub fn Worker.plan_offer(self, suite: Suite, now: Int, taker: Load) -> (Offer, L
 }
 
 // Each of the whole's jobs is in one part or the other, and they have no others.
-spec fn is_split(whole: [Job], given: [Job], kept: [Job]) -> Bool {
+pub spec fn is_split(whole: [Job], given: [Job], kept: [Job]) -> Bool {
   every job: Job {
     whole.count(own => own == job) == given.count(own => own == job) + kept.count(own => own == job)
   }
