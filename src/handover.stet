@@ -54,6 +54,8 @@ pub fn Giver.quote(
   taker: Size,
   warm: Set<Size>,
 ) {
+  claim turn.only_talks(old turn)
+
   if @open.has(taker) { return }
   if worker.plan_offer(suite, turn.now, idle_load(turn, warm)) is some((offer, _)) {
     turn.send(:runner(taker), :quote(offer.finish_if_kept))
@@ -69,7 +71,7 @@ pub fn Giver.make_offer(
   warm: Set<Size>,
 ) {
   claim @changes_only(old self, taker)
-  claim identical(worker, (old worker).with_queue(worker.queue))
+  claim identical(worker, (old worker).with_queue(worker.queue)) and turn.only_talks(old turn)
 
   // An offer is made just if the taker has none open, and some share is worth moving.
   claim (@offers_made > old @offers_made)
@@ -108,7 +110,7 @@ pub fn Giver.send_or_take_back(
   serial: Int,
 ) {
   claim @changes_only(old self, taker) and @offers_made == old @offers_made
-  claim identical(worker, (old worker).with_queue(worker.queue))
+  claim identical(worker, (old worker).with_queue(worker.queue)) and turn.only_talks(old turn)
 
   // The offer is either put back whole, by a giver that's idle, or stays open and is sent again.
   claim if (old @open).get(taker) is some(open) and open.serial == serial {
@@ -158,7 +160,7 @@ pub fn Giver.hear_answer(
   is_accepted: Bool,
 ) {
   claim @changes_only(old self, taker) and @offers_made == old @offers_made
-  claim identical(worker, (old worker).with_queue(worker.queue))
+  claim identical(worker, (old worker).with_queue(worker.queue)) and turn.only_talks(old turn)
 
   // An answer closes only the offer that it names, and declined jobs go back in the queue.
   claim if (old @open).get(taker) is some(open) and open.serial == serial {
@@ -199,7 +201,7 @@ pub fn Taker.consider(
   serial: Int,
   offer: Frozen<Offer>,
 ) -> Bool {
-  claim identical(worker, (old worker).with_queue(worker.queue))
+  claim identical(worker, (old worker).with_queue(worker.queue)) and turn.only_talks(old turn)
   claim every other: (Size, Int) {
     other == (giver, serial) or @answers.get(other) == (old @answers).get(other)
   }

@@ -57,6 +57,18 @@ pub spec fn Turn.since(self, before: Turn) -> [Action] {
   @actions[min(before.actions.size, @actions.size)..]
 }
 
+// The actions that a job or a result can depend on. A stray poll, quote, request, timer or note
+// loses nothing.
+pub spec fn is_binding(action: Action) -> Bool {
+  action is :begin(_) | :send(_, :results(_, _) | :recorded(_) | :offer(_, _) | :answer(_, _))
+}
+
+// The turn has gone on from `before`, with no binding action.
+pub spec fn Turn.only_talks(self, before: Turn) -> Bool {
+  @follows(before)
+    and every at in before.actions.size..@actions.size { not is_binding(@actions[at]) }
+}
+
 pub fn Turn.send(edit self, to: Node, take message: Message) { @actions.push(:send(to, message)) }
 
 pub fn Turn.note(edit self, take note: Note) { @actions.push(:note(note)) }

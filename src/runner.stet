@@ -2,11 +2,11 @@
 // messages that reach it.
 import ./handover { Giver, Taker }
 import ./outbox { Outbox }
-import ./protocol { Event, Message, Turn }
+import ./protocol { Action, Event, Message, Turn, is_binding }
 import ./report { Run }
 import ./search { Search }
 import ./suite { Job, Outcome, Suite }
-import ./worker { Worker }
+import ./worker { Offer, Worker, helps }
 
 pub type Runner {
   id: Size,
@@ -41,6 +41,8 @@ pub fn Runner.write_offer(self, suite: Suite, now: Int, taker: Size) -> Message 
 }
 
 pub fn Runner.handle(edit self, edit turn: Turn, suite: Suite, event: Event) {
+  proved require turn.actions.size == 0
+
   // A run is kept from when it ends until the collector confirms the batch that it was sent in.
   claim match event {
     :step_ended(outcome) => @keeps_run(old self, turn.now, outcome)
@@ -51,12 +53,21 @@ pub fn Runner.handle(edit self, edit turn: Turn, suite: Suite, event: Event) {
 
   // An unconfirmed batch is sent again whenever its timer fires.
   claim if event is :timer(:resend_results(batch)) and batch == old @outbox.batch {
-    @outbox.on_the_way().size == 0 or any action in turn.since(old turn) {
+    @outbox.on_the_way().size == 0 or any action in turn.actions {
       action is :send(:collector, :results(sent, runs))
         and sent == batch
         and runs.value == @outbox.on_the_way()
     }
   }
+
+  // Every offer is answered, and the answer is the one that this runner acted on.
+  claim if event is :received(:runner(giver), :offer(serial, offer)) {
+    @has_answered(old self, suite, turn, giver, serial, offer.value)
+  } else {
+    identical(@taker, old @taker)
+  }
+
+  claim every action in turn.actions { @stands_by(action) }
 
   match event {
     :boot => {}
@@ -74,7 +85,46 @@ pub fn Runner.handle(edit self, edit turn: Turn, suite: Suite, event: Event) {
   if @worker.is_idle() { @search.start(edit turn, @worker.warm) } else { @search.stop() }
 }
 
+// The answer is the one that was given before, or else says whether the move helps.
+spec fn Runner.has_answered(
+  self,
+  before: Runner,
+  suite: Suite,
+  turn: Turn,
+  giver: Size,
+  serial: Int,
+  offer: Offer,
+) -> Bool {
+  earlier = before.taker.answers.get((giver, serial))
+  is_accepted = earlier else helps(suite, turn.now, before.worker, offer)
+  @taker.answers.get((giver, serial)) == is_accepted and any action in turn.actions {
+    action is :send(to, :answer(named, answer))
+      and to == :runner(giver)
+      and named == serial
+      and answer == is_accepted
+  }
+}
+
+// The action is true to this runner's state.
+pub spec fn Runner.stands_by(self, action: Action) -> Bool {
+  match action {
+    :begin(step) => @worker.current_step() == step
+    :send(:collector, :results(batch, runs)) =>
+      batch == @outbox.batch and runs.value == @outbox.on_the_way()
+    :send(:runner(giver), :answer(serial, is_accepted)) =>
+      @taker.answers.get((giver, serial)) == is_accepted
+    else => not is_binding(action)
+  }
+}
+
 fn Runner.negotiate(edit self, edit turn: Turn, suite: Suite, peer: Size, message: Message) {
+  proved require turn.actions.size == 0
+  claim if message is :offer(serial, offer) {
+    @has_answered(old self, suite, turn, peer, serial, offer.value)
+  }
+
+  claim every action in turn.actions { @stands_by(action) and action is not :begin(_) }
+
   match message {
     :poll(warm) => @giver.quote(edit turn, suite, @worker, peer, warm)
     :quote(finish) => @search.hear_quote(peer, finish)

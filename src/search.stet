@@ -27,6 +27,8 @@ pub fn Search.stop(edit self) { @phase = :busy }
 
 // Starts a search, unless one is under way.
 pub fn Search.start(edit self, edit turn: Turn, warm: Set<Size>) {
+  claim turn.only_talks(old turn)
+
   if @phase is not :busy or turn.pool.runner_count == 1 { return }
   @idle_since = turn.now
   @poll(edit turn, warm)
@@ -39,6 +41,8 @@ pub fn Search.hear_quote(edit self, giver: Size, finish: Int) {
 }
 
 pub fn Search.wake(edit self, edit turn: Turn, warm: Set<Size>, serial: Int) {
+  claim turn.only_talks(old turn)
+
   if serial != @timer_serial { return }
   match @phase {
     :busy => {}
@@ -52,8 +56,12 @@ pub fn Search.wake(edit self, edit turn: Turn, warm: Set<Size>, serial: Int) {
 }
 
 fn Search.poll(edit self, edit turn: Turn, warm: Set<Size>) {
+  claim turn.only_talks(old turn)
+
   peer_count = turn.pool.runner_count - 1
   for _ in 0..min(peer_count, peers_per_poll) {
+    invariant turn.only_talks(old turn)
+
     peer = (@id + 1 + @peers_polled % peer_count) % turn.pool.runner_count
     turn.send(:runner(peer), :poll(warm))
     @peers_polled += 1
