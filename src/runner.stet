@@ -5,7 +5,7 @@ import ./outbox { Outbox }
 import ./protocol { Action, Event, Message, Turn, is_binding }
 import ./report { Run }
 import ./search { Search }
-import ./suite { Job, Outcome, Suite }
+import ./suite { Job, Outcome, Suite, has_test }
 import ./worker { Offer, Worker, helps }
 
 pub type Runner {
@@ -69,6 +69,19 @@ pub fn Runner.handle(edit self, edit turn: Turn, suite: Suite, event: Event) {
 
   claim every action in turn.actions { @stands_by(action) }
 
+  // A job's steps are begun one at a time and in order, and nothing cuts in.
+  claim turn.actions.count(action => action is :begin(_))
+    == if not @worker.is_idle() and ((old @worker).is_idle() or event is :step_ended(_)) {
+      1
+    } else {
+      0
+    }
+
+  claim @carries_on(old self, event)
+
+  // No test is dropped.
+  claim @keeps_tests(old self, event) and @keeps_offers(old self, event)
+
   match event {
     :boot => {}
     :step_ended(outcome) => @end_step(edit turn, outcome)
@@ -85,7 +98,8 @@ pub fn Runner.handle(edit self, edit turn: Turn, suite: Suite, event: Event) {
   if @worker.is_idle() { @search.start(edit turn, @worker.warm) } else { @search.stop() }
 }
 
-// The answer is the one that was given before, or else says whether the move helps.
+// The answer is the one that was given before, or else says whether the move helps. A first yes is
+// given only once the worker has the tests.
 spec fn Runner.has_answered(
   self,
   before: Runner,
@@ -97,11 +111,47 @@ spec fn Runner.has_answered(
 ) -> Bool {
   earlier = before.taker.answers.get((giver, serial))
   is_accepted = earlier else helps(suite, turn.now, before.worker, offer)
-  @taker.answers.get((giver, serial)) == is_accepted and any action in turn.actions {
-    action is :send(to, :answer(named, answer))
-      and to == :runner(giver)
-      and named == serial
-      and answer == is_accepted
+  @taker.answers.get((giver, serial)) == is_accepted
+    and (earlier is not none or not is_accepted or @worker.will_run_all(offer.jobs))
+    and any action in turn.actions {
+      action is :send(to, :answer(named, answer))
+        and to == :runner(giver)
+        and named == serial
+        and answer == is_accepted
+    }
+}
+
+// Until its last step has ended, the job in progress is the same, and only that moves it on.
+spec fn Runner.carries_on(self, before: Runner, event: Event) -> Bool {
+  has_ended = event is :step_ended(_)
+  done = before.worker.steps_done + if has_ended { 1 } else { 0 }
+  done >= before.worker.steps.size
+    or (@worker.steps == before.worker.steps
+      and @worker.steps_done == done
+      and (has_ended or @worker.step_start == before.worker.step_start))
+}
+
+// A test stays with the worker until it has run, or has gone into a new offer.
+spec fn Runner.keeps_tests(self, before: Runner, event: Event) -> Bool {
+  every id: Size {
+    if before.worker.will_run(id) and not @worker.will_run(id) {
+      match event {
+        :step_ended(_) => before.worker.current_step() == :test(id)
+        :received(:runner(taker), :request(_)) => @giver.open.get(taker) is some(open)
+          and open.serial > before.giver.offers_made
+          and has_test(open.jobs, id)
+        else => false
+      }
+    }
+  }
+}
+
+// An offer stays open until its own taker says yes to it, or the worker has its tests again.
+spec fn Runner.keeps_offers(self, before: Runner, event: Event) -> Bool {
+  every taker, was in before.giver.open {
+    (@giver.open.get(taker) is some(open) and open.serial == was.serial and open.jobs == was.jobs)
+      or event == :received(:runner(taker), :answer(was.serial, true))
+      or @worker.will_run_all(was.jobs)
   }
 }
 
@@ -124,6 +174,7 @@ fn Runner.negotiate(edit self, edit turn: Turn, suite: Suite, peer: Size, messag
   }
 
   claim every action in turn.actions { @stands_by(action) and action is not :begin(_) }
+  claim @keeps_tests(old self, :received(:runner(peer), message))
 
   match message {
     :poll(warm) => @giver.quote(edit turn, suite, @worker, peer, warm)
@@ -148,7 +199,7 @@ spec fn Runner.keeps_run(self, before: Runner, now: Int, outcome: Outcome) -> Bo
 }
 
 fn Runner.end_step(edit self, edit turn: Turn, outcome: Outcome) {
-  claim @keeps_run(old self, turn.now, outcome)
+  claim @keeps_run(old self, turn.now, outcome) and @keeps_tests(old self, :step_ended(outcome))
 
   step = @worker.current_step() else panic("only a step that began can end")
   start = @worker.step_start

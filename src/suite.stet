@@ -28,6 +28,12 @@ pub SuiteFile is Json { is_saved = true }
 // none. Tests and setups are named by their positions in the file.
 pub data Job { tests: List<Size>, setups: List<Size>, estimate_ms: Int }
 
+pub spec fn has_test(jobs: [Job], id: Int) -> Bool {
+  any job in jobs {
+    any own in job.tests { own == id }
+  }
+}
+
 pub type Suite {
   pub readonly setups: List<Setup>,
   pub readonly tests: List<Test>,

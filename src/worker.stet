@@ -2,7 +2,7 @@
 import ./cost { Load, price, work_ms }
 import ./report { Step }
 import ./share { choose_share }
-import ./suite { Job, Suite }
+import ./suite { Job, Suite, has_test }
 
 // Only the jobs in `queue` can move, so a sequence that has begun stays where it is.
 pub type Worker {
@@ -21,6 +21,18 @@ pub fn Worker.is_idle(self) -> Bool { @steps_done >= @steps.size }
 
 pub spec fn Worker.with_queue(self, queue: List<Job>) -> Worker { Worker { ..self, queue } }
 
+// The test is in the queue, or it's a step of the job in progress that hasn't ended.
+pub spec fn Worker.will_run(self, id: Int) -> Bool {
+  has_test(@queue, id)
+    or any at in @steps_done..@steps.size { @steps[at] is :test(own) and own == id }
+}
+
+pub spec fn Worker.will_run_all(self, jobs: [Job]) -> Bool {
+  every id: Size {
+    if has_test(jobs, id) { @will_run(id) }
+  }
+}
+
 // Starts the next job, unless there's none or another is still in progress.
 pub fn Worker.start_job(edit self, now: Int) -> Bool {
   claim result == ((old self).is_idle() and not (old @queue).is_empty())
@@ -36,6 +48,10 @@ pub fn Worker.start_job(edit self, now: Int) -> Bool {
 
   claim if result and (old @queue).last() is some(job) {
     every id: Size { @warm.has(id) == ((old @warm).has(id) or job.setups.has(id)) }
+  }
+
+  claim every id: Size {
+    if (old self).will_run(id) { @will_run(id) }
   }
 
   if not @is_idle() { return false }
