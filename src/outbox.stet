@@ -18,6 +18,18 @@ pub spec fn Outbox.on_the_way(self) -> [Run] {
 // All the runs that the collector has yet to confirm.
 pub spec fn Outbox.held(self) -> [Run] { @on_the_way() + @waiting }
 
+// The runs that a confirmation of `batch` would let go of.
+pub spec fn Outbox.runs_in(self, batch: Int) -> [Run] {
+  if batch == @batch { @on_the_way() } else { [] }
+}
+
+// A batch's number is never used again, and nothing joins a batch once it has been sent.
+pub spec fn Outbox.follows(self, before: Outbox) -> Bool {
+  @batch > before.batch
+    or (@batch == before.batch
+      and (@on_the_way() == before.on_the_way() or @on_the_way().size == 0))
+}
+
 // The turn has gone on to send the latest batch, and to set a timer for sending it again.
 pub spec fn Outbox.was_sent(self, before: Turn, turn: Turn) -> Bool {
   turn.follows(before)

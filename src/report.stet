@@ -34,7 +34,16 @@ pub fn Record.new(suite: Suite) -> Record {
   }
 }
 
+pub spec fn Record.has(self, run: Run) -> Bool {
+  match run.step {
+    :test(id) => id < @tests.size and @tests[id].has(run)
+    :setup(id) => id < @setups.size and @setups[id].has(run)
+  }
+}
+
 pub fn Record.add(edit self, run: Run) {
+  claim every any_run: Run { @has(any_run) == (any_run == run or (old self).has(any_run)) }
+
   // The run is filed once, under its own step, and the other steps are left alone.
   claim every id, runs in old @tests {
     @tests[id] == if run.step == :test(id) and not runs.has(run) { runs + [run] } else { runs }

@@ -10,9 +10,9 @@ import ./worker { Offer, Worker, helps }
 
 pub type Runner {
   id: Size,
-  worker: Worker,
+  pub readonly worker: Worker,
   search: Search,
-  outbox: Outbox = Outbox(),
+  pub readonly outbox: Outbox = Outbox(),
   giver: Giver = Giver(),
   taker: Taker = Taker(),
   runs_ended: Int = 0,
@@ -50,6 +50,8 @@ pub fn Runner.handle(edit self, edit turn: Turn, suite: Suite, event: Event) {
       (old @outbox).on_the_way() + @outbox.held() == (old @outbox).held()
     else => @outbox.held() == (old @outbox).held()
   }
+
+  claim @outbox.follows(old @outbox)
 
   // An unconfirmed batch is sent again whenever its timer fires.
   claim if event is :timer(:resend_results(batch)) and batch == old @outbox.batch {

@@ -1,10 +1,11 @@
 // Drives the runners, the collector and the network on a simulated clock.
 import random
+import ./accounts { is_truthful }
 import ./division { divide }
 import ./network { Conditions, Network, Node, Percent, Traffic }
 import ./protocol { Event, Message, Note, Pool, Turn }
 import ./reality { Reality }
-import ./report { Record, Row, Step }
+import ./report { Record, Row, Run, Step }
 import ./runner { Runner }
 import ./suite { Job, Outcome, Suite }
 
@@ -31,7 +32,7 @@ pub data History {
 }
 
 // Events at the same time happen in the order of their `serial`.
-data Scheduled { at: Int, serial: Int, node: Node, event: Event }
+pub data Scheduled { at: Int, serial: Int, node: Node, event: Event }
 
 fn is_earlier(a: Scheduled, b: Scheduled) -> Bool { (a.at, a.serial) < (b.at, b.serial) }
 
@@ -47,6 +48,8 @@ type World {
   now: Int = 0,
   unsettled: Int,  // how many runners still have work to do or results to deliver
 }
+  claim @unsettled == @runners.count(runner => not runner.is_settled())
+  claim every next in @agenda.items() { is_truthful(@runners, @record, next.node, next.event) }
 
 pub fn run_suite(suite: Suite, settings: Settings) -> History {
   // The report has one row for each test, which is a failure just if a recorded run of it failed.
@@ -106,18 +109,31 @@ fn World.advance(edit self, suite: Suite) {
 
 // The collector's one rule is to record each batch and confirm it, as often as it arrives.
 fn World.collect(edit self, event: Event) {
+  proved require is_truthful(@runners, @record, :collector, event)
+
   :received(from, :results(batch, runs)) = event else panic("the collector only gets results")
-  for run in runs.value { @record.add(run) }
+  for at, run in runs.value {
+    invariant every kept: Run {
+      @record.has(kept) == (runs.value[..at].has(kept) or (old @record).has(kept))
+    }
+
+    @record.add(run)
+  }
+
   @send(:collector, from, :recorded(batch))
 }
 
 fn World.give_turn(edit self, suite: Suite, id: Size, event: Event) {
+  proved require is_truthful(@runners, @record, :runner(id), event)
+
   var turn = Turn { now: @now, pool: @pool }
   if @runners[id].is_settled() { @unsettled += 1 }
   @runners[id].handle(edit turn, suite, event)
   if @runners[id].is_settled() { @unsettled -= 1 }
 
   for action in turn.actions {
+    invariant id < @runners.size and every other in turn.actions { @runners[id].stands_by(other) }
+
     match action {
       :begin(step) => @begin(suite, id, step)
       :send(to, message) => @send(:runner(id), to, message)
@@ -136,6 +152,8 @@ fn World.begin(edit self, suite: Suite, id: Size, step: Step) {
 }
 
 fn World.send(edit self, from: Node, to: Node, message: Message) {
+  proved require is_truthful(@runners, @record, to, :received(from, message))
+
   for arrival in @network.carry(from, to, @now) { @schedule(arrival, to, :received(from, message)) }
 }
 
@@ -149,6 +167,8 @@ fn World.send_offer(edit self, suite: Suite, giver: Size, taker: Size) {
 }
 
 fn World.schedule(edit self, at: Int, node: Node, take event: Event) {
+  proved require is_truthful(@runners, @record, node, event)
+
   @agenda.push(Scheduled { at, serial: @events_scheduled, node, event }, is_earlier)
   @events_scheduled += 1
 }
