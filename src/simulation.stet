@@ -1,6 +1,6 @@
 // Drives the runners, the collector and the network on a simulated clock.
 import random
-import ./accounts { is_truthful }
+import ./accounts { accounts_for, ends_due, ends_truly, is_truthful }
 import ./division { divide }
 import ./network { Conditions, Network, Node, Percent, Traffic }
 import ./protocol { Event, Message, Note, Pool, Turn }
@@ -50,6 +50,16 @@ type World {
 }
   claim @unsettled == @runners.count(runner => not runner.is_settled())
   claim every next in @agenda.items() { is_truthful(@runners, @record, next.node, next.event) }
+  claim @timelines.size == @runners.size
+  claim every next in @agenda.items() {
+    ends_truly(@runners, @record, @timelines, next.node, next.event)
+  }
+  claim every id: Size { ends_due(@agenda.items(), id) <= 1 }
+  claim every id, runner in @runners {
+    if runner.worker.is_idle() {
+      id < @timelines.size and accounts_for(runner, @record, @timelines[id], none)
+    }
+  }
 
 pub fn run_suite(suite: Suite, settings: Settings) -> History {
   // The report has one row for each test, which is a failure just if a recorded run of it failed.
@@ -58,6 +68,15 @@ pub fn run_suite(suite: Suite, settings: Settings) -> History {
     row.test_id == id
       and not result.record.tests[id].is_empty()
       and (row.outcome == :fail) == any run in result.record.tests[id] { run.outcome == :fail }
+  }
+
+  // A failure that really happened, on any runner, is in the report.
+  claim every timeline in result.timelines {
+    every entry in timeline.entries {
+      if entry.activity is :ran(:test(id), _, :fail) {
+        id < result.rows.size and result.rows[id].outcome == :fail
+      }
+    }
   }
 
   var world = World(suite, settings)
@@ -125,13 +144,21 @@ fn World.collect(edit self, event: Event) {
 
 fn World.give_turn(edit self, suite: Suite, id: Size, event: Event) {
   proved require is_truthful(@runners, @record, :runner(id), event)
+  proved require ends_truly(@runners, @record, @timelines, :runner(id), event)
+  proved require if event is :step_ended(_) { ends_due(@agenda.items(), id) == 0 }
 
   var turn = Turn { now: @now, pool: @pool }
   if @runners[id].is_settled() { @unsettled += 1 }
   @runners[id].handle(edit turn, suite, event)
   if @runners[id].is_settled() { @unsettled -= 1 }
 
-  for action in turn.actions {
+  for done, action in turn.actions {
+    invariant turn.actions[done..].count(next => next is :begin(_)) + ends_due(@agenda.items(), id)
+      <= 1
+    invariant if turn.actions[done..].count(next => next is :begin(_)) > 0 {
+      id < @runners.size and accounts_for(@runners[id], @record, @timelines[id], none)
+    }
+
     invariant id < @runners.size and every other in turn.actions { @runners[id].stands_by(other) }
 
     match action {
@@ -145,22 +172,42 @@ fn World.give_turn(edit self, suite: Suite, id: Size, event: Event) {
 }
 
 fn World.begin(edit self, suite: Suite, id: Size, step: Step) {
+  proved require id < @runners.size and @runners[id].worker.current_step() == step
+  proved require accounts_for(@runners[id], @record, @timelines[id], none)
+  proved require ends_due(@agenda.items(), id) == 0
+
   end = @now + @reality.duration(step)
   outcome = @reality.next_outcome(suite, step)
   @timelines[id].entries.push(Entry { at: @now, activity: :ran(step, end, outcome) })
   @schedule(end, :runner(id), :step_ended(outcome))
 }
 
+// No step's end has been scheduled since `before`.
+spec fn World.ends_as(self, before: World) -> Bool {
+  every id: Size {
+    ends_due(@agenda.items(), id) == ends_due(before.agenda.items(), id)
+  }
+}
+
 fn World.send(edit self, from: Node, to: Node, message: Message) {
   proved require is_truthful(@runners, @record, to, :received(from, message))
+  claim @ends_as(old self)
 
-  for arrival in @network.carry(from, to, @now) { @schedule(arrival, to, :received(from, message)) }
+  for arrival in @network.carry(from, to, @now) {
+    invariant @ends_as(old self)
+
+    @schedule(arrival, to, :received(from, message))
+  }
 }
 
 // Only a copy that will arrive is written out. Its estimates take a pass over the giver's queue,
 // and a long outage can lose millions of copies.
 fn World.send_offer(edit self, suite: Suite, giver: Size, taker: Size) {
+  claim @ends_as(old self)
+
   for arrival in @network.carry(:runner(giver), :runner(taker), @now) {
+    invariant @ends_as(old self)
+
     message = @runners[giver].write_offer(suite, @now, taker)
     @schedule(arrival, :runner(taker), :received(:runner(giver), message))
   }
@@ -168,6 +215,12 @@ fn World.send_offer(edit self, suite: Suite, giver: Size, taker: Size) {
 
 fn World.schedule(edit self, at: Int, node: Node, take event: Event) {
   proved require is_truthful(@runners, @record, node, event)
+  proved require ends_truly(@runners, @record, @timelines, node, event)
+  proved require if node is :runner(id) and event is :step_ended(_) {
+    ends_due(@agenda.items(), id) == 0
+  }
+
+  claim if old event is not :step_ended(_) { @ends_as(old self) }
 
   @agenda.push(Scheduled { at, serial: @events_scheduled, node, event }, is_earlier)
   @events_scheduled += 1
