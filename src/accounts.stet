@@ -66,3 +66,33 @@ pub spec fn ends_truly(
 pub spec fn ends_due(agenda: [Scheduled], id: Int) -> Int {
   agenda.count(next => next.node is :runner(own) and own == id and next.event is :step_ended(_))
 }
+
+// The run's own runner really ran that step, at those times and with that outcome.
+pub spec fn is_real(timelines: [Timeline], run: Run) -> Bool {
+  run.runner < timelines.size and any entry in timelines[run.runner].entries {
+    entry.at == run.start
+      and entry.activity is :ran(step, end, outcome)
+      and step == run.step
+      and end == run.end
+      and outcome == run.outcome
+  }
+}
+
+// An event that happens at `at` brings word only of real runs.
+pub spec fn tells_of_real_runs(
+  runners: [Runner],
+  timelines: [Timeline],
+  at: Int,
+  node: Node,
+  event: Event,
+) -> Bool {
+  match (node, event) {
+    (:collector, :received(_, :results(_, runs))) => every run in runs.value {
+      is_real(timelines, run)
+    }
+    (:runner(id), :step_ended(outcome)) => id < runners.size
+      and runners[id].run_ending(at, outcome) is some(run)
+      and is_real(timelines, run)
+    else => true
+  }
+}

@@ -9,7 +9,7 @@ import ./suite { Job, Outcome, Suite, has_test }
 import ./worker { Offer, Worker, helps }
 
 pub type Runner {
-  id: Size,
+  pub readonly id: Size,
   pub readonly worker: Worker,
   search: Search,
   pub readonly outbox: Outbox = Outbox(),
@@ -69,7 +69,7 @@ pub fn Runner.handle(edit self, edit turn: Turn, suite: Suite, event: Event) {
     identical(@taker, old @taker)
   }
 
-  claim every action in turn.actions { @stands_by(action) }
+  claim every action in turn.actions { @stands_by(turn.now, action) }
 
   // A job's steps are begun one at a time and in order, and nothing cuts in.
   claim turn.actions.count(action => action is :begin(_))
@@ -158,9 +158,9 @@ spec fn Runner.keeps_offers(self, before: Runner, event: Event) -> Bool {
 }
 
 // The action is true to this runner's state.
-pub spec fn Runner.stands_by(self, action: Action) -> Bool {
+pub spec fn Runner.stands_by(self, now: Int, action: Action) -> Bool {
   match action {
-    :begin(step) => @worker.current_step() == step
+    :begin(step) => @worker.current_step() == step and @worker.step_start == now
     :send(:collector, :results(batch, runs)) =>
       batch == @outbox.batch and runs.value == @outbox.on_the_way()
     :send(:runner(giver), :answer(serial, is_accepted)) =>
@@ -175,7 +175,7 @@ fn Runner.negotiate(edit self, edit turn: Turn, suite: Suite, peer: Size, messag
     @has_answered(old self, suite, turn, peer, serial, offer.value)
   }
 
-  claim every action in turn.actions { @stands_by(action) and action is not :begin(_) }
+  claim every action in turn.actions { @stands_by(turn.now, action) and action is not :begin(_) }
   claim @keeps_tests(old self, :received(:runner(peer), message))
 
   match message {
@@ -192,12 +192,17 @@ fn Runner.negotiate(edit self, edit turn: Turn, suite: Suite, peer: Size, messag
   }
 }
 
+// The run that the step in progress makes, if it ends like this.
+pub spec fn Runner.run_ending(self, end: Int, outcome: Outcome) -> Run? {
+  step = try @worker.current_step()
+  Run { runner: @id, serial: @runs_ended, step, start: @worker.step_start, end, outcome }
+}
+
 // The outbox has gained just the step that `before` was running, under a serial of its own.
 spec fn Runner.keeps_run(self, before: Runner, now: Int, outcome: Outcome) -> Bool {
-  step = before.worker.current_step() else return false
-  start = before.worker.step_start
-  run = Run { runner: before.id, serial: before.runs_ended, step, start, end: now, outcome }
-  @outbox.held() == before.outbox.held() + [run] and @runs_ended == before.runs_ended + 1
+  before.run_ending(now, outcome) is some(run)
+    and @outbox.held() == before.outbox.held() + [run]
+    and @runs_ended == before.runs_ended + 1
 }
 
 fn Runner.end_step(edit self, edit turn: Turn, outcome: Outcome) {

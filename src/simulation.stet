@@ -1,6 +1,6 @@
 // Drives the runners, the collector and the network on a simulated clock.
 import random
-import ./accounts { accounts_for, ends_due, ends_truly, is_truthful }
+import ./accounts { accounts_for, ends_due, ends_truly, is_real, is_truthful, tells_of_real_runs }
 import ./division { divide }
 import ./network { Conditions, Network, Node, Percent, Traffic }
 import ./protocol { Event, Message, Note, Pool, Turn }
@@ -60,6 +60,15 @@ type World {
       id < @timelines.size and accounts_for(runner, @record, @timelines[id], none)
     }
   }
+  claim every run: Run {
+    if @record.has(run) { is_real(@timelines, run) }
+  }
+  claim every id, runner in @runners {
+    runner.id == id and every run in runner.outbox.held() { is_real(@timelines, run) }
+  }
+  claim every next in @agenda.items() {
+    tells_of_real_runs(@runners, @timelines, next.at, next.node, next.event)
+  }
 
 pub fn run_suite(suite: Suite, settings: Settings) -> History {
   // The report has one row for each test, which is a failure just if a recorded run of it failed.
@@ -77,6 +86,11 @@ pub fn run_suite(suite: Suite, settings: Settings) -> History {
         id < result.rows.size and result.rows[id].outcome == :fail
       }
     }
+  }
+
+  // No result or duration is made up.
+  claim every run: Run {
+    if result.record.has(run) { is_real(result.timelines, run) }
   }
 
   var world = World(suite, settings)
@@ -129,6 +143,7 @@ fn World.advance(edit self, suite: Suite) {
 // The collector's one rule is to record each batch and confirm it, as often as it arrives.
 fn World.collect(edit self, event: Event) {
   proved require is_truthful(@runners, @record, :collector, event)
+  proved require tells_of_real_runs(@runners, @timelines, @now, :collector, event)
 
   :received(from, :results(batch, runs)) = event else panic("the collector only gets results")
   for at, run in runs.value {
@@ -145,6 +160,7 @@ fn World.collect(edit self, event: Event) {
 fn World.give_turn(edit self, suite: Suite, id: Size, event: Event) {
   proved require is_truthful(@runners, @record, :runner(id), event)
   proved require ends_truly(@runners, @record, @timelines, :runner(id), event)
+  proved require tells_of_real_runs(@runners, @timelines, @now, :runner(id), event)
   proved require if event is :step_ended(_) { ends_due(@agenda.items(), id) == 0 }
 
   var turn = Turn { now: @now, pool: @pool }
@@ -159,7 +175,8 @@ fn World.give_turn(edit self, suite: Suite, id: Size, event: Event) {
       id < @runners.size and accounts_for(@runners[id], @record, @timelines[id], none)
     }
 
-    invariant id < @runners.size and every other in turn.actions { @runners[id].stands_by(other) }
+    invariant id < @runners.size
+      and every other in turn.actions { @runners[id].stands_by(@now, other) }
 
     match action {
       :begin(step) => @begin(suite, id, step)
@@ -173,6 +190,7 @@ fn World.give_turn(edit self, suite: Suite, id: Size, event: Event) {
 
 fn World.begin(edit self, suite: Suite, id: Size, step: Step) {
   proved require id < @runners.size and @runners[id].worker.current_step() == step
+  proved require @runners[id].worker.step_start == @now
   proved require accounts_for(@runners[id], @record, @timelines[id], none)
   proved require ends_due(@agenda.items(), id) == 0
 
@@ -191,6 +209,7 @@ spec fn World.ends_as(self, before: World) -> Bool {
 
 fn World.send(edit self, from: Node, to: Node, message: Message) {
   proved require is_truthful(@runners, @record, to, :received(from, message))
+  proved require tells_of_real_runs(@runners, @timelines, @now, to, :received(from, message))
   claim @ends_as(old self)
 
   for arrival in @network.carry(from, to, @now) {
@@ -216,6 +235,7 @@ fn World.send_offer(edit self, suite: Suite, giver: Size, taker: Size) {
 fn World.schedule(edit self, at: Int, node: Node, take event: Event) {
   proved require is_truthful(@runners, @record, node, event)
   proved require ends_truly(@runners, @record, @timelines, node, event)
+  proved require tells_of_real_runs(@runners, @timelines, at, node, event)
   proved require if node is :runner(id) and event is :step_ended(_) {
     ends_due(@agenda.items(), id) == 0
   }
