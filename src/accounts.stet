@@ -5,10 +5,10 @@ import ./protocol { Event }
 import ./report { Record, Run, Step }
 import ./runner { Runner }
 import ./simulation { Scheduled, Timeline }
-import ./suite { Outcome }
+import ./suite { Outcome, has_test }
 
 // A message that's on its way, however old, never makes a runner let go of a run that the collector
-// hasn't recorded.
+// hasn't recorded, or of a job that its taker hasn't accepted.
 pub spec fn is_truthful(runners: [Runner], record: Record, node: Node, event: Event) -> Bool {
   match (node, event) {
     (:collector, :received(:runner(id), :results(batch, runs))) => id < runners.size
@@ -17,6 +17,15 @@ pub spec fn is_truthful(runners: [Runner], record: Record, node: Node, event: Ev
     (:runner(id), :received(:collector, :recorded(batch))) => id < runners.size
       and batch <= runners[id].outbox.batch
       and every run in runners[id].outbox.runs_in(batch) { record.has(run) }
+    (:runner(taker), :received(:runner(giver), :offer(serial, offer))) => giver < runners.size
+      and serial <= runners[giver].giver.offers_made
+      and if runners[giver].giver.open.get(taker) is some(open) and open.serial == serial {
+        offer.jobs == open.jobs
+      } else {
+        true
+      }
+    (:runner(giver), :received(:runner(taker), :answer(serial, true))) =>
+      has_accepted(runners, taker, giver, serial)
     else => true
   }
 }
@@ -95,4 +104,54 @@ pub spec fn tells_of_real_runs(
       and is_real(timelines, run)
     else => true
   }
+}
+
+spec fn has_accepted(runners: [Runner], taker: Int, giver: Size, serial: Int) -> Bool {
+  0 <= taker < runners.size and runners[taker].taker.answers.get((giver, serial)) == true
+}
+
+// No runner has answered an offer that's still to be made.
+pub spec fn answers_are_past(runners: [Runner]) -> Bool {
+  every runner in runners {
+    every offer, _ in runner.taker.answers {
+      offer.0 < runners.size and offer.1 <= runners[offer.0].giver.offers_made
+    }
+  }
+}
+
+// An offer that has been accepted doesn't count, since its giver may let go of it at any time.
+pub spec fn holds(runners: [Runner], holder: Size, id: Size) -> Bool {
+  if holder >= runners.size { return false }
+  runner = runners[holder]
+  runner.worker.will_run(id)
+    or (any run in runner.outbox.held() { run.step == :test(id) })
+    or any taker, open in runner.giver.open {
+      has_test(open.jobs, id) and not has_accepted(runners, taker, holder, open.serial)
+    }
+}
+
+// The test has a result, or some runner still holds it.
+pub spec fn is_in_hand(runners: [Runner], record: Record, id: Size) -> Bool {
+  (id < record.tests.size and record.tests[id].size > 0)
+    or any holder: Size { holds(runners, holder, id) }
+}
+
+// After one runner's turn, a test is where it was, or with that runner, or recorded.
+pub proof fn turn_loses_no_test(
+  before: [Runner],
+  after: [Runner],
+  record: Record,
+  actor: Size,
+  event: Event,
+  holder: Size,
+  id: Size,
+) {
+  require actor < before.size and after.size == before.size
+  require every other in 0..before.size { other == actor or identical(after[other], before[other]) }
+  require after[actor].drops_nothing(before[actor], event)
+  require answers_are_past(before) and is_truthful(before, record, :runner(actor), event)
+  require holds(before, holder, id)
+  claim holds(after, holder, id)
+    or holds(after, actor, id)
+    or (id < record.tests.size and record.tests[id].size > 0)
 }

@@ -1,6 +1,6 @@
 // The initial division of jobs among runners, from the estimates alone.
 import ./cost { Load, cold_setups_ms }
-import ./suite { Job, Setup, Suite }
+import ./suite { Job, Setup, Suite, has_test }
 
 // `owners` has a runner for each job.
 data Plan { owners: List<Size>, finish: Int }
@@ -29,6 +29,20 @@ pub fn divide(suite: Suite, runner_count: Int) -> List<List<Job>> {
   }
 
   deal(jobs, best.owners, runner_count)
+}
+
+// So every test is in some runner's queue.
+pub proof fn is_dealt(suite: Suite, queues: [List<Job>], id: Size) {
+  require id < suite.tests.size
+  require every job: Job {
+    times_dealt(queues, job) == suite.jobs.count(own => own == job)
+  }
+
+  claim any queue in queues { has_test(queue, id) }
+
+  if suite.jobs.first_where(job => job.tests.count(own => own == id) > 0) is some(job) {
+    prove times_dealt(queues, job) > 0
+  }
 }
 
 fn deal(jobs: [Job], owners: [Size], runner_count: Size) -> List<List<Job>> {

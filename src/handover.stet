@@ -24,6 +24,16 @@ pub type Giver {
   claim every _, offer in @open { offer.serial <= @offers_made }
   claim every method { @offers_made >= old @offers_made }
 
+// An offer's jobs are fixed when it's made, and a new offer has a new serial.
+pub spec fn Giver.follows(self, before: Giver) -> Bool {
+  @offers_made >= before.offers_made and every taker, open in @open {
+    open.serial > before.offers_made
+      or (before.open.get(taker) is some(was)
+        and open.serial == was.serial
+        and open.jobs == was.jobs)
+  }
+}
+
 // The offers to all other takers are as they were.
 spec fn Giver.changes_only(self, before: Giver, taker: Size) -> Bool {
   every other: Size { other == taker or @open.get(other) == before.open.get(other) }
@@ -189,6 +199,14 @@ pub type Taker { pub readonly answers: Map<(Size, Int), Bool> = Map() }
     every offer, answer in old @answers { @answers.get(offer) == answer }
   }
 
+// At most this one offer has a new answer.
+pub spec fn Taker.changes_only(self, before: Taker, giver: Size, serial: Int) -> Bool {
+  every offer: (Size, Int) {
+    @answers.get(offer) == before.answers.get(offer)
+      or (offer == (giver, serial) and not before.answers.has(offer))
+  }
+}
+
 pub fn Taker.new() -> Taker { Taker {} }
 
 // Returns whether the offer is accepted.
@@ -202,9 +220,7 @@ pub fn Taker.consider(
   offer: Frozen<Offer>,
 ) -> Bool {
   claim identical(worker, (old worker).with_queue(worker.queue)) and turn.only_talks(old turn)
-  claim every other: (Size, Int) {
-    other == (giver, serial) or @answers.get(other) == (old @answers).get(other)
-  }
+  claim @changes_only(old self, giver, serial)
 
   // An offer is accepted only by queuing its jobs, and a second copy gets the same answer.
   claim @answers.get((giver, serial)) == result

@@ -13,12 +13,14 @@ pub type Runner {
   pub readonly worker: Worker,
   search: Search,
   pub readonly outbox: Outbox = Outbox(),
-  giver: Giver = Giver(),
-  taker: Taker = Taker(),
+  pub readonly giver: Giver = Giver(),
+  pub readonly taker: Taker = Taker(),
   runs_ended: Int = 0,
 }
 
 pub fn Runner.new(id: Size, jobs: [Job]) -> Runner {
+  claim result.worker.will_run_all(jobs)
+
   Runner { id, worker: Worker(jobs), search: Search(id) }
 }
 
@@ -51,7 +53,7 @@ pub fn Runner.handle(edit self, edit turn: Turn, suite: Suite, event: Event) {
     else => @outbox.held() == (old @outbox).held()
   }
 
-  claim @outbox.follows(old @outbox)
+  claim @outbox.follows(old @outbox) and @giver.follows(old @giver)
 
   // An unconfirmed batch is sent again whenever its timer fires.
   claim if event is :timer(:resend_results(batch)) and batch == old @outbox.batch {
@@ -65,6 +67,7 @@ pub fn Runner.handle(edit self, edit turn: Turn, suite: Suite, event: Event) {
   // Every offer is answered, and the answer is the one that this runner acted on.
   claim if event is :received(:runner(giver), :offer(serial, offer)) {
     @has_answered(old self, suite, turn, giver, serial, offer.value)
+      and @taker.changes_only(old @taker, giver, serial)
   } else {
     identical(@taker, old @taker)
   }
@@ -82,7 +85,7 @@ pub fn Runner.handle(edit self, edit turn: Turn, suite: Suite, event: Event) {
   claim @carries_on(old self, event)
 
   // No test is dropped.
-  claim @keeps_tests(old self, event) and @keeps_offers(old self, event)
+  claim @drops_nothing(old self, event)
 
   match event {
     :boot => {}
@@ -133,12 +136,31 @@ spec fn Runner.carries_on(self, before: Runner, event: Event) -> Bool {
       and (has_ended or @worker.step_start == before.worker.step_start))
 }
 
+// A test or a run leaves this runner only for someone who has said that they have it.
+pub spec fn Runner.drops_nothing(self, before: Runner, event: Event) -> Bool {
+  @keeps_tests(before, event)
+    and @keeps_offers(before, event)
+    and (every run in before.outbox.held() {
+      @outbox.held().has(run)
+        or (event is :received(:collector, :recorded(batch))
+          and before.outbox.runs_in(batch).has(run))
+    })
+    and if event is :received(:runner(giver), :offer(serial, offer)) {
+      @taker.changes_only(before.taker, giver, serial)
+        and (before.taker.answers.has((giver, serial))
+          or @taker.answers.get((giver, serial)) != true
+          or @worker.will_run_all(offer.jobs))
+    } else {
+      identical(@taker, before.taker)
+    }
+}
+
 // A test stays with the worker until it has run, or has gone into a new offer.
 spec fn Runner.keeps_tests(self, before: Runner, event: Event) -> Bool {
   every id: Size {
     if before.worker.will_run(id) and not @worker.will_run(id) {
       match event {
-        :step_ended(_) => before.worker.current_step() == :test(id)
+        :step_ended(_) => any run in @outbox.held() { run.step == :test(id) }
         :received(:runner(taker), :request(_)) => @giver.open.get(taker) is some(open)
           and open.serial > before.giver.offers_made
           and has_test(open.jobs, id)

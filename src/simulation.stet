@@ -1,13 +1,16 @@
 // Drives the runners, the collector and the network on a simulated clock.
 import random
-import ./accounts { accounts_for, ends_due, ends_truly, is_real, is_truthful, tells_of_real_runs }
-import ./division { divide }
+import ./accounts {
+  accounts_for, answers_are_past, holds, turn_loses_no_test, ends_due, ends_truly, is_in_hand,
+  is_real, is_truthful, tells_of_real_runs,
+}
+import ./division { divide, is_dealt }
 import ./network { Conditions, Network, Node, Percent, Traffic }
 import ./protocol { Event, Message, Note, Pool, Turn }
 import ./reality { Reality }
 import ./report { Record, Row, Run, Step }
 import ./runner { Runner }
-import ./suite { Job, Outcome, Suite }
+import ./suite { Job, Outcome, Suite, has_test }
 
 pub data Settings {
   runner_count: Int,
@@ -69,6 +72,8 @@ type World {
   claim every next in @agenda.items() {
     tells_of_real_runs(@runners, @timelines, next.at, next.node, next.event)
   }
+  claim answers_are_past(@runners)
+  claim every id in 0..@record.tests.size { is_in_hand(@runners, @record, id) }
 
 pub fn run_suite(suite: Suite, settings: Settings) -> History {
   // The report has one row for each test, which is a failure just if a recorded run of it failed.
@@ -96,6 +101,8 @@ pub fn run_suite(suite: Suite, settings: Settings) -> History {
   var world = World(suite, settings)
   while world.unsettled > 0 { world.advance(suite) }
 
+  // No test has been lost, so this panic can't happen.
+  prove every runs in world.record.tests { runs.size > 0 }
   rows = world.record.rows() else panic("the runners have settled, but a test has no result")
   lengths = world.timelines.map(timeline => world.reality.total_duration(timeline.dealt))
   finish_without_transfers = lengths.max() else 0
@@ -115,6 +122,15 @@ fn World.new(suite: Suite, settings: Settings) -> World {
   runner_count = settings.runner_count
   queues = divide(suite, runner_count)
   runners = List.filled_by(runner_count, id => Runner(id, queues[id]))
+  prove every id in 0..suite.tests.size {
+    any holder: Size { holds(runners, holder, id) }
+  } by {
+    is_dealt(suite, queues, id)
+    if queues.find_where(queue => has_test(queue, id)) is some(holder) {
+      prove holds(runners, holder, id)
+    }
+  }
+
   var world = World {
     pool: Pool { runner_count, round_trip_ms: 2 * settings.conditions.max_delay_ms + 1 },
     unsettled: runners.count(runner => not runner.is_settled()),
@@ -167,6 +183,14 @@ fn World.give_turn(edit self, suite: Suite, id: Size, event: Event) {
   if @runners[id].is_settled() { @unsettled += 1 }
   @runners[id].handle(edit turn, suite, event)
   if @runners[id].is_settled() { @unsettled -= 1 }
+  prove every next in @agenda.items() { is_truthful(@runners, @record, next.node, next.event) }
+  prove every holder: Size {
+    every own: Size {
+      if holds(old @runners, holder, own) { is_in_hand(@runners, @record, own) }
+    }
+  } by {
+    turn_loses_no_test(old @runners, @runners, @record, id, event, holder, own)
+  }
 
   for done, action in turn.actions {
     invariant turn.actions[done..].count(next => next is :begin(_)) + ends_due(@agenda.items(), id)
