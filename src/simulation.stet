@@ -126,9 +126,6 @@ fn World.new(suite: Suite, settings: Settings) -> World {
     any holder: Size { holds(runners, holder, id) }
   } by {
     is_dealt(suite, queues, id)
-    if queues.find_where(queue => has_test(queue, id)) is some(holder) {
-      prove holds(runners, holder, id)
-    }
   }
 
   var world = World {
@@ -236,11 +233,7 @@ fn World.send(edit self, from: Node, to: Node, message: Message) {
   proved require tells_of_real_runs(@runners, @timelines, @now, to, :received(from, message))
   claim @ends_as(old self)
 
-  for arrival in @network.carry(from, to, @now) {
-    invariant @ends_as(old self)
-
-    @schedule(arrival, to, :received(from, message))
-  }
+  for arrival in @network.carry(from, to, @now) { @schedule(arrival, to, :received(from, message)) }
 }
 
 // Only a copy that will arrive is written out. Its estimates take a pass over the giver's queue,
@@ -249,8 +242,6 @@ fn World.send_offer(edit self, suite: Suite, giver: Size, taker: Size) {
   claim @ends_as(old self)
 
   for arrival in @network.carry(:runner(giver), :runner(taker), @now) {
-    invariant @ends_as(old self)
-
     message = @runners[giver].write_offer(suite, @now, taker)
     @schedule(arrival, :runner(taker), :received(:runner(giver), message))
   }
