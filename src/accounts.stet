@@ -72,6 +72,7 @@ pub spec fn ends_truly(
   }
 }
 
+// How many of this runner's steps are scheduled to end.
 pub spec fn ends_due(agenda: [Scheduled], id: Int) -> Int {
   agenda.count(next => next.node is :runner(own) and own == id and next.event is :step_ended(_))
 }
@@ -119,7 +120,8 @@ pub spec fn answers_are_past(runners: [Runner]) -> Bool {
   }
 }
 
-// An offer that has been accepted doesn't count, since its giver may let go of it at any time.
+// The runner has the test to run, to report or on offer. An offer that has been accepted doesn't
+// count, since its giver may let go of it at any time.
 pub spec fn holds(runners: [Runner], holder: Size, id: Size) -> Bool {
   if holder >= runners.size { return false }
   runner = runners[holder]

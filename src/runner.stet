@@ -53,6 +53,7 @@ pub fn Runner.handle(edit self, edit turn: Turn, suite: Suite, event: Event) {
     else => @outbox.held() == (old @outbox).held()
   }
 
+  // Batches and offers are fixed once they're sent, so a late copy means what it meant then.
   claim @outbox.follows(old @outbox) and @giver.follows(old @giver)
 
   // An unconfirmed batch is sent again whenever its timer fires.
@@ -84,7 +85,7 @@ pub fn Runner.handle(edit self, edit turn: Turn, suite: Suite, event: Event) {
 
   claim @carries_on(old self, event)
 
-  // No test is dropped.
+  // No test is dropped on its way from the queue to the collector.
   claim @drops_nothing(old self, event)
 
   match event {
@@ -101,6 +102,58 @@ pub fn Runner.handle(edit self, edit turn: Turn, suite: Suite, event: Event) {
 
   if @worker.start_job(turn.now) { @begin_step(edit turn) }
   if @worker.is_idle() { @search.start(edit turn, @worker.warm) } else { @search.stop() }
+}
+
+fn Runner.negotiate(edit self, edit turn: Turn, suite: Suite, peer: Size, message: Message) {
+  proved require turn.actions.size == 0
+  claim if message is :offer(serial, offer) {
+    @has_answered(old self, suite, turn, peer, serial, offer.value)
+  }
+
+  claim every action in turn.actions { @stands_by(turn.now, action) and action is not :begin(_) }
+  claim @keeps_tests(old self, :received(:runner(peer), message))
+
+  match message {
+    :poll(warm) => @giver.quote(edit turn, suite, @worker, peer, warm)
+    :quote(finish) => @search.hear_quote(peer, finish)
+    :request(warm) => @giver.make_offer(edit turn, suite, edit @worker, peer, warm)
+    :offer(serial, offer) => {
+      is_accepted = @taker.consider(edit turn, suite, edit @worker, peer, serial, offer)
+      turn.send(:runner(peer), :answer(serial, is_accepted))
+    }
+    :answer(serial, is_accepted) =>
+      @giver.hear_answer(edit turn, edit @worker, peer, serial, is_accepted)
+    :results(_, _) | :recorded(_) => panic("results pass only between a runner and the collector")
+  }
+}
+
+fn Runner.end_step(edit self, edit turn: Turn, outcome: Outcome) {
+  claim @keeps_run(old self, turn.now, outcome) and @keeps_tests(old self, :step_ended(outcome))
+
+  step = @worker.current_step() else panic("only a step that began can end")
+  start = @worker.step_start
+  run = Run { runner: @id, serial: @runs_ended, step, start, end: turn.now, outcome }
+  @outbox.add(edit turn, run)
+  @runs_ended += 1
+  @worker.end_step(turn.now)
+  @begin_step(edit turn)
+}
+
+fn Runner.begin_step(self, edit turn: Turn) {
+  if @worker.current_step() is some(step) { turn.actions.push(:begin(step)) }
+}
+
+// The run that the step in progress makes, if it ends like this.
+pub spec fn Runner.run_ending(self, end: Int, outcome: Outcome) -> Run? {
+  step = try @worker.current_step()
+  Run { runner: @id, serial: @runs_ended, step, start: @worker.step_start, end, outcome }
+}
+
+// The outbox has gained just the step that `before` was running, under a serial of its own.
+spec fn Runner.keeps_run(self, before: Runner, now: Int, outcome: Outcome) -> Bool {
+  before.run_ending(now, outcome) is some(run)
+    and @outbox.held() == before.outbox.held() + [run]
+    and @runs_ended == before.runs_ended + 1
 }
 
 // The answer is the one that was given before, or else says whether the move helps. A first yes is
@@ -189,56 +242,4 @@ pub spec fn Runner.stands_by(self, now: Int, action: Action) -> Bool {
       @taker.answers.get((giver, serial)) == is_accepted
     else => not is_binding(action)
   }
-}
-
-fn Runner.negotiate(edit self, edit turn: Turn, suite: Suite, peer: Size, message: Message) {
-  proved require turn.actions.size == 0
-  claim if message is :offer(serial, offer) {
-    @has_answered(old self, suite, turn, peer, serial, offer.value)
-  }
-
-  claim every action in turn.actions { @stands_by(turn.now, action) and action is not :begin(_) }
-  claim @keeps_tests(old self, :received(:runner(peer), message))
-
-  match message {
-    :poll(warm) => @giver.quote(edit turn, suite, @worker, peer, warm)
-    :quote(finish) => @search.hear_quote(peer, finish)
-    :request(warm) => @giver.make_offer(edit turn, suite, edit @worker, peer, warm)
-    :offer(serial, offer) => {
-      is_accepted = @taker.consider(edit turn, suite, edit @worker, peer, serial, offer)
-      turn.send(:runner(peer), :answer(serial, is_accepted))
-    }
-    :answer(serial, is_accepted) =>
-      @giver.hear_answer(edit turn, edit @worker, peer, serial, is_accepted)
-    :results(_, _) | :recorded(_) => panic("results pass only between a runner and the collector")
-  }
-}
-
-// The run that the step in progress makes, if it ends like this.
-pub spec fn Runner.run_ending(self, end: Int, outcome: Outcome) -> Run? {
-  step = try @worker.current_step()
-  Run { runner: @id, serial: @runs_ended, step, start: @worker.step_start, end, outcome }
-}
-
-// The outbox has gained just the step that `before` was running, under a serial of its own.
-spec fn Runner.keeps_run(self, before: Runner, now: Int, outcome: Outcome) -> Bool {
-  before.run_ending(now, outcome) is some(run)
-    and @outbox.held() == before.outbox.held() + [run]
-    and @runs_ended == before.runs_ended + 1
-}
-
-fn Runner.end_step(edit self, edit turn: Turn, outcome: Outcome) {
-  claim @keeps_run(old self, turn.now, outcome) and @keeps_tests(old self, :step_ended(outcome))
-
-  step = @worker.current_step() else panic("only a step that began can end")
-  start = @worker.step_start
-  run = Run { runner: @id, serial: @runs_ended, step, start, end: turn.now, outcome }
-  @outbox.add(edit turn, run)
-  @runs_ended += 1
-  @worker.end_step(turn.now)
-  @begin_step(edit turn)
-}
-
-fn Runner.begin_step(self, edit turn: Turn) {
-  if @worker.current_step() is some(step) { turn.actions.push(:begin(step)) }
 }

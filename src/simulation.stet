@@ -1,8 +1,8 @@
 // Drives the runners, the collector and the network on a simulated clock.
 import random
 import ./accounts {
-  accounts_for, answers_are_past, holds, turn_loses_no_test, ends_due, ends_truly, is_in_hand,
-  is_real, is_truthful, tells_of_real_runs,
+  accounts_for, answers_are_past, ends_due, ends_truly, holds, is_in_hand, is_real, is_truthful,
+  tells_of_real_runs, turn_loses_no_test,
 }
 import ./division { divide, is_dealt }
 import ./network { Conditions, Network, Node, Percent, Traffic }
@@ -51,29 +51,33 @@ type World {
   now: Int = 0,
   unsettled: Int,  // how many runners still have work to do or results to deliver
 }
+  claim @timelines.size == @runners.size and every id, runner in @runners { runner.id == id }
+  // The report waits for every runner.
   claim @unsettled == @runners.count(runner => not runner.is_settled())
+  // No test is lost.
+  claim every id in 0..@record.tests.size { is_in_hand(@runners, @record, id) }
   claim every next in @agenda.items() { is_truthful(@runners, @record, next.node, next.event) }
-  claim @timelines.size == @runners.size
-  claim every next in @agenda.items() {
-    ends_truly(@runners, @record, @timelines, next.node, next.event)
-  }
-  claim every id: Size { ends_due(@agenda.items(), id) <= 1 }
+  claim answers_are_past(@runners)
+  // No outcome is lost.
   claim every id, runner in @runners {
     if runner.worker.is_idle() {
       id < @timelines.size and accounts_for(runner, @record, @timelines[id], none)
     }
   }
+  claim every next in @agenda.items() {
+    ends_truly(@runners, @record, @timelines, next.node, next.event)
+  }
+  claim every id: Size { ends_due(@agenda.items(), id) <= 1 }
+  // No run is made up.
   claim every run: Run {
     if @record.has(run) { is_real(@timelines, run) }
   }
-  claim every id, runner in @runners {
-    runner.id == id and every run in runner.outbox.held() { is_real(@timelines, run) }
+  claim every runner in @runners {
+    every run in runner.outbox.held() { is_real(@timelines, run) }
   }
   claim every next in @agenda.items() {
     tells_of_real_runs(@runners, @timelines, next.at, next.node, next.event)
   }
-  claim answers_are_past(@runners)
-  claim every id in 0..@record.tests.size { is_in_hand(@runners, @record, id) }
 
 pub fn run_suite(suite: Suite, settings: Settings) -> History {
   // The report has one row for each test, which is a failure just if a recorded run of it failed.
