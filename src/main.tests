@@ -202,3 +202,41 @@ test "a failure on the taker stands when a giver that's cut off passes the test"
     expect after(result, "pass  c") == [] and result.exit_code == 1
   })
 }
+
+test "a failure is printed, counted and sets the exit code, whichever run it was" with scenarios {
+  outcomes = each(`["fail", "pass"]`, `["pass", "fail"]`)
+  with_suite(late_offer_suite(c_fields: "\"setups\": [\"db\"], \"outcomes\": {outcomes}"), () => {
+    result = run_pair("--outage 2 1005 40000")
+    expect after(result, "FAIL  c").size == 1 and after(result, "pass  c") == []
+    expect result.stdout.contains("  3 passed, 1 failed, 1 ran more than once\n")
+    expect result.exit_code == 1
+  })
+}
+
+test "a brief failure isn't drawn over by the pass that follows it" with scenarios {
+  suite = `
+    {
+      "tests": [
+        {"name": "a", "estimate_ms": 1, "outcomes": ["fail"]},
+        {"name": "b", "estimate_ms": 60000}
+      ],
+      "sequences": [["a", "b"]]
+    }
+    `
+
+  with_suite(suite, () => {
+    expect after(run_command("suite.json -n 1"), "runner 1  |") == ["X{"=".repeat(59)}|  60.001s"]
+  })
+}
+
+test "each option reaches the simulation" with scenarios {
+  file = json.decode_strict<SuiteFile>(small_suite)
+  outages: List<Outage> = [Outage { runner: 1, from: 1_000, until: 5_000 }]
+  conditions = Conditions { loss: 40, duplication: 70, max_delay_ms: 20, outages }
+  history = run_suite(Suite(file), Settings { runner_count: 3, conditions, drift: 30, seed: 7 })
+  with_suite(small_suite, () => {
+    network = "--loss 40 --duplication 70 --delay 20 --outage 2 1000 5000"
+    expect run_command("suite.json -n 3 --drift 30 --seed 7 {network}").stdout
+      == render(Suite(file), history, update_estimates(file, history.record))
+  })
+}

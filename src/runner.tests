@@ -140,3 +140,10 @@ test "two givers' offers with the same serial each get their own answer" {
   expect sent_to(2, taker.react(80, :received(:runner(2), offer))) == [:answer(1, false)]
   expect sent_to(0, taker.react(81, :received(:runner(0), offer))) == [:answer(1, true)]
 }
+
+test "a giver that falls idle still sends its offer five times before it gives up" {
+  var giver = giver_with_offer().0
+  giver.react(1, :step_ended(:pass))
+  for now in 10..=40 by 10 { expect giver.resend(now) is :offer(1, _) }
+  expect giver.react(50, :timer(:resend_offer(1, 1))).has(:begin(:test(1)))
+}
