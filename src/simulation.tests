@@ -32,24 +32,30 @@ fn seen_on(history: History, runner: Size) -> List<Seen> {
   })
 }
 
+fn as_seen(runs: [Run]) -> List<Seen> {
+  runs.sorted_by(run => (run.runner, run.serial)).map(run => {
+    Seen {
+      runner: run.runner,
+      step: run.step,
+      start: run.start,
+      end: run.end,
+      outcome: run.outcome,
+    }
+  })
+}
+
 fn check_report(file: SuiteFile, history: History) {
   seen = List.filled_by(history.timelines.size, runner => seen_on(history, runner)).join([])
   expect history.rows.size == file.tests.size
   for id, row in history.rows {
     real = seen.filter(run => run.step == :test(id))
-    reported = row.runs.sorted_by(run => (run.runner, run.serial)).map(run => {
-      Seen {
-        runner: run.runner,
-        step: run.step,
-        start: run.start,
-        end: run.end,
-        outcome: run.outcome,
-      }
-    })
-
     expect row.test_id == id and not real.is_empty()
-    expect reported == real
+    expect as_seen(row.runs) == real
     expect (row.outcome == :fail) == real.any(run => run.outcome == :fail)
+  }
+
+  for id in 0..file.setups.size {
+    expect as_seen(history.record.setups[id]) == seen.filter(run => run.step == :setup(id))
   }
 }
 
