@@ -48,24 +48,36 @@ Only `tests`, and each `name` and `estimate_ms`, are required. Two fields script
 
 So a move is judged by estimates that are at most `--delay` old, and its "took over" line shows those figures. A taker can't know what the giver learned while the offer was on its way, so it may still take work that the giver has just found it could finish sooner.
 
-Runners repeat their results until the collector confirms them. Start reading at src/runner.stet for a runner's rules, and src/simulation.stet for the world around them.
+Runners repeat their results until the collector confirms them. Start reading at src/runner.stet for a runner's rules, and src/simulation.stet for the world around them. src/accounts.stet has the terms for the proofs about a whole run.
 
 ## What's proved, and what's tested
 
-A *job* is a whole sequence, or a test that's in none. These are proved:
-- The report's rows are the suite's tests, once each, and each has a recorded run. If a test had no run, the program would stop with a panic instead: that part is checked on every run.
-- A recorded run is never forgotten, and a row is a failure exactly when one of its recorded runs failed.
-- The initial division deals every job once, and making an offer neither loses nor changes a job.
-- A runner starts a job only when the last has ended. The job's steps are the setups that the runner lacks, and then all of its tests in order.
+A *job* is a whole sequence, or a test that's in none. A *step* is a setup or a test. Each proof is about calls that return, so none of them says that a run ends or that it doesn't panic.
+
+These are proved of a whole run, whatever the network loses, repeats or delays:
+- No test is lost. The report waits until every runner has no work, no open offer and no unconfirmed result, and by then each test has a recorded run. The report's rows are the suite's tests, once each.
+- A test that failed in any runner's timeline is a failure in the report, and no other test is.
+- Every recorded run is in its runner's timeline, with the same times and outcome, and is never forgotten.
+
+These are proved of each part by itself:
+- A suite with no mistake in its names is accepted. Each test is then in exactly one job, and each sequence is a whole job, in its own order. A job has just the setups that its tests name, and the sum of their estimates.
+- The initial division deals every job once.
+- A runner starts a job only when the last has ended. The job's steps are the setups that the runner lacks, and then all of its tests in order. No message or timer cuts into them.
+- A runner keeps each run until the collector confirms the batch that it was sent in. Until then, it sends that batch again whenever its timer fires.
+- A runner's estimated finish is what's left of its step, or as long again as that has overrun, plus its later steps, its queue and the setups that it lacks.
+- Jobs that leave the queue for an offer stay in that offer, unchanged, until its own taker says yes or they're put back. They're put back on a no, or by an idle giver that has had no answer. Other offers are left alone.
 - Each copy of an offer has the giver's estimated finishes, with its jobs and without them, as they stand when that copy is written. The network never picks an arrival more than `--delay` after the sending.
-- An offer is accepted exactly when both runners' estimated finishes, with the setups that each still has to run, are earlier than the giver's was with the work. The estimate for the job in progress, which is part of those, is only tested.
-- A taker says yes only when it has queued the jobs, and gives a repeated offer the same answer. A giver that hears no puts them back in its queue.
-- A new estimate's formula lands halfway between the old one and the measurement.
+- An offer is accepted exactly when both runners' estimated finishes, with the setups that each still has to run, are earlier than the giver's was with the work.
+- A taker answers every copy of an offer that reaches it, and always the same way. It says yes only when it has queued the jobs, which it does once.
+- A new estimate is halfway from the old one to the mean of that step's own recorded runs, and nothing else in the suite changes.
 
 These are only tested, mostly by random suites on random networks, whose timelines are checked against a slow model:
-- That the parts add up: every run ends, no job is lost between runners, and every result reaches the collector.
+- That every run ends, and that a seed repeats it.
+- That the parts add up to the rules about order: over a whole run, sequences stay together, and each setup runs before its tests and at most once on a runner.
+- That every repeat of a step is recorded, and that a test is repeated only after an unanswered offer.
 - That the estimates in an offer are at most `--delay` old when it's judged.
-- Reading the suite, grouping its sequences into jobs, measuring durations, and printing.
+- That steps take the times and outcomes that the suite scripts for them.
+- Reading the options and the JSON, refusing a bad suite, printing, saving and the exit code.
 - That the division and the shares are good ones. Both are heuristics.
 
 The tests include 100,000 tests on 100 runners, which takes about a second. A million take about 6 seconds and 1 GB. Idle runners cost the most to simulate: 10,000 take some seconds, and 100,000 over a minute.
