@@ -240,3 +240,27 @@ test "each option reaches the simulation" with scenarios {
       == render(Suite(file), history, update_estimates(file, history.record))
   })
 }
+
+// Runner 3 offers "own" to runner 1, which is cut off. It's idle at 5,000s, and "other" is
+// unstarted.
+test "an idle giver runs its unanswered work, and doesn't take another's first" with scenarios {
+  suite = `
+    {
+      "tests": [
+        {"name": "early", "estimate_ms": 7200000, "actual_ms": 1000},
+        {"name": "slow", "estimate_ms": 3600001, "actual_ms": 6000000},
+        {"name": "other", "estimate_ms": 3000000},
+        {"name": "long", "estimate_ms": 3600000, "actual_ms": 5000000},
+        {"name": "own", "estimate_ms": 3599000}
+      ]
+    }
+    `
+
+  with_suite(suite, () => {
+    network = "--loss 0 --duplication 0 --delay 1 --outage 1 1005 9000000"
+    result = run_command("suite.json -n 3 {network}")
+    expect after(result, "offered runner 1:") == ["own"]
+    expect after(result, "took over") == []
+    expect after(result, "actual finish") == ["9000.000s"]
+  })
+}
