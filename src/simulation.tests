@@ -194,6 +194,22 @@ fn check_repeats(history: History) {
   }
 }
 
+// A move is judged by what its taker has to do, so no earlier offer of the taker's may come back
+// on top of it.
+fn check_returns(timeline: Timeline) {
+  var has_taken_since_offer = Map<Size, Bool>()
+  for entry in timeline.entries {
+    match entry.activity {
+      :decided(:offered(taker, _)) => has_taken_since_offer[taker] = false
+      :decided(:accepted(_, _, _)) => for _, edit has_taken in has_taken_since_offer {
+        has_taken = true
+      }
+      :decided(:took_back(taker, _, _)) => expect has_taken_since_offer.get(taker) == false
+      else => {}
+    }
+  }
+}
+
 fn check_rules(file: SuiteFile, settings: Settings) -> ignorable History {
   history = run_suite(Suite(file), settings)
   check_report(file, history)
@@ -201,6 +217,7 @@ fn check_rules(file: SuiteFile, settings: Settings) -> ignorable History {
   spans = history.timelines.map(timeline => check_moves(file, timeline, history.ended_at))
   max_age = settings.conditions.max_delay_ms
   for timeline in history.timelines { check_news(file, timeline, spans, max_age) }
+  for timeline in history.timelines { check_returns(timeline) }
   check_repeats(history)
   history
 }
@@ -306,4 +323,13 @@ test "the rules hold for 300 tests when loss alone makes offers late" {
   tests = List.filled_by(300, id => slow("t{id}", rng.below(10_000), rng.below(10_000)))
   conditions = Conditions { loss: 60, max_delay_ms: 500 }
   check_rules(SuiteFile { tests }, Settings { runner_count: 6, conditions, seed: each(1..=10) })
+}
+
+// Steps are a few round trips long, so runners often fall idle with offers still on their way.
+test "the rules hold when many offers are unanswered at once" {
+  seed = each(1..=40)
+  var rng = random.new(seed)
+  tests = List.filled_by(100, id => slow("t{id}", rng.below(100), rng.below(8).pow(3)))
+  conditions = Conditions { loss: 60, max_delay_ms: 5 }
+  check_rules(SuiteFile { tests }, Settings { runner_count: 10, conditions, seed })
 }
