@@ -18,7 +18,7 @@
 - A step that overruns its estimate is expected to need as long again as it has overrun. A step that has started is never moved or stopped.
 - Any improvement is enough to move work, even a millisecond. A real finish can still get worse, since estimates can be wrong.
 - An offer's tests are fixed when it's made, and only its estimates change. The first copy to arrive settles the answer.
-- A runner's estimates leave out the work that it has on offer to others, which may already have been taken.
+- A runner's estimates leave out the work that it has on offer to others, which may already have been taken. Since it may also come back, the runner neither looks for work nor accepts any while one of its own offers is open.
 - Work that's taken back stays with the giver even if the taker's yes turns up later.
 - Runners share one clock. Every runner has the suite and the initial division from the start, so those don't cross the network.
 - A step takes the same time on every runner. Its new estimate is halfway from the old one to the mean of its runs, failed ones included, and is at most a year. A setup that nothing needed keeps its estimate.

@@ -44,7 +44,7 @@ Only `tests`, and each `name` and `estimate_ms`, are required. Two fields script
 2. A peer with unstarted work that's worth moving **quotes** its estimated finish.
 3. The idle runner **requests** work from the one that would finish last.
 4. That one sets a share aside, and repeats an **offer** until it's answered. Each copy has the giver's estimated finishes, with the work and without it, as they stand when that copy is sent.
-5. The taker checks that the move still helps, and **answers**. Declined work goes back to the giver, and so does unanswered work once the giver is idle, which is how a test can run twice.
+5. The taker checks that the move still helps, and that it has no unanswered offer of its own, and **answers**. Declined work goes back to the giver, and so does unanswered work once the giver is idle, which is how a test can run twice.
 
 So a move is judged by estimates that are at most `--delay` old, and its "took over" line shows those figures. A taker can't know what the giver learned while the offer was on its way, so it may still take work that the giver has just found it could finish sooner.
 
@@ -67,7 +67,7 @@ These are proved of each part by itself:
 - A runner's estimated finish is what's left of its step, or as long again as that has overrun, plus its later steps, its queue and the setups that it lacks.
 - Jobs that leave the queue for an offer stay in that offer, unchanged, until its own taker says yes or they're put back. They're put back on a no, or by an idle giver that has had no answer. Other offers are left alone.
 - Each copy of an offer has the giver's estimated finishes, with its jobs and without them, as they stand when that copy is written. The network never picks an arrival more than `--delay` after the sending.
-- An offer is accepted exactly when both runners' estimated finishes, with the setups that each still has to run, are earlier than the giver's was with the work.
+- An offer is accepted exactly when its taker has no open offer of its own, and both runners' estimated finishes, with the setups that each still has to run, are earlier than the giver's was with the work.
 - A taker answers every copy of an offer that reaches it, and always the same way. It says yes only when it has queued the jobs, which it does once.
 - A new estimate is halfway from the old one to the mean of that step's own recorded runs, and nothing else in the suite changes.
 

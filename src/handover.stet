@@ -209,12 +209,14 @@ pub spec fn Taker.changes_only(self, before: Taker, giver: Size, serial: Int) ->
 
 pub fn Taker.new() -> Taker { Taker {} }
 
-// Returns whether the offer is accepted.
+// Returns whether the offer is accepted. Jobs that this runner has on offer itself may come back,
+// and its estimate leaves them out, so it takes on no more until it knows.
 pub fn Taker.consider(
   edit self,
   edit turn: Turn,
   suite: Suite,
   edit worker: Worker,
+  has_open_offers: Bool,
   giver: Size,
   serial: Int,
   offer: Frozen<Offer>,
@@ -230,16 +232,16 @@ pub fn Taker.consider(
   }
 
   claim if not (old @answers).has((giver, serial)) {
-    result == helps(suite, old turn.now, old worker, offer.value)
+    result == (not has_open_offers and helps(suite, old turn.now, old worker, offer.value))
   }
 
   if @answers.get((giver, serial)) is some(earlier) { return earlier }
-  is_accepted = worker.take_over(suite, turn.now, offer.value)
+  is_accepted = not has_open_offers and worker.take_over(suite, turn.now, offer.value)
   @answers[(giver, serial)] = is_accepted
   if is_accepted {
     turn.note(:accepted(giver, offer, worker.finish(suite, turn.now)))
   } else {
-    turn.note(:declined(giver, offer))
+    turn.note(:declined(giver, offer, if has_open_offers { :own_offer_open } else { :no_gain }))
   }
 
   is_accepted

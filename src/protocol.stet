@@ -33,9 +33,10 @@ pub type Action =
 pub type Note =
   | offered(taker: Size, Frozen<Offer>)
   | accepted(giver: Size, Frozen<Offer>, finish: Int)
-  | declined(giver: Size, Frozen<Offer>)
+  | declined(giver: Size, Frozen<Offer>, Objection)
   | took_back(taker: Size, List<Job>, Refusal)
 
+pub type Objection = no_gain | own_offer_open
 pub type Refusal = declined | unanswered
 
 // What every runner knows about the others. An answer that isn't lost takes less than

@@ -86,7 +86,9 @@ fn describe_note(suite: Suite, note: Note) -> Text {
       after = seconds(max(finish, offer.finish_if_given))
       "took over {test_count(offer.jobs)} from runner {giver + 1}: estimated finish {before} -> {after}"
     }
-    :declined(giver, offer) => "declined {test_count(offer.jobs)} from runner {giver + 1}"
+    :declined(giver, offer, :no_gain) => "declined {test_count(offer.jobs)} from runner {giver + 1}"
+    :declined(giver, offer, :own_offer_open) =>
+      "declined {test_count(offer.jobs)} from runner {giver + 1}: own offer still unanswered"
     :took_back(taker, jobs, :declined) =>
       "took back {test_count(jobs)}: runner {taker + 1} declined"
     :took_back(taker, jobs, :unanswered) =>

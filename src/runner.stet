@@ -101,7 +101,8 @@ pub fn Runner.handle(edit self, edit turn: Turn, suite: Suite, event: Event) {
   }
 
   if @worker.start_job(turn.now) { @begin_step(edit turn) }
-  if @worker.is_idle() { @search.start(edit turn, @worker.warm) } else { @search.stop() }
+  wants_work = @worker.is_idle() and not @giver.has_open_offers()
+  if wants_work { @search.start(edit turn, @worker.warm) } else { @search.stop() }
 }
 
 fn Runner.negotiate(edit self, edit turn: Turn, suite: Suite, peer: Size, message: Message) {
@@ -118,7 +119,9 @@ fn Runner.negotiate(edit self, edit turn: Turn, suite: Suite, peer: Size, messag
     :quote(finish) => @search.hear_quote(peer, finish)
     :request(warm) => @giver.make_offer(edit turn, suite, edit @worker, peer, warm)
     :offer(serial, offer) => {
-      is_accepted = @taker.consider(edit turn, suite, edit @worker, peer, serial, offer)
+      has_open_offers = @giver.has_open_offers()
+      is_accepted =
+        @taker.consider(edit turn, suite, edit @worker, has_open_offers, peer, serial, offer)
       turn.send(:runner(peer), :answer(serial, is_accepted))
     }
     :answer(serial, is_accepted) =>
@@ -156,8 +159,8 @@ spec fn Runner.keeps_run(self, before: Runner, now: Int, outcome: Outcome) -> Bo
     and @runs_ended == before.runs_ended + 1
 }
 
-// The answer is the one that was given before, or else says whether the move helps. A first yes is
-// given only once the worker has the tests.
+// The answer is the one that was given before. Or else it's yes just if the move helps, and none of
+// this runner's own offers can come back. A first yes is given only once the worker has the tests.
 spec fn Runner.has_answered(
   self,
   before: Runner,
@@ -168,7 +171,8 @@ spec fn Runner.has_answered(
   offer: Offer,
 ) -> Bool {
   earlier = before.taker.answers.get((giver, serial))
-  is_accepted = earlier else helps(suite, turn.now, before.worker, offer)
+  is_accepted =
+    earlier else (before.giver.open.size == 0 and helps(suite, turn.now, before.worker, offer))
   @taker.answers.get((giver, serial)) == is_accepted
     and (earlier is not none or not is_accepted or @worker.will_run_all(offer.jobs))
     and any action in turn.actions {

@@ -147,3 +147,15 @@ test "a giver that falls idle still sends its offer five times before it gives u
   for now in 10..=40 by 10 { expect giver.resend(now) is :offer(1, _) }
   expect giver.react(50, :timer(:resend_offer(1, 1))).has(:begin(:test(1)))
 }
+
+test "an idle runner looks for work and accepts it only once its own offer is answered" {
+  var runner = giver_with_offer().0
+  expect sent_to(2, runner.react(1, :step_ended(:pass))) == []
+
+  offer = Frozen.of(Offer { jobs: [job_of(0, 100)], finish_if_kept: 900, finish_if_given: 800 })
+  expect runner.react(2, :received(:runner(2), :offer(1, offer)))
+    == [:note(:declined(2, offer, :own_offer_open)), :send(:runner(2), :answer(1, false))]
+
+  expect sent_to(2, runner.react(3, :received(:runner(1), :answer(1, true)))) == [:poll(Set())]
+  expect sent_to(2, runner.react(4, :received(:runner(2), :offer(2, offer)))) == [:answer(2, true)]
+}

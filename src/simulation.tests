@@ -127,6 +127,7 @@ data Span { from: Int, until: Int, model: Model }
 
 fn check_moves(file: SuiteFile, timeline: Timeline, ended_at: Int) -> List<Span> {
   var model = Model { unstarted: tests_in(timeline.dealt) }, spans = List<Span>(), from = 0
+  var offers_not_back = 0
   for entry in timeline.entries {
     spans.push(Span { from, until: entry.at, model })
     from = entry.at
@@ -141,6 +142,7 @@ fn check_moves(file: SuiteFile, timeline: Timeline, ended_at: Int) -> List<Span>
       :decided(:offered(_, offer)) => {
         expect model.finishes(file, entry.at).has(offer.finish_if_kept)
         for id in tests_in(offer.jobs) { model.remove(id) }
+        offers_not_back += 1
         expect model.finishes(file, entry.at).has(offer.finish_if_given)
       }
       :decided(:accepted(_, offer, finish)) => {
@@ -148,11 +150,15 @@ fn check_moves(file: SuiteFile, timeline: Timeline, ended_at: Int) -> List<Span>
         expect model.finishes(file, entry.at).has(finish)
         expect finish < offer.finish_if_kept and offer.finish_if_given < offer.finish_if_kept
       }
-      :decided(:took_back(_, jobs, _)) => model.unstarted.extend(tests_in(jobs))
-      :decided(:declined(_, offer)) => {
+      :decided(:took_back(_, jobs, _)) => {
+        model.unstarted.extend(tests_in(jobs))
+        offers_not_back -= 1
+      }
+      :decided(:declined(_, offer, :no_gain)) => {
         finishes = model.holding(offer.jobs).finishes(file, entry.at)
         expect finishes.any(finish => max(finish, offer.finish_if_given) >= offer.finish_if_kept)
       }
+      :decided(:declined(_, _, :own_offer_open)) => expect offers_not_back > 0
     }
   }
 
@@ -178,7 +184,7 @@ fn Span.bears_out(self, file: SuiteFile, offer: Offer, from: Int, until: Int) ->
 // A taker says yes or no by estimates that the giver held at most `max_age` before.
 fn check_news(file: SuiteFile, timeline: Timeline, spans: [List<Span>], max_age: Int) {
   for entry in timeline.entries {
-    :decided(:accepted(giver, offer, _) | :declined(giver, offer)) = entry.activity else continue
+    :decided(:accepted(giver, offer, _) | :declined(giver, offer, _)) = entry.activity else continue
     expect spans[giver].any(span => span.bears_out(file, offer.value, entry.at - max_age, entry.at))
   }
 }
