@@ -68,6 +68,16 @@ test "the jobs that a taker is set up for are preferred" {
   expect offered(suite, worker, 10, warm: [1]) == [2]
 }
 
+test "a test that takes no time neither blocks a move nor adds its setup to one" {
+  tests = [test_of("a", 150), test_of("b", 100, ["db"]), test_of("skipped", 0, ["web"])]
+  web_ms: Millis = each(100, 10)
+  suite = Suite(SuiteFile { setups: [setup_of("db", 100), setup_of("web", web_ms)], tests })
+  var worker = Worker([job_of(0, 150, [0, 1])] + suite.jobs[1..])
+  expect worker.start_job(0)
+  for _ in 0..2 { worker.end_step(0) }
+  expect offered(suite, worker, 0) == [1]
+}
+
 test "an offer that arrives too late is declined" {
   (suite, before) = busy_with([test_of("a", 30), test_of("b", 10)])
   var giver = copy before, taker = Worker([])
