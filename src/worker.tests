@@ -89,24 +89,43 @@ test "an offer that arrives too late is declined" {
   expect giver.queue == before.queue
 }
 
-test "something is offered whenever any share would help" (seed: Int) {
-  suite = random_suite(seed)
-  var rng = random.new(seed)
-  var worker = Worker(suite.jobs.filter(job => job.estimate_ms > 0).first_items(7))
-  if not worker.start_job(0) { return }
-  now = rng.below(5_000)
-  warm = Set.of(List.filled_by(rng.below(3), _ => Size(rng.below(3))))
-  taker = Load { finish: now + rng.below(20_000), warm }
-
+fn check_share(suite: Suite, worker: Worker, now: Int, taker: Load) {
   helps = List.filled_by(1 << worker.queue.size, mask => mask).any(mask => {
     (given, kept) =
       split(worker.queue, List.filled_by(worker.queue.size, at => (mask >> at) % 2 == 1))
     giver_finish = worker.free_at(suite, now) + work_ms(suite.setups, worker.warm, kept)
-    taker_finish = taker.finish + work_ms(suite.setups, warm, given)
+    taker_finish = taker.finish + work_ms(suite.setups, taker.warm, given)
     max(giver_finish, taker_finish) < worker.finish(suite, now)
   })
 
   expect (worker.plan_offer(suite, now, taker) is not none) == helps
+}
+
+test "something is offered whenever any share would help" (seed: Int) {
+  suite = random_suite(seed)
+  var rng = random.new(seed)
+  var worker = Worker(suite.jobs.first_items(7))
+  if not worker.start_job(0) { return }
+  now = rng.below(5_000)
+  warm = Set.of(List.filled_by(rng.below(3), _ => Size(rng.below(3))))
+  check_share(suite, worker, now, Load { finish: now + rng.below(20_000), warm })
+}
+
+test "something is offered whenever any share would help, though many tests take no time" {
+  var rng = random.new(1)
+  for _ in 0..2_000 {
+    setups = List.filled_by(3, id => setup_of("s{id}", rng.below(10)))
+    tests = List.filled_by(6, id => {
+      needs = setups.filter(_ => rng.below(3) == 0).map(setup => setup.name)
+      test_of("t{id}", rng.below(2) * rng.below(10), needs)
+    })
+
+    suite = Suite(SuiteFile { setups, tests })
+    var worker = Worker(suite.jobs)
+    expect worker.start_job(0)
+    warm = Set.of(List.filled_by(rng.below(3), _ => Size(rng.below(3))))
+    check_share(suite, worker, 0, Load { finish: rng.below(30), warm })
+  }
 }
 
 test "an offer stops helping once its giver has to run the setup anyway" {
