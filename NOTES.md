@@ -17,6 +17,7 @@
 - A sequence carries on after a failure. A test can be in only one sequence, once, and an empty sequence is ignored.
 - A step that overruns its estimate is expected to need as long again as it has overrun. A step that has started is never moved or stopped.
 - Any improvement is enough to move work, even a millisecond. A real finish can still get worse, since estimates can be wrong.
+- A test that's estimated at 0 goes along with a share only if it costs the taker no setup, or spares the giver one.
 - An offer's tests are fixed when it's made, and only its estimates change. The first copy to arrive settles the answer.
 - A runner's estimates leave out the work that it has on offer to others, which may already have been taken. Since it may also come back, the runner neither looks for work nor accepts any while one of its own offers is open.
 - Work that's taken back stays with the giver even if the taker's yes turns up later.

@@ -3,8 +3,9 @@
 import ./cost { Load, cold_setups_ms, work_ms }
 import ./suite { Job, Setup }
 
-// `is_given` has an item for each job in the queue, and `finish` is the later of the two runners'.
-data Attempt { is_given: List<Bool>, finish: Int }
+// `is_given` has an item for each job in the queue, and `users` counts the kept jobs that need each
+// setup. The loads are as they'd be after the move.
+data Attempt { is_given: List<Bool>, users: List<Int>, giver: Load, taker: Load }
 
 // Says for each job in `queue` whether to give it. `giver` is the giver's load without that queue.
 //
@@ -15,35 +16,84 @@ pub fn choose_share(setups: [Setup], giver: Load, queue: [Job], taker: Load) -> 
   cheapest_first = last_first.sorted_by(at => cold_setups_ms(setups, taker.warm, queue[at]))
   last = give_in_order(setups, giver, queue, taker, last_first)
   cheapest = give_in_order(setups, giver, queue, taker, cheapest_first)
-  if last.finish < cheapest.finish { last.is_given } else { cheapest.is_given }
+  if last.finish() < cheapest.finish() { last.is_given } else { cheapest.is_given }
 }
 
 // Gives each job that the taker would finish before the giver, as things then stand.
+//
+// A job that's estimated at no time saves the giver nothing by itself. So the taker pays for such
+// jobs only if they're all that still ties the giver to a setup, and then they go together.
 fn give_in_order(
   setups: [Setup],
   giver: Load,
   queue: [Job],
-  take taker: Load,
+  taker: Load,
   order: [Size],
 ) -> Attempt {
+  var attempt = Attempt(setups, giver, queue, taker)
+  var timed_users = List.filled(setups.size, 0)
+  var instant_users = List.filled(setups.size, List<Size>())
+  for at, job in queue {
+    for id in job.setups {
+      if job.estimate_ms > 0 { timed_users[id] += 1 } else { instant_users[id].push(at) }
+    }
+  }
+
+  for at in order {
+    job = queue[at]
+    if job.estimate_ms > 0 {
+      if not attempt.has_room_for(setups, job) { continue }
+      attempt.give(setups, queue, at)
+      for id in job.setups { timed_users[id] -= 1 }
+    } else if cold_setups_ms(setups, attempt.taker.warm, job) == 0 {
+      if attempt.has_room_for(setups, job) { attempt.give(setups, queue, at) }
+    }
+
+    for id in job.setups {
+      if timed_users[id] == 0 and not giver.warm.has(id) and setups[id].estimate_ms > 0 {
+        attempt.give_together(setups, queue, replace(edit instant_users[id], []))
+      }
+    }
+  }
+
+  attempt
+}
+
+fn Attempt.new(setups: [Setup], giver: Load, queue: [Job], taker: Load) -> Attempt {
   var users = List.filled(setups.size, 0)
   for job in queue {
     for id in job.setups { users[id] += 1 }
   }
 
-  var is_given = List.filled(queue.size, false)
-  var giver_finish = giver.finish + work_ms(setups, giver.warm, queue)
-  for at in order {
-    job = queue[at]
-    if taker.finish_with(setups, job) >= giver_finish { continue }
-    is_given[at] = true
-    taker.add(setups, job)
-    giver_finish -= job.estimate_ms
-    for id in job.setups {
-      users[id] -= 1
-      if users[id] == 0 and not giver.warm.has(id) { giver_finish -= setups[id].estimate_ms }
-    }
+  Attempt {
+    is_given: List.filled(queue.size, false),
+    users,
+    giver: Load { ..giver, finish: giver.finish + work_ms(setups, giver.warm, queue) },
+    taker,
   }
+}
 
-  Attempt { is_given, finish: max(giver_finish, taker.finish) }
+fn Attempt.finish(self) -> Int { max(@giver.finish, @taker.finish) }
+
+fn Attempt.has_room_for(self, setups: [Setup], job: Job) -> Bool {
+  @taker.finish_with(setups, job) < @giver.finish
+}
+
+fn Attempt.give(edit self, setups: [Setup], queue: [Job], at: Size) {
+  if @is_given[at] { return }
+  job = queue[at]
+  @is_given[at] = true
+  @taker.add(setups, job)
+  @giver.finish -= job.estimate_ms
+  for id in job.setups {
+    @users[id] -= 1
+    if @users[id] == 0 and not @giver.warm.has(id) { @giver.finish -= setups[id].estimate_ms }
+  }
+}
+
+// Gives all of these jobs, which are estimated at no time, or none of them.
+fn Attempt.give_together(edit self, setups: [Setup], queue: [Job], places: [Size]) {
+  needs = Set.of(places.flat_map(at => queue[at].setups)).keys()
+  if not @has_room_for(setups, Job { tests: [], setups: needs, estimate_ms: 0 }) { return }
+  for at in places { @give(setups, queue, at) }
 }
