@@ -264,3 +264,20 @@ test "an idle giver runs its unanswered work, and doesn't take another's first" 
     expect after(result, "actual finish") == ["9000.000s"]
   })
 }
+
+test "tests whose names differ only in what can't be shown are told apart" with scenarios {
+  suite = `
+    {
+      "tests": [
+        {"name": "splits on \n", "estimate_ms": 1},
+        {"name": "splits on \t", "estimate_ms": 1, "outcomes": ["fail"]}
+      ]
+    }
+    `
+
+  with_suite(suite, () => {
+    result = run_command("suite.json -n 1")
+    expect after(result, `pass  "splits on \n"`) == ["passed on runner 1 in 0.001s"]
+    expect after(result, `FAIL  "splits on \t"`) == ["failed on runner 1 in 0.001s"]
+  })
+}
