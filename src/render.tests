@@ -1,4 +1,4 @@
-import ./samples { test_of }
+import ./samples { setup_of, test_of }
 import ./worker { Worker }
 
 test "an offer's tests are listed in the order that its taker would run them" {
@@ -6,4 +6,39 @@ test "an offer's tests are listed in the order that its taker would run them" {
   suite = Suite(SuiteFile { tests, sequences: [["c", "a"]] })
   offer = Offer { jobs: Worker(suite.jobs).queue, finish_if_kept: 3, finish_if_given: 0 }
   expect describe_note(suite, :offered(1, Frozen.of(offer))) == "offered runner 2: c, a, b"
+}
+
+fn rendered(file: SuiteFile) -> Text {
+  suite = Suite(file)
+  render(suite, simulation.run_suite(suite, simulation.Settings { runner_count: 1 }), file)
+}
+
+test "no two tests or setups are printed alike, in any section" {
+  pieces = [
+    "",
+    " ",
+    "\n",
+    "\t",
+    `\n`,
+    `"`,
+    `\`,
+    "\u{7f}",
+    "\u{200e}",
+    "\u{202e}",
+    "\u{fffd}",
+    `\u007f`,
+  ]
+  var names = Set<Text>()
+  for first in pieces {
+    for second in pieces {
+      names.extend(["{first}a{second}", "a{first}{second}", "\"a{first}{second}\""])
+    }
+  }
+
+  setups = names.keys().map(name => setup_of(name, 0))
+  lines = rendered(SuiteFile { setups, tests: names.keys().map(name => test_of(name, 0, [name])) })
+    .lines()
+  for start in ["pass  ", "0.000s  passed ", "0.000s  set up ", "test ", "setup "] {
+    expect Set.of(lines.filter(line => line.starts_with(start))).size == names.size
+  }
 }
