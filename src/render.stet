@@ -1,4 +1,5 @@
 // Turns a finished run into text. People count runners from 1.
+import json
 import unicode
 import ./cost { work_ms }
 import ./estimates { measured_ms }
@@ -21,8 +22,11 @@ pub fn render(suite: Suite, history: History, updated: SuiteFile) -> Text {
 }
 
 fn report_section(suite: Suite, history: History) -> Text {
-  rows: List<List<Text>> =
-    history.rows.map(row => [verdict(row.outcome), suite.tests[row.test_id].name, runs_text(row)])
+  rows: List<List<Text>> = history.rows.map(row => [
+    verdict(row.outcome),
+    shown(suite.tests[row.test_id].name),
+    runs_text(row),
+  ])
   "REPORT\n" + unicode.format_table(rows, [])
 }
 
@@ -71,9 +75,9 @@ fn bar(timeline: Timeline, finish: Int) -> Text {
 
 fn describe(suite: Suite, entry: Entry) -> Text {
   match entry.activity {
-    :ran(:setup(id), end, _) => "set up {suite.setups[id].name} in {seconds(end - entry.at)}"
+    :ran(:setup(id), end, _) => "set up {shown(suite.setups[id].name)} in {seconds(end - entry.at)}"
     :ran(:test(id), end, outcome) =>
-      "{past_tense(outcome)} {suite.tests[id].name} in {seconds(end - entry.at)}"
+      "{past_tense(outcome)} {shown(suite.tests[id].name)} in {seconds(end - entry.at)}"
     :decided(note) => describe_note(suite, note)
   }
 }
@@ -97,7 +101,7 @@ fn describe_note(suite: Suite, note: Note) -> Text {
 }
 
 fn test_names(suite: Suite, offer: Offer) -> Text {
-  offer.jobs.reversed().flat_map(job => job.tests).map(id => suite.tests[id].name).join(", ")
+  offer.jobs.reversed().flat_map(job => job.tests).map(id => shown(suite.tests[id].name)).join(", ")
 }
 
 fn test_count(jobs: [Job]) -> Text { jobs.sum(job => job.tests.size).with_noun("test", "tests") }
@@ -107,13 +111,20 @@ fn estimates_section(suite: Suite, history: History, updated: SuiteFile) -> Text
   for id, setup in suite.setups {
     runs = history.record.setups[id]
     rows.push(
-      estimate_row("setup {setup.name}", setup.estimate_ms, runs, updated.setups[id].estimate_ms)
+      estimate_row(
+        "setup {shown(setup.name)}",
+        setup.estimate_ms,
+        runs,
+        updated.setups[id].estimate_ms,
+      )
     )
   }
 
   for id, own in suite.tests {
     runs = history.record.tests[id]
-    rows.push(estimate_row("test {own.name}", own.estimate_ms, runs, updated.tests[id].estimate_ms))
+    rows.push(
+      estimate_row("test {shown(own.name)}", own.estimate_ms, runs, updated.tests[id].estimate_ms)
+    )
   }
 
   "ESTIMATES\n" + unicode.format_table(rows, [:left, :right, :right, :right])
@@ -158,6 +169,20 @@ fn finish_of(timeline: Timeline) -> Int {
 }
 
 fn last_finish(history: History) -> Int { history.timelines.map(finish_of).max() else 0 }
+
+// A name is quoted if it could otherwise be taken for another.
+fn shown(name: Str) -> Text {
+  is_quoted = name.starts_with("\"") and name.ends_with("\"")
+  has_unsafe = name.char_list().any(c => c.is_unsafe_to_print())
+  if not is_quoted and not has_unsafe and unicode.trim(name) == name { return name }
+
+  var text = ""
+  for c in json.quote(name).chars {
+    if c.is_unsafe_to_print() { text.add("\\u{Int(c).hex(4)}") } else { text.push_char(c) }
+  }
+
+  text
+}
 
 fn seconds(ms: Int) -> Text { "{ms / 1_000}.{(ms % 1_000).zero_pad(3)}s" }
 
