@@ -42,3 +42,8 @@ test "no two tests or setups are printed alike, in any section" {
     expect Set.of(lines.filter(line => line.starts_with(start))).size == names.size
   }
 }
+
+test "one very long name doesn't lengthen the other tests' lines" {
+  tests = [test_of("a", 1), test_of("x".repeat(5_000), 1)]
+  expect rendered(SuiteFile { tests }).lines()[1] == "pass  a  passed on runner 1 in 0.001s"
+}
