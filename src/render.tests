@@ -1,4 +1,4 @@
-import ./samples { setup_of, test_of }
+import ./samples { random_file, setup_of, test_of }
 import ./worker { Worker }
 
 test "an offer's tests are listed in the order that its taker would run them" {
@@ -46,4 +46,12 @@ test "no two tests or setups are printed alike, in any section" {
 test "one very long name doesn't lengthen the other tests' lines" {
   tests = [test_of("a", 1), test_of("x".repeat(5_000), 1)]
   expect rendered(SuiteFile { tests }).lines()[1] == "pass  a  passed on runner 1 in 0.001s"
+}
+
+test "a line is long only if a long name is on it" (seed: Int) {
+  long = "x".repeat(1_000)
+  var file = random_file(seed)
+  file.setups.push(setup_of(long, 1))
+  file.tests.push(test_of(long, 1, [long]))
+  expect rendered(file).lines().all(line => line.contains(long) or line.size <= 200)
 }
