@@ -25,5 +25,5 @@
 - A step takes the same time on every runner. Its new estimate is halfway from the old one to the mean of its runs, failed ones included, and is at most a year. A setup that nothing needed keeps its estimate.
 - Durations are whole milliseconds, from 0 to a year, so that their sums can't overflow. Loss is at most 99%, or no report could arrive.
 - Names can't be blank or repeated, though a test and a setup may share one. An unknown field in the suite is refused.
-- A name is printed in quotes, with JSON's escapes, if it has a control character, a space at either end or quotes at both.
+- A name is printed in quotes, with JSON's escapes, if it has a control character, a space at either end or quotes at both. It's never cut short, but one of more than about 110 columns sticks out of its table.
 - `--save` may name the suite itself, which is then replaced whole or not at all.

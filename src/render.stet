@@ -11,6 +11,9 @@ import ./worker { Offer }
 
 const chart_width = 60
 
+// A wider label sticks out of its column, so that one long name doesn't pad every line.
+const max_label_width = 120
+
 pub fn render(suite: Suite, history: History, updated: SuiteFile) -> Text {
   sections = [
     report_section(suite, history),
@@ -22,12 +25,17 @@ pub fn render(suite: Suite, history: History, updated: SuiteFile) -> Text {
 }
 
 fn report_section(suite: Suite, history: History) -> Text {
-  rows: List<List<Text>> = history.rows.map(row => [
-    verdict(row.outcome),
-    shown(suite.tests[row.test_id].name),
-    runs_text(row),
-  ])
-  "REPORT\n" + unicode.format_table(rows, [])
+  labels = history.rows.map(row => "{verdict(row.outcome)}  {shown(suite.tests[row.test_id].name)}")
+  "REPORT\n" + beside(labels, history.rows.map(runs_text))
+}
+
+// Puts each text after its label, and lines the texts up.
+fn beside(labels: [Text], texts: [Text]) -> Text {
+  widths = labels.map(label => unicode.display_width(label))
+  width = widths.filter(own => own <= max_label_width).max() else 0
+  var lines = ""
+  for at, label in labels { lines.add("{unicode.pad_end(label, width)}  {texts[at]}\n") }
+  lines
 }
 
 fn runs_text(row: Row) -> Text {
@@ -107,31 +115,25 @@ fn test_names(suite: Suite, offer: Offer) -> Text {
 fn test_count(jobs: [Job]) -> Text { jobs.sum(job => job.tests.size).with_noun("test", "tests") }
 
 fn estimates_section(suite: Suite, history: History, updated: SuiteFile) -> Text {
-  var rows: List<List<Text>> = [["", "old", "measured", "new"]]
+  var labels: List<Text> = [""], rows: List<List<Text>> = [["old", "measured", "new"]]
   for id, setup in suite.setups {
+    labels.push("setup {shown(setup.name)}")
     runs = history.record.setups[id]
-    rows.push(
-      estimate_row(
-        "setup {shown(setup.name)}",
-        setup.estimate_ms,
-        runs,
-        updated.setups[id].estimate_ms,
-      )
-    )
+    rows.push(estimate_row(setup.estimate_ms, runs, updated.setups[id].estimate_ms))
   }
 
   for id, own in suite.tests {
+    labels.push("test {shown(own.name)}")
     runs = history.record.tests[id]
-    rows.push(
-      estimate_row("test {shown(own.name)}", own.estimate_ms, runs, updated.tests[id].estimate_ms)
-    )
+    rows.push(estimate_row(own.estimate_ms, runs, updated.tests[id].estimate_ms))
   }
 
-  "ESTIMATES\n" + unicode.format_table(rows, [:left, :right, :right, :right])
+  figures = unicode.format_table(rows, [:right, :right, :right])
+  "ESTIMATES\n" + beside(labels, figures.lines().map(line => "{line}"))
 }
 
-fn estimate_row(label: Str, old_ms: Int, runs: [Run], new_ms: Int) -> List<Text> {
-  [label, seconds(old_ms), measured_ms(runs).map(seconds) else "not run", seconds(new_ms)]
+fn estimate_row(old_ms: Int, runs: [Run], new_ms: Int) -> List<Text> {
+  [seconds(old_ms), measured_ms(runs).map(seconds) else "not run", seconds(new_ms)]
 }
 
 fn summary(suite: Suite, history: History) -> Text {
