@@ -26,3 +26,10 @@ expect_text err 'no such file or folder'
 
 expect_exit 0 "$PROGRAM" --help
 expect_text out usage
+
+# The estimates can be saved into a pipe.
+mkfifo pipe
+timeout 20 cat pipe > piped.json &
+expect_exit 0 "$PROGRAM" suite.json --save pipe
+wait
+expect_exit 0 "$PROGRAM" piped.json
