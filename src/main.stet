@@ -64,7 +64,8 @@ fn main() -> u8 {
   output = render(suite, history, updated)
   io.write_stdout(output) catch e { return complain(exit_output_lost, "output was lost: {e}") }
   if options.save is some(target) {
-    io.save(target.path(), json.pretty(json.encode(updated)) + "\n") catch e {
+    saved = json.pretty(json.encode(updated)) + "\n"
+    io.save_or_print(target.path(), add => add(saved)) catch e {
       return complain(exit_output_lost, "the estimates weren't saved: {e}")
     }
   }
