@@ -1,5 +1,11 @@
 # Notes
 
+## Open questions
+- **Does an estimate of 0 mean "no time" or "not known"?** We take it as no time, so such tests may all be dealt to one runner, and moving them improves nothing. 100 tests of a second each take 100s on 4 runners if they're estimated at 0, and 25s if at 1. The alternative is to count 0 as 1 ms, or to let a new test have no estimate.
+- **May work that's on offer to a silent runner go to another?** Today it waits for its giver (rule 9), even while others are idle. Behind an hour's test, that can turn a run of one hour into two. The alternative is to take it back after a while and offer it again, which would run more tests twice.
+- **Should a giver get to confirm a move?** The taker decides, by estimates up to `--delay` old (rule 4). If the giver's test ends early in that time, the move goes ahead: in one trial it turned 28s into 43s. A confirmation would cost each move another round trip, and would narrow that window without closing it.
+- **Should `--runners` have a limit?** It has none, so a number in the billions runs out of memory, with exit code 102 in place of 2.
+
 ## Rules that must always hold
 1. Every test of mine is in the final report exactly once, with a result from a real run.
 2. If any run of a test failed, the report says that it failed, however many passes arrive before or after.
@@ -14,6 +20,8 @@
 
 ## Other rules
 - A setup never fails or expires, and a runner can hold any number of them. All of a sequence's setups run before its first test.
+- A job's setups run in the order of the suite's `setups`, and not the order in which a test names them.
+- An idle runner polls up to 16 peers at a time, and after a fruitless poll it pauses for a tenth of the time that it has been idle. Lost polls count as fruitless, so at 99% loss hardly any work moves.
 - A sequence carries on after a failure. A test can be in only one sequence, once, and an empty sequence is ignored.
 - A step that overruns its estimate is expected to need as long again as it has overrun. A step that has started is never moved or stopped.
 - Any improvement is enough to move work, even a millisecond. A real finish can still get worse, since estimates can be wrong.
@@ -26,4 +34,4 @@
 - Durations are whole milliseconds, from 0 to a year, so that their sums can't overflow. Loss is at most 99%, or no report could arrive.
 - Names can't be blank or repeated, though a test and a setup may share one. An unknown field in the suite is refused.
 - A name is printed in quotes, with JSON's escapes, if it has a control character, a space at either end or quotes at both. It's never cut short, but one of more than about 110 columns sticks out of its table.
-- `--save` may name the suite itself, which is then replaced whole or not at all.
+- `--save` may name the suite itself, which is then replaced whole or not at all. Nothing is saved if the output couldn't be written, as after `| head`.

@@ -34,7 +34,7 @@ To try a worse network, and to keep the new estimates for the next run:
       "sequences": [["up", "down"]]
     }
 
-Only `tests`, and each `name` and `estimate_ms`, are required. Two fields script the simulation, and the runners don't look at them:
+Only `tests`, and each `name` and `estimate_ms`, are required. Give a new test an estimate of at least 1, since tests that are estimated at 0 aren't spread among the runners. Two fields script the simulation, and the runners don't look at them:
 - `actual_ms` is how long a test or a setup really takes. Without it, that's the estimate, give or take `--drift`.
 - `outcomes` is how a test's first run ends, then its second, and so on. The last repeats, and the default is to pass.
 
@@ -78,6 +78,7 @@ These are only tested, mostly by random suites on random networks, whose timelin
 - That the estimates in an offer are at most `--delay` old when it's judged.
 - That steps take the times and outcomes that the suite scripts for them.
 - Reading the options and the JSON, refusing a bad suite, printing, saving and the exit code.
+- That an idle runner looks for work, and that a peer offers some whenever any share would help.
 - That the division and the shares are good ones. Both are heuristics.
 
 The tests include 100,000 tests on 100 runners, which takes about a second. A million take about 6 seconds and 1 GB. Idle runners cost the most to simulate: 10,000 take some seconds, and 100,000 over a minute.

@@ -6,7 +6,7 @@ import ./protocol { Turn }
 const peers_per_poll = 16
 
 // The pause after a fruitless poll is this fraction of the time spent idle. So a long wait costs
-// few messages, and news of a slow test is never late by much more than that fraction.
+// few messages, and each poll that misses a slow test delays the news by only that fraction.
 const pause_divisor = 10
 
 data Quote { giver: Size, finish: Int }
