@@ -281,3 +281,41 @@ test "tests whose names differ only in what can't be shown are told apart" with 
     expect after(result, `FAIL  "splits on \t"`) == ["failed on runner 1 in 0.001s"]
   })
 }
+
+// Runner 1 is idle from 200s. Runner 2 has then set up "db" and "web", and has "a" to run before
+// "c" and the tests that need only "db".
+fn short_test_suite(c_ms: Int, db_tests: [(Text, Int)] = [("b", 100_000)]) -> Text {
+  lines = db_tests.map(((name, ms)) => {
+    "\{\"name\": \"{name}\", \"estimate_ms\": {ms}, \"setups\": [\"db\"]},"
+  })
+
+  """
+    \{"setups": [\{"name": "db", "estimate_ms": 100000}, \{"name": "web", "estimate_ms": 100000}],
+     "tests": [
+      \{"name": "a", "estimate_ms": 150000, "setups": ["db", "web"]},
+      {lines.join("\n")}
+      \{"name": "c", "estimate_ms": {c_ms}, "setups": ["web"]},
+      \{"name": "d", "estimate_ms": 450000, "actual_ms": 200000}]}
+    """
+}
+
+test "a short test with a costly setup doesn't block the move of a long one" with scenarios {
+  with_suite(short_test_suite(500), () => {
+    result = run_pair("")
+    expect after(result, "offered runner 1:") == ["b"]
+    expect after(result, "took over")
+      == ["1 test from runner 2: estimated finish 450.500s -> 400.005s"]
+    expect after(result, "set up web").size == 1 and after(result, "transfers")[0] == "1"
+    expect after(result, "actual finish") == ["400.005s"]
+  })
+}
+
+test "a short test with a costly setup doesn't block the move of many shorter ones" with scenarios {
+  with_suite(short_test_suite(1_500, List.filled_by(100, at => ("b{at + 1}", 1_000))), () => {
+    result = run_pair("")
+    expect after(result, "took over")
+      == ["76 tests from runner 2: estimated finish 451.500s -> 376.005s"]
+    expect after(result, "set up web").size == 1
+    expect after(result, "actual finish") == ["376.005s"]
+  })
+}
