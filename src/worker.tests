@@ -139,3 +139,50 @@ test "an offer stops helping once its giver has to run the setup anyway" {
   expect (later.finish_if_kept, later.finish_if_given) == (60, 60)
   expect not taker.take_over(suite, 2, later)
 }
+
+// Any one job, or the shortest few of those that need the same setups. These are positions in the
+// queue.
+fn plain_shares(queue: [Job]) -> List<List<Int>> {
+  places = List.filled_by(queue.size, at => at)
+  places.flat_map(at => {
+    alike = places.filter(other => Set.of(queue[other].setups) == Set.of(queue[at].setups))
+    shortest_first = alike.sorted_by(other => queue[other].estimate_ms)
+    List.filled_by(alike.size, last => copy shortest_first[..last + 1]) + [[at]]
+  })
+}
+
+fn check_against_plain_shares(suite: Suite, worker: Worker, now: Int, taker: Load) {
+  chosen_finish = match worker.plan_offer(suite, now, taker) {
+    some((offer, _)) =>
+      max(offer.finish_if_given, taker.finish + work_ms(suite.setups, taker.warm, offer.jobs))
+    none => worker.finish(suite, now)
+  }
+
+  for places in plain_shares(worker.queue) {
+    (given, kept) = split(worker.queue, List.filled_by(worker.queue.size, at => places.has(at)))
+    giver_finish = worker.free_at(suite, now) + work_ms(suite.setups, worker.warm, kept)
+    taker_finish = taker.finish + work_ms(suite.setups, taker.warm, given)
+    expect chosen_finish <= max(giver_finish, taker_finish)
+  }
+}
+
+// The durations differ by orders of magnitude, many are equal, and the queue is in no order.
+test "a chosen share is never worse than a plain one" {
+  var rng = random.new(1)
+  for _ in 0..2_000 {
+    setups = List.filled_by(rng.below(4), id => setup_of("s{id}", rng.below(6).pow(4)))
+    tests = List.filled_by(2 + rng.below(14), id => {
+      needs = setups.filter(_ => rng.below(3) == 0).map(setup => setup.name)
+      test_of("t{id}", rng.below(6).pow(rng.below(5)), needs)
+    })
+
+    suite = Suite(SuiteFile { setups, tests, sequences: [tests[..2].map(own => own.name)] })
+    var jobs = copy suite.jobs
+    rng.shuffle(edit jobs)
+    var worker = Worker(jobs)
+    expect worker.start_job(0)
+    now = rng.below(100)
+    warm = Set.of(List.filled_by(rng.below(3), _ => Size(rng.below(3))))
+    check_against_plain_shares(suite, worker, now, Load { finish: now + rng.below(500), warm })
+  }
+}
