@@ -17,6 +17,7 @@
 8. The estimated finish that has to improve is the later of the two runners' in a transfer, since no runner sees the whole pool. So work may move while some third runner is later than both.
 9. A giver whose offer is never answered runs the work itself, once it has nothing else to do. That isn't a move, so no estimate is compared. It's how a test, or a whole sequence, can run twice.
 10. The report is final only when every runner has finished and delivered its results, since a second run of a test may still fail. Runners may be cut off for a while, but they never crash.
+11. The share that a giver chooses is never worse, by its estimates, than any one job alone, or than the shortest few of the jobs that need exactly the same setups.
 
 ## Other rules
 - A setup never fails or expires, and a runner can hold any number of them. All of a sequence's setups run before its first test.

@@ -46,13 +46,15 @@ Only `tests`, and each `name` and `estimate_ms`, are required. Give a new test a
 4. That one sets a share aside, and repeats an **offer** until it's answered. Each copy has the giver's estimated finishes, with the work and without it, as they stand when that copy is sent.
 5. The taker checks that the move still helps, and that it has no unanswered offer of its own, and **answers**. Declined work goes back to the giver, and so does unanswered work once the giver is idle, which is how a test can run twice.
 
-So a move is judged by estimates that are at most `--delay` old, and its "took over" line shows those figures. A taker can't know what the giver learned while the offer was on its way, so it may still take work that the giver has just found it could finish sooner.
+A *job* is a whole sequence, or a test that's in none. By the giver's estimates, the two runners finish no later with the share that it chooses than with any *plain* share. That's any one job alone, or the shortest few of the jobs that need exactly the same setups, which may be none. The share needn't be the best of all.
+
+A move is judged by estimates that are at most `--delay` old, and its "took over" line shows those figures. A taker can't know what the giver learned while the offer was on its way, so it may still take work that the giver has just found it could finish sooner.
 
 Runners repeat their results until the collector confirms them. Start reading at src/runner.stet for a runner's rules, and src/simulation.stet for the world around them. src/accounts.stet has the terms for the proofs about a whole run.
 
 ## What's proved, and what's tested
 
-A *job* is a whole sequence, or a test that's in none. A *step* is a setup or a test. Each proof is about calls that return, so none of them says that a run ends or that it doesn't panic.
+A *step* is a setup or a test. Each proof is about calls that return, so none of them says that a run ends or that it doesn't panic.
 
 These are proved of a whole run, whatever the network loses, repeats or delays:
 - No test is lost. The report waits until every runner has no work, no open offer and no unconfirmed result, and by then each test has a recorded run. The report's rows are the suite's tests, once each.
@@ -79,6 +81,7 @@ These are only tested, mostly by random suites on random networks, whose timelin
 - That steps take the times and outcomes that the suite scripts for them.
 - Reading the options and the JSON, refusing a bad suite, printing, saving and the exit code.
 - That an idle runner looks for work, and that a peer offers some whenever any share would help.
-- That the division and the shares are good ones. Both are heuristics.
+- That a chosen share is no worse than a plain one.
+- That the division and the shares are otherwise good ones. Both are heuristics.
 
 The tests include 100,000 tests on 100 runners, which takes about a second. A million take about 6 seconds and 1 GB. Idle runners cost the most to simulate: 10,000 take some seconds, and 100,000 over a minute.

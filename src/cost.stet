@@ -39,6 +39,16 @@ pub fn cold_setups_ms(setups: [Setup], warm: Set<Size>, job: Job) -> Int {
   job.setups.sum(id => if warm.has(id) { 0 } else { Int(setups[id].estimate_ms) })
 }
 
+// Counts, for each setup, the jobs that need it.
+pub fn count_users(setups: [Setup], jobs: [Job]) -> List<Int> {
+  var users = List.filled(setups.size, 0)
+  for job in jobs {
+    for id in job.setups { users[id] += 1 }
+  }
+
+  users
+}
+
 // A runner's estimated finish, kept up to date as a search tries adding jobs to it.
 pub data Load { finish: Int = 0, warm: Set<Size> = Set() }
 

@@ -1,6 +1,7 @@
 // The search for which of a giver's jobs to hand over. It only proposes. The worker module decides
 // whether a share is worth moving.
-import ./cost { Load, cold_setups_ms, work_ms }
+import ./cost { Load, cold_setups_ms, count_users, work_ms }
+import ./plain_share { best_plain_share }
 import ./suite { Job, Setup }
 
 // `is_given` has an item for each job in the queue, and `users` counts the kept jobs that need each
@@ -10,13 +11,15 @@ data Attempt { is_given: List<Bool>, users: List<Int>, giver: Load, taker: Load 
 // Says for each job in `queue` whether to give it. `giver` is the giver's load without that queue.
 //
 // The jobs that the giver would reach last are the obvious ones to give, but those that the taker
-// is already set up for may be cheaper, so we try both orders.
+// is already set up for may be cheaper, so we try both orders. Either can be spoiled by an early
+// job with a costly setup, and then a plain share does better.
 pub fn choose_share(setups: [Setup], giver: Load, queue: [Job], taker: Load) -> List<Bool> {
   last_first = List.filled_by(queue.size, at => Size(at))
   cheapest_first = last_first.sorted_by(at => cold_setups_ms(setups, taker.warm, queue[at]))
   last = give_in_order(setups, giver, queue, taker, last_first)
   cheapest = give_in_order(setups, giver, queue, taker, cheapest_first)
-  if last.finish() < cheapest.finish() { last.is_given } else { cheapest.is_given }
+  best = if last.finish() < cheapest.finish() { last } else { cheapest }
+  best_plain_share(setups, giver, queue, taker, to_beat: best.finish()) else best.is_given
 }
 
 // Gives each job that the taker would finish before the giver, as things then stand.
@@ -60,14 +63,9 @@ fn give_in_order(
 }
 
 fn Attempt.new(setups: [Setup], giver: Load, queue: [Job], taker: Load) -> Attempt {
-  var users = List.filled(setups.size, 0)
-  for job in queue {
-    for id in job.setups { users[id] += 1 }
-  }
-
   Attempt {
     is_given: List.filled(queue.size, false),
-    users,
+    users: count_users(setups, queue),
     giver: Load { ..giver, finish: giver.finish + work_ms(setups, giver.warm, queue) },
     taker,
   }
