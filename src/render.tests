@@ -1,4 +1,5 @@
-import ./samples { random_file, setup_of, test_of }
+import random
+import ./samples { random_file, random_settings, setup_of, test_of }
 import ./worker { Worker }
 
 test "an offer's tests are listed in the order that its taker would run them" {
@@ -54,4 +55,26 @@ test "a line is long only if a long name is on it" (seed: Int) {
   file.setups.push(setup_of(long, 1))
   file.tests.push(test_of(long, 1, [long]))
   expect rendered(file).lines().all(line => line.contains(long) or line.size <= 200)
+}
+
+fn without_estimates_table(file: SuiteFile, settings: simulation.Settings) -> Text {
+  suite = Suite(file)
+  history = simulation.run_suite(suite, settings)
+  render(suite, history, file).replace(estimates_section(suite, history, file), "")
+}
+
+test "changing tests' estimates from 0 to 1 changes only the table of estimates" (seed: Int) {
+  var rng = random.new(seed), zeros = random_file(seed)
+  for edit own in zeros.tests {
+    if rng.below(2) == 0 { own.estimate_ms = 0 }
+    if own.actual_ms is none { own.actual_ms = rng.below(4).pow(rng.below(8)) }
+  }
+
+  var ones = copy zeros
+  for edit own in ones.tests {
+    if own.estimate_ms == 0 and rng.below(4) > 0 { own.estimate_ms = 1 }
+  }
+
+  settings = random_settings(seed)
+  expect without_estimates_table(zeros, settings) == without_estimates_table(ones, settings)
 }

@@ -1,5 +1,7 @@
 // Builders that the tests of several modules share.
 import random
+import ./network { Conditions, Outage }
+import ./simulation { Settings }
 import ./suite { Job, Millis, Outcome, Setup, Suite, SuiteFile, Test }
 
 pub fn setup_of(name: Str, estimate_ms: Millis) -> Setup {
@@ -47,6 +49,24 @@ pub fn random_file(seed: Int) -> SuiteFile {
 }
 
 pub fn random_suite(seed: Int) -> Suite { Suite(random_file(seed)) }
+
+pub fn random_settings(seed: Int) -> Settings {
+  var rng = random.stream(seed, 9), outages = List<Outage>()
+  runner_count = 1 + rng.below(6)
+  for _ in 0..rng.below(4) {
+    from = rng.below(30_000)
+    outages.push(Outage { runner: rng.below(runner_count), from, until: from + rng.below(30_000) })
+  }
+
+  conditions = Conditions {
+    loss: [0, 10, 30, 50, 70][rng.below(5)],
+    duplication: [0, 20, 100][rng.below(3)],
+    max_delay_ms: [1, 30, 200, 2_000][rng.below(4)],
+    outages,
+  }
+
+  Settings { runner_count, conditions, drift: rng.below(101), seed }
+}
 
 fn random_ms(edit rng: random.Rng) -> Millis { rng.below(9) * 500 }
 

@@ -1,27 +1,9 @@
 // These check the rules in NOTES.md against the timelines, which are what really happened. They go
 // by the names in the suite's file, and not by the jobs that were made from it.
 import ./network { Outage }
-import ./samples { random_file, setup_of, test_of }
+import ./samples { random_file, random_settings, setup_of, test_of }
 import ./suite { Millis, SuiteFile, Test }
 import ./worker { Offer }
-
-fn random_settings(seed: Int) -> Settings {
-  var rng = random.stream(seed, 9), outages = List<Outage>()
-  runner_count = 1 + rng.below(6)
-  for _ in 0..rng.below(4) {
-    from = rng.below(30_000)
-    outages.push(Outage { runner: rng.below(runner_count), from, until: from + rng.below(30_000) })
-  }
-
-  conditions = Conditions {
-    loss: [0, 10, 30, 50, 70][rng.below(5)],
-    duplication: [0, 20, 100][rng.below(3)],
-    max_delay_ms: [1, 30, 200, 2_000][rng.below(4)],
-    outages,
-  }
-
-  Settings { runner_count, conditions, drift: rng.below(101), seed }
-}
 
 data Seen { runner: Size, step: Step, start: Int, end: Int, outcome: Outcome }
 

@@ -42,6 +42,8 @@ pub type Suite {
   // Every test is in exactly one job, once.
   claim every id in 0..@tests.size { @jobs.sum(job => job.tests.count(own => own == id)) == 1 }
   claim every job in @jobs { job.tests.size > 0 and is_made_from(@setups, @tests, job) }
+  // No test looks free, or any number of them could pile up on one runner.
+  claim every job in @jobs { job.estimate_ms >= job.tests.size }
 
 // The job has the sum of its tests' estimates, and just the setups that they name, once each.
 spec fn is_made_from(setups: [Setup], tests: [Test], job: Job) -> Bool {
