@@ -1,7 +1,6 @@
 # Notes
 
 ## Open questions
-- **Does an estimate of 0 mean "no time" or "not known"?** We take it as no time, so such tests may all be dealt to one runner, and moving them improves nothing. 100 tests of a second each take 100s on 4 runners if they're estimated at 0, and 25s if at 1. The alternative is to count 0 as 1 ms, or to let a new test have no estimate.
 - **May work that's on offer to a silent runner go to another?** Today it waits for its giver (rule 9), even while others are idle. Behind an hour's test, that can turn a run of one hour into two. The alternative is to take it back after a while and offer it again, which would run more tests twice.
 - **Should a giver get to confirm a move?** The taker decides, by estimates up to `--delay` old (rule 4). If the giver's test ends early in that time, the move goes ahead: in one trial it turned 28s into 43s. A confirmation would cost each move another round trip, and would narrow that window without closing it.
 - **Should `--runners` have a limit?** It has none, so a number in the billions runs out of memory, with exit code 102 in place of 2.
@@ -18,6 +17,7 @@
 9. A giver whose offer is never answered runs the work itself, once it has nothing else to do. That isn't a move, so no estimate is compared. It's how a test, or a whole sequence, can run twice.
 10. The report is final only when every runner has finished and delivered its results, since a second run of a test may still fail. Runners may be cut off for a while, but they never crash.
 11. The share that a giver chooses is never worse, by its estimates, than any one job alone, or than the shortest few of the jobs that need exactly the same setups.
+12. If every test has an `actual_ms`, changing tests' estimates from 0 to 1 changes nothing in the output but the ESTIMATES table.
 
 ## Other rules
 - A setup never fails or expires, and a runner can hold any number of them. All of a sequence's setups run before its first test.
@@ -26,7 +26,6 @@
 - A sequence carries on after a failure. A test can be in only one sequence, once, and an empty sequence is ignored.
 - A step that overruns its estimate is expected to need as long again as it has overrun. A step that has started is never moved or stopped.
 - Any improvement is enough to move work, even a millisecond. A real finish can still get worse, since estimates can be wrong.
-- A test that's estimated at 0 goes along with a share only if it costs the taker no setup, or spares the giver one.
 - An offer's tests are fixed when it's made, and only its estimates change. The first copy to arrive settles the answer.
 - A runner's estimates leave out the work that it has on offer to others, which may already have been taken. Since it may also come back, the runner neither looks for work nor accepts any while one of its own offers is open.
 - Work that's taken back stays with the giver even if the taker's yes turns up later.

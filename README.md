@@ -34,8 +34,10 @@ To try a worse network, and to keep the new estimates for the next run:
       "sequences": [["up", "down"]]
     }
 
-Only `tests`, and each `name` and `estimate_ms`, are required. Give a new test an estimate of at least 1, since tests that are estimated at 0 aren't spread among the runners. Two fields script the simulation, and the runners don't look at them:
-- `actual_ms` is how long a test or a setup really takes. Without it, that's the estimate, give or take `--drift`.
+Only `tests`, and each `name` and `estimate_ms`, are required. A new test may be estimated at 0. That counts as 1 ms wherever work is divided or moved, and in every estimated finish, for each test of a sequence too. A setup's 0 stays 0. The ESTIMATES table and `--save` start from the estimates as written.
+
+Two fields script the simulation, and the runners don't look at them:
+- `actual_ms` is how long a test or a setup really takes. Without it, that's the estimate as written, give or take `--drift`.
 - `outcomes` is how a test's first run ends, then its second, and so on. The last repeats, and the default is to pass.
 
 ## How work moves
@@ -62,11 +64,11 @@ These are proved of a whole run, whatever the network loses, repeats or delays:
 - Every recorded run is in its runner's timeline, with the same times and outcome, and is never forgotten.
 
 These are proved of each part by itself:
-- A suite with no mistake in its names is accepted. Each test is then in exactly one job, and each sequence is a whole job, in its own order. A job has just the setups that its tests name, and the sum of their estimates.
+- A suite with no mistake in its names is accepted. Each test is then in exactly one job, and each sequence is a whole job, in its own order. A job has just the setups that its tests name, and the sum of their estimates, with each 0 counted as 1 ms.
 - The initial division deals every job once.
 - A runner starts a job only when the last has ended. The job's steps are the setups that the runner lacks, and then all of its tests in order. No message or timer cuts into them.
 - A runner keeps each run until the collector confirms the batch that it was sent in. Until then, it sends that batch again whenever its timer fires.
-- A runner's estimated finish is what's left of its step, or as long again as that has overrun, plus its later steps, its queue and the setups that it lacks.
+- A runner's estimated finish is what's left of its step, or as long again as that has overrun, plus its later steps, its queue and the setups that it lacks. A test's 0 counts as 1 ms there too.
 - Jobs that leave the queue for an offer stay in that offer, unchanged, until its own taker says yes or they're put back. They're put back on a no, or by an idle giver that has had no answer. Other offers are left alone.
 - Each copy of an offer has the giver's estimated finishes, with its jobs and without them, as they stand when that copy is written. The network never picks an arrival more than `--delay` after the sending.
 - An offer is accepted exactly when its taker has no open offer of its own, and both runners' estimated finishes, with the setups that each still has to run, are earlier than the giver's was with the work.
@@ -78,6 +80,7 @@ These are only tested, mostly by random suites on random networks, whose timelin
 - That the parts add up to the rules about order: over a whole run, sequences stay together, and each setup runs before its tests and at most once on a runner.
 - That every repeat of a step is recorded, and that a test is repeated only after an unanswered offer.
 - That the estimates in an offer are at most `--delay` old when it's judged.
+- That changing a test's estimate from 0 to 1 changes only the ESTIMATES table, if every test has an `actual_ms`.
 - That steps take the times and outcomes that the suite scripts for them.
 - Reading the options and the JSON, refusing a bad suite, printing, saving and the exit code.
 - That an idle runner looks for work, and that a peer offers some whenever any share would help.

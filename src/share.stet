@@ -23,9 +23,6 @@ pub fn choose_share(setups: [Setup], giver: Load, queue: [Job], taker: Load) -> 
 }
 
 // Gives each job that the taker would finish before the giver, as things then stand.
-//
-// A job that's estimated at no time saves the giver nothing by itself. So the taker pays for such
-// jobs only if they're all that still ties the giver to a setup, and then they go together.
 fn give_in_order(
   setups: [Setup],
   giver: Load,
@@ -34,29 +31,8 @@ fn give_in_order(
   order: [Size],
 ) -> Attempt {
   var attempt = Attempt(setups, giver, queue, taker)
-  var timed_users = List.filled(setups.size, 0)
-  var instant_users = List.filled(setups.size, List<Size>())
-  for at, job in queue {
-    for id in job.setups {
-      if job.estimate_ms > 0 { timed_users[id] += 1 } else { instant_users[id].push(at) }
-    }
-  }
-
   for at in order {
-    job = queue[at]
-    if job.estimate_ms > 0 {
-      if not attempt.has_room_for(setups, job) { continue }
-      attempt.give(setups, queue, at)
-      for id in job.setups { timed_users[id] -= 1 }
-    } else if cold_setups_ms(setups, attempt.taker.warm, job) == 0 {
-      if attempt.has_room_for(setups, job) { attempt.give(setups, queue, at) }
-    }
-
-    for id in job.setups {
-      if timed_users[id] == 0 and not giver.warm.has(id) and setups[id].estimate_ms > 0 {
-        attempt.give_together(setups, queue, replace(edit instant_users[id], []))
-      }
-    }
+    if attempt.has_room_for(setups, queue[at]) { attempt.give(setups, queue, at) }
   }
 
   attempt
@@ -78,7 +54,6 @@ fn Attempt.has_room_for(self, setups: [Setup], job: Job) -> Bool {
 }
 
 fn Attempt.give(edit self, setups: [Setup], queue: [Job], at: Size) {
-  if @is_given[at] { return }
   job = queue[at]
   @is_given[at] = true
   @taker.add(setups, job)
@@ -87,11 +62,4 @@ fn Attempt.give(edit self, setups: [Setup], queue: [Job], at: Size) {
     @users[id] -= 1
     if @users[id] == 0 and not @giver.warm.has(id) { @giver.finish -= setups[id].estimate_ms }
   }
-}
-
-// Gives all of these jobs, which are estimated at no time, or none of them.
-fn Attempt.give_together(edit self, setups: [Setup], queue: [Job], places: [Size]) {
-  needs = Set.of(places.flat_map(at => queue[at].setups)).keys()
-  if not @has_room_for(setups, Job { tests: [], setups: needs, estimate_ms: 0 }) { return }
-  for at in places { @give(setups, queue, at) }
 }

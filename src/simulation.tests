@@ -65,9 +65,13 @@ fn check_order(file: SuiteFile, seen: [Seen]) {
 // A slow model of one runner's estimate, rebuilt from its timeline.
 data Model { unstarted: List<Size>, set_up: List<Text> = [], latest: Seen? = none }
 
+fn counted_ms(own: Test) -> Int {
+  if own.estimate_ms == 0 { 1 } else { own.estimate_ms }
+}
+
 fn Model.unstarted_ms(self, file: SuiteFile) -> Int {
   var total = 0
-  for id in @unstarted { total += file.tests[id].estimate_ms }
+  for id in @unstarted { total += counted_ms(file.tests[id]) }
   for setup in file.setups {
     is_needed = @unstarted.any(id => file.tests[id].setups.has(setup.name))
     if is_needed and not @set_up.has(setup.name) { total += setup.estimate_ms }
@@ -82,7 +86,7 @@ fn Model.step_ends(self, file: SuiteFile, now: Int) -> List<Int> {
   run = @latest else return [now]
   due = run.start + match run.step {
     :setup(id) => file.setups[id].estimate_ms
-    :test(id) => file.tests[id].estimate_ms
+    :test(id) => counted_ms(file.tests[id])
   }
 
   running = if now <= due { due } else { now + (now - due) }
@@ -239,9 +243,10 @@ fn notes_in(history: History) -> List<Note> {
   })
 }
 
-// If the random runs never got this far, the rules would pass without being tried.
+// If the random runs never got this far, the rules would pass without being tried. Only about one
+// in 200 has a test that both passes and fails.
 test "random runs reach every turn of a handover" {
-  histories = List.filled_by(200, seed => check_rules(random_file(seed), random_settings(seed)))
+  histories = List.filled_by(1_000, seed => check_rules(random_file(seed), random_settings(seed)))
   notes = histories.flat_map(notes_in)
   expect notes.any(
     note => note is :accepted(_, offer, _) and offer.jobs.any(job => job.tests.size > 1)

@@ -20,6 +20,10 @@ pub data Test {
   outcomes: List<Outcome> = [],
 }
 
+// The estimate that work is divided and moved by. People write 0 for a new test, so that counts as
+// 1 ms.
+pub fn Test.planned_ms(self) -> Int { max(@estimate_ms, 1) }
+
 pub data SuiteFile { setups: List<Setup> = [], tests: List<Test>, sequences: List<List<Text>> = [] }
 
 pub SuiteFile is Json { is_saved = true }
@@ -45,11 +49,12 @@ pub type Suite {
   // No test looks free, or any number of them could pile up on one runner.
   claim every job in @jobs { job.estimate_ms >= job.tests.size }
 
-// The job has the sum of its tests' estimates, and just the setups that they name, once each.
+// The job has the sum of its tests' estimates, each at least 1 ms, and just the setups that they
+// name, once each.
 spec fn is_made_from(setups: [Setup], tests: [Test], job: Job) -> Bool {
   (every id in job.tests { id < tests.size })
     and (every id in job.setups { id < setups.size and job.setups.count(own => own == id) == 1 })
-    and job.estimate_ms == job.tests.sum(id => Int(tests[id].estimate_ms))
+    and job.estimate_ms == job.tests.sum(id => max(Int(tests[id].estimate_ms), 1))
     and (every id in job.tests {
       every name in tests[id].setups {
         any setup in job.setups { setups[setup].name == name }
@@ -188,7 +193,7 @@ fn make_job(file: SuiteFile, setup_ids: Map<Text, Size>, take tests: List<Size>)
     }
   }
 
-  estimate_ms = tests.sum(id => Int(file.tests[id].estimate_ms))
+  estimate_ms = tests.sum(id => file.tests[id].planned_ms())
   Job { tests, setups: setups.keys().sorted(), estimate_ms }
 }
 

@@ -56,5 +56,5 @@ test "a setup that a test names twice is run once, and may share the test's name
     }
     `)
 
-  expect suite.jobs == [Job { tests: [0], setups: [1], estimate_ms: 0 }]
+  expect suite.jobs == [Job { tests: [0], setups: [1], estimate_ms: 1 }]
 }

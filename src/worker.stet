@@ -104,11 +104,11 @@ spec fn time_left(estimate: Int, elapsed: Int) -> Int {
   if elapsed <= estimate { estimate - elapsed } else { elapsed - estimate }
 }
 
-// The estimate that the suite gives for a step.
+// The estimate that the suite gives for a step, where a test's 0 counts as 1 ms.
 spec fn stated_ms(suite: Suite, step: Step) -> Int {
   match step {
     :setup(id) if id < suite.setups.size => suite.setups[id].estimate_ms
-    :test(id) if id < suite.tests.size => suite.tests[id].estimate_ms
+    :test(id) if id < suite.tests.size => max(suite.tests[id].estimate_ms, 1)
     else => 0
   }
 }
@@ -118,7 +118,7 @@ fn estimate_ms(suite: Suite, step: Step) -> Int {
 
   match step {
     :setup(id) => suite.setups[id].estimate_ms
-    :test(id) => suite.tests[id].estimate_ms
+    :test(id) => suite.tests[id].planned_ms()
   }
 }
 

@@ -68,7 +68,7 @@ test "the jobs that a taker is set up for are preferred" {
   expect offered(suite, worker, 10, warm: [1]) == [2]
 }
 
-test "a test that takes no time neither blocks a move nor adds its setup to one" {
+test "a test that's estimated at 0 neither blocks a move nor adds its setup to one" {
   tests = [test_of("a", 150), test_of("b", 100, ["db"]), test_of("skipped", 0, ["web"])]
   web_ms: Millis = each(100, 10)
   suite = Suite(SuiteFile { setups: [setup_of("db", 100), setup_of("web", web_ms)], tests })
@@ -111,7 +111,7 @@ test "something is offered whenever any share would help" (seed: Int) {
   check_share(suite, worker, now, Load { finish: now + rng.below(20_000), warm })
 }
 
-test "something is offered whenever any share would help, though many tests take no time" {
+test "something is offered whenever any share would help, though many tests are estimated at 0" {
   var rng = random.new(1)
   for _ in 0..2_000 {
     setups = List.filled_by(3, id => setup_of("s{id}", rng.below(10)))
@@ -128,7 +128,7 @@ test "something is offered whenever any share would help, though many tests take
   }
 }
 
-test "an offer stops helping once its giver has to run the setup anyway" {
+test "an offer saves only its tests' time once its giver has to run the setup anyway" {
   (suite, before) = busy_with([test_of("a", 30), test_of("b", 0, ["db"])], setup_ms: 20)
   var giver = copy before, taker = Worker([])
   first = giver.give(suite, 0, Load {}) else panic("b's setup is worth moving")
@@ -136,8 +136,9 @@ test "an offer stops helping once its giver has to run the setup anyway" {
 
   giver.take_back([job_of(2, 10, [0])])
   later = giver.offer_of(suite, 1, first.jobs)
-  expect (later.finish_if_kept, later.finish_if_given) == (60, 60)
-  expect not taker.take_over(suite, 2, later)
+  expect (later.finish_if_kept, later.finish_if_given) == (61, 60)
+  expect not taker.take_over(suite, 40, later)
+  expect taker.take_over(suite, 39, later)
 }
 
 // Any one job, or the shortest few of those that need the same setups. These are positions in the
