@@ -366,3 +366,11 @@ test "each 0 in a sequence counts as 1 ms, a setup's doesn't, and all are saved 
       == json.decode_strict<SuiteFile>(suite)
   })
 }
+
+test "too many runners are refused, and nothing is saved" with scenarios {
+  with_suite(short_test_suite(500), () => {
+    result = run_command("suite.json -n {each("10001", "4000000000")} --save out.json")
+    expect result.exit_code == 2 and result.stdout == "" and read_file("out.json") is none
+    expect result.stderr.contains("--runners") and result.stderr.contains("10000")
+  })
+}

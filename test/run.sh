@@ -26,6 +26,10 @@ expect_text err 'no such file or folder'
 
 expect_exit 0 "$PROGRAM" --help
 expect_text out usage
+expect_text out 10000
+
+# The most runners that are allowed.
+expect_exit 0 "$PROGRAM" suite.json -n 10000
 
 # The estimates can be saved into a pipe.
 mkfifo pipe
