@@ -12,8 +12,11 @@ import ./report { Record, Row, Run, Step }
 import ./runner { Runner }
 import ./suite { Job, Outcome, Suite, has_test }
 
+// Each runner takes memory and time to simulate, even if it has nothing to run.
+pub type RunnerCount = Int where it <= 10_000
+
 pub data Settings {
-  runner_count: Int,
+  runner_count: RunnerCount,
   conditions: Conditions = Conditions {},
   drift: Percent = 0,
   seed: Int = 1,
