@@ -3,7 +3,6 @@
 ## Open questions
 - **May work that's on offer to a silent runner go to another?** Today it waits for its giver (rule 9), even while others are idle. Behind an hour's test, that can turn a run of one hour into two. The alternative is to take it back after a while and offer it again, which would run more tests twice.
 - **Should a giver get to confirm a move?** The taker decides, by estimates up to `--delay` old (rule 4). If the giver's test ends early in that time, the move goes ahead: in one trial it turned 28s into 43s. A confirmation would cost each move another round trip, and would narrow that window without closing it.
-- **Should `--runners` have a limit?** It has none, so a number in the billions runs out of memory, with exit code 102 in place of 2.
 
 ## Rules that must always hold
 1. Every test of mine is in the final report exactly once, with a result from a real run.

@@ -21,7 +21,7 @@ To try a worse network, and to keep the new estimates for the next run:
     tmp/main examples/shop.json --loss 60 --delay 500 --outage 2 30000 90000 --seed 7
     tmp/main examples/shop.json --drift 30 --save tmp/next.json
 
-`--help` lists the options. The exit code is 0 if every test passed, 1 if any failed (as one does in the example), 2 for a bad suite or option, and 3 if the output or the estimates couldn't be written.
+`--help` lists the options. `--runners` is at most 10,000. The exit code is 0 if every test passed, 1 if any failed (as one does in the example), 2 for a bad suite or option, and 3 if the output or the estimates couldn't be written.
 
 ## The suite
 
@@ -87,4 +87,4 @@ These are only tested, mostly by random suites on random networks, whose timelin
 - That a chosen share is no worse than a plain one.
 - That the division and the shares are otherwise good ones. Both are heuristics.
 
-The tests include 100,000 tests on 100 runners, which takes about a second. A million take about 6 seconds and 1 GB. Idle runners cost the most to simulate: 10,000 take some seconds, and 100,000 over a minute.
+The tests include 100,000 tests on 100 runners, which takes about a second. A million take about 6 seconds and 1 GB. Idle runners cost the most to simulate: 10,000 take some seconds.

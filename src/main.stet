@@ -6,13 +6,13 @@ import system
 import ./estimates { update_estimates }
 import ./network { Conditions, LossPercent, Outage, Percent }
 import ./render { render }
-import ./simulation { Settings, run_suite }
+import ./simulation { RunnerCount, Settings, max_runners, run_suite }
 import ./suite { Millis, Suite, SuiteFile }
 
 // Shares a test suite among simulated runners.
 data Options {
   suite: cli.File,  // the suite, as JSON
-  runners: Int = 4,  // how many runners share it
+  runners: RunnerCount = 4,  // how many runners share it
   drift: Percent = 0,  // how far a duration strays from its estimate, if the suite doesn't say
   loss: LossPercent = 10,  // how many messages are lost
   duplication: Percent = 5,  // how many messages arrive twice
@@ -51,8 +51,14 @@ fn complain(exit_code: u8, message: Str) -> u8 {
   io.report(exit_code, "shareout: {system.unquoted_line(message)}")
 }
 
+// cli's own message leaves out the limit if the number is too large even for an Int.
+fn with_runner_limit(take error: cli.Error) -> cli.Error {
+  if error.reason != :invalid or "{error.name}" != "--runners" { return error }
+  cli.invalid("shareout", "--runners must be from 1 to {max_runners}")
+}
+
 fn main() -> u8 {
-  options = cli.read<Options>("shareout") catch e { return cli.report(e) }
+  options = cli.read<Options>("shareout") catch e { return cli.report(with_runner_limit(e)) }
   file = json.decode_strict<SuiteFile>(io.read(options.suite.path())) catch e {
     return complain(exit_bad_input, "{e}")
   }

@@ -369,7 +369,8 @@ test "each 0 in a sequence counts as 1 ms, a setup's doesn't, and all are saved 
 
 test "too many runners are refused, and nothing is saved" with scenarios {
   with_suite(short_test_suite(500), () => {
-    result = run_command("suite.json -n {each("10001", "4000000000")} --save out.json")
+    runners = each("10001", "4000000000", "99999999999999999999")
+    result = run_command("suite.json -n {runners} --save out.json")
     expect result.exit_code == 2 and result.stdout == "" and read_file("out.json") is none
     expect result.stderr.contains("--runners") and result.stderr.contains("10000")
   })

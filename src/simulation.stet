@@ -13,7 +13,9 @@ import ./runner { Runner }
 import ./suite { Job, Outcome, Suite, has_test }
 
 // Each runner takes memory and time to simulate, even if it has nothing to run.
-pub type RunnerCount = Int where it <= 10_000
+pub const max_runners = 10_000
+
+pub type RunnerCount = Int where it <= max_runners
 
 pub data Settings {
   runner_count: RunnerCount,
