@@ -1,8 +1,7 @@
 # Notes
 
 ## Open questions
-- **May work that's on offer to a silent runner go to another?** Today it waits for its giver (rule 9), even while others are idle. Behind an hour's test, that can turn a run of one hour into two. The alternative is to take it back after a while and offer it again, which would run more tests twice.
-- **Should a giver get to confirm a move?** The taker decides, by estimates up to `--delay` old (rule 4). If the giver's test ends early in that time, the move goes ahead: in one trial it turned 28s into 43s. A confirmation would cost each move another round trip, and would narrow that window without closing it.
+None.
 
 ## Rules that must always hold
 1. Every test of mine is in the final report exactly once, with a result from a real run.
@@ -17,6 +16,8 @@
 10. The report is final only when every runner has finished and delivered its results, since a second run of a test may still fail. Runners may be cut off for a while, but they never crash.
 11. The share that a giver chooses is never worse, by its estimates, than any one job alone, or than the shortest few of the jobs that need exactly the same setups.
 12. If every test has an `actual_ms`, changing tests' estimates from 0 to 1 changes nothing in the output but the ESTIMATES table.
+13. Work that's on offer to a silent runner waits for its giver, even while others are idle, since nobody can tell whether it was taken.
+14. A giver doesn't confirm a move. The taker's yes settles it, even if the giver's estimates have changed since the offer was sent.
 
 ## Other rules
 - A setup never fails or expires, and a runner can hold any number of them. All of a sequence's setups run before its first test.

@@ -50,7 +50,9 @@ Two fields script the simulation, and the runners don't look at them:
 
 A *job* is a whole sequence, or a test that's in none. By the giver's estimates, the two runners finish no later with the share that it chooses than with any *plain* share. That's any one job alone, or the shortest few of the jobs that need exactly the same setups, which may be none. The share needn't be the best of all.
 
-A move is judged by estimates that are at most `--delay` old, and its "took over" line shows those figures. A taker can't know what the giver learned while the offer was on its way, so it may still take work that the giver has just found it could finish sooner.
+A move is judged by estimates that are at most `--delay` old, and its "took over" line shows those figures. The giver doesn't confirm it. A taker can't know what the giver learned while the offer was on its way, so it may still take work that the giver has just found it could finish sooner.
+
+Work that's on offer to a silent runner waits for its giver, even while others are idle, since nobody can tell whether it was taken. Behind an hour's test, that can turn a run of one hour into two.
 
 Runners repeat their results until the collector confirms them. Start reading at src/runner.stet for a runner's rules, and src/simulation.stet for the world around them. src/accounts.stet has the terms for the proofs about a whole run.
 

@@ -375,3 +375,25 @@ test "too many runners are refused, and nothing is saved" with scenarios {
     expect result.stderr.contains("--runners") and result.stderr.contains("10000")
   })
 }
+
+test "work on offer to a silent runner waits for its giver, though another is idle" with scenarios {
+  suite = `
+    {
+      "tests": [
+        {"name": "a", "estimate_ms": 7200000, "actual_ms": 1000},
+        {"name": "b", "estimate_ms": 7200000, "actual_ms": 60000},
+        {"name": "c", "estimate_ms": 3600000},
+        {"name": "d", "estimate_ms": 3600000}
+      ]
+    }
+    `
+
+  with_suite(suite, () => {
+    network = "--loss 0 --duplication 0 --delay 1 --outage 1 1005 9000000"
+    result = run_command("suite.json -n 3 {network}")
+    expect after(result, "offered runner") == ["1: d"]
+    expect after(result, "took back") == ["1 test: no answer from runner 1"]
+    expect after(result, "pass  d") == ["passed on runner 3 in 3600.000s"]
+    expect after(result, "transfers")[0] == "0" and after(result, "actual finish") == ["7200.011s"]
+  })
+}
