@@ -5,8 +5,9 @@
 // can't make it vanish.
 import ./cost { Load }
 import ./protocol { Message, Turn }
+import ./split { is_split }
 import ./suite { Job, Suite }
-import ./worker { Offer, Worker, helps, is_current, is_split }
+import ./worker { Offer, Worker, helps, is_current }
 
 // Even a giver with nothing else to do sends an offer this often before it gives up on an answer.
 const min_sends = 5

@@ -1,6 +1,7 @@
 // The best of a giver's plain shares. A *plain* share is any one job, or the shortest few of those
 // that need exactly the same setups. All of them are priced, so no odd job can hide a good one.
 import ./cost { Load, cold_setups_ms, count_users, work_ms }
+import ./split { is_split, split }
 import ./suite { Job, Setup }
 
 // Positions in the giver's queue, and the later of the two runners' finishes if those jobs move.
@@ -10,7 +11,7 @@ data Share { places: List<Size>, finish: Int }
 // need each setup.
 data Pair { giver: Load, taker: Load, users: List<Int> }
 
-// Says for each job in `queue` whether to give it, if some plain share finishes before `to_beat`.
+// Returns the jobs to give and those to keep, if some plain share finishes before `to_beat`.
 // `giver` is the giver's load without that queue.
 pub fn best_plain_share(
   setups: [Setup],
@@ -18,7 +19,9 @@ pub fn best_plain_share(
   queue: [Job],
   taker: Load,
   to_beat: Int,
-) -> List<Bool>? {
+) -> (List<Job>, List<Job>)? {
+  claim if result is some((given, kept)) { is_split(queue, given, kept) }
+
   pair = Pair {
     giver: Load { ..giver, finish: giver.finish + work_ms(setups, giver.warm, queue) },
     taker,
@@ -34,7 +37,7 @@ pub fn best_plain_share(
   if best.places.is_empty() { return none }
   var is_given = List.filled(queue.size, false)
   for at in best.places { is_given[at] = true }
-  is_given
+  split(queue, is_given)
 }
 
 // `places` are the jobs that need some set of setups, shortest first.

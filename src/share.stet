@@ -2,24 +2,34 @@
 // whether a share is worth moving.
 import ./cost { Load, cold_setups_ms, count_users, work_ms }
 import ./plain_share { best_plain_share }
+import ./split { is_split, later_finish, split }
 import ./suite { Job, Setup }
 
 // `is_given` has an item for each job in the queue, and `users` counts the kept jobs that need each
 // setup. The loads are as they'd be after the move.
 data Attempt { is_given: List<Bool>, users: List<Int>, giver: Load, taker: Load }
 
-// Says for each job in `queue` whether to give it. `giver` is the giver's load without that queue.
+// Returns the jobs of `queue` to give, and those to keep. `giver` is the giver's load without them.
 //
 // The jobs that the giver would reach last are the obvious ones to give, but those that the taker
 // is already set up for may be cheaper, so we try both orders. Either can be spoiled by an early
 // job with a costly setup, and then a plain share does better.
-pub fn choose_share(setups: [Setup], giver: Load, queue: [Job], taker: Load) -> List<Bool> {
+pub fn choose_share(
+  setups: [Setup],
+  giver: Load,
+  queue: [Job],
+  taker: Load,
+) -> (List<Job>, List<Job>) {
+  claim is_split(queue, result.0, result.1)
+
   last_first = List.filled_by(queue.size, at => Size(at))
   cheapest_first = last_first.sorted_by(at => cold_setups_ms(setups, taker.warm, queue[at]))
   last = give_in_order(setups, giver, queue, taker, last_first)
   cheapest = give_in_order(setups, giver, queue, taker, cheapest_first)
   best = if last.finish() < cheapest.finish() { last } else { cheapest }
-  best_plain_share(setups, giver, queue, taker, to_beat: best.finish()) else best.is_given
+  (given, kept) = split(queue, best.is_given)
+  to_beat = later_finish(setups, giver, taker, given, kept)
+  best_plain_share(setups, giver, queue, taker, to_beat) else (given, kept)
 }
 
 // Gives each job that the taker would finish before the giver, as things then stand.

@@ -2,6 +2,7 @@
 import ./cost { Load, price, work_ms }
 import ./report { Step }
 import ./share { choose_share }
+import ./split { is_split }
 import ./suite { Job, Suite, has_test }
 
 // Only the jobs in `queue` can move, so a sequence that has begun stays where it is.
@@ -149,7 +150,7 @@ pub fn Worker.plan_offer(self, suite: Suite, now: Int, taker: Load) -> (Offer, L
 
   if @queue.is_empty() { return none }
   giver = Load { finish: @free_at(suite, now), warm: @warm }
-  (jobs, kept) = split(@queue, choose_share(suite.setups, giver, @queue, taker))
+  (jobs, kept) = choose_share(suite.setups, giver, @queue, taker)
   offer = Offer {
     jobs,
     finish_if_kept: @finish(suite, now),
@@ -158,26 +159,6 @@ pub fn Worker.plan_offer(self, suite: Suite, now: Int, taker: Load) -> (Offer, L
 
   taker_finish = taker.finish + work_ms(suite.setups, taker.warm, offer.jobs)
   if offer.is_worthwhile(taker_finish) { (offer, kept) } else { none }
-}
-
-// Each of the whole's jobs is in one part or the other, and they have no others.
-pub spec fn is_split(whole: [Job], given: [Job], kept: [Job]) -> Bool {
-  every job: Job {
-    whole.count(own => own == job) == given.count(own => own == job) + kept.count(own => own == job)
-  }
-}
-
-fn split(queue: [Job], is_given: [Bool]) -> (List<Job>, List<Job>) {
-  claim is_split(queue, result.0, result.1)
-
-  var given = List<Job>(), kept = List<Job>()
-  for at, job in queue {
-    invariant is_split(queue[..at], given, kept)
-
-    if is_given[at] { given.push(job) } else { kept.push(job) }
-  }
-
-  (given, kept)
 }
 
 // Takes a share out of the queue, if one is worth offering to `taker`.

@@ -1,5 +1,6 @@
 import random
 import ./samples { job_of, random_suite, setup_of, test_of }
+import ./split { split }
 import ./suite { Millis, SuiteFile, Test, max_millis }
 
 test "jobs run in order, each after the setups that are still cold" {

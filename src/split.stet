@@ -1,0 +1,44 @@
+// A giver's queue in two parts: the jobs that it gives, and those that it keeps.
+import ./cost { Load, price, work_ms }
+import ./suite { Job, Setup }
+
+// Each of the whole's jobs is in one part or the other, and they have no others.
+pub spec fn is_split(whole: [Job], given: [Job], kept: [Job]) -> Bool {
+  every job: Job {
+    whole.count(own => own == job) == given.count(own => own == job) + kept.count(own => own == job)
+  }
+}
+
+pub fn split(queue: [Job], is_given: [Bool]) -> (List<Job>, List<Job>) {
+  claim is_split(queue, result.0, result.1)
+
+  var given = List<Job>(), kept = List<Job>()
+  for at, job in queue {
+    invariant is_split(queue[..at], given, kept)
+
+    if is_given[at] { given.push(job) } else { kept.push(job) }
+  }
+
+  (given, kept)
+}
+
+// The later of the two runners' estimated finishes. `giver` is the giver's load without its queue.
+pub spec fn pair_finish(
+  setups: [Setup],
+  giver: Load,
+  taker: Load,
+  given: [Job],
+  kept: [Job],
+) -> Int {
+  max(
+    giver.finish + price(setups, giver.warm, kept),
+    taker.finish + price(setups, taker.warm, given),
+  )
+}
+
+pub fn later_finish(setups: [Setup], giver: Load, taker: Load, given: [Job], kept: [Job]) -> Int {
+  claim result == pair_finish(setups, giver, taker, given, kept)
+
+  giver_finish = giver.finish + work_ms(setups, giver.warm, kept)
+  max(giver_finish, taker.finish + work_ms(setups, taker.warm, given))
+}
