@@ -54,7 +54,7 @@ A move is judged by estimates that are at most `--delay` old, and its "took over
 
 Work that's on offer to a silent runner waits for its giver, even while others are idle, since nobody can tell whether it was taken. Behind an hour's test, that can turn a run of one hour into two.
 
-Runners repeat their results until the collector confirms them. Start reading at src/runner.stet for a runner's rules, and src/simulation.stet for the world around them. src/accounts.stet has the terms for the proofs about a whole run.
+Runners repeat their results until the collector confirms them. Start reading at src/runner.stet for a runner's rules, and src/simulation.stet for the world around them. src/accounts.stet has the terms for the proofs about a whole run, and src/proofs/ has the lemmas about plain shares.
 
 ## What's proved, and what's tested
 
@@ -71,6 +71,7 @@ These are proved of each part by itself:
 - A runner starts a job only when the last has ended. The job's steps are the setups that the runner lacks, and then all of its tests in order. No message or timer cuts into them.
 - A runner keeps each run until the collector confirms the batch that it was sent in. Until then, it sends that batch again whenever its timer fires.
 - A runner's estimated finish is what's left of its step, or as long again as that has overrun, plus its later steps, its queue and the setups that it lacks. A test's 0 counts as 1 ms there too.
+- By a giver's estimates as it makes an offer, no plain share would let the two runners finish sooner than the offered one. If it finds nothing to offer, no plain share would have helped.
 - Jobs that leave the queue for an offer stay in that offer, unchanged, until its own taker says yes or they're put back. They're put back on a no, or by an idle giver that has had no answer. Other offers are left alone.
 - Each copy of an offer has the giver's estimated finishes, with its jobs and without them, as they stand when that copy is written. The network never picks an arrival more than `--delay` after the sending.
 - An offer is accepted exactly when its taker has no open offer of its own, and both runners' estimated finishes, with the setups that each still has to run, are earlier than the giver's was with the work.
@@ -86,7 +87,6 @@ These are only tested, mostly by random suites on random networks, whose timelin
 - That steps take the times and outcomes that the suite scripts for them.
 - Reading the options and the JSON, refusing a bad suite, printing, saving and the exit code.
 - That an idle runner looks for work, and that a peer offers some whenever any share would help.
-- That a chosen share is no worse than a plain one.
-- That the division and the shares are otherwise good ones. Both are heuristics.
+- That the division is a good one, and that a share is good beyond matching the plain ones. Both are heuristics.
 
 The tests include 100,000 tests on 100 runners, which takes about a second. A million take about 6 seconds and 1 GB. Idle runners cost the most to simulate: 10,000 take some seconds.

@@ -8,7 +8,7 @@ pub spec fn price(setups: [Setup], warm: Set<Size>, jobs: [Job]) -> Int {
     + range_list(0, setups.size).sum(id => setup_price(setups, warm, jobs, id))
 }
 
-spec fn setup_price(setups: [Setup], warm: Set<Size>, jobs: [Job], id: Int) -> Int {
+pub spec fn setup_price(setups: [Setup], warm: Set<Size>, jobs: [Job], id: Int) -> Int {
   is_needed = 0 <= id < setups.size and any job in jobs { job.setups.has(id) }
   if is_needed and not warm.has(id) { setups[id].estimate_ms } else { 0 }
 }
@@ -35,15 +35,32 @@ pub fn work_ms(setups: [Setup], warm: Set<Size>, jobs: [Job]) -> Int {
   jobs.sum(job => job.estimate_ms) + setups_ms
 }
 
+pub spec fn cold_price(setups: [Setup], warm: Set<Size>, id: Int) -> Int {
+  if 0 <= id < setups.size and not warm.has(id) { setups[id].estimate_ms } else { 0 }
+}
+
 pub fn cold_setups_ms(setups: [Setup], warm: Set<Size>, job: Job) -> Int {
+  claim result == job.setups.sum(id => cold_price(setups, warm, id))
+
   job.setups.sum(id => if warm.has(id) { 0 } else { Int(setups[id].estimate_ms) })
 }
 
 // Counts, for each setup, the jobs that need it.
 pub fn count_users(setups: [Setup], jobs: [Job]) -> List<Int> {
+  claim result.size == setups.size
+  claim every id, count in result { count == jobs.count(job => job.setups.has(id)) }
+
   var users = List.filled(setups.size, 0)
-  for job in jobs {
-    for id in job.setups { users[id] += 1 }
+  for done, job in jobs {
+    invariant every id, count in users { count == jobs[..done].count(own => own.setups.has(id)) }
+
+    for at, next in job.setups {
+      invariant every id, count in users {
+        count == jobs[..done].count(own => own.setups.has(id)) + Int(job.setups[..at].has(id))
+      }
+
+      users[next] += 1
+    }
   }
 
   users

@@ -89,6 +89,13 @@ pub fn Giver.make_offer(
     == (not (old @open).has(taker)
       and (old worker).plan_offer(suite, turn.now, idle_load(turn, warm)) is not none)
 
+  // It holds the share that was planned, so no plain share is better.
+  claim if @offers_made > old @offers_made {
+    (old worker).plan_offer(suite, turn.now, idle_load(turn, warm)) is some((planned, _))
+      and @open.get(taker) is some(open)
+      and open.jobs == planned.jobs
+  }
+
   // Whatever leaves the queue is in the new offer, which is sent at once.
   claim if @offers_made > old @offers_made {
     @open.get(taker) is some(open)

@@ -1,8 +1,8 @@
 // The search for which of a giver's jobs to hand over. It only proposes. The worker module decides
 // whether a share is worth moving.
 import ./cost { Load, cold_setups_ms, count_users, work_ms }
-import ./plain_share { best_plain_share }
-import ./split { is_split, later_finish, split }
+import ./plain_share { best_plain_share, no_plain_share_beats }
+import ./split { is_split, later_finish, pair_finish, split }
 import ./suite { Job, Setup }
 
 // `is_given` has an item for each job in the queue, and `users` counts the kept jobs that need each
@@ -21,6 +21,13 @@ pub fn choose_share(
   taker: Load,
 ) -> (List<Job>, List<Job>) {
   claim is_split(queue, result.0, result.1)
+  claim no_plain_share_beats(
+    setups,
+    giver,
+    queue,
+    taker,
+    pair_finish(setups, giver, taker, result.0, result.1),
+  )
 
   last_first = List.filled_by(queue.size, at => Size(at))
   cheapest_first = last_first.sorted_by(at => cold_setups_ms(setups, taker.warm, queue[at]))

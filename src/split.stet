@@ -9,12 +9,32 @@ pub spec fn is_split(whole: [Job], given: [Job], kept: [Job]) -> Bool {
   }
 }
 
+// `given` is the jobs of `queue` that are marked.
+pub spec fn are_marked(queue: [Job], is_given: [Bool], given: [Job]) -> Bool {
+  places = range_list(0, queue.size)
+  given.size == places.sum(at => Int(is_given.get(at) == true))
+    and given.sum(job => job.estimate_ms) == places.sum(at => marked_ms(queue, is_given, at))
+    and every job in given {
+      any at, own in queue { is_given.get(at) == true and own == job }
+    }
+}
+
+pub spec fn marked_ms(queue: [Job], is_given: [Bool], at: Int) -> Int {
+  if is_given.get(at) == true and queue.get(at) is some(job) { job.estimate_ms } else { 0 }
+}
+
 pub fn split(queue: [Job], is_given: [Bool]) -> (List<Job>, List<Job>) {
-  claim is_split(queue, result.0, result.1)
+  claim is_split(queue, result.0, result.1) and are_marked(queue, is_given, result.0)
 
   var given = List<Job>(), kept = List<Job>()
   for at, job in queue {
     invariant is_split(queue[..at], given, kept)
+    invariant given.size == range_list(0, at).sum(done => Int(is_given.get(done) == true))
+    invariant given.sum(own => own.estimate_ms)
+      == range_list(0, at).sum(done => marked_ms(queue, is_given, done))
+    invariant every moved in given {
+      any done, own in queue { is_given.get(done) == true and own == moved }
+    }
 
     if is_given[at] { given.push(job) } else { kept.push(job) }
   }

@@ -31,6 +31,8 @@ pub SuiteFile is Json { is_saved = true }
 // The smallest piece of work that is dealt out or moved: a whole sequence, or a test that is in
 // none. Tests and setups are named by their positions in the file.
 pub data Job { tests: List<Size>, setups: List<Size>, estimate_ms: Int }
+  // So jobs that need the same setups have equal lists of them.
+  where every at in 1..setups.size { setups[at - 1] < setups[at] }
 
 pub spec fn has_test(jobs: [Job], id: Int) -> Bool {
   any job in jobs {

@@ -1,5 +1,6 @@
 // One runner's own work: the job in progress, and the unstarted jobs behind it.
 import ./cost { Load, price, work_ms }
+import ./plain_share { no_plain_share_beats }
 import ./report { Step }
 import ./share { choose_share }
 import ./split { is_split }
@@ -147,6 +148,19 @@ pub fn Worker.plan_offer(self, suite: Suite, now: Int, taker: Load) -> (Offer, L
       and offer.finish_if_given < offer.finish_if_kept
       and taker.finish + price(suite.setups, taker.warm, offer.jobs) < offer.finish_if_kept
   }
+
+  // No plain share would finish sooner than the offer, or than keeping everything if there's none.
+  claim no_plain_share_beats(
+    suite.setups,
+    Load { finish: @free_at(suite, now), warm: @warm },
+    @queue,
+    taker,
+    match result {
+      some((offer, _)) =>
+        max(offer.finish_if_given, taker.finish + price(suite.setups, taker.warm, offer.jobs))
+      none => @free_at(suite, now) + price(suite.setups, @warm, @queue)
+    },
+  )
 
   if @queue.is_empty() { return none }
   giver = Load { finish: @free_at(suite, now), warm: @warm }
