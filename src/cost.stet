@@ -52,8 +52,6 @@ pub fn count_users(setups: [Setup], jobs: [Job]) -> List<Int> {
 
   var users = List.filled(setups.size, 0)
   for done, job in jobs {
-    invariant every id, count in users { count == jobs[..done].count(own => own.setups.has(id)) }
-
     for at, next in job.setups {
       invariant every id, count in users {
         count == jobs[..done].count(own => own.setups.has(id)) + Int(job.setups[..at].has(id))

@@ -109,11 +109,7 @@ fn Pair.split_for(self, share: Share) -> (List<Job>, List<Job>) {
   claim pair_finish(@setups, @giver, @taker, result.0, result.1) == share.finish
 
   var is_given = List.filled(@queue.size, false)
-  for done, at in share.places {
-    invariant every other, flag in is_given { flag == share.places[..done].has(other) }
-
-    is_given[at] = true
-  }
+  for at in share.places { is_given[at] = true }
 
   (given, kept) = split(@queue, is_given)
   proof split_is_priced(self, share, is_given, given, kept)
@@ -130,8 +126,6 @@ fn Pair.best_among(self, places: [Size]) -> Share {
   var from = 0, until = 1, finish = @finish_after(first, 1, first.estimate_ms), shortest_ms = 0
   for rank, at in places {
     invariant shortest_ms == @total_ms(places[..rank])
-    invariant 0 <= from < until <= places.size
-    invariant finish == @finish_of(needs, until - from, @total_ms(places[from..until]))
     invariant every done in 0..rank { @is_tried(places, needs, done, finish) }
 
     shortest_ms += @queue[at].estimate_ms

@@ -30,11 +30,6 @@ pub fn split(queue: [Job], is_given: [Bool]) -> (List<Job>, List<Job>) {
   for at, job in queue {
     invariant is_split(queue[..at], given, kept)
     invariant given.size == range_list(0, at).sum(done => Int(is_given.get(done) == true))
-    invariant given.sum(own => own.estimate_ms)
-      == range_list(0, at).sum(done => marked_ms(queue, is_given, done))
-    invariant every moved in given {
-      any done, own in queue { is_given.get(done) == true and own == moved }
-    }
 
     if is_given[at] { given.push(job) } else { kept.push(job) }
   }

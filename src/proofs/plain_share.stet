@@ -20,10 +20,6 @@ proof fn sum_over_range(ids: [Size], size: Size, f: fn(Int) -> Int) {
   if ids.last() is some(last) {
     rest = ids[..ids.size - 1]
     sum_over_range(rest, size, f)
-    prove ids == rest + [last]
-    prove every at, id in range_list(0, size) {
-      id == at and (at == last or ids.has(id) == rest.has(id))
-    }
 
     if last < size {
       sum_differs_at(
@@ -53,9 +49,6 @@ proof fn is_spared(pair: Pair, given: [Job], kept: [Job], needs: [Size], id: Siz
   given_users = given.count(job => job.setups.has(id))
   kept_users = kept.count(job => job.setups.has(id))
   prove queue_users == given_users + kept_users
-  prove given_users == if needs.has(id) { given.size } else { 0 }
-  prove pair.users.get(id) == queue_users
-  prove (queue_users > 0) == any job in pair.queue { job.setups.has(id) }
   prove (kept_users > 0) == any job in kept { job.setups.has(id) }
 }
 
@@ -229,15 +222,12 @@ proof fn covers_share(pair: Pair, places: [Size], finish: Int, given: [Job], kep
   require every rank in 0..places.size { pair.is_tried(places, given[0].setups, rank, finish) }
   claim finish <= pair_finish(pair.setups, pair.giver, pair.taker, given, kept)
 
-  needs = given[0].setups
   is_priced(pair, given, kept, given[0])
   if given.size == 1 {
     prove pair.queue.has(given[0])
-    prove given.sum(job => job.estimate_ms) == given[0].estimate_ms
     prove any at in places { pair.ms_at(at) == given[0].estimate_ms }
   } else if given.first_where(job => are_shortest(given, kept, job)) is some(longest) {
     shortest_agree(pair, places, given, kept, longest)
-    prove pair.is_tried(places, needs, given.size - 1, finish)
   }
 }
 
@@ -267,8 +257,5 @@ proof fn covers_every_group(pair: Pair, finish: Int) {
         finish <= pair_finish(pair.setups, pair.giver, pair.taker, given, kept)
       }
     }
-  } by {
-    prove pair.queue.has(given[0])
-    prove pair.none_beats(given[0].setups, finish)
   }
 }
