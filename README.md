@@ -89,4 +89,4 @@ These are only tested, mostly by random suites on random networks, whose timelin
 - That an idle runner looks for work, and that a peer offers some whenever any share would help.
 - That the division is a good one, and that a share is good beyond matching the plain ones. Both are heuristics.
 
-The tests include 100,000 tests on 100 runners, which takes about a second. A million take about 6 seconds and 1 GB. Idle runners cost the most to simulate: 10,000 take some seconds.
+The tests include 100,000 tests on 100 runners, which takes about a second. A million take about 6 seconds and 1 GB. Idle runners cost the most to simulate: 10,000 take some seconds, or up to half a minute with 100,000 tests.

@@ -1,4 +1,4 @@
-// Why the quick pricing of plain shares agrees with `price`.
+// The lemmas that show that every plain share is tried, and that its quick price is the true one.
 part of plain_share
 
 spec fn Pair.spared(self, id: Int, count: Int) -> Int {
