@@ -4,20 +4,25 @@
 None.
 
 ## Rules that must always hold
-1. Every test of mine is in the final report exactly once, with a result from a real run.
-2. If any run of a test failed, the report says that it failed, however many passes arrive before or after.
-3. A sequence runs on one runner, in my order, with nothing else in between.
-4. Work moves only if the estimated finish gets earlier, counting the setups that the taker has to run, by estimates that are at most `--delay` old. A tie doesn't move work.
+1. Every test of mine is in the final report exactly once, with a result from a real run, whichever runners crash or are given up.
+2. If a failure reached the collector, the report says that the test failed, however many passes arrive before or after, even a rescue's. Without `--lost-after`, every failure reaches it.
+3. A sequence runs on one runner, in my order, with nothing else in between. It's rescued whole, from its first test, and always has a reported run that's whole.
+4. Work moves only if the estimated finish gets earlier, counting the setups that the taker has to run, by estimates that are at most `--delay` old. A tie doesn't move work. A rescue isn't a move, and needn't improve any estimate.
 5. A test starts only after its setups have run on that runner, and no runner runs a setup twice.
-6. Whatever the network loses, repeats or delays, the run ends, and the same seed gives the same run.
+6. Whatever the network loses, repeats or delays, and whichever runners crash or are given up, the run ends, and the same seed gives the same run.
 7. However late or often an offer arrives, its taker queues the work at most once, and no test is lost.
 8. The estimated finish that has to improve is the later of the two runners' in a transfer, since no runner sees the whole pool. So work may move while some third runner is later than both.
-9. A giver whose offer is never answered runs the work itself, once it has nothing else to do. That isn't a move, so no estimate is compared. It's how a test, or a whole sequence, can run twice.
-10. The report is final only when every runner has finished and delivered its results, since a second run of a test may still fail. Runners may be cut off for a while, but they never crash.
+9. A giver whose offer is never answered runs the work itself, once it has nothing else to do. That isn't a move, so no estimate is compared. Apart from a rescue, it's the only way that a test, or a whole sequence, can run twice.
+10. The report is final when every job has a whole reported run, and each runner has either finished and delivered its results, or is given up. A result that hasn't reached the collector by then counts for nothing, even if it's a failure.
 11. The share that a giver chooses is never worse, by its estimates, than any one job alone, or than the shortest few of the jobs that need exactly the same setups.
 12. If every test has an `actual_ms`, changing tests' estimates from 0 to 1 changes nothing in the output but the ESTIMATES table.
-13. Work that's on offer to a silent runner waits for its giver, even while others are idle, since nobody can tell whether it was taken.
+13. Work that's on offer to a silent runner waits for its giver, even while others are idle, since nobody can tell whether it was taken. Once that runner is given up, the work is rescued instead.
 14. A giver doesn't confirm a move. The taker's yes settles it, even if the giver's estimates have changed since the offer was sent.
+15. From the moment of its crash a runner does nothing, and nobody is told. A step that hasn't ended before then has no result, uses none of `outcomes` and isn't measured.
+16. The collector gives a runner up once it has heard nothing from it for `--lost-after`, counting from 0. Being idle, or in a long test, doesn't get a runner given up. One that's heard again is in touch as before.
+17. The runners in touch promptly rescue each job that a given-up runner leaves without a whole reported run, wherever it was first dealt. If nobody is in touch, the work waits until someone is.
+18. With no loss or outage, no living runner is given up, and no job is reported whole twice.
+19. Without `--crash` and `--lost-after`, a run's output is exactly what it was before they were added.
 
 ## Other rules
 - A setup never fails or expires, and a runner can hold any number of them. All of a sequence's setups run before its first test.
@@ -27,8 +32,13 @@ None.
 - A step that overruns its estimate is expected to need as long again as it has overrun. A step that has started is never moved or stopped.
 - Any improvement is enough to move work, even a millisecond. A real finish can still get worse, since estimates can be wrong.
 - An offer's tests are fixed when it's made, and only its estimates change. The first copy to arrive settles the answer.
-- A runner's estimates leave out the work that it has on offer to others, which may already have been taken. Since it may also come back, the runner neither looks for work nor accepts any while one of its own offers is open.
+- A runner's estimates leave out the work that it has on offer to others, which may already have been taken. Since it may also come back, the runner neither looks for work nor accepts an offer while one of its own offers is open.
 - Work that's taken back stays with the giver even if the taker's yes turns up later.
+- Rescued jobs go at the back of their rescuer's queue, even if it has an offer open. It skips any that it has queued or begun already, and its "rescued" line doesn't count those.
+- Nothing is called off when a given-up runner is heard again, so it and its rescuers both run the work, and the report waits for both.
+- A runner that crashes after it has finished and had its results confirmed doesn't hold up the report, so it may count as crashed but not as given up.
+- A crash in the very millisecond that the report is final counts, and a step that ends in it is shown.
+- "messages" counts all that `--lost-after` adds, such as heartbeats. One that's sent to a runner that has already crashed counts as lost.
 - Runners share one clock. Every runner has the suite and the initial division from the start, so those don't cross the network.
 - A step takes the same time on every runner. Its new estimate is halfway from the old one to the mean of its runs, failed ones included, and is at most a year. A setup that nothing needed keeps its estimate.
 - Durations are whole milliseconds, from 0 to a year, so that their sums can't overflow. Loss is at most 99%, or no report could arrive.
