@@ -1,3 +1,4 @@
+import crc
 import random
 import ./samples { random_file, random_settings, setup_of, test_of }
 import ./worker { Worker }
@@ -77,4 +78,18 @@ test "changing tests' estimates from 0 to 1 changes only the table of estimates"
 
   settings = random_settings(seed)
   expect without_estimates_table(zeros, settings) == without_estimates_table(ones, settings)
+}
+
+// The checksum was taken before --crash and --lost-after were added, which mustn't change it.
+test "without --lost-after, runs print exactly what they always have" {
+  var checksum: u32 = 0
+  for seed in 0..200 {
+    file = random_file(seed)
+    suite = Suite(file)
+    history = simulation.run_suite(suite, random_settings(seed))
+    updated = estimates.update_estimates(file, history.record)
+    checksum = crc.crc32(checksum, render(suite, history, updated))
+  }
+
+  expect checksum == 3_100_864_743
 }
