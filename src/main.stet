@@ -18,13 +18,19 @@ data Options {
   duplication: Percent = 5,  // how many messages arrive twice
   delay: Millis = 50,  // the longest that a message takes
   outages: List<(Int, Millis, Millis)>,  // cut a runner off from the network for a while
+  lost_after: Millis?,  // give a runner up after this much silence, and rescue its work
   seed: Int = 1,  // the same seed gives the same run
   save: cli.File?,  // write the suite with its updated estimates here
 }
   where runners >= 1, "--runners must be at least 1",
     delay >= 1, "--delay must be at least 1",
     outages.all(((runner, _, _)) => 1 <= runner <= runners), "--outage names no runner",
-    outages.all(((_, from, until)) => from <= until), "--outage ends before it starts"
+    outages.all(((_, from, until)) => from <= until), "--outage ends before it starts",
+    is_long_enough(lost_after, delay), "--lost-after must be at least ten times --delay"
+
+fn is_long_enough(lost_after: Millis?, delay: Millis) -> Bool {
+  if lost_after is some(wait) { wait >= 10 * delay } else { true }
+}
 
 Options is cli.Cli {
   suite as "SUITE",
@@ -34,13 +40,20 @@ Options is cli.Cli {
   duplication as "--duplication PERCENT",
   delay as "--delay MS",
   outages as "--outage RUNNER FROM_MS UNTIL_MS",
+  lost_after as "--lost-after MS",
   save as "--save FILE"
 }
 
 fn Options.settings(self) -> Settings {
   outages = @outages.map(((runner, from, until)) => Outage { runner: runner - 1, from, until })
   conditions = Conditions { loss: @loss, duplication: @duplication, max_delay_ms: @delay, outages }
-  Settings { runner_count: @runners, conditions, drift: @drift, seed: @seed }
+  Settings {
+    runner_count: @runners,
+    conditions,
+    drift: @drift,
+    seed: @seed,
+    lost_after: @lost_after,
+  }
 }
 
 const exit_tests_failed: u8 = 1

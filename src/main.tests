@@ -108,6 +108,10 @@ test "an option that is out of range is refused" with scenarios {
     ("--outage 0 1 2", "--outage names no runner"),
     ("--outage 5 1 2", "--outage names no runner"),
     ("--outage 1 2 1", "--outage ends before it starts"),
+    ("--lost-after 499", "--lost-after must be at least ten times --delay"),
+    ("--lost-after 9 --delay 1", "--lost-after must be at least ten times --delay"),
+    ("--lost-after -1", "--lost-after"),
+    ("--lost-after 31536000001", "--lost-after"),
   )
 
   with_suite(small_suite, () => {
@@ -395,5 +399,31 @@ test "work on offer to a silent runner waits for its giver, though another is id
     expect after(result, "took back") == ["1 test: no answer from runner 1"]
     expect after(result, "pass  d") == ["passed on runner 3 in 3600.000s"]
     expect after(result, "transfers")[0] == "0" and after(result, "actual finish") == ["7200.011s"]
+  })
+}
+
+// The network of the cases about runners that are lost.
+fn run_watched(options: Str) -> CommandResult {
+  run_command("suite.json --loss 0 --duplication 0 --delay 1 --lost-after 10000 {options}")
+}
+
+// Returns the lines of the block whose heading begins with `heading`.
+fn log_of(result: CommandResult, heading: Str) -> List<Text> {
+  block = result.stdout.cut_text("\n\n{heading}").1 else return []
+  block.cut_text("\n\n").0.lines()[1..].map(line => "{line.trim()}")
+}
+
+test "neither a long test nor idleness gets a runner given up" with scenarios {
+  with_suite(`{"tests": [{"name": "a", "estimate_ms": 3600000}]}`, () => {
+    result = run_watched("-n 2")
+    expect result.exit_code == 0 and not result.stdout.contains("collector")
+  })
+}
+
+test "a silent runner is given up, counting from 0, until it's heard again" with scenarios {
+  with_suite(`{"tests": [{"name": "a", "estimate_ms": 60000}]}`, () => {
+    expect log_of(run_watched("-n 2 --outage 2 0 15000"), "collector")
+      == ["10.000s  gave up on runner 2", "15.001s  heard from runner 2 again"]
+    expect log_of(run_watched("-n 2 --outage 2 0 9990"), "collector") == []
   })
 }

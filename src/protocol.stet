@@ -14,11 +14,17 @@ pub type Message =
   | request(warm: Set<Size>)  // "You're the latest to finish, so make me an offer."
   | offer(serial: Int, Frozen<Offer>)
   | answer(serial: Int, is_accepted: Bool)
+  // The rest pass between a runner and the collector, and only with --lost-after.
+  | heartbeat(serial: Int)
+  | heard(serial: Int)
 
 pub type Timer =
   | resend_results(batch: Int)
   | resend_offer(taker: Size, serial: Int)
   | search(serial: Int)
+  | heartbeat(serial: Int)
+  // The rest are the collector's.
+  | silence(runner: Size)
 
 pub type Event = boot | step_ended(Outcome) | received(from: Node, Message) | timer(Timer)
 
@@ -29,19 +35,21 @@ pub type Action =
   | set_timer(at: Int, Timer)
   | note(Note)
 
-// A decision that goes in the runner's timeline.
+// A decision that goes in the runner's timeline, or in the collector's log.
 pub type Note =
   | offered(taker: Size, Frozen<Offer>)
   | accepted(giver: Size, Frozen<Offer>, finish: Int)
   | declined(giver: Size, Frozen<Offer>, Objection)
   | took_back(taker: Size, List<Job>, Refusal)
+  | gave_up(runner: Size)
+  | heard_again(runner: Size)
 
 pub type Objection = no_gain | own_offer_open
 pub type Refusal = declined | unanswered
 
 // What every runner knows about the others. An answer that isn't lost takes less than
-// `round_trip_ms`.
-pub data Pool { runner_count: Int, round_trip_ms: Int }
+// `round_trip_ms`, and the collector gives up on a runner that's silent for `lost_after`.
+pub data Pool { runner_count: Int, round_trip_ms: Int, lost_after: Int? = none }
 
 // The handling of one event.
 pub data Turn { now: Int, pool: Pool, actions: List<Action> = [] }

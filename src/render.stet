@@ -55,14 +55,21 @@ fn timelines_section(suite: Suite, history: History) -> Text {
     tests = test_count(timeline.dealt)
     estimate = seconds(work_ms(suite.setups, Set(), timeline.dealt))
     details += "\nrunner {id + 1} was dealt {tests}, estimated at {estimate}\n"
-    rows: List<List<Text>> =
-      timeline.entries.map(entry => [seconds(entry.at), describe(suite, entry)])
-    details += unicode.format_table(rows, [:right])
+    details += log_lines(suite, timeline.entries)
+  }
+
+  if history.collector_log is some(log) and not log.is_empty() {
+    details += "\ncollector\n" + log_lines(suite, log)
   }
 
   "TIMELINES (s setup, = pass, X fail, . idle)\n"
     + unicode.format_table(chart, [:left, :left, :right])
     + details
+}
+
+fn log_lines(suite: Suite, entries: [Entry]) -> Text {
+  rows: List<List<Text>> = entries.map(entry => [seconds(entry.at), describe(suite, entry)])
+  unicode.format_table(rows, [:right])
 }
 
 // A step marks every column that it touches, and nothing is drawn over a failure.
@@ -105,6 +112,8 @@ fn describe_note(suite: Suite, note: Note) -> Text {
       "took back {test_count(jobs)}: runner {taker + 1} declined"
     :took_back(taker, jobs, :unanswered) =>
       "took back {test_count(jobs)}: no answer from runner {taker + 1}"
+    :gave_up(id) => "gave up on runner {id + 1}"
+    :heard_again(id) => "heard from runner {id + 1} again"
   }
 }
 

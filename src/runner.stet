@@ -1,6 +1,7 @@
 // The rules that each runner follows. A runner knows only its own state, the estimates and the
 // messages that reach it.
 import ./handover { Giver, Taker }
+import ./heartbeat { Heartbeat }
 import ./outbox { Outbox }
 import ./protocol { Action, Event, Message, Turn, is_binding }
 import ./report { Run }
@@ -15,6 +16,7 @@ pub type Runner {
   pub readonly outbox: Outbox = Outbox(),
   pub readonly giver: Giver = Giver(),
   pub readonly taker: Taker = Taker(),
+  heartbeat: Heartbeat = Heartbeat(),
   runs_ended: Int = 0,
 }
 
@@ -89,15 +91,17 @@ pub fn Runner.handle(edit self, edit turn: Turn, suite: Suite, event: Event) {
   claim @drops_nothing(old self, event)
 
   match event {
-    :boot => {}
+    :boot => @heartbeat.send(edit turn)
     :step_ended(outcome) => @end_step(edit turn, outcome)
     :received(:collector, :recorded(batch)) => @outbox.confirm(edit turn, batch)
-    :received(:collector, _) => panic("the collector only confirms results")
+    :received(:collector, message) => @hear_collector(edit turn, message)
     :received(:runner(peer), message) => @negotiate(edit turn, suite, peer, message)
     :timer(:resend_results(batch)) => @outbox.send(edit turn, batch)
     :timer(:search(serial)) => @search.wake(edit turn, @worker.warm, serial)
     :timer(:resend_offer(taker, serial)) =>
       @giver.send_or_take_back(edit turn, edit @worker, taker, serial)
+    :timer(:heartbeat(serial)) => @heartbeat.wake(edit turn, serial)
+    :timer(:silence(_)) => panic("that timer is the collector's")
   }
 
   if @worker.start_job(turn.now) { @begin_step(edit turn) }
@@ -126,7 +130,14 @@ fn Runner.negotiate(edit self, edit turn: Turn, suite: Suite, peer: Size, messag
     }
     :answer(serial, is_accepted) =>
       @giver.hear_answer(edit turn, edit @worker, peer, serial, is_accepted)
-    :results(_, _) | :recorded(_) => panic("results pass only between a runner and the collector")
+    else => panic("that message passes only between a runner and the collector")
+  }
+}
+
+fn Runner.hear_collector(edit self, edit turn: Turn, message: Message) {
+  match message {
+    :heard(serial) => @heartbeat.confirm(edit turn, serial)
+    else => panic("the collector doesn't send that message")
   }
 }
 

@@ -10,7 +10,8 @@ import ./protocol { Event, Message, Note, Pool, Turn }
 import ./reality { Reality }
 import ./report { Record, Row, Run, Step }
 import ./runner { Runner }
-import ./suite { Job, Outcome, Suite, has_test }
+import ./suite { Job, Millis, Outcome, Suite, has_test }
+import ./watch { Watch }
 
 // Each runner takes memory and time to simulate, even if it has nothing to run.
 pub const max_runners = 10_000
@@ -22,6 +23,7 @@ pub data Settings {
   conditions: Conditions = Conditions {},
   drift: Percent = 0,
   seed: Int = 1,
+  lost_after: Millis? = none,
 } where runner_count >= 1
 
 pub type Activity = ran(step: Step, end: Int, outcome: Outcome) | decided(Note)
@@ -34,6 +36,7 @@ pub data History {
   record: Record,
   rows: List<Row>,
   timelines: List<Timeline>,
+  collector_log: List<Entry>?,  // There's one only with --lost-after.
   traffic: Traffic,
   ended_at: Int,
   finish_without_transfers: Int,
@@ -48,9 +51,11 @@ type World {
   pool: Pool,
   runners: List<Runner>,
   record: Record,
+  watch: Watch?,
   network: Network,
   reality: Reality,
   timelines: List<Timeline>,
+  collector_log: List<Entry> = [],
   agenda: Heap<Scheduled> = Heap(),
   events_scheduled: Int = 0,
   now: Int = 0,
@@ -119,6 +124,7 @@ pub fn run_suite(suite: Suite, settings: Settings) -> History {
     record: world.record,
     rows,
     timelines: world.timelines,
+    collector_log: if world.watch is none { none } else { world.collector_log },
     traffic: world.network.traffic,
     ended_at: world.now,
     finish_without_transfers,
@@ -137,17 +143,20 @@ fn World.new(suite: Suite, settings: Settings) -> World {
     is_dealt(suite, queues, id)
   }
 
+  round_trip_ms = 2 * settings.conditions.max_delay_ms + 1
   var world = World {
-    pool: Pool { runner_count, round_trip_ms: 2 * settings.conditions.max_delay_ms + 1 },
+    pool: Pool { runner_count, round_trip_ms, lost_after: settings.lost_after },
     unsettled: runners.count(runner => not runner.is_settled()),
     runners,
     record: Record(suite),
+    watch: settings.lost_after.map(ms => Watch(runner_count, ms)),
     network: Network(settings.conditions, random.stream(settings.seed, 0)),
     reality: Reality(suite, settings.drift, settings.seed),
     timelines: queues.map(dealt => Timeline { dealt }),
   }
 
   for id in 0..runner_count { world.schedule(0, :runner(id), :boot) }
+  world.schedule(0, :collector, :boot)
   world
 }
 
@@ -158,16 +167,19 @@ fn World.advance(edit self, suite: Suite) {
   @now = next.at
   match next.node {
     :runner(id) => @give_turn(suite, id, next.event)
-    :collector => @collect(next.event)
+    :collector => {
+      @collect(next.event)
+      @keep_watch(next.event)
+    }
   }
 }
 
-// The collector's one rule is to record each batch and confirm it, as often as it arrives.
+// The collector records each batch and confirms it, as often as it arrives.
 fn World.collect(edit self, event: Event) {
   proved require is_truthful(@runners, @record, :collector, event)
   proved require tells_of_real_runs(@runners, @timelines, @now, :collector, event)
 
-  :received(from, :results(batch, runs)) = event else panic("the collector only gets results")
+  :received(from, :results(batch, runs)) = event else return
   for at, run in runs.value {
     invariant every kept: Run {
       @record.has(kept) == (runs.value[..at].has(kept) or (old @record).has(kept))
@@ -177,6 +189,20 @@ fn World.collect(edit self, event: Event) {
   }
 
   @send(:collector, from, :recorded(batch))
+}
+
+fn World.keep_watch(edit self, event: Event) {
+  edit watch = @watch else return
+  var turn = Turn { now: @now, pool: @pool }
+  watch.handle(edit turn, event)
+  for action in turn.actions {
+    match action {
+      :send(to, message) => @send(:collector, to, message)
+      :set_timer(at, timer) => @schedule(at, :collector, :timer(timer))
+      :note(note) => @collector_log.push(Entry { at: @now, activity: :decided(note) })
+      :begin(_) | :send_offer(_) => panic("only a runner runs steps and makes offers")
+    }
+  }
 }
 
 fn World.give_turn(edit self, suite: Suite, id: Size, event: Event) {

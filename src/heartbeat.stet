@@ -1,0 +1,41 @@
+// Keeps a runner in touch with a collector that would otherwise give it up, whether it's busy or
+// idle. A heartbeat is repeated until it's confirmed, so only a long run of losses goes unheard.
+import ./protocol { Turn }
+
+// The rest between heartbeats is this fraction of the collector's wait. That wait is at least ten
+// delays, so if nothing is lost, the collector hears one in every half of it.
+const rest_divisor = 5
+
+pub type Heartbeat {
+  serial: Int = 0,  // This names both the latest heartbeat and its timer.
+  sends: Int = 0,
+}
+
+pub fn Heartbeat.new() -> Heartbeat { Heartbeat {} }
+
+// Sends a heartbeat now, if the collector expects any.
+pub fn Heartbeat.send(edit self, edit turn: Turn) {
+  claim turn.only_talks(old turn)
+
+  if turn.pool.lost_after is none { return }
+  @serial += 1
+  @sends += 1
+  turn.send(:collector, :heartbeat(@serial))
+  turn.set_resend_timer(@sends, :heartbeat(@serial))
+}
+
+pub fn Heartbeat.wake(edit self, edit turn: Turn, serial: Int) {
+  claim turn.only_talks(old turn)
+
+  if serial == @serial { @send(edit turn) }
+}
+
+pub fn Heartbeat.confirm(edit self, edit turn: Turn, serial: Int) {
+  claim turn.only_talks(old turn)
+
+  if serial != @serial { return }
+  lost_after = turn.pool.lost_after else panic("only a heartbeat that was sent is confirmed")
+  @serial += 1
+  @sends = 0
+  turn.actions.push(:set_timer(turn.now + lost_after / rest_divisor, :heartbeat(@serial)))
+}

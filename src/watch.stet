@@ -1,0 +1,56 @@
+// What the collector does with --lost-after, besides recording results: it gives up on the runners
+// that fall silent.
+import ./protocol { Event, Message, Turn }
+
+pub type Watch { lost_after: Int, last_heard: List<Int>, pub readonly is_given_up: List<Bool> }
+
+pub fn Watch.new(runner_count: Size, lost_after: Int) -> Watch {
+  Watch {
+    lost_after,
+    last_heard: List.filled(runner_count, 0),
+    is_given_up: List.filled(runner_count, false),
+  }
+}
+
+pub fn Watch.handle(edit self, edit turn: Turn, event: Event) {
+  match event {
+    :boot => for id in 0..@last_heard.size { @set_deadline(edit turn, id) }
+    :received(:runner(id), message) => {
+      @hear_from(edit turn, id)
+      @answer(edit turn, id, message)
+    }
+    :timer(:silence(id)) => @check_silence(edit turn, id)
+    else => panic("the collector gets only runners' messages and its own timers")
+  }
+}
+
+fn Watch.answer(self, edit turn: Turn, id: Size, message: Message) {
+  match message {
+    :results(_, _) => {}
+    :heartbeat(serial) => turn.send(:runner(id), :heard(serial))
+    else => panic("that message isn't for the collector")
+  }
+}
+
+fn Watch.hear_from(edit self, edit turn: Turn, id: Size) {
+  @last_heard[id] = turn.now
+  if not @is_given_up[id] { return }
+  @is_given_up[id] = false
+  turn.note(:heard_again(id))
+  @set_deadline(edit turn, id)
+}
+
+// A runner that's in touch has one timer, which is put off for as long as it keeps being heard.
+fn Watch.set_deadline(self, edit turn: Turn, id: Size) {
+  turn.actions.push(:set_timer(@last_heard[id] + @lost_after, :silence(id)))
+}
+
+fn Watch.check_silence(edit self, edit turn: Turn, id: Size) {
+  if turn.now - @last_heard[id] < @lost_after {
+    @set_deadline(edit turn, id)
+    return
+  }
+
+  @is_given_up[id] = true
+  turn.note(:gave_up(id))
+}
