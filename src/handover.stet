@@ -4,7 +4,7 @@
 // when the taker says that it has queued them. So a lost message can make a job run twice, but
 // can't make it vanish.
 import ./cost { Load }
-import ./protocol { Message, Turn }
+import ./protocol { Message, Move, Turn }
 import ./split { is_split }
 import ./suite { Job, Suite }
 import ./worker { Offer, Worker, helps, is_current }
@@ -13,7 +13,7 @@ import ./worker { Offer, Worker, helps, is_current }
 const min_sends = 5
 
 // This holds no estimates, since they would be out of date by the time that it was sent again.
-pub data OpenOffer { serial: Int, jobs: List<Job>, sends: Int = 0 }
+pub data OpenOffer { serial: Int, jobs: List<Job>, made_at: Int, sends: Int = 0 }
 
 // The giver's side. It has at most one open offer for each taker, so a repeated request is
 // harmless.
@@ -109,7 +109,7 @@ pub fn Giver.make_offer(
   if @open.has(taker) { return }
   offer = Frozen.of(worker.give(suite, turn.now, idle_load(turn, warm)) else return)
   @offers_made += 1
-  @open[taker] = OpenOffer { serial: @offers_made, jobs: offer.jobs }
+  @open[taker] = OpenOffer { serial: @offers_made, jobs: offer.jobs, made_at: turn.now }
   turn.note(:offered(taker, offer))
   @send_or_take_back(edit turn, edit worker, taker, @offers_made)
 }
@@ -167,6 +167,14 @@ pub fn Giver.write_offer(self, suite: Suite, now: Int, worker: Worker, taker: Si
 
   open = @open.get(taker) else panic("only an open offer is sent")
   :offer(open.serial, Frozen.of(worker.offer_of(suite, now, open.jobs)))
+}
+
+// The news that this offer's jobs have gone to `holder`, if it's still open. It's dated at the
+// earliest that the offer can have arrived: after we got the jobs, and before they can move again.
+pub fn Giver.move_to(self, holder: Size?, taker: Size, serial: Int) -> Move? {
+  open = try @open.get(taker)
+  if open.serial != serial { return none }
+  Move { holder, jobs: open.jobs, since: open.made_at + 1 }
 }
 
 pub fn Giver.hear_answer(

@@ -1,6 +1,7 @@
 // Keeps a runner in touch with a collector that would otherwise give it up, whether it's busy or
 // idle. A heartbeat is repeated until it's confirmed, so only a long run of losses goes unheard.
-import ./protocol { Turn }
+// It also brings the collector news of the jobs that have moved.
+import ./protocol { Move, Turn }
 
 // The rest between heartbeats is this fraction of the collector's wait. That wait is at least ten
 // delays, so if nothing is lost, the collector hears one in every half of it.
@@ -9,6 +10,7 @@ const rest_divisor = 5
 pub type Heartbeat {
   serial: Int = 0,  // This names both the latest heartbeat and its timer.
   sends: Int = 0,
+  unconfirmed: List<Frozen<Move>> = [],
 }
 
 pub fn Heartbeat.new() -> Heartbeat { Heartbeat {} }
@@ -20,8 +22,17 @@ pub fn Heartbeat.send(edit self, edit turn: Turn) {
   if turn.pool.lost_after is none { return }
   @serial += 1
   @sends += 1
-  turn.send(:collector, :heartbeat(@serial))
+  turn.send(:collector, :heartbeat(@serial, @unconfirmed))
   turn.set_resend_timer(@sends, :heartbeat(@serial))
+}
+
+// The news goes at once. If it waited, a crash could hide a move that the other runner acts on.
+pub fn Heartbeat.tell(edit self, edit turn: Turn, take move: Move) {
+  claim turn.only_talks(old turn)
+
+  if turn.pool.lost_after is none { return }
+  @unconfirmed.push(Frozen.of(move))
+  @send(edit turn)
 }
 
 pub fn Heartbeat.wake(edit self, edit turn: Turn, serial: Int) {
@@ -37,5 +48,6 @@ pub fn Heartbeat.confirm(edit self, edit turn: Turn, serial: Int) {
   lost_after = turn.pool.lost_after else panic("only a heartbeat that was sent is confirmed")
   @serial += 1
   @sends = 0
+  @unconfirmed.clear()
   turn.actions.push(:set_timer(turn.now + lost_after / rest_divisor, :heartbeat(@serial)))
 }

@@ -15,8 +15,11 @@ pub type Message =
   | offer(serial: Int, Frozen<Offer>)
   | answer(serial: Int, is_accepted: Bool)
   // The rest pass between a runner and the collector, and only with --lost-after.
-  | heartbeat(serial: Int)
+  | heartbeat(serial: Int, List<Frozen<Move>>)
   | heard(serial: Int)
+
+// News for the collector that `holder` has had these jobs since that time, or that nobody has.
+pub data Move { holder: Size?, jobs: List<Job>, since: Int }
 
 pub type Timer =
   | resend_results(batch: Int)

@@ -3,7 +3,7 @@
 import ./handover { Giver, Taker }
 import ./heartbeat { Heartbeat }
 import ./outbox { Outbox }
-import ./protocol { Action, Event, Message, Turn, is_binding }
+import ./protocol { Action, Event, Message, Move, Turn, is_binding }
 import ./report { Run }
 import ./search { Search }
 import ./suite { Job, Outcome, Suite, has_test }
@@ -124,12 +124,24 @@ fn Runner.negotiate(edit self, edit turn: Turn, suite: Suite, peer: Size, messag
     :request(warm) => @giver.make_offer(edit turn, suite, edit @worker, peer, warm)
     :offer(serial, offer) => {
       has_open_offers = @giver.has_open_offers()
+      is_first_copy = not @taker.answers.has((peer, serial))
       is_accepted =
         @taker.consider(edit turn, suite, edit @worker, has_open_offers, peer, serial, offer)
+
+      // Both sides tell the collector of a transfer, since either may fall silent.
+      if is_accepted and is_first_copy {
+        @heartbeat.tell(edit turn, Move { holder: @id, jobs: offer.jobs, since: turn.now })
+      }
+
       turn.send(:runner(peer), :answer(serial, is_accepted))
     }
-    :answer(serial, is_accepted) =>
+    :answer(serial, is_accepted) => {
+      if is_accepted and @giver.move_to(peer, peer, serial) is some(move) {
+        @heartbeat.tell(edit turn, move)
+      }
+
       @giver.hear_answer(edit turn, edit @worker, peer, serial, is_accepted)
+    }
     else => panic("that message passes only between a runner and the collector")
   }
 }

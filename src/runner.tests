@@ -2,9 +2,15 @@ import ./protocol { Action, Pool }
 import ./samples { job_of, test_of }
 import ./suite { SuiteFile }
 
-const pool = Pool { runner_count: 3, round_trip_ms: 10 }
+const unwatched = Pool { runner_count: 3, round_trip_ms: 10 }
+const watched = Pool { ..unwatched, lost_after: 1_000 }
 
-fn Runner.react(edit self, now: Int, event: Event) -> ignorable List<Action> {
+fn Runner.react(
+  edit self,
+  now: Int,
+  event: Event,
+  pool: Pool = unwatched,
+) -> ignorable List<Action> {
   var turn = Turn { now, pool }
   suite = Suite(SuiteFile { tests: [test_of("a", 100), test_of("b", 50)] })
   @handle(edit turn, suite, event)
@@ -158,4 +164,29 @@ test "an idle runner looks for work and accepts it only once its own offer is an
 
   expect sent_to(2, runner.react(3, :received(:runner(1), :answer(1, true)))) == [:poll(Set())]
   expect sent_to(2, runner.react(4, :received(:runner(2), :offer(2, offer)))) == [:answer(2, true)]
+}
+
+fn news_in(actions: [Action]) -> List<Move> {
+  actions.flat_map(action => match action {
+    :send(:collector, :heartbeat(_, moves)) => moves.map(move => move.value)
+    else => List<Move>()
+  })
+}
+
+test "both sides tell the collector of a transfer at once, and until it's confirmed" {
+  (before, offer) = giver_with_offer()
+  var giver = copy before, taker = Runner(1, [])
+  move = Move { holder: 1, jobs: [job_of(1, 50)], since: 5 }
+  expect news_in(taker.react(5, :received(:runner(0), offer), watched)) == [move]
+  expect news_in(taker.react(6, :received(:runner(0), offer), watched)) == []
+  expect news_in(giver.react(9, :received(:runner(1), :answer(1, true)), watched))
+    == [Move { ..move, since: 1 }]
+
+  // Only the latest heartbeat is sure to have had all the news.
+  expect news_in(taker.react(15, :timer(:heartbeat(1)), watched)) == [move]
+  taker.react(16, :received(:collector, :heard(1)), watched)
+  expect news_in(taker.react(25, :timer(:heartbeat(2)), watched)) == [move]
+  expect taker.react(26, :received(:collector, :heard(3)), watched)
+    == [:set_timer(226, :heartbeat(4))]
+  expect taker.react(226, :timer(:heartbeat(4)), watched).has(:send(:collector, :heartbeat(5, [])))
 }

@@ -149,7 +149,7 @@ fn World.new(suite: Suite, settings: Settings) -> World {
     unsettled: runners.count(runner => not runner.is_settled()),
     runners,
     record: Record(suite),
-    watch: settings.lost_after.map(ms => Watch(runner_count, ms)),
+    watch: settings.lost_after.map(ms => Watch(suite, queues, ms)),
     network: Network(settings.conditions, random.stream(settings.seed, 0)),
     reality: Reality(suite, settings.drift, settings.seed),
     timelines: queues.map(dealt => Timeline { dealt }),

@@ -1,14 +1,22 @@
 // What the collector does with --lost-after, besides recording results: it gives up on the runners
-// that fall silent.
+// that fall silent, and keeps track of who has each job.
+import ./ledger { Ledger }
 import ./protocol { Event, Message, Turn }
+import ./suite { Job, Suite }
 
-pub type Watch { lost_after: Int, last_heard: List<Int>, pub readonly is_given_up: List<Bool> }
+pub type Watch {
+  lost_after: Int,
+  last_heard: List<Int>,
+  pub readonly is_given_up: List<Bool>,
+  ledger: Ledger,
+}
 
-pub fn Watch.new(runner_count: Size, lost_after: Int) -> Watch {
+pub fn Watch.new(suite: Suite, dealt: [List<Job>], lost_after: Int) -> Watch {
   Watch {
     lost_after,
-    last_heard: List.filled(runner_count, 0),
-    is_given_up: List.filled(runner_count, false),
+    last_heard: List.filled(dealt.size, 0),
+    is_given_up: List.filled(dealt.size, false),
+    ledger: Ledger(suite, dealt),
   }
 }
 
@@ -24,10 +32,13 @@ pub fn Watch.handle(edit self, edit turn: Turn, event: Event) {
   }
 }
 
-fn Watch.answer(self, edit turn: Turn, id: Size, message: Message) {
+fn Watch.answer(edit self, edit turn: Turn, id: Size, message: Message) {
   match message {
     :results(_, _) => {}
-    :heartbeat(serial) => turn.send(:runner(id), :heard(serial))
+    :heartbeat(serial, moves) => {
+      for move in moves { @ledger.enter(move.value) }
+      turn.send(:runner(id), :heard(serial))
+    }
     else => panic("that message isn't for the collector")
   }
 }
