@@ -1,4 +1,4 @@
-// The initial division of jobs among runners, from the estimates alone.
+// The division of jobs among runners, at the start or in a rescue, from the estimates alone.
 import ./cost { Load, cold_setups_ms }
 import ./suite { Job, Setup, Suite, has_test }
 
@@ -18,8 +18,8 @@ pub fn divide(suite: Suite, runner_count: Int) -> List<List<Job>> {
     times_dealt(result, job) == suite.jobs.count(own => own == job)
   }
 
-  jobs = grouped_by_setups(suite)
-  var best = spread(suite.setups, jobs, runner_count), too_early = -1
+  jobs = grouped_by_setups(suite.setups, suite.jobs)
+  var best = spread(suite.setups, jobs, List.filled(runner_count, Load {})), too_early = -1
   while best.finish - too_early > 1 {
     target = (too_early + best.finish) / 2
     match pack(suite.setups, jobs, runner_count, target) {
@@ -29,6 +29,15 @@ pub fn divide(suite: Suite, runner_count: Int) -> List<List<Job>> {
   }
 
   deal(jobs, best.owners, runner_count)
+}
+
+// Returns each runner's share of some more jobs, on top of the load that it has.
+pub fn divide_among(setups: [Setup], jobs: [Job], loads: List<Load>) -> List<List<Job>> {
+  claim result.size == loads.size
+  claim every job: Job { times_dealt(result, job) == jobs.count(own => own == job) }
+
+  grouped = grouped_by_setups(setups, jobs)
+  deal(grouped, spread(setups, grouped, loads).owners, loads.size)
 }
 
 // So every test is in some runner's queue.
@@ -67,15 +76,13 @@ spec fn times_dealt(queues: [List<Job>], job: Job) -> Int {
 
 // Jobs with costly setups come first, and longer jobs first among those with the same setups. So
 // what's left at the end of a queue is what's cheapest to hand over.
-fn grouped_by_setups(suite: Suite) -> List<Job> {
-  suite.jobs.sorted_by(job => {
-    (-cold_setups_ms(suite.setups, Set(), job), job.setups[..], -job.estimate_ms)
-  })
+fn grouped_by_setups(setups: [Setup], jobs: [Job]) -> List<Job> {
+  jobs.sorted_by(job => (-cold_setups_ms(setups, Set(), job), job.setups[..], -job.estimate_ms))
 }
 
 // Gives each job, longest first, to the runner that would finish it soonest.
-fn spread(setups: [Setup], jobs: [Job], runner_count: Int) -> Plan {
-  var loads = List.filled(runner_count, Load {}), owners = List.filled(jobs.size, Size(0))
+fn spread(setups: [Setup], jobs: [Job], take loads: List<Load>) -> Plan {
+  var owners = List.filled(jobs.size, Size(0))
   for at in List.filled_by(jobs.size, at => at).sorted_by(at => -jobs[at].estimate_ms) {
     owner = loads.find_min_by(load => load.finish_with(setups, jobs[at])) else panic("no runners")
     loads[owner].add(setups, jobs[at])

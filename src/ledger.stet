@@ -4,6 +4,7 @@
 // If a job has been copied, as by an offer that was both taken and taken back, this follows just
 // one copy. That's enough to see that the job gets run.
 import ./protocol { Move }
+import ./report { Record }
 import ./suite { Job, Suite }
 
 data Holding { holder: Size?, since: Int }
@@ -20,7 +21,17 @@ pub fn Ledger.new(suite: Suite, dealt: [List<Job>]) -> Ledger {
   Ledger { holdings }
 }
 
-pub fn Ledger.holder(self, job: Job) -> Size? { @holdings[job.tests[0]].holder }
+fn Ledger.holder(self, job: Job) -> Size? { @holdings[job.tests[0]].holder }
+
+// Returns the jobs that need rescuing.
+pub fn Ledger.stranded(self, suite: Suite, record: Record, is_given_up: [Bool]) -> List<Job> {
+  suite.jobs.filter(job => is_lost(@holder(job), is_given_up) and not record.has_whole_run(job))
+}
+
+// Whether the collector can't expect this holder to run its jobs.
+pub fn is_lost(holder: Size?, is_given_up: [Bool]) -> Bool {
+  if holder is some(id) { is_given_up[id] } else { true }
+}
 
 pub fn Ledger.enter(edit self, move: Move) {
   for job in move.jobs {

@@ -427,3 +427,55 @@ test "a silent runner is given up, counting from 0, until it's heard again" with
     expect log_of(run_watched("-n 2 --outage 2 0 9990"), "collector") == []
   })
 }
+
+const migration_suite = `
+  {
+    "setups": [{"name": "db", "estimate_ms": 5000}],
+    "tests": [
+      {"name": "up", "estimate_ms": 10000, "setups": ["db"], "outcomes": ["fail", "pass"]},
+      {"name": "fill", "estimate_ms": 10000, "outcomes": ["pass", "fail"]},
+      {"name": "down", "estimate_ms": 10000},
+      {"name": "lint", "estimate_ms": 1000}
+    ],
+    "sequences": [["up", "fill", "down"]]
+  }
+  `
+
+fn ms_of(seconds: Str) -> Int {
+  seconds.cut('s').0.replace(".", "").to_int() else panic("that isn't a time")
+}
+
+fn untimed(log: [Text]) -> List<Text> { log.map(line => "{line.cut_text("s  ").1 else line[..]}") }
+
+test "a runner that was only cut off keeps working, and both runs count" with scenarios {
+  with_suite(migration_suite, () => {
+    result = run_watched("-n 2 --outage 1 14000 30000")
+    log = log_of(result, "collector")
+    expect untimed(log) == ["gave up on runner 1", "heard from runner 1 again"]
+    expect ms_of(log[0]) <= 24_001 and ms_of(log[1]) >= 30_000
+    expect after(result, "FAIL  up")
+      == ["failed on runner 1 in 10.000s, passed on runner 2 in 10.000s"]
+    expect after(result, "FAIL  fill")
+      == ["passed on runner 1 in 10.000s, failed on runner 2 in 10.000s"]
+    expect after(result, "pass  down")
+      == ["passed on runner 1 in 10.000s, passed on runner 2 in 10.000s"]
+    expect result.stdout.contains("  2 passed, 2 failed, 3 ran more than once\n")
+    expect result.exit_code == 1
+  })
+}
+
+test "if nobody is in touch, the work waits for the first runner to be heard" with scenarios {
+  with_suite(migration_suite, () => {
+    result = run_watched("-n 2 --outage 1 0 500000 --outage 2 0 100000")
+    log = log_of(result, "runner 2 was")
+    expect untimed(log)[1] == "rescued 3 tests" and 100_000 < ms_of(log[1]) < 100_100
+  })
+}
+
+test "a lone runner that's heard again doesn't rescue its own work" with scenarios {
+  with_suite(migration_suite, () => {
+    result = run_watched("-n 1 --outage 1 0 {each(15_000, 100_000)}")
+    expect log_of(result, "collector").size == 2 and after(result, "rescued") == []
+    expect result.stdout.contains("  3 passed, 1 failed, 0 ran more than once\n")
+  })
+}

@@ -1,5 +1,6 @@
 // What nodes say to each other, and how a runner's rules meet the world: they're given an event,
 // and answer with actions.
+import ./cost { Load }
 import ./network { Node }
 import ./report { Run, Step }
 import ./suite { Job, Outcome }
@@ -17,6 +18,10 @@ pub type Message =
   // The rest pass between a runner and the collector, and only with --lost-after.
   | heartbeat(serial: Int, List<Frozen<Move>>)
   | heard(serial: Int)
+  | roll_call  // "There's work to rescue. When would you be free?"
+  | present(Load)
+  | rescue(serial: Int, Frozen<List<Job>>)  // from the collector, until it's answered
+  | rescuing(serial: Int)
 
 // News for the collector that `holder` has had these jobs since that time, or that nobody has.
 pub data Move { holder: Size?, jobs: List<Job>, since: Int }
@@ -28,6 +33,8 @@ pub type Timer =
   | heartbeat(serial: Int)
   // The rest are the collector's.
   | silence(runner: Size)
+  | roll_call
+  | resend_rescue(serial: Int)
 
 pub type Event = boot | step_ended(Outcome) | received(from: Node, Message) | timer(Timer)
 
@@ -44,6 +51,7 @@ pub type Note =
   | accepted(giver: Size, Frozen<Offer>, finish: Int)
   | declined(giver: Size, Frozen<Offer>, Objection)
   | took_back(taker: Size, List<Job>, Refusal)
+  | rescued(List<Job>)
   | gave_up(runner: Size)
   | heard_again(runner: Size)
 

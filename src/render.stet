@@ -112,6 +112,7 @@ fn describe_note(suite: Suite, note: Note) -> Text {
       "took back {test_count(jobs)}: runner {taker + 1} declined"
     :took_back(taker, jobs, :unanswered) =>
       "took back {test_count(jobs)}: no answer from runner {taker + 1}"
+    :rescued(jobs) => "rescued {test_count(jobs)}"
     :gave_up(id) => "gave up on runner {id + 1}"
     :heard_again(id) => "heard from runner {id + 1} again"
   }

@@ -1,5 +1,5 @@
 // The collector's record of runs, and the final report that's made from it.
-import ./suite { Outcome, Suite }
+import ./suite { Job, Outcome, Suite }
 
 pub type Step = setup(Size) | test(Size)
 
@@ -57,6 +57,21 @@ pub fn Record.add(edit self, run: Run) {
     :test(id) => @tests[id].push_unique(run)
     :setup(id) => @setups[id].push_unique(run)
   }
+}
+
+// Whether one runner has reported all of the job's tests, in order and with nothing in between.
+pub fn Record.has_whole_run(self, job: Job) -> Bool {
+  last_at = job.tests.size - 1
+  @tests[job.tests[last_at]].any(last => {
+    for at, id in job.tests {
+      serial = last.serial - last_at + at
+      if not @tests[id].any(run => run.runner == last.runner and run.serial == serial) {
+        return false
+      }
+    }
+
+    true
+  })
 }
 
 pub data Row { test_id: Size, outcome: Outcome, runs: List<Run> }

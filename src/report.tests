@@ -26,3 +26,12 @@ test "a repeated message counts as one run" {
   run = run_of(0, 0, :pass)
   expect record_of([run, run, Run { ..run, serial: 1 }]).tests[0].size == 2
 }
+
+test "a sequence's run is whole only if it's on one runner, in order and unbroken" {
+  (runner, serial, is_whole) = each((0, 6, true), (1, 6, false), (0, 4, false), (0, 7, false))
+  first = Run { ..run_of(0, 0, :fail), serial: 5 }
+  job = Job { tests: [0, 1], setups: [], estimate_ms: 2 }
+  expect not record_of([first]).has_whole_run(job)
+  expect record_of([first, Run { ..run_of(1, runner, :pass), serial }]).has_whole_run(job)
+    == is_whole
+}

@@ -17,6 +17,7 @@ pub type Runner {
   pub readonly giver: Giver = Giver(),
   pub readonly taker: Taker = Taker(),
   heartbeat: Heartbeat = Heartbeat(),
+  rescues_taken: Set<Int> = Set(),  // A late copy mustn't bring back jobs that have moved on.
   runs_ended: Int = 0,
 }
 
@@ -94,14 +95,14 @@ pub fn Runner.handle(edit self, edit turn: Turn, suite: Suite, event: Event) {
     :boot => @heartbeat.send(edit turn)
     :step_ended(outcome) => @end_step(edit turn, outcome)
     :received(:collector, :recorded(batch)) => @outbox.confirm(edit turn, batch)
-    :received(:collector, message) => @hear_collector(edit turn, message)
+    :received(:collector, message) => @hear_collector(edit turn, suite, message)
     :received(:runner(peer), message) => @negotiate(edit turn, suite, peer, message)
     :timer(:resend_results(batch)) => @outbox.send(edit turn, batch)
     :timer(:search(serial)) => @search.wake(edit turn, @worker.warm, serial)
     :timer(:resend_offer(taker, serial)) =>
       @giver.send_or_take_back(edit turn, edit @worker, taker, serial)
     :timer(:heartbeat(serial)) => @heartbeat.wake(edit turn, serial)
-    :timer(:silence(_)) => panic("that timer is the collector's")
+    :timer(:silence(_) | :roll_call | :resend_rescue(_)) => panic("that timer is the collector's")
   }
 
   if @worker.start_job(turn.now) { @begin_step(edit turn) }
@@ -146,9 +147,19 @@ fn Runner.negotiate(edit self, edit turn: Turn, suite: Suite, peer: Size, messag
   }
 }
 
-fn Runner.hear_collector(edit self, edit turn: Turn, message: Message) {
+fn Runner.hear_collector(edit self, edit turn: Turn, suite: Suite, message: Message) {
   match message {
     :heard(serial) => @heartbeat.confirm(edit turn, serial)
+    :roll_call => turn.send(:collector, :present(@worker.load(suite, turn.now)))
+    :rescue(serial, jobs) => {
+      if not @rescues_taken.has(serial) {
+        @rescues_taken.add(serial)
+        queued = @worker.rescue(jobs.value)
+        if not queued.is_empty() { turn.note(:rescued(queued)) }
+      }
+
+      turn.send(:collector, :rescuing(serial))
+    }
     else => panic("the collector doesn't send that message")
   }
 }

@@ -190,3 +190,15 @@ test "both sides tell the collector of a transfer at once, and until it's confir
     == [:set_timer(226, :heartbeat(4))]
   expect taker.react(226, :timer(:heartbeat(4)), watched).has(:send(:collector, :heartbeat(5, [])))
 }
+
+test "a rescue skips jobs that are queued or begun, and a late copy of it adds nothing" {
+  var runner = Runner(0, [job_of(0, 100), job_of(1, 50)])
+  runner.react(0, :boot)
+  order = Event.received(:collector, :rescue(1, Frozen.of(List.filled_by(3, id => job_of(id, 50)))))
+  expect runner.react(1, order)
+    == [:note(:rescued([job_of(2, 50)])), :send(:collector, :rescuing(1))]
+
+  runner.react(2, :received(:runner(1), :request(Set())))
+  expect runner.worker.queue == []
+  expect runner.react(3, order) == [:send(:collector, :rescuing(1))]
+}

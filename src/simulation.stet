@@ -169,7 +169,7 @@ fn World.advance(edit self, suite: Suite) {
     :runner(id) => @give_turn(suite, id, next.event)
     :collector => {
       @collect(next.event)
-      @keep_watch(next.event)
+      @keep_watch(suite, next.event)
     }
   }
 }
@@ -191,10 +191,10 @@ fn World.collect(edit self, event: Event) {
   @send(:collector, from, :recorded(batch))
 }
 
-fn World.keep_watch(edit self, event: Event) {
+fn World.keep_watch(edit self, suite: Suite, event: Event) {
   edit watch = @watch else return
   var turn = Turn { now: @now, pool: @pool }
-  watch.handle(edit turn, event)
+  watch.handle(edit turn, suite, @record, event)
   for action in turn.actions {
     match action {
       :send(to, message) => @send(:collector, to, message)

@@ -145,6 +145,7 @@ fn check_moves(file: SuiteFile, timeline: Timeline, ended_at: Int) -> List<Span>
         expect finishes.any(finish => max(finish, offer.finish_if_given) >= offer.finish_if_kept)
       }
       :decided(:declined(_, _, :own_offer_open)) => expect offers_not_back > 0
+      :decided(:rescued(jobs)) => model.unstarted.extend(tests_in(jobs))
       :decided(:gave_up(_) | :heard_again(_)) => panic("only the collector gives runners up")
     }
   }

@@ -1,14 +1,16 @@
 // What the collector does with --lost-after, besides recording results: it gives up on the runners
-// that fall silent, and keeps track of who has each job.
-import ./ledger { Ledger }
+// that fall silent, and has the others rescue their jobs.
+import ./ledger { is_lost }
 import ./protocol { Event, Message, Turn }
+import ./report { Record }
+import ./rescue { Rescues }
 import ./suite { Job, Suite }
 
 pub type Watch {
   lost_after: Int,
   last_heard: List<Int>,
   pub readonly is_given_up: List<Bool>,
-  ledger: Ledger,
+  rescues: Rescues,
 }
 
 pub fn Watch.new(suite: Suite, dealt: [List<Job>], lost_after: Int) -> Watch {
@@ -16,39 +18,58 @@ pub fn Watch.new(suite: Suite, dealt: [List<Job>], lost_after: Int) -> Watch {
     lost_after,
     last_heard: List.filled(dealt.size, 0),
     is_given_up: List.filled(dealt.size, false),
-    ledger: Ledger(suite, dealt),
+    rescues: Rescues(suite, dealt),
   }
 }
 
-pub fn Watch.handle(edit self, edit turn: Turn, event: Event) {
+// `record` already has any results that the event brings.
+pub fn Watch.handle(edit self, edit turn: Turn, suite: Suite, record: Record, event: Event) {
   match event {
     :boot => for id in 0..@last_heard.size { @set_deadline(edit turn, id) }
     :received(:runner(id), message) => {
-      @hear_from(edit turn, id)
-      @answer(edit turn, id, message)
+      @hear_from(edit turn, suite, record, id)
+      @answer(edit turn, suite, record, id, message)
     }
-    :timer(:silence(id)) => @check_silence(edit turn, id)
+    :timer(:silence(id)) => @check_silence(edit turn, suite, record, id)
+    :timer(:roll_call) => @rescues.deal(edit turn, suite, record, @is_given_up)
+    :timer(:resend_rescue(serial)) => @rescues.send(edit turn, serial)
     else => panic("the collector gets only runners' messages and its own timers")
   }
 }
 
-fn Watch.answer(edit self, edit turn: Turn, id: Size, message: Message) {
+fn Watch.answer(
+  edit self,
+  edit turn: Turn,
+  suite: Suite,
+  record: Record,
+  id: Size,
+  message: Message,
+) {
   match message {
     :results(_, _) => {}
     :heartbeat(serial, moves) => {
-      for move in moves { @ledger.enter(move.value) }
+      for move in moves { @rescues.hear_move(move.value) }
+      if moves.any(move => is_lost(move.holder, @is_given_up)) {
+        @rescues.start(edit turn, suite, record, @is_given_up)
+      }
+
       turn.send(:runner(id), :heard(serial))
     }
+    :present(load) => @rescues.hear_present(id, load)
+    :rescuing(serial) => @rescues.confirm(serial)
     else => panic("that message isn't for the collector")
   }
 }
 
-fn Watch.hear_from(edit self, edit turn: Turn, id: Size) {
+fn Watch.hear_from(edit self, edit turn: Turn, suite: Suite, record: Record, id: Size) {
   @last_heard[id] = turn.now
   if not @is_given_up[id] { return }
   @is_given_up[id] = false
   turn.note(:heard_again(id))
   @set_deadline(edit turn, id)
+
+  // Work may have been waiting for anyone to be in touch.
+  @rescues.start(edit turn, suite, record, @is_given_up)
 }
 
 // A runner that's in touch has one timer, which is put off for as long as it keeps being heard.
@@ -56,7 +77,7 @@ fn Watch.set_deadline(self, edit turn: Turn, id: Size) {
   turn.actions.push(:set_timer(@last_heard[id] + @lost_after, :silence(id)))
 }
 
-fn Watch.check_silence(edit self, edit turn: Turn, id: Size) {
+fn Watch.check_silence(edit self, edit turn: Turn, suite: Suite, record: Record, id: Size) {
   if turn.now - @last_heard[id] < @lost_after {
     @set_deadline(edit turn, id)
     return
@@ -64,4 +85,6 @@ fn Watch.check_silence(edit self, edit turn: Turn, id: Size) {
 
   @is_given_up[id] = true
   turn.note(:gave_up(id))
+  @rescues.cancel_orders(id)
+  @rescues.start(edit turn, suite, record, @is_given_up)
 }

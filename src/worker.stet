@@ -13,6 +13,7 @@ pub type Worker {
   pub readonly steps: List<Step> = [],  // These are the steps of the latest job to start.
   pub readonly steps_done: Size = 0,
   pub readonly step_start: Int = 0,
+  begun: Set<Size> = Set(),  // the first test of each job that has started here
 }
 
 pub fn Worker.new(jobs_in_order: [Job]) -> Worker { Worker { queue: jobs_in_order.reversed() } }
@@ -62,6 +63,7 @@ pub fn Worker.start_job(edit self, now: Int) -> Bool {
   @steps_done = 0
   @step_start = now
   @warm.extend(job.setups)
+  @begun.add(job.tests[0])
   true
 }
 
@@ -129,6 +131,13 @@ pub fn Worker.finish(self, suite: Suite, now: Int) -> Int {
   claim result == @free_at(suite, now) + price(suite.setups, @warm, @queue)
 
   @free_at(suite, now) + work_ms(suite.setups, @warm, @queue)
+}
+
+// The estimated finish, with the setups that will be warm by then.
+pub fn Worker.load(self, suite: Suite, now: Int) -> Load {
+  var load = Load { finish: @free_at(suite, now), warm: @warm }
+  for job in @queue { load.add(suite.setups, job) }
+  load
 }
 
 // Unstarted jobs, with the giver's estimated finish if it keeps them and if it doesn't.
@@ -240,4 +249,18 @@ pub fn Worker.take_back(edit self, jobs: List<Job>) {
   claim identical(self, Worker { ..old self, queue: @queue }) and @queue == jobs + old @queue
 
   @queue = jobs + @queue
+}
+
+// Queues the jobs that this runner hasn't queued or begun already, and returns those. A runner that
+// was given up for a while may be asked to rescue its own.
+pub fn Worker.rescue(edit self, jobs_in_order: [Job]) -> List<Job> {
+  claim identical(self, Worker { ..old self, queue: @queue }) and @queue == result + old @queue
+
+  queued = Set.of(@queue.map(job => job.tests[0]))
+  jobs = jobs_in_order.reversed().filter(job => {
+    not queued.has(job.tests[0]) and not @begun.has(job.tests[0])
+  })
+
+  @queue = jobs + @queue
+  jobs
 }

@@ -1,0 +1,92 @@
+// The collector's side of a rescue. It calls the roll of the runners in touch, gives their
+// estimates a round trip to arrive, deals the stranded jobs among them, and repeats each order
+// until it's confirmed.
+import ./cost { Load }
+import ./division { divide_among }
+import ./ledger { Ledger }
+import ./protocol { Move, Turn }
+import ./report { Record }
+import ./suite { Job, Suite }
+
+data Order { rescuer: Size, jobs: Frozen<List<Job>>, made_at: Int, sends: Int = 0 }
+
+pub type Rescues {
+  ledger: Ledger,
+  roll: Map<Size, Load>? = none,  // the answers so far, while the roll is being called
+  orders: Map<Int, Order> = Map(),
+  orders_made: Int = 0,
+}
+
+pub fn Rescues.new(suite: Suite, dealt: [List<Job>]) -> Rescues {
+  Rescues { ledger: Ledger(suite, dealt) }
+}
+
+pub fn Rescues.hear_move(edit self, move: Move) { @ledger.enter(move) }
+
+// Calls the roll if any job is stranded, unless it's being called already.
+pub fn Rescues.start(
+  edit self,
+  edit turn: Turn,
+  suite: Suite,
+  record: Record,
+  is_given_up: [Bool],
+) {
+  if @roll is not none or @ledger.stranded(suite, record, is_given_up).is_empty() { return }
+  @roll = Map()
+  for id in in_touch(is_given_up) { turn.send(:runner(id), :roll_call) }
+  turn.actions.push(:set_timer(turn.now + turn.pool.round_trip_ms, :roll_call))
+}
+
+fn in_touch(is_given_up: [Bool]) -> List<Size> {
+  List.filled_by(is_given_up.size, id => Size(id)).filter(id => not is_given_up[id])
+}
+
+pub fn Rescues.hear_present(edit self, id: Size, load: Load) {
+  edit roll = @roll else panic("an answer takes less than a round trip")
+  roll[id] = load
+}
+
+// A runner that didn't answer may be the next to be given up, so it's passed over. But if nobody
+// answered, the jobs don't wait for a luckier call.
+pub fn Rescues.deal(edit self, edit turn: Turn, suite: Suite, record: Record, is_given_up: [Bool]) {
+  roll = @roll.take() else panic("only a roll call that began can end")
+  rescuers = in_touch(is_given_up).filter(id => roll.is_empty() or roll.has(id))
+  if rescuers.is_empty() { return }
+
+  loads = rescuers.map(id => roll.get(id) else Load { finish: turn.now })
+  shares = divide_among(suite.setups, @ledger.stranded(suite, record, is_given_up), loads)
+  for at, jobs in shares {
+    if jobs.is_empty() { continue }
+    @ledger.enter(Move { holder: rescuers[at], jobs, since: turn.now })
+    @orders_made += 1
+    @orders[@orders_made] = Order {
+      rescuer: rescuers[at],
+      jobs: Frozen.of(jobs),
+      made_at: turn.now,
+    }
+
+    @send(edit turn, @orders_made)
+  }
+}
+
+// Sends the order, unless it has been confirmed or canceled.
+pub fn Rescues.send(edit self, edit turn: Turn, serial: Int) {
+  edit order = @orders.get(serial) else return
+  order.sends += 1
+  turn.send(:runner(order.rescuer), :rescue(serial, order.jobs))
+  turn.set_resend_timer(order.sends, :resend_rescue(serial))
+}
+
+pub fn Rescues.confirm(edit self, serial: Int) { @orders.swap_remove(serial) }
+
+// A given-up runner may never have had its unconfirmed orders, so their jobs stay stranded even if
+// it's heard again.
+pub fn Rescues.cancel_orders(edit self, rescuer: Size) {
+  for _, order in @orders {
+    if order.rescuer == rescuer {
+      @ledger.enter(Move { holder: none, jobs: order.jobs.value, since: order.made_at })
+    }
+  }
+
+  @orders.retain((_, order) => order.rescuer != rescuer)
+}
