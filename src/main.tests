@@ -479,3 +479,40 @@ test "a lone runner that's heard again doesn't rescue its own work" with scenari
     expect result.stdout.contains("  3 passed, 1 failed, 0 ran more than once\n")
   })
 }
+
+// Runner 1 is heard from no more after 14s.
+test "a failure that hasn't arrived when the report is final counts for nothing" with scenarios {
+  with_suite(migration_suite.replace(`["pass", "fail"]`, `["fail", "pass"]`), () => {
+    result = run_watched("-n 2 --outage 1 14000 3600000")
+    expect log_of(result, "runner 1 was") == [
+      "0.000s  set up db in 5.000s",
+      "5.000s  failed up in 10.000s (never reported)",
+      "15.000s  failed fill in 10.000s (never reported)",
+      "25.000s  passed down in 10.000s (never reported)",
+    ]
+    expect after(result, "pass  up") == ["passed on runner 2 in 10.000s"]
+    expect result.stdout.contains("  4 passed, 0 failed, 0 ran more than once\n")
+    expect ms_of(after(result, "report complete")[0]) < 60_000 and result.exit_code == 0
+  })
+}
+
+// Runner 3 is given up at 10s, and the other two rescue a test each.
+test "a step that's still running when the report is final is left out" with scenarios {
+  suite = `
+    {
+      "tests": [
+        {"name": "a", "estimate_ms": 100000, "actual_ms": 1000},
+        {"name": "b", "estimate_ms": 100000, "actual_ms": 1000},
+        {"name": "c", "estimate_ms": 50000},
+        {"name": "d", "estimate_ms": 50000}
+      ]
+    }
+    `
+
+  with_suite(suite, () => {
+    result = run_watched("-n 3 --outage 3 0 3600000")
+    expect log_of(result, "runner 3 was") == ["0.000s  passed c in 50.000s (never reported)"]
+    expect after(result, "runner 3  |") == ["{"=".repeat(50)}{".".repeat(10)}|  50.000s"]
+    expect after(result, "actual finish") == ["60.004s"]
+  })
+}

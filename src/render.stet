@@ -4,7 +4,7 @@ import unicode
 import ./cost { work_ms }
 import ./estimates { measured_ms }
 import ./protocol { Note }
-import ./report { Row, Run }
+import ./report { Record, Row, Run }
 import ./simulation { Entry, History, Timeline }
 import ./suite { Job, Outcome, Suite, SuiteFile }
 import ./worker { Offer }
@@ -51,15 +51,18 @@ fn timelines_section(suite: Suite, history: History) -> Text {
   finish = last_finish(history)
   var chart = List<List<Text>>(), details = ""
   for id, timeline in history.timelines {
-    chart.push(["runner {id + 1}", "|{bar(timeline, finish)}|", seconds(finish_of(timeline))])
+    entries = timeline.entries.filter(entry => not history.outlasts_report(entry))
+    own_finish = seconds(finish_of(history, timeline))
+    chart.push(["runner {id + 1}", "|{bar(entries, finish)}|", own_finish])
     tests = test_count(timeline.dealt)
     estimate = seconds(work_ms(suite.setups, Set(), timeline.dealt))
     details += "\nrunner {id + 1} was dealt {tests}, estimated at {estimate}\n"
-    details += log_lines(suite, timeline.entries)
+    details += runner_log(suite, history.record, id, entries)
   }
 
   if history.collector_log is some(log) and not log.is_empty() {
-    details += "\ncollector\n" + log_lines(suite, log)
+    details += "\ncollector\n"
+      + timed_lines(log.map(entry => [seconds(entry.at), describe(suite, entry)]))
   }
 
   "TIMELINES (s setup, = pass, X fail, . idle)\n"
@@ -67,16 +70,29 @@ fn timelines_section(suite: Suite, history: History) -> Text {
     + details
 }
 
-fn log_lines(suite: Suite, entries: [Entry]) -> Text {
-  rows: List<List<Text>> = entries.map(entry => [seconds(entry.at), describe(suite, entry)])
-  unicode.format_table(rows, [:right])
+fn runner_log(suite: Suite, record: Record, id: Size, entries: [Entry]) -> Text {
+  var rows = List<List<Text>>(), serial = 0
+  for entry in entries {
+    var text = describe(suite, entry)
+    if entry.activity is :ran(step, _, _) {
+      is_reported = record.runs_of(step).any(run => run.runner == id and run.serial == serial)
+      if not is_reported { text += " (never reported)" }
+      serial += 1
+    }
+
+    rows.push([seconds(entry.at), text])
+  }
+
+  timed_lines(rows)
 }
 
+fn timed_lines(rows: [List<Text>]) -> Text { unicode.format_table(rows, [:right]) }
+
 // A step marks every column that it touches, and nothing is drawn over a failure.
-fn bar(timeline: Timeline, finish: Int) -> Text {
+fn bar(entries: [Entry], finish: Int) -> Text {
   var columns = List.filled(chart_width, u8('.'))
   span = max(finish, 1)
-  for entry in timeline.entries {
+  for entry in entries {
     :ran(step, end, outcome) = entry.activity else continue
     mark: u8 = if outcome == :fail { 'X' } else if step is :setup(_) { 's' } else { '=' }
     first = min(entry.at * chart_width / span, chart_width - 1)
@@ -172,15 +188,21 @@ fn summary(suite: Suite, history: History) -> Text {
   )
 }
 
-fn finish_of(timeline: Timeline) -> Int {
+fn finish_of(history: History, timeline: Timeline) -> Int {
   ends = timeline.entries.filter_map(entry => {
-    if entry.activity is :ran(_, end, _) { end } else { none }
+    if entry.activity is :ran(_, end, _) and not history.outlasts_report(entry) {
+      end
+    } else {
+      none
+    }
   })
 
   ends.max() else 0
 }
 
-fn last_finish(history: History) -> Int { history.timelines.map(finish_of).max() else 0 }
+fn last_finish(history: History) -> Int {
+  history.timelines.map(timeline => finish_of(history, timeline)).max() else 0
+}
 
 // A name is quoted if it could otherwise be taken for another.
 fn shown(name: Str) -> Text {

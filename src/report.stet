@@ -59,6 +59,13 @@ pub fn Record.add(edit self, run: Run) {
   }
 }
 
+pub fn Record.runs_of(self, step: Step) -> [Run] {
+  match step {
+    :test(id) => @tests[id]
+    :setup(id) => @setups[id]
+  }
+}
+
 // Whether one runner has reported all of the job's tests, in order and with nothing in between.
 pub fn Record.has_whole_run(self, job: Job) -> Bool {
   last_at = job.tests.size - 1

@@ -29,7 +29,8 @@ pub data Settings {
 pub type Activity = ran(step: Step, end: Int, outcome: Outcome) | decided(Note)
 pub data Entry { at: Int, activity: Activity }
 
-// What a runner really did, as seen from outside, whatever it reported.
+// What a runner really did, as seen from outside, whatever it reported. A given-up runner's last
+// step may end after the report is final.
 pub data Timeline { dealt: List<Job>, entries: List<Entry> = [] }
 
 pub data History {
@@ -40,6 +41,11 @@ pub data History {
   traffic: Traffic,
   ended_at: Int,
   finish_without_transfers: Int,
+}
+
+// Whether this is a step that's still running when the report is final.
+pub fn History.outlasts_report(self, entry: Entry) -> Bool {
+  entry.activity is :ran(_, end, _) and end > @ended_at
 }
 
 // Events at the same time happen in the order of their `serial`.
@@ -59,11 +65,8 @@ type World {
   agenda: Heap<Scheduled> = Heap(),
   events_scheduled: Int = 0,
   now: Int = 0,
-  unsettled: Int,  // how many runners still have work to do or results to deliver
 }
   claim @timelines.size == @runners.size and every id, runner in @runners { runner.id == id }
-  // The report waits for every runner.
-  claim @unsettled == @runners.count(runner => not runner.is_settled())
   // No test is lost.
   claim every id in 0..@record.tests.size { is_in_hand(@runners, @record, id) }
   claim every next in @agenda.items() { is_truthful(@runners, @record, next.node, next.event) }
@@ -112,12 +115,12 @@ pub fn run_suite(suite: Suite, settings: Settings) -> History {
     if result.record.has(run) { is_real(result.timelines, run) }
   }
 
-  var world = World(suite, settings)
-  while world.unsettled > 0 { world.advance(suite) }
+  var world = World(suite, settings), wait = Wait {}
+  while not world.is_final(suite, edit wait) { world.advance(suite) }
 
-  // No test has been lost, so this panic can't happen.
+  // Every test is in a job, so this panic can't happen.
   prove every runs in world.record.tests { runs.size > 0 }
-  rows = world.record.rows() else panic("the runners have settled, but a test has no result")
+  rows = world.record.rows() else panic("every job is whole, but a test has no result")
   lengths = world.timelines.map(timeline => world.reality.total_duration(timeline.dealt))
   finish_without_transfers = lengths.max() else 0
   History {
@@ -146,7 +149,6 @@ fn World.new(suite: Suite, settings: Settings) -> World {
   round_trip_ms = 2 * settings.conditions.max_delay_ms + 1
   var world = World {
     pool: Pool { runner_count, round_trip_ms, lost_after: settings.lost_after },
-    unsettled: runners.count(runner => not runner.is_settled()),
     runners,
     record: Record(suite),
     watch: settings.lost_after.map(ms => Watch(suite, queues, ms)),
@@ -160,10 +162,29 @@ fn World.new(suite: Suite, settings: Settings) -> World {
   world
 }
 
+// The job and the runner that the report was last found waiting for. They're looked at first, so
+// that most events don't take a pass over either list.
+data Wait { job: Size = 0, runner: Size = 0 }
+
+fn World.is_final(self, suite: Suite, edit wait: Wait) -> Bool {
+  while wait.job < suite.jobs.size {
+    if not @record.has_whole_run(suite.jobs[wait.job]) { return false }
+    wait.job += 1
+  }
+
+  if @waits_for(@runners[wait.runner]) { return false }
+  wait.runner = @runners.find_where(runner => @waits_for(runner)) else return true
+  false
+}
+
+fn World.waits_for(self, runner: Runner) -> Bool {
+  not runner.is_settled() and not (@watch is some(watch) and watch.is_given_up[runner.id])
+}
+
 fn World.advance(edit self, suite: Suite) {
   claim @record.tests.size == old @record.tests.size
 
-  next = @agenda.pop(is_earlier) else panic("a runner that isn't settled is waiting for something")
+  next = @agenda.pop(is_earlier) else panic("the report is waiting for nothing")
   @now = next.at
   match next.node {
     :runner(id) => @give_turn(suite, id, next.event)
@@ -212,9 +233,7 @@ fn World.give_turn(edit self, suite: Suite, id: Size, event: Event) {
   proved require if event is :step_ended(_) { ends_due(@agenda.items(), id) == 0 }
 
   var turn = Turn { now: @now, pool: @pool }
-  if @runners[id].is_settled() { @unsettled += 1 }
   @runners[id].handle(edit turn, suite, event)
-  if @runners[id].is_settled() { @unsettled -= 1 }
   prove every next in @agenda.items() { is_truthful(@runners, @record, next.node, next.event) }
   prove every holder: Size {
     every own: Size {
