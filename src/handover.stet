@@ -1,10 +1,10 @@
 // Moves jobs from a giver to a taker over a network that may lose any message.
 //
 // The giver sets the jobs aside, and repeats its offer until it's answered. It lets go of them only
-// when the taker says that it has queued them. So a lost message can make a job run twice, but
-// can't make it vanish.
+// when the taker says that it has queued them, or when the collector has given the taker up and
+// will have them rescued. So a lost message can make a job run twice, but can't make it vanish.
 import ./cost { Load }
-import ./protocol { Message, Move, Turn }
+import ./protocol { Message, Turn }
 import ./split { is_split }
 import ./suite { Job, Suite }
 import ./worker { Offer, Worker, helps, is_current }
@@ -54,6 +54,10 @@ pub fn Giver.has_open_offers(self) -> Bool {
   claim result == (@open.size > 0)
 
   not @open.is_empty()
+}
+
+pub fn Giver.is_open(self, taker: Size, serial: Int) -> Bool {
+  @open.get(taker) is some(open) and open.serial == serial
 }
 
 // Tells an idle runner our estimated finish, if we have anything worth offering it.
@@ -167,14 +171,6 @@ pub fn Giver.write_offer(self, suite: Suite, now: Int, worker: Worker, taker: Si
 
   open = @open.get(taker) else panic("only an open offer is sent")
   :offer(open.serial, Frozen.of(worker.offer_of(suite, now, open.jobs)))
-}
-
-// The news that this offer's jobs have gone to `holder`, if it's still open. It's dated at the
-// earliest that the offer can have arrived: after we got the jobs, and before they can move again.
-pub fn Giver.move_to(self, holder: Size?, taker: Size, serial: Int) -> Move? {
-  open = try @open.get(taker)
-  if open.serial != serial { return none }
-  Move { holder, jobs: open.jobs, since: open.made_at + 1 }
 }
 
 pub fn Giver.hear_answer(

@@ -380,25 +380,26 @@ test "too many runners are refused, and nothing is saved" with scenarios {
   })
 }
 
-test "work on offer to a silent runner waits for its giver, though another is idle" with scenarios {
-  suite = `
-    {
-      "tests": [
-        {"name": "a", "estimate_ms": 7200000, "actual_ms": 1000},
-        {"name": "b", "estimate_ms": 7200000, "actual_ms": 60000},
-        {"name": "c", "estimate_ms": 3600000},
-        {"name": "d", "estimate_ms": 3600000}
-      ]
-    }
-    `
+const hour_suite = `
+  {
+    "tests": [
+      {"name": "a", "estimate_ms": 7200000, "actual_ms": 1000},
+      {"name": "b", "estimate_ms": 7200000, "actual_ms": 60000},
+      {"name": "c", "estimate_ms": 3600000},
+      {"name": "d", "estimate_ms": 3600000}
+    ]
+  }
+  `
 
-  with_suite(suite, () => {
+test "work on offer to a silent runner waits for its giver, though another is idle" with scenarios {
+  with_suite(hour_suite, () => {
     network = "--loss 0 --duplication 0 --delay 1 --outage 1 1005 9000000"
     result = run_command("suite.json -n 3 {network}")
     expect after(result, "offered runner") == ["1: d"]
     expect after(result, "took back") == ["1 test: no answer from runner 1"]
     expect after(result, "pass  d") == ["passed on runner 3 in 3600.000s"]
     expect after(result, "transfers")[0] == "0" and after(result, "actual finish") == ["7200.011s"]
+    expect after(result, "report complete") == ["7200.013s"]
   })
 }
 
@@ -514,5 +515,27 @@ test "a step that's still running when the report is final is left out" with sce
     expect log_of(result, "runner 3 was") == ["0.000s  passed c in 50.000s (never reported)"]
     expect after(result, "runner 3  |") == ["{"=".repeat(50)}{".".repeat(10)}|  50.000s"]
     expect after(result, "actual finish") == ["60.004s"]
+  })
+}
+
+test "work on offer to a given-up runner doesn't wait for its giver" with scenarios {
+  with_suite(hour_suite, () => {
+    result = run_watched("-n 3 --outage 1 1005 9000000")
+    expect untimed(log_of(result, "runner 3 was")).has("offered runner 1: d")
+    expect untimed(log_of(result, "collector")) == ["gave up on runner 1"]
+    expect after(result, "pass  d") == ["passed on runner 2 in 3600.000s"]
+    expect ms_of(after(result, "report complete")[0]) <= 3_661_000
+  })
+}
+
+// Runner 2 is idle from 60s, and by 1,800s it pauses for minutes between polls.
+test "a runner that has long been idle rescues work at once" with scenarios {
+  with_suite(hour_suite, () => {
+    network = "--loss 0 --duplication 0 --delay 1 --outage 1 1005 9000000"
+    result = run_command("suite.json -n 3 {network} --lost-after 1800000")
+    log = log_of(result, "runner 2 was")
+    expect untimed(log[1..]) == ["rescued 1 test", "passed d in 3600.000s"]
+    expect ms_of(log[2]) - ms_of(log_of(result, "collector")[0]) < 1_000
+    expect after(result, "transfers")[0] == "0"
   })
 }

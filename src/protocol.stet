@@ -18,7 +18,9 @@ pub type Message =
   // The rest pass between a runner and the collector, and only with --lost-after.
   | heartbeat(serial: Int, List<Frozen<Move>>)
   | heard(serial: Int)
-  | roll_call  // "There's work to rescue. When would you be free?"
+  | unanswered(taker: Size, serial: Int)  // "Is this offer's taker given up?"
+  | given_up(taker: Size, serial: Int)    // "Yes, so leave its jobs to me."
+  | roll_call                             // "There's work to rescue. When would you be free?"
   | present(Load)
   | rescue(serial: Int, Frozen<List<Job>>)  // from the collector, until it's answered
   | rescuing(serial: Int)

@@ -99,8 +99,12 @@ pub fn Runner.handle(edit self, edit turn: Turn, suite: Suite, event: Event) {
     :received(:runner(peer), message) => @negotiate(edit turn, suite, peer, message)
     :timer(:resend_results(batch)) => @outbox.send(edit turn, batch)
     :timer(:search(serial)) => @search.wake(edit turn, @worker.warm, serial)
-    :timer(:resend_offer(taker, serial)) =>
+    :timer(:resend_offer(taker, serial)) => {
       @giver.send_or_take_back(edit turn, edit @worker, taker, serial)
+      if turn.pool.lost_after is not none and @giver.is_open(taker, serial) {
+        turn.send(:collector, :unanswered(taker, serial))
+      }
+    }
     :timer(:heartbeat(serial)) => @heartbeat.wake(edit turn, serial)
     :timer(:silence(_) | :roll_call | :resend_rescue(_)) => panic("that timer is the collector's")
   }
@@ -136,13 +140,8 @@ fn Runner.negotiate(edit self, edit turn: Turn, suite: Suite, peer: Size, messag
 
       turn.send(:runner(peer), :answer(serial, is_accepted))
     }
-    :answer(serial, is_accepted) => {
-      if is_accepted and @giver.move_to(peer, peer, serial) is some(move) {
-        @heartbeat.tell(edit turn, move)
-      }
-
-      @giver.hear_answer(edit turn, edit @worker, peer, serial, is_accepted)
-    }
+    :answer(serial, true) => @let_go(edit turn, peer, serial, holder: peer)
+    :answer(serial, false) => @giver.hear_answer(edit turn, edit @worker, peer, serial, false)
     else => panic("that message passes only between a runner and the collector")
   }
 }
@@ -150,6 +149,7 @@ fn Runner.negotiate(edit self, edit turn: Turn, suite: Suite, peer: Size, messag
 fn Runner.hear_collector(edit self, edit turn: Turn, suite: Suite, message: Message) {
   match message {
     :heard(serial) => @heartbeat.confirm(edit turn, serial)
+    :given_up(taker, serial) => @let_go(edit turn, taker, serial, holder: none)
     :roll_call => turn.send(:collector, :present(@worker.load(suite, turn.now)))
     :rescue(serial, jobs) => {
       if not @rescues_taken.has(serial) {
@@ -162,6 +162,18 @@ fn Runner.hear_collector(edit self, edit turn: Turn, suite: Suite, message: Mess
     }
     else => panic("the collector doesn't send that message")
   }
+}
+
+// Closes an offer without taking its jobs back, and tells the collector who has them. If that's
+// nobody, it has them rescued.
+fn Runner.let_go(edit self, edit turn: Turn, taker: Size, serial: Int, holder: Size?) {
+  if not @giver.is_open(taker, serial) { return }
+
+  // This is the earliest that the offer can have arrived. So it's after this runner got the jobs,
+  // and before they can have moved again.
+  open = @giver.open[taker]
+  @heartbeat.tell(edit turn, Move { holder, jobs: open.jobs, since: open.made_at + 1 })
+  @giver.hear_answer(edit turn, edit @worker, taker, serial, is_accepted: true)
 }
 
 fn Runner.end_step(edit self, edit turn: Turn, outcome: Outcome) {

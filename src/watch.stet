@@ -55,6 +55,9 @@ fn Watch.answer(
 
       turn.send(:runner(id), :heard(serial))
     }
+    :unanswered(taker, serial) => if @is_given_up[taker] {
+      turn.send(:runner(id), :given_up(taker, serial))
+    }
     :present(load) => @rescues.hear_present(id, load)
     :rescuing(serial) => @rescues.confirm(serial)
     else => panic("that message isn't for the collector")
