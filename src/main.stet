@@ -18,6 +18,7 @@ data Options {
   duplication: Percent = 5,  // how many messages arrive twice
   delay: Millis = 50,  // the longest that a message takes
   outages: List<(Int, Millis, Millis)>,  // cut a runner off from the network for a while
+  crashes: List<(Int, Millis)>,  // stop a runner for good
   lost_after: Millis?,  // give a runner up after this much silence, and rescue its work
   seed: Int = 1,  // the same seed gives the same run
   save: cli.File?,  // write the suite with its updated estimates here
@@ -26,7 +27,11 @@ data Options {
     delay >= 1, "--delay must be at least 1",
     outages.all(((runner, _, _)) => 1 <= runner <= runners), "--outage names no runner",
     outages.all(((_, from, until)) => from <= until), "--outage ends before it starts",
-    is_long_enough(lost_after, delay), "--lost-after must be at least ten times --delay"
+    is_long_enough(lost_after, delay), "--lost-after must be at least ten times --delay",
+    crashes.is_empty() or lost_after is not none, "--crash needs --lost-after",
+    crashes.all(((runner, _)) => 1 <= runner <= runners), "--crash names no runner",
+    Map.of_pairs(crashes).size == crashes.size, "--crash names the same runner twice",
+    crashes.size < runners, "--crash must leave at least one runner"
 
 fn is_long_enough(lost_after: Millis?, delay: Millis) -> Bool {
   if lost_after is some(wait) { wait >= 10 * delay } else { true }
@@ -40,13 +45,22 @@ Options is cli.Cli {
   duplication as "--duplication PERCENT",
   delay as "--delay MS",
   outages as "--outage RUNNER FROM_MS UNTIL_MS",
+  crashes as "--crash RUNNER AT_MS",
   lost_after as "--lost-after MS",
   save as "--save FILE"
 }
 
 fn Options.settings(self) -> Settings {
   outages = @outages.map(((runner, from, until)) => Outage { runner: runner - 1, from, until })
-  conditions = Conditions { loss: @loss, duplication: @duplication, max_delay_ms: @delay, outages }
+  crashes = Map.of(@crashes, ((runner, at)) => (Size(runner - 1), at))
+  conditions = Conditions {
+    loss: @loss,
+    duplication: @duplication,
+    max_delay_ms: @delay,
+    outages,
+    crashes,
+  }
+
   Settings {
     runner_count: @runners,
     conditions,

@@ -108,8 +108,9 @@ test "an option that is out of range is refused" with scenarios {
     ("--outage 0 1 2", "--outage names no runner"),
     ("--outage 5 1 2", "--outage names no runner"),
     ("--outage 1 2 1", "--outage ends before it starts"),
-    ("--lost-after 499", "--lost-after must be at least ten times --delay"),
     ("--lost-after 9 --delay 1", "--lost-after must be at least ten times --delay"),
+    ("--lost-after 500 --crash 1 -1", "--crash"),
+    ("--lost-after 500 --crash 1 31536000001", "--crash"),
     ("--lost-after -1", "--lost-after"),
     ("--lost-after 31536000001", "--lost-after"),
   )
@@ -461,6 +462,7 @@ test "a runner that was only cut off keeps working, and both runs count" with sc
     expect after(result, "pass  down")
       == ["passed on runner 1 in 10.000s, passed on runner 2 in 10.000s"]
     expect result.stdout.contains("  2 passed, 2 failed, 3 ran more than once\n")
+    expect after(result, "runners") == ["0 crashed, 1 given up"]
     expect result.exit_code == 1
   })
 }
@@ -537,5 +539,153 @@ test "a runner that has long been idle rescues work at once" with scenarios {
     expect untimed(log[1..]) == ["rescued 1 test", "passed d in 3600.000s"]
     expect ms_of(log[2]) - ms_of(log_of(result, "collector")[0]) < 1_000
     expect after(result, "transfers")[0] == "0"
+  })
+}
+
+fn forty_tests() -> Text {
+  tests = List.filled_by(40, at => "\{\"name\": \"t{at + 1}\", \"estimate_ms\": 10000}")
+  "\{\"tests\": [{tests.join(", ")}]}"
+}
+
+fn report_of(result: CommandResult) -> List<Text> {
+  result.stdout.cut_text("\n\n").0.lines()[1..].map(line => "{line}")
+}
+
+test "a crashed runner's tests are shared among the others" with scenarios {
+  with_suite(forty_tests(), () => {
+    result = run_watched("-n 4 --crash 4 5000")
+    expect log_of(result, "runner 4 was") == ["5.000s  crashed during t4"]
+    log = log_of(result, "collector")
+    expect untimed(log) == ["gave up on runner 4"] and 10_000 <= ms_of(log[0]) <= 15_001
+    rows = report_of(result)
+    expect rows.size == 40
+      and rows.all(row => not row.contains(",") and not row.contains("runner 4"))
+    expect result.stdout.contains(
+      "transfers          0\nrunners            1 crashed, 1 given up\n"
+    )
+    expect after(result, "estimated finish") == ["100.000s"]
+    expect after(result, "without transfers") == ["100.000s"]
+    expect ms_of(after(result, "actual finish")[0]) <= 141_000 and result.exit_code == 0
+  })
+}
+
+test "a sequence is rescued whole, and its reported failure stands" with scenarios {
+  with_suite(migration_suite, () => {
+    result = run_watched("-n 2 --crash 1 20000")
+    expect log_of(result, "runner 1 was") == [
+      "0.000s  set up db in 5.000s",
+      "5.000s  failed up in 10.000s",
+      "20.000s  crashed during fill",
+    ]
+    expect untimed(log_of(result, "runner 2 was")) == [
+      "passed lint in 1.000s",
+      "rescued 3 tests",
+      "set up db in 5.000s",
+      "passed up in 10.000s",
+      "passed fill in 10.000s",
+      "passed down in 10.000s",
+    ]
+    expect after(result, "FAIL  up")
+      == ["failed on runner 1 in 10.000s, passed on runner 2 in 10.000s"]
+    expect after(result, "pass  fill") == ["passed on runner 2 in 10.000s"]
+    expect after(result, "test fill") == ["10.000s   10.000s  10.000s"]
+    expect after(result, "transfers")[0] == "0"
+    expect ms_of(after(result, "actual finish")[0]) <= 66_000 and result.exit_code == 1
+
+    expect after(result, "TIMELINES")
+      == ["(s setup, = pass, X fail, . idle, ~ cut short, ! crashed)"]
+    expect after(result, "runner 1  |") == ["ssssXXXXXXXXXXX~~~~{"!".repeat(41)}|  15.000s"]
+  })
+}
+
+test "a failure that a crashed runner never reported is left out" with scenarios {
+  with_suite(migration_suite, () => {
+    result = run_watched("-n 2 --crash 1 20000 --outage 1 14000 30000")
+    expect log_of(result, "runner 1 was")[1] == "5.000s  failed up in 10.000s (never reported)"
+    expect after(result, "pass  up") == ["passed on runner 2 in 10.000s"]
+    expect result.stdout.contains("  4 passed, 0 failed,") and result.exit_code == 0
+  })
+}
+
+test "a step that would end at the moment of the crash is cut short" with scenarios {
+  (at, line) = each(
+    (0, "0.000s  crashed"),
+    (5_000, "5.000s  crashed during db"),
+    (15_000, "15.000s  crashed during up"),
+    (15_001, "15.001s  crashed during fill"),
+  )
+
+  with_suite(migration_suite, () => {
+    expect log_of(run_watched("-n 2 --crash 1 {at}"), "runner 1 was").last() == line
+  })
+}
+
+test "work that a runner took over is rescued when it crashes" with scenarios {
+  suite = `
+    {
+      "tests": [
+        {"name": "a", "estimate_ms": 100000, "actual_ms": 1000},
+        {"name": "b", "estimate_ms": 50000},
+        {"name": "c", "estimate_ms": 50000}
+      ]
+    }
+    `
+
+  with_suite(suite, () => {
+    result = run_watched("-n 2 --crash 1 20000")
+    log = untimed(log_of(result, "runner 1 was"))
+    expect log[1].starts_with("took over 1 test from runner 2") and log[2] == "crashed during c"
+    expect untimed(log_of(result, "runner 2 was")).has("rescued 1 test")
+    expect report_of(result) == [
+      "pass  a  passed on runner 1 in 1.000s",
+      "pass  b  passed on runner 2 in 50.000s",
+      "pass  c  passed on runner 2 in 50.000s",
+    ]
+    expect after(result, "transfers")[0] == "1"
+    expect ms_of(after(result, "actual finish")[0]) <= 101_000
+  })
+}
+
+test "a bar shows both a last failure and a crash after it" with scenarios {
+  suite = `
+    {
+      "tests": [
+        {"name": "a", "estimate_ms": 60000},
+        {"name": "b", "estimate_ms": 0, "outcomes": ["fail"]}
+      ],
+      "sequences": [["a", "b"]]
+    }
+    `
+
+  with_suite(suite, () => {
+    result = run_watched("-n 2 --crash 1 60003")
+    expect after(result, "runner 1  |") == ["{"=".repeat(58)}X!|  60.000s"]
+  })
+}
+
+const shop_suite: [u8] = embed "../examples/shop.json"
+
+test "a bad crash or wait is refused, and nothing is saved" with scenarios {
+  (options, message) = each(
+    ("--crash 1 5", "--crash needs --lost-after"),
+    ("--lost-after 499", "--lost-after must be at least ten times --delay"),
+    ("--lost-after 500 --crash 3 5", "--crash names no runner"),
+    ("--lost-after 500 --crash 0 5", "--crash names no runner"),
+    ("--lost-after 500 --crash 1 5 --crash 1 9", "--crash names the same runner twice"),
+    ("--lost-after 500 --crash 1 5 --crash 2 9", "--crash must leave at least one runner"),
+  )
+
+  with_suite(shop_suite.utf8_lossy(), () => {
+    result = run_command("suite.json -n 2 --save out.json {options}")
+    expect result.exit_code == 2 and result.stdout == "" and read_file("out.json") is none
+    expect result.stderr.contains(message)
+  })
+}
+
+test "a runner can crash before it does anything" with scenarios {
+  with_suite(shop_suite.utf8_lossy(), () => {
+    result = run_command("suite.json -n 2 --save out.json --lost-after 500 --crash 1 0")
+    expect log_of(result, "runner 1 was") == ["0.000s  crashed"]
+      and read_file("out.json") is not none
   })
 }

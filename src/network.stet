@@ -17,6 +17,7 @@ pub data Conditions {
   duplication: Percent = 0,
   max_delay_ms: Millis = 1,
   outages: List<Outage> = [],
+  crashes: Map<Size, Millis> = Map(),  // when each runner crashes, if it does
 } where max_delay_ms >= 1
 
 pub data Traffic { sent: Int = 0, lost: Int = 0, duplicated: Int = 0 }
@@ -34,7 +35,9 @@ pub fn Network.carry(edit self, from: Node, to: Node, now: Int) -> List<Int> {
   claim every arrival in result { now < arrival <= now + @conditions.max_delay_ms }
 
   var arrivals = List<Int>()
-  if not @is_cut_off(from, now) and @rng.below(100) >= @conditions.loss {
+  if not @is_cut_off(from, now)
+      and @crash_by(to, now) is none
+      and @rng.below(100) >= @conditions.loss {
     copies = if @rng.below(100) < @conditions.duplication { 2 } else { 1 }
     for _ in 0..copies {
       arrival = now + 1 + @rng.below(@conditions.max_delay_ms)
@@ -46,6 +49,13 @@ pub fn Network.carry(edit self, from: Node, to: Node, now: Int) -> List<Int> {
   if arrivals.is_empty() { @traffic.lost += 1 }
   if arrivals.size > 1 { @traffic.duplicated += 1 }
   arrivals
+}
+
+// Returns when the node crashes, if that's no later than `time`.
+pub fn Network.crash_by(self, node: Node, time: Int) -> Int? {
+  :runner(id) = node else return none
+  at = try @conditions.crashes.get(id)
+  if at <= time { at } else { none }
 }
 
 fn Network.is_cut_off(self, node: Node, time: Int) -> Bool {

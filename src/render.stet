@@ -65,7 +65,8 @@ fn timelines_section(suite: Suite, history: History) -> Text {
       + timed_lines(log.map(entry => [seconds(entry.at), describe(suite, entry)]))
   }
 
-  "TIMELINES (s setup, = pass, X fail, . idle)\n"
+  crash_legend = if history.collector_log is none { "" } else { ", ~ cut short, ! crashed" }
+  "TIMELINES (s setup, = pass, X fail, . idle{crash_legend})\n"
     + unicode.format_table(chart, [:left, :left, :right])
     + details
 }
@@ -73,6 +74,7 @@ fn timelines_section(suite: Suite, history: History) -> Text {
 fn runner_log(suite: Suite, record: Record, id: Size, entries: [Entry]) -> Text {
   var rows = List<List<Text>>(), serial = 0
   for entry in entries {
+    if entry.activity is :cut_short(_, _) { continue }
     var text = describe(suite, entry)
     if entry.activity is :ran(step, _, _) {
       is_reported = record.runs_of(step).any(run => run.runner == id and run.serial == serial)
@@ -93,15 +95,34 @@ fn bar(entries: [Entry], finish: Int) -> Text {
   var columns = List.filled(chart_width, u8('.'))
   span = max(finish, 1)
   for entry in entries {
-    :ran(step, end, outcome) = entry.activity else continue
-    mark: u8 = if outcome == :fail { 'X' } else if step is :setup(_) { 's' } else { '=' }
-    first = min(entry.at * chart_width / span, chart_width - 1)
-    for column in first..max((end * chart_width).ceil_div(span), first + 1) {
-      if columns[column] != 'X' { columns[column] = mark }
+    match entry.activity {
+      :ran(step, end, outcome) => {
+        mark: u8 = if outcome == :fail { 'X' } else if step is :setup(_) { 's' } else { '=' }
+        draw(edit columns, span, entry.at, end, mark)
+      }
+      :cut_short(_, end) => draw(edit columns, span, entry.at, end, '~')
+      :crashed(_) => {
+        draw(edit columns, span, entry.at, span, '!')
+
+        // The last column may be all that the crash has, so a failure there moves up to make room.
+        if columns[chart_width - 1] == 'X' {
+          columns[chart_width - 2] = 'X'
+          columns[chart_width - 1] = '!'
+        }
+      }
+      :decided(_) => {}
     }
   }
 
   columns.utf8_lossy()
+}
+
+// A crash can come after the last step has ended, which is past the end of the bar.
+fn draw(edit columns: [u8], span: Int, from: Int, until: Int, mark: u8) {
+  first = min(from * chart_width / span, chart_width - 1)
+  for column in first..max((min(until, span) * chart_width).ceil_div(span), first + 1) {
+    if columns[column] != 'X' { columns[column] = mark }
+  }
 }
 
 fn describe(suite: Suite, entry: Entry) -> Text {
@@ -110,6 +131,10 @@ fn describe(suite: Suite, entry: Entry) -> Text {
     :ran(:test(id), end, outcome) =>
       "{past_tense(outcome)} {shown(suite.tests[id].name)} in {seconds(end - entry.at)}"
     :decided(note) => describe_note(suite, note)
+    :cut_short(_, _) => panic("the crash's own line names this step")
+    :crashed(none) => "crashed"
+    :crashed(some(:setup(id))) => "crashed during {shown(suite.setups[id].name)}"
+    :crashed(some(:test(id))) => "crashed during {shown(suite.tests[id].name)}"
   }
 }
 
@@ -171,21 +196,33 @@ fn summary(suite: Suite, history: History) -> Text {
   })
 
   traffic = history.traffic
-  "SUMMARY\n" + unicode.format_table(
+  var rows: List<List<Text>> = [
     [
-      [
-        "tests",
-        "{history.rows.size - failed} passed, {failed} failed, {repeated} ran more than once",
-      ],
-      ["transfers", "{moved}"],
-      ["messages", "{traffic.sent} sent, {traffic.lost} lost, {traffic.duplicated} duplicated"],
-      ["estimated finish", seconds(estimates.max() else 0)],
-      ["without transfers", seconds(history.finish_without_transfers)],
-      ["actual finish", seconds(last_finish(history))],
-      ["report complete", seconds(history.ended_at)],
+      "tests",
+      "{history.rows.size - failed} passed, {failed} failed, {repeated} ran more than once",
     ],
-    [],
-  )
+    ["transfers", "{moved}"],
+  ]
+
+  if history.collector_log is some(log) { rows.push(["runners", losses(history.timelines, log)]) }
+  rows += [
+    ["messages", "{traffic.sent} sent, {traffic.lost} lost, {traffic.duplicated} duplicated"],
+    ["estimated finish", seconds(estimates.max() else 0)],
+    ["without transfers", seconds(history.finish_without_transfers)],
+    ["actual finish", seconds(last_finish(history))],
+    ["report complete", seconds(history.ended_at)],
+  ]
+
+  "SUMMARY\n" + unicode.format_table(rows, [])
+}
+
+fn losses(timelines: [Timeline], collector_log: [Entry]) -> Text {
+  crashed = timelines.count(timeline => timeline.entries.last()?.activity is some(:crashed(_)))
+  given_up = collector_log.filter_map(entry => {
+    if entry.activity is :decided(:gave_up(id)) { id } else { none }
+  })
+
+  "{crashed} crashed, {Set.of(given_up).size} given up"
 }
 
 fn finish_of(history: History, timeline: Timeline) -> Int {

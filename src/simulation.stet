@@ -26,7 +26,12 @@ pub data Settings {
   lost_after: Millis? = none,
 } where runner_count >= 1
 
-pub type Activity = ran(step: Step, end: Int, outcome: Outcome) | decided(Note)
+pub type Activity =
+  | ran(step: Step, end: Int, outcome: Outcome)
+  | cut_short(step: Step, end: Int)
+  | decided(Note)
+  | crashed(during: Step?)
+
 pub data Entry { at: Int, activity: Activity }
 
 // What a runner really did, as seen from outside, whatever it reported. A given-up runner's last
@@ -45,7 +50,7 @@ pub data History {
 
 // Whether this is a step that's still running when the report is final.
 pub fn History.outlasts_report(self, entry: Entry) -> Bool {
-  entry.activity is :ran(_, end, _) and end > @ended_at
+  entry.activity is :ran(_, end, _) | :cut_short(_, end) and end > @ended_at
 }
 
 // Events at the same time happen in the order of their `serial`.
@@ -118,6 +123,8 @@ pub fn run_suite(suite: Suite, settings: Settings) -> History {
   var world = World(suite, settings), wait = Wait {}
   while not world.is_final(suite, edit wait) { world.advance(suite) }
 
+  world.log_crashes(settings.conditions.crashes)
+
   // Every test is in a job, so this panic can't happen.
   prove every runs in world.record.tests { runs.size > 0 }
   rows = world.record.rows() else panic("every job is whole, but a test has no result")
@@ -186,12 +193,23 @@ fn World.advance(edit self, suite: Suite) {
 
   next = @agenda.pop(is_earlier) else panic("the report is waiting for nothing")
   @now = next.at
+  if @network.crash_by(next.node, @now) is not none { return }
+
   match next.node {
     :runner(id) => @give_turn(suite, id, next.event)
     :collector => {
       @collect(next.event)
       @keep_watch(suite, next.event)
     }
+  }
+}
+
+// A crashed runner is given no more turns, so it still stands as the crash left it.
+fn World.log_crashes(edit self, crashes: Map<Size, Millis>) {
+  for id, at in crashes {
+    if at > @now { continue }
+    during = @runners[id].worker.current_step()
+    @timelines[id].entries.push(Entry { at, activity: :crashed(during) })
   }
 }
 
@@ -270,6 +288,11 @@ fn World.begin(edit self, suite: Suite, id: Size, step: Step) {
   proved require ends_due(@agenda.items(), id) == 0
 
   end = @now + @reality.duration(step)
+  if @network.crash_by(:runner(id), end) is some(crash) {
+    @timelines[id].entries.push(Entry { at: @now, activity: :cut_short(step, crash) })
+    return
+  }
+
   outcome = @reality.next_outcome(suite, step)
   @timelines[id].entries.push(Entry { at: @now, activity: :ran(step, end, outcome) })
   @schedule(end, :runner(id), :step_ended(outcome))

@@ -118,8 +118,8 @@ fn check_moves(file: SuiteFile, timeline: Timeline, ended_at: Int) -> List<Span>
     spans.push(Span { from, until: entry.at, model })
     from = entry.at
     match entry.activity {
-      :ran(step, end, outcome) => {
-        model.latest = Seen { runner: 0, step, start: entry.at, end, outcome }
+      :ran(step, end, _) | :cut_short(step, end) => {
+        model.latest = Seen { runner: 0, step, start: entry.at, end, outcome: :pass }
         match step {
           :setup(id) => model.set_up.push(file.setups[id].name)
           :test(id) => model.remove(id)
@@ -146,6 +146,7 @@ fn check_moves(file: SuiteFile, timeline: Timeline, ended_at: Int) -> List<Span>
       }
       :decided(:declined(_, _, :own_offer_open)) => expect offers_not_back > 0
       :decided(:rescued(jobs)) => model.unstarted.extend(tests_in(jobs))
+      :crashed(_) => {}
       :decided(:gave_up(_) | :heard_again(_)) => panic("only the collector gives runners up")
     }
   }
