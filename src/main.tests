@@ -689,3 +689,26 @@ test "a runner can crash before it does anything" with scenarios {
       and read_file("out.json") is not none
   })
 }
+
+test "every test is reported though three of four runners crash on a bad network" with scenarios {
+  set_time_limit(120s)
+  with_suite(forty_tests(), () => {
+    crashes = "--crash 2 0 --crash 3 5000 --crash 4 105000"
+    for seed in 1..=100 {
+      result = run_command(
+        "suite.json -n 4 {crashes} --loss 90 --delay 500 --lost-after 5000 --seed {seed}"
+      )
+      rows = report_of(result)
+      expect rows.size == 40 and rows.all(row => row.starts_with("pass")) and result.exit_code == 0
+    }
+  })
+}
+
+test "the default network gets no runner given up" with scenarios {
+  with_suite(shop_suite.utf8_lossy(), () => {
+    for seed in 1..=100 {
+      result = run_command("suite.json -n 3 --lost-after 10000 --seed {seed}")
+      expect after(result, "runners") == ["0 crashed, 0 given up"]
+    }
+  })
+}

@@ -68,6 +68,25 @@ pub fn random_settings(seed: Int) -> Settings {
   Settings { runner_count, conditions, drift: rng.below(101), seed }
 }
 
+// Adds a wait, which is often as short as it may be, crashes that spare at least one runner, and
+// sometimes an outage that may outlast the report.
+pub fn random_crashes(seed: Int) -> Settings {
+  var settings = random_settings(seed), rng = random.stream(seed, 10)
+  settings.lost_after =
+    max(10 * settings.conditions.max_delay_ms, [300, 2_000, 9_000][rng.below(3)])
+  for _ in 0..rng.below(settings.runner_count) {
+    settings.conditions.crashes[rng.below(settings.runner_count)] = rng.below(9) * rng.below(4_000)
+  }
+
+  if rng.below(3) == 0 {
+    from = rng.below(10_000)
+    outage = Outage { runner: rng.below(settings.runner_count), from, until: from + 100_000 }
+    settings.conditions.outages.push(outage)
+  }
+
+  settings
+}
+
 fn random_ms(edit rng: random.Rng) -> Millis { rng.below(9) * 500 }
 
 fn random_actual(edit rng: random.Rng) -> Millis? {

@@ -1,7 +1,7 @@
 // These check the rules in NOTES.md against the timelines, which are what really happened. They go
 // by the names in the suite's file, and not by the jobs that were made from it.
 import ./network { Outage }
-import ./samples { random_file, random_settings, setup_of, test_of }
+import ./samples { random_crashes, random_file, random_settings, setup_of, test_of }
 import ./suite { Millis, SuiteFile, Test }
 import ./worker { Offer }
 
@@ -26,8 +26,24 @@ fn as_seen(runs: [Run]) -> List<Seen> {
   })
 }
 
+// Whether the collector had given the runner up when the report was final.
+fn is_given_up(history: History, runner: Size) -> Bool {
+  log = history.collector_log else return false
+  times_given_up = log.count(entry => entry.activity == :decided(:gave_up(runner)))
+  times_given_up > log.count(entry => entry.activity == :decided(:heard_again(runner)))
+}
+
+// All of a runner's steps are reported, unless it's given up. Then it's those up to some point.
+fn reported_on(history: History, runner: Size) -> List<Seen> {
+  seen = seen_on(history, runner)
+  if not is_given_up(history, runner) { return seen }
+  runs = (history.record.setups + history.record.tests).join([])
+  copy seen[..runs.count(run => run.runner == runner)]
+}
+
 fn check_report(file: SuiteFile, history: History) {
-  seen = List.filled_by(history.timelines.size, runner => seen_on(history, runner)).join([])
+  seen = List.filled_by(history.timelines.size, runner => reported_on(history, runner)).join([])
+  expect seen.all(run => run.end <= history.ended_at)
   expect history.rows.size == file.tests.size
   for id, row in history.rows {
     real = seen.filter(run => run.step == :test(id))
@@ -41,14 +57,18 @@ fn check_report(file: SuiteFile, history: History) {
   }
 }
 
-fn check_order(file: SuiteFile, seen: [Seen]) {
-  for at in 1..seen.size { expect seen[at - 1].end <= seen[at].start }
-
-  names = seen.map(run => match run.step {
+fn names_of(file: SuiteFile, seen: [Seen]) -> List<Text> {
+  seen.map(run => match run.step {
     :setup(id) => file.setups[id].name
     :test(id) => file.tests[id].name
   })
+}
 
+// Only a runner that's given up may stop partway through a sequence.
+fn check_order(file: SuiteFile, seen: [Seen], may_stop: Bool) {
+  for at in 1..seen.size { expect seen[at - 1].end <= seen[at].start }
+
+  names = names_of(file, seen)
   for at, run in seen {
     match run.step {
       :setup(_) => expect not names[..at].has(names[at])
@@ -57,9 +77,52 @@ fn check_order(file: SuiteFile, seen: [Seen]) {
 
     for sequence in file.sequences {
       place = sequence.find(names[at]) else continue
-      expect names[at - place..at - place + sequence.size] == sequence[..]
+      size = if may_stop { min(sequence.size, names.size - (at - place)) } else { sequence.size }
+      expect names[at - place..at - place + size] == sequence[..size]
     }
   }
+}
+
+// Returns how often each sequence, and each test that's in none, was reported whole.
+fn whole_runs(file: SuiteFile, history: History) -> List<Int> {
+  loners = file.tests.filter(own => not file.sequences.any(sequence => sequence.has(own.name)))
+  reported = List.filled_by(history.timelines.size, id => names_of(file, reported_on(history, id)))
+  (file.sequences + loners.map(own => [own.name])).map(job => {
+    reported.sum(names => {
+      List
+        .filled_by(names.size, at => names[at..].first_items(job.size) == job[..])
+        .count(is_whole => is_whole)
+    })
+  })
+}
+
+// A test's runs take its outcomes in turn, and one that's cut short takes none.
+fn check_outcomes(file: SuiteFile, history: History) {
+  seen = List.filled_by(history.timelines.size, runner => seen_on(history, runner)).join([])
+  for id, own in file.tests {
+    runs = seen.filter(run => run.step == :test(id))
+    scripted = List.filled_by(
+      runs.size,
+      at => own.outcomes.get(at) else own.outcomes.last() else Outcome.pass,
+    )
+    expect runs.count(run => run.outcome == :fail) == scripted.count(outcome => outcome == :fail)
+  }
+}
+
+// A runner does nothing from its crash on, and its timeline says so unless the report came first.
+fn check_crash(history: History, runner: Size, crash: Int) {
+  var entries = copy history.timelines[runner].entries
+  if crash <= history.ended_at {
+    during = entries.filter_map(entry => {
+      if entry.activity is :cut_short(step, _) { step } else { none }
+    })
+
+    expect during.size <= 1
+      and entries.pop() == Entry { at: crash, activity: :crashed(during.first()) }
+  }
+
+  expect entries.all(entry => entry.at < crash and entry.activity is not :crashed(_))
+  expect seen_on(history, runner).all(run => run.end < crash)
 }
 
 // A slow model of one runner's estimate, rebuilt from its timeline.
@@ -111,7 +174,8 @@ fn tests_in(jobs: [Job]) -> List<Size> { jobs.flat_map(job => job.tests) }
 // How a runner stood between two entries of its timeline.
 data Span { from: Int, until: Int, model: Model }
 
-fn check_moves(file: SuiteFile, timeline: Timeline, ended_at: Int) -> List<Span> {
+fn check_moves(file: SuiteFile, history: History, runner: Size) -> List<Span> {
+  timeline = history.timelines[runner]
   var model = Model { unstarted: tests_in(timeline.dealt) }, spans = List<Span>(), from = 0
   var offers_not_back = 0
   for entry in timeline.entries {
@@ -151,8 +215,8 @@ fn check_moves(file: SuiteFile, timeline: Timeline, ended_at: Int) -> List<Span>
     }
   }
 
-  expect model.unstarted.is_empty()
-  spans + [Span { from, until: ended_at, model }]
+  expect model.unstarted.is_empty() or is_given_up(history, runner)
+  spans + [Span { from, until: history.ended_at, model }]
 }
 
 // Whether both of the offer's figures were this runner's estimates at one moment in a period.
@@ -178,10 +242,14 @@ fn check_news(file: SuiteFile, timeline: Timeline, spans: [List<Span>], max_age:
   }
 }
 
-// A test runs again only if it was in an offer that went unanswered.
+// A test runs again only if it was in an offer that went unanswered, or was rescued.
 fn check_repeats(history: History) {
   doubtful = notes_in(history).flat_map(note => {
-    if note is :took_back(_, jobs, :unanswered) { tests_in(jobs) } else { List<Size>() }
+    if note is :took_back(_, jobs, :unanswered) | :rescued(jobs) {
+      tests_in(jobs)
+    } else {
+      List<Size>()
+    }
   })
 
   for row in history.rows {
@@ -208,8 +276,14 @@ fn check_returns(timeline: Timeline) {
 fn check_rules(file: SuiteFile, settings: Settings) -> ignorable History {
   history = run_suite(Suite(file), settings)
   check_report(file, history)
-  for runner in 0..settings.runner_count { check_order(file, seen_on(history, runner)) }
-  spans = history.timelines.map(timeline => check_moves(file, timeline, history.ended_at))
+  expect whole_runs(file, history).all(times => times >= 1)
+  check_outcomes(file, history)
+  for runner, crash in settings.conditions.crashes { check_crash(history, runner, crash) }
+  for runner in 0..settings.runner_count {
+    check_order(file, seen_on(history, runner), may_stop: is_given_up(history, runner))
+  }
+
+  spans = List.filled_by(settings.runner_count, runner => check_moves(file, history, runner))
   max_age = settings.conditions.max_delay_ms
   for timeline in history.timelines { check_news(file, timeline, spans, max_age) }
   for timeline in history.timelines { check_returns(timeline) }
@@ -328,4 +402,112 @@ test "the rules hold when many offers are unanswered at once" {
   tests = List.filled_by(100, id => slow("t{id}", rng.below(100), rng.below(8).pow(3)))
   conditions = Conditions { loss: 60, max_delay_ms: 5 }
   check_rules(SuiteFile { tests }, Settings { runner_count: 10, conditions, seed })
+}
+
+test "the rules hold whichever runners crash or are given up" (seed: Int) {
+  check_rules(random_file(seed), random_crashes(seed))
+}
+
+test "a crash after the report is final changes nothing" (seed: Int) {
+  var settings = random_crashes(seed)
+  settings.conditions.crashes = Map()
+  before = run_suite(Suite(random_file(seed)), settings)
+  settings.conditions.crashes[0] = before.ended_at + 1
+  after = run_suite(Suite(random_file(seed)), settings)
+  expect (after.rows, after.traffic, after.ended_at)
+    == (before.rows, before.traffic, before.ended_at)
+  check_crash(after, 0, before.ended_at + 1)
+}
+
+// With no loss or outage, the collector gives up on just the crashed, and rescues follow promptly.
+fn check_lossless(file: SuiteFile, settings: Settings, history: History) {
+  expect whole_runs(file, history).all(times => times == 1)
+
+  delay = settings.conditions.max_delay_ms
+  wait = settings.lost_after else panic("there's a wait")
+  log = history.collector_log else panic("there's a log")
+  for entry in log {
+    :decided(:gave_up(runner)) = entry.activity else panic("a given-up runner was heard again")
+    expect settings.conditions.crashes.get(runner) is some(crash)
+      and crash < entry.at < crash + delay + wait
+  }
+
+  for entry in history.timelines.flat_map(timeline => timeline.entries) {
+    if entry.activity is :decided(:rescued(_)) {
+      expect log.any(gave_up => gave_up.at < entry.at <= gave_up.at + 10 * delay)
+    }
+  }
+}
+
+// Crashes one more runner at a time, each within two delays of some decision since the last crash.
+// So they land in the middle of handovers and rescues, which crashes at random times seldom do.
+fn check_ill_timed_crashes(seed: Int, is_lossless: Bool) -> ignorable History {
+  file = random_file(seed)
+  var settings = random_crashes(seed), rng = random.stream(seed, 11), latest = 0
+  settings.conditions.crashes = Map()
+  if is_lossless {
+    settings.conditions = Conditions { ..settings.conditions, loss: 0, outages: [] }
+  }
+
+  delay = settings.conditions.max_delay_ms
+  loop {
+    history = check_rules(file, settings)
+    if is_lossless { check_lossless(file, settings, history) }
+    if settings.conditions.crashes.size == settings.runner_count - 1 { return history }
+
+    var chances = List<(Size, Int)>()
+    for runner, timeline in history.timelines {
+      if settings.conditions.crashes.has(runner) { continue }
+      for entry in timeline.entries {
+        if entry.activity is :decided(_) and entry.at >= latest { chances.push((runner, entry.at)) }
+      }
+    }
+
+    (runner, at) =
+      rng.choice(chances.sorted_by(chance => chance.1).first_items(4)) else return history
+    latest = max(at - delay + rng.below(3 * delay + 1), 0)
+    settings.conditions.crashes[runner] = latest
+  }
+}
+
+test "the rules hold when runners crash during handovers and rescues" (seed: Int) {
+  check_ill_timed_crashes(seed, is_lossless: false)
+}
+
+test "with no loss or outage, only the crashed are given up, and no job is whole twice" (
+  seed: Int,
+) {
+  check_ill_timed_crashes(seed, is_lossless: true)
+}
+
+test "the run ends after a crash even if nearly everything is lost" {
+  conditions = Conditions { loss: 99, max_delay_ms: 500, crashes: Map.of_pairs([(0, 1_000)]) }
+  check_rules(random_file(each(1, 2, 3)), Settings {
+    runner_count: 3,
+    conditions,
+    lost_after: 5_000,
+  })
+}
+
+// Only about one run in 500 leaves out a step that's still running.
+test "random crashes reach every turn of a rescue" {
+  set_time_limit(120s)
+  histories =
+    List.filled_by(1_000, seed => check_ill_timed_crashes(seed, is_lossless: seed % 2 == 0))
+  entries = histories.flat_map(history => history.timelines.flat_map(timeline => timeline.entries))
+  expect entries.any(entry => entry.activity is :crashed(some(:setup(_))))
+  expect histories.flat_map(notes_in)
+    .any(note => note is :rescued(jobs) and jobs.any(job => job.tests.size > 1))
+  expect histories.any(history => {
+    (history.collector_log else []).any(entry => entry.activity is :decided(:heard_again(_)))
+  })
+
+  // Some step is left out, and some failure is never reported.
+  expect histories.any(history => {
+    history.timelines.any(timeline => timeline.entries.any(entry => history.outlasts_report(entry)))
+  })
+
+  expect histories.any(history => {
+    seen_on(history, 0)[reported_on(history, 0).size..].any(run => run.outcome == :fail)
+  })
 }
