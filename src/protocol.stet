@@ -21,7 +21,7 @@ pub type Message =
   | unanswered(taker: Size, serial: Int)  // "Is this offer's taker given up?"
   | given_up(taker: Size, serial: Int)    // "Yes, so leave its jobs to me."
   | roll_call                             // "There's work to rescue. When would you be free?"
-  | present(Load)
+  | present(Frozen<Load>)
   | rescue(serial: Int, Frozen<List<Job>>)  // from the collector, until it's answered
   | rescuing(serial: Int)
 

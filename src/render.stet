@@ -4,7 +4,7 @@ import unicode
 import ./cost { work_ms }
 import ./estimates { measured_ms }
 import ./protocol { Note }
-import ./report { Record, Row, Run }
+import ./report { Row, Run, Step }
 import ./simulation { Entry, History, Timeline }
 import ./suite { Job, Outcome, Suite, SuiteFile }
 import ./worker { Offer }
@@ -51,13 +51,12 @@ fn timelines_section(suite: Suite, history: History) -> Text {
   finish = last_finish(history)
   var chart = List<List<Text>>(), details = ""
   for id, timeline in history.timelines {
-    entries = timeline.entries.filter(entry => not history.outlasts_report(entry))
     own_finish = seconds(finish_of(history, timeline))
-    chart.push(["runner {id + 1}", "|{bar(entries, finish)}|", own_finish])
+    chart.push(["runner {id + 1}", "|{bar(history, timeline, finish)}|", own_finish])
     tests = test_count(timeline.dealt)
     estimate = seconds(work_ms(suite.setups, Set(), timeline.dealt))
     details += "\nrunner {id + 1} was dealt {tests}, estimated at {estimate}\n"
-    details += runner_log(suite, history.record, id, entries)
+    details += runner_log(suite, history, id)
   }
 
   if history.collector_log is some(log) and not log.is_empty() {
@@ -71,14 +70,13 @@ fn timelines_section(suite: Suite, history: History) -> Text {
     + details
 }
 
-fn runner_log(suite: Suite, record: Record, id: Size, entries: [Entry]) -> Text {
+fn runner_log(suite: Suite, history: History, id: Size) -> Text {
   var rows = List<List<Text>>(), serial = 0
-  for entry in entries {
-    if entry.activity is :cut_short(_, _) { continue }
+  for entry in history.timelines[id].entries {
+    if entry.activity is :cut_short(_, _) or history.outlasts_report(entry) { continue }
     var text = describe(suite, entry)
     if entry.activity is :ran(step, _, _) {
-      is_reported = record.runs_of(step).any(run => run.runner == id and run.serial == serial)
-      if not is_reported { text += " (never reported)" }
+      if not is_reported(history, id, serial, step) { text += " (never reported)" }
       serial += 1
     }
 
@@ -88,13 +86,20 @@ fn runner_log(suite: Suite, record: Record, id: Size, entries: [Entry]) -> Text 
   timed_lines(rows)
 }
 
+// Only --lost-after can leave a step unreported, so other runs are spared the search.
+fn is_reported(history: History, id: Size, serial: Int, step: Step) -> Bool {
+  history.collector_log is none
+    or history.record.runs_of(step).any(run => run.runner == id and run.serial == serial)
+}
+
 fn timed_lines(rows: [List<Text>]) -> Text { unicode.format_table(rows, [:right]) }
 
 // A step marks every column that it touches, and nothing is drawn over a failure.
-fn bar(entries: [Entry], finish: Int) -> Text {
+fn bar(history: History, timeline: Timeline, finish: Int) -> Text {
   var columns = List.filled(chart_width, u8('.'))
   span = max(finish, 1)
-  for entry in entries {
+  for entry in timeline.entries {
+    if history.outlasts_report(entry) { continue }
     match entry.activity {
       :ran(step, end, outcome) => {
         mark: u8 = if outcome == :fail { 'X' } else if step is :setup(_) { 's' } else { '=' }

@@ -150,7 +150,7 @@ fn Runner.hear_collector(edit self, edit turn: Turn, suite: Suite, message: Mess
   match message {
     :heard(serial) => @heartbeat.confirm(edit turn, serial)
     :given_up(taker, serial) => @let_go(edit turn, taker, serial, holder: none)
-    :roll_call => turn.send(:collector, :present(@worker.load(suite, turn.now)))
+    :roll_call => turn.send(:collector, :present(Frozen.of(@worker.load(suite, turn.now))))
     :rescue(serial, jobs) => {
       if not @rescues_taken.has(serial) {
         @rescues_taken.add(serial)

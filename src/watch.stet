@@ -58,7 +58,7 @@ fn Watch.answer(
     :unanswered(taker, serial) => if @is_given_up[taker] {
       turn.send(:runner(id), :given_up(taker, serial))
     }
-    :present(load) => @rescues.hear_present(id, load)
+    :present(load) => @rescues.hear_present(id, load.value)
     :rescuing(serial) => @rescues.confirm(serial)
     else => panic("that message isn't for the collector")
   }
