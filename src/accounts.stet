@@ -5,7 +5,7 @@ import ./protocol { Event }
 import ./report { Record, Run, Step }
 import ./runner { Runner }
 import ./simulation { Scheduled, Timeline }
-import ./suite { Outcome, has_test }
+import ./suite { Outcome, Suite, has_test }
 
 // A message that's on its way, however old, never makes a runner let go of a run that the collector
 // hasn't recorded, or of a job that its taker hasn't accepted.
@@ -152,8 +152,19 @@ pub proof fn turn_loses_no_test(
   require every other in 0..before.size { other == actor or identical(after[other], before[other]) }
   require after[actor].drops_nothing(before[actor], event)
   require answers_are_past(before) and is_truthful(before, record, :runner(actor), event)
+  require event is not :received(:collector, :given_up(_, _))
   require holds(before, holder, id)
   claim holds(after, holder, id)
     or holds(after, actor, id)
     or (id < record.tests.size and record.tests[id].size > 0)
+}
+
+// Once every job is whole, every test has a result.
+pub proof fn has_run(suite: Suite, record: Record, id: Size) {
+  require id < suite.tests.size and every job in suite.jobs { record.is_whole(job) }
+  claim id < record.tests.size and record.tests[id].size > 0
+
+  if suite.jobs.first_where(job => job.tests.count(own => own == id) > 0) is some(job) {
+    prove record.is_whole(job) and job.tests.has(id)
+  }
 }

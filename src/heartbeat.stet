@@ -10,7 +10,7 @@ const rest_divisor = 5
 pub type Heartbeat {
   serial: Int = 0,  // This names both the latest heartbeat and its timer.
   sends: Int = 0,
-  unconfirmed: List<Frozen<Move>> = [],
+  pub readonly unconfirmed: List<Frozen<Move>> = [],
 }
 
 pub fn Heartbeat.new() -> Heartbeat { Heartbeat {} }
@@ -29,6 +29,9 @@ pub fn Heartbeat.send(edit self, edit turn: Turn) {
 // The news goes at once. If it waited, a crash could hide a move that the other runner acts on.
 pub fn Heartbeat.tell(edit self, edit turn: Turn, take move: Move) {
   claim turn.only_talks(old turn)
+  claim if turn.pool.lost_after is not none {
+    @unconfirmed.last() is some(news) and news.value == old move
+  }
 
   if turn.pool.lost_after is none { return }
   @unconfirmed.push(Frozen.of(move))

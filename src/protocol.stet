@@ -79,8 +79,8 @@ pub spec fn Turn.since(self, before: Turn) -> [Action] {
   @actions[min(before.actions.size, @actions.size)..]
 }
 
-// The actions that a job or a result can depend on. A stray poll, quote, request, timer or note
-// loses nothing.
+// The actions that a handover or a result can depend on. A stray poll, quote, request, timer or
+// note loses nothing.
 pub spec fn is_binding(action: Action) -> Bool {
   action is :begin(_) | :send(_, :results(_, _) | :recorded(_) | :offer(_, _) | :answer(_, _))
 }

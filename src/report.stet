@@ -66,19 +66,38 @@ pub fn Record.runs_of(self, step: Step) -> [Run] {
   }
 }
 
-// Whether one runner has reported all of the job's tests, in order and with nothing in between.
-pub fn Record.has_whole_run(self, job: Job) -> Bool {
-  last_at = job.tests.size - 1
-  @tests[job.tests[last_at]].any(last => {
-    for at, id in job.tests {
-      serial = last.serial - last_at + at
-      if not @tests[id].any(run => run.runner == last.runner and run.serial == serial) {
-        return false
-      }
-    }
+// One runner has reported all of the job's tests, in order and with nothing in between.
+pub spec fn Record.is_whole(self, job: Job) -> Bool {
+  job.tests.last() is some(id)
+    and id < @tests.size
+    and any last in @tests[id] { @is_whole_until(job, last) }
+}
 
-    true
-  })
+spec fn Record.is_whole_until(self, job: Job, last: Run) -> Bool {
+  every at, id in job.tests {
+    id < @tests.size and any run in @tests[id] {
+      run.runner == last.runner and last.serial - run.serial == job.tests.size - 1 - at
+    }
+  }
+}
+
+pub fn Record.has_whole_run(self, job: Job) -> Bool {
+  claim result == @is_whole(job)
+
+  @tests[job.tests[job.tests.size - 1]].any(last => @leads_up_to(job, last))
+}
+
+fn Record.leads_up_to(self, job: Job, last: Run) -> Bool {
+  claim result == @is_whole_until(job, last)
+
+  for at, id in job.tests {
+    serial = last.serial - (job.tests.size - 1 - at)
+    if not @tests[id].any(run => run.runner == last.runner and run.serial == serial) {
+      return false
+    }
+  }
+
+  true
 }
 
 pub data Row { test_id: Size, outcome: Outcome, runs: List<Run> }

@@ -31,9 +31,16 @@ pub fn Rescues.start(
   record: Record,
   is_given_up: [Bool],
 ) {
+  claim turn.only_talks(old turn)
+
   if @roll is not none or @ledger.stranded(suite, record, is_given_up).is_empty() { return }
   @roll = Map()
-  for id in in_touch(is_given_up) { turn.send(:runner(id), :roll_call) }
+  for id in in_touch(is_given_up) {
+    invariant turn.only_talks(old turn)
+
+    turn.send(:runner(id), :roll_call)
+  }
+
   turn.actions.push(:set_timer(turn.now + turn.pool.round_trip_ms, :roll_call))
 }
 
@@ -49,6 +56,8 @@ pub fn Rescues.hear_present(edit self, id: Size, load: Load) {
 // A runner that didn't answer may be the next to be given up, so it's passed over. But if nobody
 // answered, the jobs don't wait for a luckier call.
 pub fn Rescues.deal(edit self, edit turn: Turn, suite: Suite, record: Record, is_given_up: [Bool]) {
+  claim turn.only_talks(old turn)
+
   roll = @roll.take() else panic("only a roll call that began can end")
   rescuers = in_touch(is_given_up).filter(id => roll.is_empty() or roll.has(id))
   if rescuers.is_empty() { return }
@@ -56,6 +65,8 @@ pub fn Rescues.deal(edit self, edit turn: Turn, suite: Suite, record: Record, is
   loads = rescuers.map(id => roll.get(id) else Load { finish: turn.now })
   shares = divide_among(suite.setups, @ledger.stranded(suite, record, is_given_up), loads)
   for at, jobs in shares {
+    invariant turn.only_talks(old turn)
+
     if jobs.is_empty() { continue }
     @ledger.enter(Move { holder: rescuers[at], jobs, since: turn.now })
     @orders_made += 1
@@ -71,6 +82,8 @@ pub fn Rescues.deal(edit self, edit turn: Turn, suite: Suite, record: Record, is
 
 // Sends the order, unless it has been confirmed or canceled.
 pub fn Rescues.send(edit self, edit turn: Turn, serial: Int) {
+  claim turn.only_talks(old turn)
+
   edit order = @orders.get(serial) else return
   order.sends += 1
   turn.send(:runner(order.rescuer), :rescue(serial, order.jobs))

@@ -90,6 +90,9 @@ pub fn Runner.handle(edit self, edit turn: Turn, suite: Suite, event: Event) {
 
   // No test is dropped on its way from the queue to the collector.
   claim @drops_nothing(old self, event)
+  claim if event is :received(:collector, :given_up(_, _)) {
+    (old turn).pool.lost_after is not none
+  }
 
   match event {
     :boot => @heartbeat.send(edit turn)
@@ -147,6 +150,11 @@ fn Runner.negotiate(edit self, edit turn: Turn, suite: Suite, peer: Size, messag
 }
 
 fn Runner.hear_collector(edit self, edit turn: Turn, suite: Suite, message: Message) {
+  require turn.pool.lost_after is not none
+  claim turn.only_talks(old turn) and @giver.follows(old @giver)
+  claim identical(@worker, (old @worker).with_queue(@worker.queue))
+  claim @drops_nothing(old self, :received(:collector, message))
+
   match message {
     :heard(serial) => @heartbeat.confirm(edit turn, serial)
     :given_up(taker, serial) => @let_go(edit turn, taker, serial, holder: none)
@@ -239,7 +247,8 @@ spec fn Runner.carries_on(self, before: Runner, event: Event) -> Bool {
       and (has_ended or @worker.step_start == before.worker.step_start))
 }
 
-// A test or a run leaves this runner only for someone who has said that they have it.
+// A test or a run leaves this runner only for someone who has said that they have it, or for a
+// rescue.
 pub spec fn Runner.drops_nothing(self, before: Runner, event: Event) -> Bool {
   @keeps_tests(before, event)
     and @keeps_offers(before, event)
@@ -273,12 +282,17 @@ spec fn Runner.keeps_tests(self, before: Runner, event: Event) -> Bool {
   }
 }
 
-// An offer stays open until its own taker says yes to it, or the worker has its tests again.
+// An offer stays open until its own taker says yes to it, or the worker has its tests again. Or
+// else the collector has given that taker up, and is being told to have the jobs rescued.
 spec fn Runner.keeps_offers(self, before: Runner, event: Event) -> Bool {
   every taker, was in before.giver.open {
     (@giver.open.get(taker) is some(open) and open.serial == was.serial and open.jobs == was.jobs)
       or event == :received(:runner(taker), :answer(was.serial, true))
       or @worker.will_run_all(was.jobs)
+      or (event == :received(:collector, :given_up(taker, was.serial))
+        and @heartbeat.unconfirmed.last() is some(news)
+        and news.holder is none
+        and news.jobs == was.jobs)
   }
 }
 

@@ -195,10 +195,10 @@ test "a rescue skips jobs that are queued or begun, and a late copy of it adds n
   var runner = Runner(0, [job_of(0, 100), job_of(1, 50)])
   runner.react(0, :boot)
   order = Event.received(:collector, :rescue(1, Frozen.of(List.filled_by(3, id => job_of(id, 50)))))
-  expect runner.react(1, order)
+  expect runner.react(1, order, watched)
     == [:note(:rescued([job_of(2, 50)])), :send(:collector, :rescuing(1))]
 
   runner.react(2, :received(:runner(1), :request(Set())))
   expect runner.worker.queue == []
-  expect runner.react(3, order) == [:send(:collector, :rescuing(1))]
+  expect runner.react(3, order, watched) == [:send(:collector, :rescuing(1))]
 }

@@ -1,8 +1,8 @@
 // Drives the runners, the collector and the network on a simulated clock.
 import random
 import ./accounts {
-  accounts_for, answers_are_past, ends_due, ends_truly, holds, is_in_hand, is_real, is_truthful,
-  tells_of_real_runs, turn_loses_no_test,
+  accounts_for, has_run, answers_are_past, ends_due, ends_truly, holds, is_in_hand, is_real,
+  is_truthful, tells_of_real_runs, turn_loses_no_test,
 }
 import ./division { divide, is_dealt }
 import ./network { Conditions, Network, Node, Percent, Traffic }
@@ -72,8 +72,10 @@ type World {
   now: Int = 0,
 }
   claim @timelines.size == @runners.size and every id, runner in @runners { runner.id == id }
-  // No test is lost.
-  claim every id in 0..@record.tests.size { is_in_hand(@runners, @record, id) }
+  // No test is lost. With --lost-after, the collector may be all that has one in hand.
+  claim if @pool.lost_after is none {
+    every id in 0..@record.tests.size { is_in_hand(@runners, @record, id) }
+  }
   claim every next in @agenda.items() { is_truthful(@runners, @record, next.node, next.event) }
   claim answers_are_past(@runners)
   // No outcome is lost.
@@ -106,11 +108,16 @@ pub fn run_suite(suite: Suite, settings: Settings) -> History {
       and (row.outcome == :fail) == any run in result.record.tests[id] { run.outcome == :fail }
   }
 
-  // A failure that really happened, on any runner, is in the report.
-  claim every timeline in result.timelines {
-    every entry in timeline.entries {
-      if entry.activity is :ran(:test(id), _, :fail) {
-        id < result.rows.size and result.rows[id].outcome == :fail
+  // Whoever crashes or is given up, each job has a reported run that's whole.
+  claim every job in suite.jobs { result.record.is_whole(job) }
+
+  // If nobody can be given up, a failure that really happened, on any runner, is in the report.
+  claim if settings.lost_after is none {
+    every timeline in result.timelines {
+      every entry in timeline.entries {
+        if entry.activity is :ran(:test(id), _, :fail) {
+          id < result.rows.size and result.rows[id].outcome == :fail
+        }
       }
     }
   }
@@ -121,12 +128,21 @@ pub fn run_suite(suite: Suite, settings: Settings) -> History {
   }
 
   var world = World(suite, settings), wait = Wait {}
-  while not world.is_final(suite, edit wait) { world.advance(suite) }
+  while not world.is_final(suite, edit wait) {
+    invariant world.record.tests.size == suite.tests.size
+    invariant (world.watch is none) == (settings.lost_after is none)
+    invariant wait.is_true_to(suite, world.record)
+
+    world.advance(suite)
+  }
 
   world.log_crashes(settings.conditions.crashes)
 
   // Every test is in a job, so this panic can't happen.
-  prove every runs in world.record.tests { runs.size > 0 }
+  prove every id in 0..suite.tests.size { world.record.tests[id].size > 0 } by {
+    has_run(suite, world.record, id)
+  }
+
   rows = world.record.rows() else panic("every job is whole, but a test has no result")
   lengths = world.timelines.map(timeline => world.reality.total_duration(timeline.dealt))
   finish_without_transfers = lengths.max() else 0
@@ -143,6 +159,7 @@ pub fn run_suite(suite: Suite, settings: Settings) -> History {
 
 fn World.new(suite: Suite, settings: Settings) -> World {
   claim result.record.tests.size == suite.tests.size
+  claim (result.watch is none) == (settings.lost_after is none)
 
   runner_count = settings.runner_count
   queues = divide(suite, runner_count)
@@ -173,8 +190,38 @@ fn World.new(suite: Suite, settings: Settings) -> World {
 // that most events don't take a pass over either list.
 data Wait { job: Size = 0, runner: Size = 0 }
 
+spec fn Wait.is_true_to(self, suite: Suite, record: Record) -> Bool {
+  every at, job in suite.jobs { at >= @job or record.is_whole(job) }
+}
+
 fn World.is_final(self, suite: Suite, edit wait: Wait) -> Bool {
+  proved require wait.is_true_to(suite, @record)
+  claim wait.is_true_to(suite, @record)
+
+  // The report waits for every job, and for every runner that isn't given up, and for nothing else.
+  claim result
+    == ((every job in suite.jobs { @record.is_whole(job) })
+      and every id, runner in @runners { runner.is_settled() or @has_given_up(id) })
+
+  // So it has all that those runners did.
+  claim every id, timeline in @timelines {
+    every entry in timeline.entries {
+      if result and not @has_given_up(id) and entry.activity is :ran(step, _, outcome) {
+        any run: Run {
+          run.step == step and run.outcome == outcome and @record.has(run)
+        }
+      }
+    }
+  }
+
+  // If nobody can be given up, the runners don't settle while any test is without a result.
+  claim if @pool.lost_after is none and every runner in @runners { runner.is_settled() } {
+    every runs in @record.tests { runs.size > 0 }
+  }
+
   while wait.job < suite.jobs.size {
+    invariant wait.is_true_to(suite, @record)
+
     if not @record.has_whole_run(suite.jobs[wait.job]) { return false }
     wait.job += 1
   }
@@ -184,12 +231,21 @@ fn World.is_final(self, suite: Suite, edit wait: Wait) -> Bool {
   false
 }
 
+spec fn World.has_given_up(self, id: Int) -> Bool {
+  @watch is some(watch) and watch.is_given_up.get(id) == true
+}
+
 fn World.waits_for(self, runner: Runner) -> Bool {
   not runner.is_settled() and not (@watch is some(watch) and watch.is_given_up[runner.id])
 }
 
 fn World.advance(edit self, suite: Suite) {
-  claim @record.tests.size == old @record.tests.size
+  claim @record.tests.size == old @record.tests.size and (@watch is none) == (old @watch is none)
+
+  // What has reached the collector is never erased.
+  claim every id, runs in old @record.tests {
+    every run in runs { @record.tests[id].has(run) }
+  }
 
   next = @agenda.pop(is_earlier) else panic("the report is waiting for nothing")
   @now = next.at
@@ -206,6 +262,8 @@ fn World.advance(edit self, suite: Suite) {
 
 // A crashed runner is given no more turns, so it still stands as the crash left it.
 fn World.log_crashes(edit self, crashes: Map<Size, Millis>) {
+  claim identical(self, World { ..old self, timelines: @timelines })
+
   for id, at in crashes {
     if at > @now { continue }
     during = @runners[id].worker.current_step()
@@ -217,6 +275,9 @@ fn World.log_crashes(edit self, crashes: Map<Size, Millis>) {
 fn World.collect(edit self, event: Event) {
   proved require is_truthful(@runners, @record, :collector, event)
   proved require tells_of_real_runs(@runners, @timelines, @now, :collector, event)
+  claim if event is :received(_, :results(_, runs)) {
+    every run in runs.value { @record.has(run) }
+  }
 
   :received(from, :results(batch, runs)) = event else return
   for at, run in runs.value {
@@ -255,7 +316,9 @@ fn World.give_turn(edit self, suite: Suite, id: Size, event: Event) {
   prove every next in @agenda.items() { is_truthful(@runners, @record, next.node, next.event) }
   prove every holder: Size {
     every own: Size {
-      if holds(old @runners, holder, own) { is_in_hand(@runners, @record, own) }
+      if @pool.lost_after is none and holds(old @runners, holder, own) {
+        is_in_hand(@runners, @record, own)
+      }
     }
   } by {
     turn_loses_no_test(old @runners, @runners, @record, id, event, holder, own)

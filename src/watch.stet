@@ -12,6 +12,7 @@ pub type Watch {
   pub readonly is_given_up: List<Bool>,
   rescues: Rescues,
 }
+  claim @is_given_up.size == @last_heard.size
 
 pub fn Watch.new(suite: Suite, dealt: [List<Job>], lost_after: Int) -> Watch {
   Watch {
@@ -24,8 +25,25 @@ pub fn Watch.new(suite: Suite, dealt: [List<Job>], lost_after: Int) -> Watch {
 
 // `record` already has any results that the event brings.
 pub fn Watch.handle(edit self, edit turn: Turn, suite: Suite, record: Record, event: Event) {
+  claim turn.only_talks(old turn) and @last_heard.size == old @last_heard.size
+
+  // Any message puts its sender in touch, and only a long enough silence gets a runner given up.
+  claim every id, was_heard in old @last_heard {
+    if event is :received(:runner(from), _) and from == id {
+      @last_heard[id] == turn.now and not @is_given_up[id]
+    } else {
+      is_overdue =
+        event is :timer(:silence(own)) and own == id and turn.now >= was_heard + @lost_after
+      @last_heard[id] == was_heard and @is_given_up[id] == ((old @is_given_up)[id] or is_overdue)
+    }
+  }
+
   match event {
-    :boot => for id in 0..@last_heard.size { @set_deadline(edit turn, id) }
+    :boot => for id in 0..@last_heard.size {
+      invariant turn.only_talks(old turn)
+
+      @set_deadline(edit turn, id)
+    }
     :received(:runner(id), message) => {
       @hear_from(edit turn, suite, record, id)
       @answer(edit turn, suite, record, id, message)

@@ -251,10 +251,18 @@ pub fn Worker.take_back(edit self, jobs: List<Job>) {
   @queue = jobs + @queue
 }
 
+spec fn Worker.has_had(self, job: Job) -> Bool {
+  job.tests.first() is some(id)
+    and (@begun.has(id) or any own in @queue { own.tests.first() == id })
+}
+
 // Queues the jobs that this runner hasn't queued or begun already, and returns those. A runner that
 // was given up for a while may be asked to rescue its own.
 pub fn Worker.rescue(edit self, jobs_in_order: [Job]) -> List<Job> {
   claim identical(self, Worker { ..old self, queue: @queue }) and @queue == result + old @queue
+  claim every job: Job {
+    result.has(job) == (jobs_in_order.has(job) and not (old self).has_had(job))
+  }
 
   queued = Set.of(@queue.map(job => job.tests[0]))
   jobs = jobs_in_order.reversed().filter(job => {
