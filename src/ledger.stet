@@ -25,6 +25,12 @@ fn Ledger.holder(self, job: Job) -> Size? { @holdings[job.tests[0]].holder }
 
 // Returns the jobs that need rescuing.
 pub fn Ledger.stranded(self, suite: Suite, record: Record, is_given_up: [Bool]) -> List<Job> {
+  claim every job in suite.jobs {
+    result.has(job)
+      == (not record.is_whole(job)
+        and not (@holder(job) is some(id) and is_given_up.get(id) == false))
+  }
+
   suite.jobs.filter(job => is_lost(@holder(job), is_given_up) and not record.has_whole_run(job))
 }
 

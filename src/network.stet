@@ -22,7 +22,11 @@ pub data Conditions {
 
 pub data Traffic { sent: Int = 0, lost: Int = 0, duplicated: Int = 0 }
 
-pub type Network { conditions: Conditions, rng: random.Rng, pub readonly traffic: Traffic }
+pub type Network {
+  pub readonly conditions: Conditions,
+  rng: random.Rng,
+  pub readonly traffic: Traffic,
+}
 
 pub fn Network.new(conditions: Conditions, take rng: random.Rng) -> Network {
   Network { conditions, rng, traffic: Traffic {} }

@@ -16,6 +16,7 @@ pub type Rescues {
   orders: Map<Int, Order> = Map(),
   orders_made: Int = 0,
 }
+  claim every serial, _ in @orders { serial <= @orders_made }
 
 pub fn Rescues.new(suite: Suite, dealt: [List<Job>]) -> Rescues {
   Rescues { ledger: Ledger(suite, dealt) }
@@ -45,6 +46,8 @@ pub fn Rescues.start(
 }
 
 fn in_touch(is_given_up: [Bool]) -> List<Size> {
+  claim every id: Size { result.has(id) == (is_given_up.get(id) == false) }
+
   List.filled_by(is_given_up.size, id => Size(id)).filter(id => not is_given_up[id])
 }
 
@@ -58,14 +61,25 @@ pub fn Rescues.hear_present(edit self, id: Size, load: Load) {
 pub fn Rescues.deal(edit self, edit turn: Turn, suite: Suite, record: Record, is_given_up: [Bool]) {
   claim turn.only_talks(old turn)
 
+  // If anyone is in touch, each stranded job is in a new order to such a runner.
+  claim if is_given_up.has(false) {
+    every job in (old @ledger).stranded(suite, record, is_given_up) {
+      @has_ordered(job, old @orders_made, is_given_up)
+    }
+  }
+
   roll = @roll.take() else panic("only a roll call that began can end")
-  rescuers = in_touch(is_given_up).filter(id => roll.is_empty() or roll.has(id))
+  present = in_touch(is_given_up).filter(id => roll.has(id))
+  rescuers = if present.is_empty() { in_touch(is_given_up) } else { present }
   if rescuers.is_empty() { return }
 
   loads = rescuers.map(id => roll.get(id) else Load { finish: turn.now })
   shares = divide_among(suite.setups, @ledger.stranded(suite, record, is_given_up), loads)
   for at, jobs in shares {
-    invariant turn.only_talks(old turn)
+    invariant turn.only_talks(old turn) and @orders_made >= old @orders_made
+    invariant every share in shares[..at] {
+      every job in share { @has_ordered(job, old @orders_made, is_given_up) }
+    }
 
     if jobs.is_empty() { continue }
     @ledger.enter(Move { holder: rescuers[at], jobs, since: turn.now })
@@ -77,6 +91,13 @@ pub fn Rescues.deal(edit self, edit turn: Turn, suite: Suite, record: Record, is
     }
 
     @send(edit turn, @orders_made)
+  }
+}
+
+// The job is in an order whose serial is above `after`, to a runner that's in touch.
+spec fn Rescues.has_ordered(self, job: Job, after: Int, is_given_up: [Bool]) -> Bool {
+  any serial, order in @orders {
+    serial > after and is_given_up.get(order.rescuer) == false and order.jobs.value.has(job)
   }
 }
 

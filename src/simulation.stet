@@ -88,6 +88,15 @@ type World {
     ends_truly(@runners, @record, @timelines, next.node, next.event)
   }
   claim every id: Size { ends_due(@agenda.items(), id) <= 1 }
+  // No step ends on a runner that has crashed.
+  claim every id, timeline in @timelines {
+    every entry in timeline.entries {
+      if entry.activity is :ran(_, end, _) and @network.conditions.crashes.get(id) is some(at) {
+        end < at
+      }
+    }
+  }
+  claim every method { identical(@network.conditions, old @network.conditions) }
   // No run is made up.
   claim every run: Run {
     if @record.has(run) { is_real(@timelines, run) }
@@ -127,10 +136,18 @@ pub fn run_suite(suite: Suite, settings: Settings) -> History {
     if result.record.has(run) { is_real(result.timelines, run) }
   }
 
+  // Nothing is reported of a step that hadn't ended before its runner crashed.
+  claim every run: Run {
+    if result.record.has(run) and settings.conditions.crashes.get(run.runner) is some(at) {
+      run.end < at
+    }
+  }
+
   var world = World(suite, settings), wait = Wait {}
   while not world.is_final(suite, edit wait) {
     invariant world.record.tests.size == suite.tests.size
     invariant (world.watch is none) == (settings.lost_after is none)
+    invariant identical(world.network.conditions, settings.conditions)
     invariant wait.is_true_to(suite, world.record)
 
     world.advance(suite)
@@ -160,6 +177,7 @@ pub fn run_suite(suite: Suite, settings: Settings) -> History {
 fn World.new(suite: Suite, settings: Settings) -> World {
   claim result.record.tests.size == suite.tests.size
   claim (result.watch is none) == (settings.lost_after is none)
+  claim identical(result.network.conditions, settings.conditions)
 
   runner_count = settings.runner_count
   queues = divide(suite, runner_count)
