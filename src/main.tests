@@ -712,3 +712,23 @@ test "the default network gets no runner given up" with scenarios {
     }
   })
 }
+
+test "a rescue passes over a runner that's silent but not yet given up" with scenarios {
+  with_suite(forty_tests(), () => {
+    result = run_watched("-n 4 --crash 4 0 --crash 3 9000")
+    for heading in ["runner 1 was", "runner 2 was"] {
+      expect log_of(result, heading).has("10.004s  rescued 5 tests")
+    }
+  })
+}
+
+// Runner 2 answers the roll call at 10.001s, and is cut off before its order arrives.
+test "an order that never arrived is made afresh once its rescuer is given up" with scenarios {
+  (runners, rescuer) = each((2, 2), (3, 3))
+  with_suite(migration_suite, () => {
+    result = run_watched("-n {runners} --crash 1 0 --outage 2 10003 30000")
+    expect after(result, "gave up on") == ["runner 1", "runner 2"]
+    expect after(result, "rescued") == ["3 tests"]
+    expect after(result, "pass  down") == ["passed on runner {rescuer} in 10.000s"]
+  })
+}
