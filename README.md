@@ -21,6 +21,10 @@ To try a worse network, and to keep the new estimates for the next run:
     tmp/main examples/shop.json --loss 60 --delay 500 --outage 2 30000 90000 --seed 7
     tmp/main examples/shop.json --drift 30 --save tmp/next.json
 
+To have a runner die, and the others carry on:
+
+    tmp/main examples/shop.json -n 3 --lost-after 10000 --crash 2 25000
+
 `--help` lists the options. `--runners` is at most 10,000. The exit code is 0 if every test passed, 1 if any failed (as one does in the example), 2 for a bad suite or option, and 3 if the output or the estimates couldn't be written.
 
 ## The suite
@@ -52,18 +56,40 @@ A *job* is a whole sequence, or a test that's in none. By the giver's estimates,
 
 A move is judged by estimates that are at most `--delay` old, and its "took over" line shows those figures. The giver doesn't confirm it. A taker can't know what the giver learned while the offer was on its way, so it may still take work that the giver has just found it could finish sooner.
 
-Work that's on offer to a silent runner waits for its giver, even while others are idle, since nobody can tell whether it was taken. Behind an hour's test, that can turn a run of one hour into two.
+Work that's on offer to a silent runner waits for its giver, even while others are idle, since nobody can tell whether it was taken. Behind an hour's test, that can turn a run of one hour into two, unless `--lost-after` has the work rescued.
 
-Runners repeat their results until the collector confirms them. Start reading at src/runner.stet for a runner's rules, and src/simulation.stet for the world around them. src/accounts.stet has the terms for the proofs about a whole run, and src/proofs/ has the lemmas about plain shares.
+Runners repeat their results until the collector confirms them.
+
+## When a runner dies
+
+`--crash RUNNER AT_MS` stops a runner for good, and nobody is told. A step that hasn't ended before then is cut short: it has no result, uses none of `outcomes` and isn't measured. The option can be repeated for all but one of the runners, and needs `--lost-after`.
+
+With `--lost-after MS`, which is at least ten times `--delay`:
+
+1. Each runner sends the collector a **heartbeat** about five times in that period, busy or idle, and repeats it until it's confirmed. Both sides of a transfer send one at once, to say who has the work now.
+2. The collector **gives up** on a runner that it hasn't heard from for that long. A giver with an offer open to that runner leaves the work to the collector.
+3. It **calls the roll** of the runners still in touch, for their estimated finishes. If nobody is in touch, it waits until someone is.
+4. It deals out each of the lost runner's jobs that has no whole reported run, and the runners **rescue** them. A sequence starts again from its first test, and its earlier results stay in the report. A rescue isn't a transfer, and needn't improve any estimate, but the work may then move as usual.
+
+A runner that was only cut off keeps working, and is in touch as before once it's heard again. The report is final when every job has a whole reported run, and each runner has either finished and delivered its results, or is given up. Timelines stop there, and leave out any step that's still running.
+
+**A result that hasn't reached the collector by then counts for nothing, even if it's a failure.** It's not in REPORT, ESTIMATES, `--save` or the exit code. All that shows it is the runner's timeline, where its line ends in `(never reported)`.
+
+**Too short a wait** gives up on runners that are alive. Their work and its setups are then run again, the report waits for both runs if they come back, and their failures can go unreported if they don't. When it happens often, most tests run several times, and the run can be as slow as one runner alone, or slower. So make the wait longer than any outage that you'd sit out, and far more than ten delays if many messages are lost. A longer wait only delays each rescue by as much.
+
+## The code
+
+Start reading at src/runner.stet for a runner's rules, src/watch.stet for the collector's with `--lost-after`, and src/simulation.stet for the world around them. src/accounts.stet has the terms for the proofs about a whole run, and src/proofs/ has the lemmas about plain shares.
 
 ## What's proved, and what's tested
 
 A *step* is a setup or a test. Each proof is about calls that return, so none of them says that a run ends or that it doesn't panic.
 
-These are proved of a whole run, whatever the network loses, repeats or delays:
-- No test is lost. The report waits until every runner has no work, no open offer and no unconfirmed result, and by then each test has a recorded run. The report's rows are the suite's tests, once each.
-- A test that failed in any runner's timeline is a failure in the report, and no other test is.
-- Every recorded run is in its runner's timeline, with the same times and outcome, and is never forgotten.
+These are proved of a whole run, whatever the network loses, repeats or delays, and whichever runners crash or are given up:
+- The report is final just when each job has a recorded run that's whole, in order and on one runner, and every runner that isn't given up has no work, no open offer and no unconfirmed result. Its rows are the suite's tests, once each.
+- Without `--lost-after`, no test is lost: once the runners have nothing left, each test has a recorded run. With it, the report waits for a whole run of each job, but that one always comes is only tested.
+- A test is a failure in the report just if a failed run of it reached the collector. That includes every failure on a runner that isn't given up when the report is final, and so all of them without `--lost-after`.
+- Every recorded run is in its runner's timeline, with the same times and outcome, and ended before any crash of that runner. No test's run is ever forgotten.
 
 These are proved of each part by itself:
 - A suite with no mistake in its names is accepted. Each test is then in exactly one job, and each sequence is a whole job, in its own order. A job has just the setups that its tests name, and the sum of their estimates, with each 0 counted as 1 ms.
@@ -72,21 +98,25 @@ These are proved of each part by itself:
 - A runner keeps each run until the collector confirms the batch that it was sent in. Until then, it sends that batch again whenever its timer fires.
 - A runner's estimated finish is what's left of its step, or as long again as that has overrun, plus its later steps, its queue and the setups that it lacks. A test's 0 counts as 1 ms there too.
 - By a giver's estimates as it makes an offer, no plain share would let the two runners finish sooner than the offered one. If it finds nothing to offer, no plain share would have helped.
-- Jobs that leave the queue for an offer stay in that offer, unchanged, until its own taker says yes or they're put back. They're put back on a no, or by an idle giver that has had no answer. Other offers are left alone.
+- Jobs that leave the queue for an offer stay in that offer, unchanged, until its own taker says yes, they're put back, or the collector says that the taker is given up. They're put back on a no, or by an idle giver that has had no answer. Other offers are left alone.
 - Each copy of an offer has the giver's estimated finishes, with its jobs and without them, as they stand when that copy is written. The network never picks an arrival more than `--delay` after the sending.
 - An offer is accepted exactly when its taker has no open offer of its own, and both runners' estimated finishes, with the setups that each still has to run, are earlier than the giver's was with the work.
 - A taker answers every copy of an offer that reaches it, and always the same way. It says yes only when it has queued the jobs, which it does once.
+- The collector gives a runner up only when it has heard nothing from it for `--lost-after`, and any message puts that runner back in touch.
+- When a roll call ends with anyone in touch, each job that has no whole run, and that the collector doesn't believe a runner in touch to have, is in a new order to such a runner. A rescuer queues just the jobs that it hasn't queued or begun already.
 - A new estimate is halfway from the old one to the mean of that step's own recorded runs, and nothing else in the suite changes.
 
 These are only tested, mostly by random suites on random networks, whose timelines are checked against a slow model:
 - That every run ends, and that a seed repeats it.
 - That the parts add up to the rules about order: over a whole run, sequences stay together, and each setup runs before its tests and at most once on a runner.
-- That every repeat of a step is recorded, and that a test is repeated only after an unanswered offer.
+- That every repeat of a step is recorded, and that a test is repeated only after an unanswered offer or in a rescue.
+- That the collector's idea of who has each job is good enough: every stranded job is rescued promptly, and with no loss or outage, no living runner is given up and no job is reported whole twice.
+- That without `--lost-after`, runs print just what they did before it was added.
 - That the estimates in an offer are at most `--delay` old when it's judged.
 - That changing a test's estimate from 0 to 1 changes only the ESTIMATES table, if every test has an `actual_ms`.
-- That steps take the times and outcomes that the suite scripts for them.
+- That steps take the times and outcomes that the suite scripts for them, and that one which is cut short uses no outcome.
 - Reading the options and the JSON, refusing a bad suite, printing, saving and the exit code.
 - That an idle runner looks for work, and that a peer offers some whenever any share would help.
 - That the division is a good one, and that a share is good beyond matching the plain ones. Both are heuristics.
 
-The tests include 100,000 tests on 100 runners, which takes about a second. A million take about 6 seconds and 1 GB. Idle runners cost the most to simulate: 10,000 take some seconds, or up to half a minute with 100,000 tests.
+The tests include 100,000 tests on 100 runners, which takes about a second, with ten crashes or none. A million take about 6 seconds and 1 GB. Idle runners cost the most to simulate: 10,000 take some seconds, or up to half a minute with 100,000 tests. Every heartbeat is simulated too, at a few million a second, so a short `--lost-after` makes a long run slow to simulate: a year on one runner takes over a second with a wait of a minute, and hours with one of 10 ms.
