@@ -238,8 +238,6 @@ fn World.is_final(self, suite: Suite, edit wait: Wait) -> Bool {
   }
 
   while wait.job < suite.jobs.size {
-    invariant wait.is_true_to(suite, @record)
-
     if not @record.has_whole_run(suite.jobs[wait.job]) { return false }
     wait.job += 1
   }

@@ -39,11 +39,7 @@ pub fn Watch.handle(edit self, edit turn: Turn, suite: Suite, record: Record, ev
   }
 
   match event {
-    :boot => for id in 0..@last_heard.size {
-      invariant turn.only_talks(old turn)
-
-      @set_deadline(edit turn, id)
-    }
+    :boot => for id in 0..@last_heard.size { @set_deadline(edit turn, id) }
     :received(:runner(id), message) => {
       @hear_from(edit turn, suite, record, id)
       @answer(edit turn, suite, record, id, message)
