@@ -89,7 +89,7 @@ These are proved of a whole run, whatever the network loses, repeats or delays, 
 - The report is final just when each job has a recorded run that's whole, in order and on one runner, and every runner that isn't given up has no work, no open offer and no unconfirmed result. Its rows are the suite's tests, once each.
 - Without `--lost-after`, no test is lost: once the runners have nothing left, each test has a recorded run. With it, the report waits for a whole run of each job, but that one always comes is only tested.
 - A test is a failure in the report just if a failed run of it reached the collector. That includes every failure on a runner that isn't given up when the report is final, and so all of them without `--lost-after`.
-- Every recorded run is in its runner's timeline, with the same times and outcome, and ended before any crash of that runner. No test's run is ever forgotten.
+- Every recorded run is in its runner's timeline, with the same times and outcome, ended before any crash of that runner, and is never forgotten.
 
 These are proved of each part by itself:
 - A suite with no mistake in its names is accepted. Each test is then in exactly one job, and each sequence is a whole job, in its own order. A job has just the setups that its tests name, and the sum of their estimates, with each 0 counted as 1 ms.
@@ -119,4 +119,4 @@ These are only tested, mostly by random suites on random networks, whose timelin
 - That an idle runner looks for work, and that a peer offers some whenever any share would help.
 - That the division is a good one, and that a share is good beyond matching the plain ones. Both are heuristics.
 
-The tests include 100,000 tests on 100 runners, which takes about a second, with ten crashes or none. A million take about 6 seconds and 1 GB. Idle runners cost the most to simulate: 10,000 take some seconds, or up to half a minute with 100,000 tests. Every heartbeat is simulated too, at a few million a second, so a short `--lost-after` makes a long run slow to simulate: a year on one runner takes over a second with a wait of a minute, and hours with one of 10 ms.
+The tests include 100,000 tests on 100 runners, which takes about a second, with ten crashes or none. A million take about 6 seconds and 1 GB. Idle runners cost the most to simulate: 10,000 take some seconds, or up to half a minute with 100,000 tests. Every heartbeat is simulated too, at a few million a second, so a short `--lost-after` makes a long run slow to simulate: a year on one runner takes over a second with a wait of a minute, and would take about an hour with one of 10 ms.

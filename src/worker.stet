@@ -53,6 +53,12 @@ pub fn Worker.start_job(edit self, now: Int) -> Bool {
     every id: Size { @warm.has(id) == ((old @warm).has(id) or job.setups.has(id)) }
   }
 
+  claim if result and (old @queue).last() is some(job) {
+    every id: Size {
+      @begun.has(id) == ((old @begun).has(id) or job.tests.first() == id)
+    }
+  }
+
   claim every id: Size {
     if (old self).will_run(id) { @will_run(id) }
   }
