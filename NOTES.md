@@ -1,19 +1,19 @@
 # Notes
 
 ## Open questions
-None.
+- Should `--only` run all of a sequence when it chooses just part of it? The ticket skips "whatever isn't needed", and doesn't mention sequences. Rule 3 says that a sequence runs whole, so for now all of it runs, even the tests after the chosen one, which may be its cleanup.
 
 ## Rules that must always hold
-1. Every test of mine is in the final report exactly once, with a result from a real run, whichever runners crash or are given up.
+1. Every test of mine is in the final report exactly once, whichever runners crash or are given up. It has a result from a real run, unless `--only` skips it.
 2. If a failure reached the collector, the report says that the test failed, however many passes arrive before or after, even a rescue's. Without `--lost-after`, every failure reaches it.
-3. A sequence runs on one runner, in my order, with nothing else in between. It's rescued whole, from its first test, and always has a reported run that's whole.
+3. A sequence runs on one runner, in my order, with nothing else in between. It's rescued whole, from its first test, and always has a reported run that's whole. `--only` runs all of it if any of its tests is chosen, and otherwise skips all of it.
 4. Work moves only if the estimated finish gets earlier, counting the setups that the taker has to run, by estimates that are at most `--delay` old. A tie doesn't move work. A rescue isn't a move, and needn't improve any estimate.
 5. A test starts only after its setups have run on that runner, and no runner runs a setup twice.
 6. Whatever the network loses, repeats or delays, and whichever runners crash or are given up, the run ends, and the same seed gives the same run.
 7. However late or often an offer arrives, its taker queues the work at most once, and no test is lost.
 8. The estimated finish that has to improve is the later of the two runners' in a transfer, since no runner sees the whole pool. So work may move while some third runner is later than both.
 9. A giver whose offer is never answered runs the work itself, once it has nothing else to do. That isn't a move, so no estimate is compared. Apart from a rescue, it's the only way that a test, or a whole sequence, can run twice.
-10. The report is final when every job has a whole reported run, and each runner has either finished and delivered its results, or is given up. A result that hasn't reached the collector by then counts for nothing, even if it's a failure.
+10. The report is final when every job that isn't skipped has a whole reported run, and each runner has either finished and delivered its results, or is given up. A result that hasn't reached the collector by then counts for nothing, even if it's a failure.
 11. The share that a giver chooses is never worse, by its estimates, than any one job alone, or than the shortest few of the jobs that need exactly the same setups.
 12. If every test has an `actual_ms`, changing tests' estimates from 0 to 1 changes nothing in the output but the ESTIMATES table.
 13. Work that's on offer to a silent runner waits for its giver, even while others are idle, since nobody can tell whether it was taken. Once that runner is given up, the work is rescued instead.
@@ -22,11 +22,16 @@ None.
 16. The collector gives a runner up once it has heard nothing from it for `--lost-after`, counting from 0. Being idle, or in a long test, doesn't get a runner given up. One that's heard again is in touch as before.
 17. The runners in touch promptly rescue each job that a given-up runner leaves without a whole reported run, wherever it was first dealt. If nobody is in touch, the work waits until someone is.
 18. With no loss or outage, no living runner is given up, and no job is reported whole twice.
-19. Without `--crash` and `--lost-after`, a run's output is exactly what it was before they were added.
+19. Without `--crash`, `--lost-after` and `--only`, a run's output is exactly what it was before they were added. Without `--only`, it's what it was before that was added.
+20. A test that `--only` chooses is never skipped. Whatever isn't needed to run the chosen tests, test or setup, is never run, and counts in no time and not in the exit code.
+21. `--save` loses nothing from the suite, and never changes a skipped test's estimate.
 
 ## Other rules
 - A setup never fails or expires, and a runner can hold any number of them. All of a sequence's setups run before its first test.
 - A job's setups run in the order of the suite's `setups`, and not the order in which a test names them.
+- A test that runs only because its sequence has a chosen test counts like any other: it's reported and measured, and its failure sets the exit code.
+- A seed gives a step the same `--drift` with `--only` as without it.
+- If the suite has a mistake and a pattern matches no test, the message is about the suite. An empty suite refuses every pattern, even `*`.
 - An idle runner polls up to 16 peers at a time, and after a fruitless poll it pauses for a tenth of the time that it has been idle. Lost polls count as fruitless, so at 99% loss hardly any work moves.
 - A sequence carries on after a failure. A test can be in only one sequence, once, and an empty sequence is ignored.
 - A step that overruns its estimate is expected to need as long again as it has overrun. A step that has started is never moved or stopped.
