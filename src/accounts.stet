@@ -159,9 +159,10 @@ pub proof fn turn_loses_no_test(
     or (id < record.tests.size and record.tests[id].size > 0)
 }
 
-// Once every job is whole, every test has a result.
+// Once every job is whole, every test that isn't skipped has a result.
 pub proof fn has_run(suite: Suite, record: Record, id: Size) {
-  require id < suite.tests.size and every job in suite.jobs { record.is_whole(job) }
+  require id < suite.tests.size and not suite.skipped.has(id)
+  require every job in suite.jobs { record.is_whole(job) }
   claim id < record.tests.size and record.tests[id].size > 0
 
   if suite.jobs.first_where(job => job.tests.count(own => own == id) > 0) is some(job) {

@@ -40,9 +40,9 @@ pub fn divide_among(setups: [Setup], jobs: [Job], loads: List<Load>) -> List<Lis
   deal(grouped, spread(setups, grouped, loads).owners, loads.size)
 }
 
-// So every test is in some runner's queue.
+// So every test that isn't skipped is in some runner's queue.
 pub proof fn is_dealt(suite: Suite, queues: [List<Job>], id: Size) {
-  require id < suite.tests.size
+  require id < suite.tests.size and not suite.skipped.has(id)
   require every job: Job {
     times_dealt(queues, job) == suite.jobs.count(own => own == job)
   }

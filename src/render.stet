@@ -39,6 +39,7 @@ fn beside(labels: [Text], texts: [Text]) -> Text {
 }
 
 fn runs_text(row: Row) -> Text {
+  if row.runs.is_empty() { return "not run" }
   row.runs
     .sorted_by(run => run.start)
     .map(run => {
@@ -193,6 +194,7 @@ fn estimate_row(old_ms: Int, runs: [Run], new_ms: Int) -> List<Text> {
 }
 
 fn summary(suite: Suite, history: History) -> Text {
+  passed = history.rows.count(row => row.outcome == :pass)
   failed = history.rows.count(row => row.outcome == :fail)
   repeated = history.rows.count(row => row.runs.size > 1)
   estimates = history.timelines.map(timeline => work_ms(suite.setups, Set(), timeline.dealt))
@@ -202,10 +204,7 @@ fn summary(suite: Suite, history: History) -> Text {
 
   traffic = history.traffic
   var rows: List<List<Text>> = [
-    [
-      "tests",
-      "{history.rows.size - failed} passed, {failed} failed, {repeated} ran more than once",
-    ],
+    ["tests", "{passed} passed, {failed} failed, {repeated} ran more than once"],
     ["transfers", "{moved}"],
   ]
 
@@ -262,9 +261,10 @@ fn shown(name: Str) -> Text {
 
 fn seconds(ms: Int) -> Text { "{ms / 1_000}.{(ms % 1_000).zero_pad(3)}s" }
 
-table verdict(outcome: Outcome) -> Text {
-  :pass => "pass"
-  :fail => "FAIL"
+table verdict(outcome: Outcome?) -> Text {
+  some(:pass) => "pass"
+  some(:fail) => "FAIL"
+  none        => "skip"
 }
 
 table past_tense(outcome: Outcome) -> Str {

@@ -7,7 +7,11 @@ pub type Step = setup(Size) | test(Size)
 pub data Run { runner: Size, serial: Int, step: Step, start: Int, end: Int, outcome: Outcome }
 
 // The runs that have been reported for each test and each setup.
-pub type Record { pub readonly tests: List<List<Run>>, pub readonly setups: List<List<Run>> }
+pub type Record {
+  pub readonly tests: List<List<Run>>,
+  pub readonly setups: List<List<Run>>,
+  pub readonly skipped: Set<Size>,  // the tests that aren't to have any
+}
   // Every run is filed under its own step.
   claim every id, runs in @tests {
     every run in runs { run.step == :test(id) }
@@ -21,16 +25,18 @@ pub type Record { pub readonly tests: List<List<Run>>, pub readonly setups: List
       every run in runs { @tests[id].has(run) }
     }
   }
+  claim every method { identical(@skipped, old @skipped) }
 
 pub fn Record.new(suite: Suite) -> Record {
   claim result.tests.size == suite.tests.size
-  claim result.setups.size == suite.setups.size
+  claim result.setups.size == suite.setups.size and identical(result.skipped, suite.skipped)
   claim every runs in result.tests { runs.is_empty() }
   claim every runs in result.setups { runs.is_empty() }
 
   Record {
     tests: List.filled(suite.tests.size, List<Run>()),
     setups: List.filled(suite.setups.size, List<Run>()),
+    skipped: suite.skipped,
   }
 }
 
@@ -100,27 +106,32 @@ fn Record.leads_up_to(self, job: Job, last: Run) -> Bool {
   true
 }
 
-pub data Row { test_id: Size, outcome: Outcome, runs: List<Run> }
+// A skipped test has no outcome.
+pub data Row { test_id: Size, outcome: Outcome?, runs: List<Run> }
 
-// Returns the final report, or none while some test has no result.
+// Returns the final report, or none unless just the skipped tests are without a result.
 pub fn Record.rows(self) -> List<Row>? {
-  claim (result is none) == any runs in @tests { runs.is_empty() }
+  claim (result is none) == any id, runs in @tests { runs.is_empty() != @skipped.has(id) }
   claim if result is some(rows) {
     rows.size == @tests.size and every id, row in rows {
       row.test_id == id
         and row.runs == @tests[id]
+        and (row.outcome is none) == @skipped.has(id)
         and (row.outcome == :fail) == any run in @tests[id] { run.outcome == :fail }
     }
   }
 
-  if @tests.any(runs => runs.is_empty()) { return none }
+  for id, runs in @tests {
+    if runs.is_empty() != @skipped.has(id) { return none }
+  }
 
   List.filled_by(@tests.size, test_id => {
     runs = @tests[test_id]
-    Row {
-      test_id,
-      outcome: if runs.any(run => run.outcome == :fail) { :fail } else { :pass },
-      runs,
-    }
+    Row { test_id, outcome: outcome_of(runs), runs }
   })
+}
+
+fn outcome_of(runs: [Run]) -> Outcome? {
+  if runs.is_empty() { return none }
+  if runs.any(run => run.outcome == :fail) { Outcome.fail } else { Outcome.pass }
 }

@@ -15,6 +15,20 @@ test "there's no report until every test has a result" {
   expect record_of([run_of(0, 0, :pass), run_of(0, 1, :pass)]).rows() is none
 }
 
+test "a skipped test has a row with no outcome, and mustn't have a run" {
+  var suite = Suite(SuiteFile { tests: [test_of("a", 1), test_of("b", 1)] })
+  suite.keep_only(Set.of([Size(1)]))
+  var record = Record(suite)
+  expect record.rows() is none
+
+  record.add(run_of(1, 0, :pass))
+  rows = record.rows() else panic("the chosen test ran")
+  expect rows.map(row => row.outcome) == [none, :pass]
+
+  record.add(run_of(0, 0, :pass))
+  expect record.rows() is none
+}
+
 test "a pass doesn't erase a failure, whichever arrives first" {
   var runs: List<Run> = [run_of(0, 0, :fail), run_of(0, 1, :pass), run_of(1, 2, :pass)]
   if each(false, true) { runs.reverse() }

@@ -74,7 +74,9 @@ type World {
   claim @timelines.size == @runners.size and every id, runner in @runners { runner.id == id }
   // No test is lost. With --lost-after, the collector may be all that has one in hand.
   claim if @pool.lost_after is none {
-    every id in 0..@record.tests.size { is_in_hand(@runners, @record, id) }
+    every id in 0..@record.tests.size {
+      @record.skipped.has(id) or is_in_hand(@runners, @record, id)
+    }
   }
   claim every next in @agenda.items() { is_truthful(@runners, @record, next.node, next.event) }
   claim answers_are_past(@runners)
@@ -113,8 +115,13 @@ pub fn run_suite(suite: Suite, settings: Settings) -> History {
   claim result.rows.size == suite.tests.size
   claim every id, row in result.rows {
     row.test_id == id
-      and not result.record.tests[id].is_empty()
       and (row.outcome == :fail) == any run in result.record.tests[id] { run.outcome == :fail }
+  }
+
+  // A test is without a run, and without an outcome, just if it's skipped.
+  claim every id, row in result.rows {
+    result.record.tests[id].is_empty() == suite.skipped.has(id)
+      and (row.outcome is none) == suite.skipped.has(id)
   }
 
   // Whoever crashes or is given up, each job has a reported run that's whole.
@@ -146,6 +153,7 @@ pub fn run_suite(suite: Suite, settings: Settings) -> History {
   var world = World(suite, settings), wait = Wait {}
   while not world.is_final(suite, edit wait) {
     invariant world.record.tests.size == suite.tests.size
+    invariant identical(world.record.skipped, suite.skipped)
     invariant (world.watch is none) == (settings.lost_after is none)
     invariant identical(world.network.conditions, settings.conditions)
     invariant wait.is_true_to(suite, world.record)
@@ -155,12 +163,14 @@ pub fn run_suite(suite: Suite, settings: Settings) -> History {
 
   world.log_crashes(settings.conditions.crashes)
 
-  // Every test is in a job, so this panic can't happen.
-  prove every id in 0..suite.tests.size { world.record.tests[id].size > 0 } by {
+  // Every other test is in a job, so only a skipped one could cause this panic.
+  prove every id in 0..suite.tests.size {
+    if not suite.skipped.has(id) { world.record.tests[id].size > 0 }
+  } by {
     has_run(suite, world.record, id)
   }
 
-  rows = world.record.rows() else panic("every job is whole, but a test has no result")
+  rows = world.record.rows() else panic("a skipped test was run")
   lengths = world.timelines.map(timeline => world.reality.total_duration(timeline.dealt))
   finish_without_transfers = lengths.max() else 0
   History {
@@ -176,6 +186,7 @@ pub fn run_suite(suite: Suite, settings: Settings) -> History {
 
 fn World.new(suite: Suite, settings: Settings) -> World {
   claim result.record.tests.size == suite.tests.size
+  claim identical(result.record.skipped, suite.skipped)
   claim (result.watch is none) == (settings.lost_after is none)
   claim identical(result.network.conditions, settings.conditions)
 
@@ -183,7 +194,9 @@ fn World.new(suite: Suite, settings: Settings) -> World {
   queues = divide(suite, runner_count)
   runners = List.filled_by(runner_count, id => Runner(id, queues[id]))
   prove every id in 0..suite.tests.size {
-    any holder: Size { holds(runners, holder, id) }
+    if not suite.skipped.has(id) {
+      any holder: Size { holds(runners, holder, id) }
+    }
   } by {
     is_dealt(suite, queues, id)
   }
@@ -232,9 +245,10 @@ fn World.is_final(self, suite: Suite, edit wait: Wait) -> Bool {
     }
   }
 
-  // If nobody can be given up, the runners don't settle while any test is without a result.
+  // If nobody can be given up, the runners don't settle while a test that isn't skipped is without
+  // a result.
   claim if @pool.lost_after is none and every runner in @runners { runner.is_settled() } {
-    every runs in @record.tests { runs.size > 0 }
+    every id, runs in @record.tests { runs.size > 0 or @record.skipped.has(id) }
   }
 
   while wait.job < suite.jobs.size {
@@ -257,6 +271,7 @@ fn World.waits_for(self, runner: Runner) -> Bool {
 
 fn World.advance(edit self, suite: Suite) {
   claim @record.tests.size == old @record.tests.size and (@watch is none) == (old @watch is none)
+  claim identical(@record.skipped, old @record.skipped)
 
   // What has reached the collector is never erased.
   claim every id, runs in old @record.tests {

@@ -41,13 +41,34 @@ fn reported_on(history: History, runner: Size) -> List<Seen> {
   copy seen[..runs.count(run => run.runner == runner)]
 }
 
-fn check_report(file: SuiteFile, history: History) {
+// The tests that are needed to run the chosen ones, which are all of them if there's no choice.
+fn needed_names(file: SuiteFile, chosen: Set<Size>?) -> List<Text> {
+  ids = chosen else return file.tests.map(own => own.name)
+  names = ids.keys().map(id => file.tests[id].name)
+  names + file.sequences.filter(sequence => sequence.any(name => names.has(name))).join([])
+}
+
+// Nothing else is dealt or begun, even by a runner that never reports it.
+fn check_skips(file: SuiteFile, history: History, needed: [Text]) {
+  tests = file.tests.filter(own => needed.has(own.name))
+  expect history.timelines.sum(timeline => tests_in(timeline.dealt).size) == tests.size
+  for entry in history.timelines.flat_map(timeline => timeline.entries) {
+    :ran(step, _, _) | :cut_short(step, _) = entry.activity else continue
+    match step {
+      :setup(id) => expect tests.any(own => own.setups.has(file.setups[id].name))
+      :test(id) => expect needed.has(file.tests[id].name)
+    }
+  }
+}
+
+fn check_report(file: SuiteFile, history: History, needed: [Text]) {
   seen = List.filled_by(history.timelines.size, runner => reported_on(history, runner)).join([])
   expect seen.all(run => run.end <= history.ended_at)
   expect history.rows.size == file.tests.size
   for id, row in history.rows {
     real = seen.filter(run => run.step == :test(id))
-    expect row.test_id == id and not real.is_empty()
+    expect row.test_id == id and real.is_empty() == not needed.has(file.tests[id].name)
+    expect (row.outcome is none) == real.is_empty()
     expect as_seen(row.runs) == real
     expect (row.outcome == :fail) == real.any(run => run.outcome == :fail)
   }
@@ -83,11 +104,12 @@ fn check_order(file: SuiteFile, seen: [Seen], may_stop: Bool) {
   }
 }
 
-// Returns how often each sequence, and each test that's in none, was reported whole.
-fn whole_runs(file: SuiteFile, history: History) -> List<Int> {
+// Returns how often each needed sequence, and each needed test that's in none, was reported whole.
+fn whole_runs(file: SuiteFile, history: History, needed: [Text]) -> List<Int> {
   loners = file.tests.filter(own => not file.sequences.any(sequence => sequence.has(own.name)))
   reported = List.filled_by(history.timelines.size, id => names_of(file, reported_on(history, id)))
-  (file.sequences + loners.map(own => [own.name])).map(job => {
+  jobs = file.sequences + loners.map(own => [own.name])
+  jobs.filter(job => job.any(name => needed.has(name))).map(job => {
     reported.sum(names => {
       List
         .filled_by(names.size, at => names[at..].first_items(job.size) == job[..])
@@ -273,10 +295,18 @@ fn check_returns(timeline: Timeline) {
   }
 }
 
-fn check_rules(file: SuiteFile, settings: Settings) -> ignorable History {
-  history = run_suite(Suite(file), settings)
-  check_report(file, history)
-  expect whole_runs(file, history).all(times => times >= 1)
+fn check_rules(
+  file: SuiteFile,
+  settings: Settings,
+  chosen: Set<Size>? = none,
+) -> ignorable History {
+  var suite = Suite(file)
+  if chosen is some(ids) { suite.keep_only(ids) }
+  history = run_suite(suite, settings)
+  needed = needed_names(file, chosen)
+  if chosen is not none { check_skips(file, history, needed) }
+  check_report(file, history, needed)
+  expect whole_runs(file, history, needed).all(times => times >= 1)
   check_outcomes(file, history)
   for runner, crash in settings.conditions.crashes { check_crash(history, runner, crash) }
   for runner in 0..settings.runner_count {
@@ -408,6 +438,33 @@ test "the rules hold whichever runners crash or are given up" (seed: Int) {
   check_rules(random_file(seed), random_crashes(seed))
 }
 
+fn random_choice(file: SuiteFile, seed: Int) -> Set<Size> {
+  var rng = random.stream(seed, 12), chosen = Set<Size>()
+  percent = rng.below(101)
+  for id in 0..file.tests.size {
+    if rng.below(100) < percent { chosen.add(id) }
+  }
+
+  chosen
+}
+
+test "the rules hold whichever tests are chosen, with crashes or none" (seed: Int) {
+  file = random_file(seed)
+  check_rules(file, random_settings(seed), random_choice(file, seed))
+  check_rules(file, random_crashes(seed), random_choice(file, seed))
+}
+
+test "a step drifts as far when others are skipped as when they aren't" (seed: Int) {
+  file = random_file(seed)
+  var suite = Suite(file)
+  whole = run_suite(suite, random_settings(seed)).record
+  suite.keep_only(random_choice(file, seed))
+  part = run_suite(suite, random_settings(seed)).record
+  for run in (part.setups + part.tests).join([]) {
+    expect whole.runs_of(run.step).any(other => other.end - other.start == run.end - run.start)
+  }
+}
+
 test "a crash after the report is final changes nothing" (seed: Int) {
   var settings = random_crashes(seed)
   settings.conditions.crashes = Map()
@@ -421,7 +478,7 @@ test "a crash after the report is final changes nothing" (seed: Int) {
 
 // With no loss or outage, the collector gives up on just the crashed, and rescues follow promptly.
 fn check_lossless(file: SuiteFile, settings: Settings, history: History) {
-  expect whole_runs(file, history).all(times => times == 1)
+  expect whole_runs(file, history, needed_names(file, none)).all(times => times == 1)
 
   delay = settings.conditions.max_delay_ms
   wait = settings.lost_after else panic("there's a wait")

@@ -44,9 +44,12 @@ pub type Suite {
   pub readonly setups: List<Setup>,
   pub readonly tests: List<Test>,
   pub readonly jobs: List<Job>,
+  pub readonly skipped: Set<Size> = Set(),
 }
-  // Every test is in exactly one job, once.
-  claim every id in 0..@tests.size { @jobs.sum(job => job.tests.count(own => own == id)) == 1 }
+  // Every test is in exactly one job, once, unless it's skipped. Then it's in none.
+  claim every id in 0..@tests.size {
+    @jobs.sum(job => job.tests.count(own => own == id)) == if @skipped.has(id) { 0 } else { 1 }
+  }
   claim every job in @jobs { job.tests.size > 0 and is_made_from(@setups, @tests, job) }
   // No test looks free, or any number of them could pile up on one runner.
   claim every job in @jobs { job.estimate_ms >= job.tests.size }
@@ -119,6 +122,7 @@ spec fn are_good_names(names: [Text]) -> Bool {
 pub fn Suite.new(file: SuiteFile) -> Suite {
   claim if has_no_mistake(file) { succeeds }
   claim if succeeds { result.setups == file.setups and result.tests == file.tests }
+  claim if succeeds { result.skipped.is_empty() }
 
   // Each sequence is the whole of a job, in its own order. Any other job is a single test.
   claim if succeeds {
@@ -154,6 +158,17 @@ pub fn Suite.new(file: SuiteFile) -> Suite {
 
   Suite { setups: file.setups, tests: file.tests, jobs }
 }
+
+// Skips each job that has no chosen test. So a sequence is run whole, or not at all.
+pub fn Suite.keep_only(edit self, chosen: Set<Size>) {
+  for job in @jobs {
+    if not job.has_any(chosen) { @skipped.extend(job.tests) }
+  }
+
+  @jobs.retain(job => job.has_any(chosen))
+}
+
+fn Job.has_any(self, ids: Set<Size>) -> Bool { @tests.any(id => ids.has(id)) }
 
 fn make_job(file: SuiteFile, setup_ids: Map<Text, Size>, take tests: List<Size>) -> Job {
   proved require every name, id in setup_ids {

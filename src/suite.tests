@@ -24,6 +24,15 @@ test "a sequence is one job, in its own order, with each setup once" {
   ]
 }
 
+test "a sequence is kept whole if any of its tests is chosen, and otherwise skipped whole" {
+  var suite = with_sequences(`[["b", "a"]]`)
+  suite.keep_only(Set.of([Size(each(0, 1))]))
+  expect suite.jobs.map(job => job.tests) == [[1, 0]] and suite.skipped.is_empty()
+
+  suite.keep_only(Set())
+  expect suite.jobs.is_empty() and suite.skipped.keys().sorted() == [0, 1]
+}
+
 test "a sequence names known tests, and none twice" {
   expect with_sequences(`[["a", "x"]]`) fails Mistake.unknown_test("x")
   expect with_sequences(`[["a", "a"]]`) fails Mistake.sequenced_twice("a")
