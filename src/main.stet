@@ -3,6 +3,7 @@ import cli
 import io
 import json
 import system
+import ./choice { choose }
 import ./estimates { update_estimates }
 import ./network { Conditions, LossPercent, Outage, Percent }
 import ./render { render }
@@ -12,6 +13,7 @@ import ./suite { Millis, Suite, SuiteFile }
 // Shares a test suite among simulated runners.
 data Options {
   suite: cli.File,  // the suite, as JSON
+  only: List<Text>,  // run just the tests that match, and their sequences; * matches anything
   runners: RunnerCount = 4,  // how many runners share it
   drift: Percent = 0,  // how far a duration strays from its estimate, if the suite doesn't say
   loss: LossPercent = 10,  // how many messages are lost
@@ -39,6 +41,7 @@ fn is_long_enough(lost_after: Millis?, delay: Millis) -> Bool {
 
 Options is cli.Cli {
   suite as "SUITE",
+  only as "--only PATTERN",
   runners as "-n --runners N",
   drift as "--drift PERCENT",
   loss as "--loss PERCENT",
@@ -84,17 +87,26 @@ fn with_runner_limit(take error: cli.Error) -> cli.Error {
   cli.invalid("shareout", "--runners must be from 1 to {max_runners}")
 }
 
+fn refuse_pattern(pattern: Str) -> u8 {
+  cli.report(cli.invalid("shareout", "--only '{system.unquoted_line(pattern)}' matches no test"))
+}
+
 fn main() -> u8 {
   options = cli.read<Options>("shareout") catch e { return cli.report(with_runner_limit(e)) }
   file = json.decode_strict<SuiteFile>(io.read(options.suite.path())) catch e {
     return complain(exit_bad_input, "{e}")
   }
 
-  suite = Suite(file) catch e { return complain(exit_bad_input, e.text()) }
+  var suite = Suite(file) catch e { return complain(exit_bad_input, e.text()) }
+  has_only = not options.only.is_empty()
+  if has_only {
+    chosen = choose(suite.tests, options.only) catch e { return refuse_pattern(e.pattern) }
+    suite.keep_only(chosen)
+  }
 
   history = run_suite(suite, options.settings())
   updated = update_estimates(file, history.record)
-  output = render(suite, history, updated)
+  output = render(suite, history, updated, counts_skipped: has_only)
   io.write_stdout(output) catch e { return complain(exit_output_lost, "output was lost: {e}") }
   if options.save is some(target) {
     saved = json.pretty(json.encode(updated)) + "\n"

@@ -732,3 +732,130 @@ test "an order that never arrived is made afresh once its rescuer is given up" w
     expect after(result, "pass  down") == ["passed on runner {rescuer} in 10.000s"]
   })
 }
+
+// Returns a runner's steps, without their times.
+fn steps_of(result: CommandResult, runner: Int) -> List<Text> {
+  untimed(log_of(result, "runner {runner} was")).map(line => "{line.cut_text(" in ").0}")
+}
+
+fn tests_row(result: CommandResult) -> Text { after(result, "tests  ").last() else "" }
+
+test "only the chosen test and its setup are run, but all are listed and saved" with scenarios {
+  var expected = json.decode_strict<SuiteFile>(shop_suite)
+  expected.setups[1].estimate_ms = 21_000
+  with_suite(shop_suite.utf8_lossy(), () => {
+    result = run_command("suite.json -n 3 --only ui/login --save out.json")
+    expect report_of(result) == expected.tests.map(own => {
+      if own.name == "ui/login" {
+        "FAIL  ui/login       failed on runner 1 in 8.000s"
+      } else {
+        "skip  {own.name.pad_end(13)}  not run"
+      }
+    })
+
+    idle = "0 tests, estimated at 0.000s"
+    expect after(result, "was dealt") == ["1 test, estimated at 28.000s", idle, idle]
+    expect after(result, "set up") == ["browser in 22.000s"]
+    expect tests_row(result) == "0 passed, 1 failed, 0 ran more than once, 13 skipped"
+    expect after(result, "without transfers") == ["30.000s"]
+    expect after(result, "actual finish") == ["30.000s"] and result.exit_code == 1
+    expect json.decode_strict<SuiteFile>(read_file("out.json") else "") == expected
+  })
+}
+
+test "a test that two patterns choose runs once, and a skipped one can't fail" with scenarios {
+  with_suite(shop_suite.utf8_lossy(), () => {
+    result = run_command("suite.json -n 1 --only 'unit/*' --only lint --only '*/taxes'")
+    expect steps_of(result, 1)
+      == ["passed unit/prices", "passed unit/taxes", "passed unit/stock", "passed lint"]
+    expect tests_row(result) == "4 passed, 0 failed, 0 ran more than once, 10 skipped"
+    expect after(result, "estimated finish") == ["50.000s"]
+    expect after(result, "actual finish") == ["31.000s"]
+    expect after(result, "test unit/prices") == ["22.000s    9.000s  15.500s"]
+    expect after(result, "test ui/login") == ["8.000s   not run   8.000s"]
+    expect result.exit_code == 0
+  })
+}
+
+test "a star matches across a slash" with scenarios {
+  with_suite(shop_suite.utf8_lossy(), () => {
+    result = run_command("suite.json -n 1 --only '*port'")
+    expect steps_of(result, 1)
+      == ["set up database", "passed orders/import", "passed orders/export"]
+    expect after(result, "actual finish") == ["69.000s"]
+    expect tests_row(result) == "2 passed, 0 failed, 0 ran more than once, 12 skipped"
+  })
+}
+
+test "choosing every test changes nothing but the count of skipped tests" with scenarios {
+  with_suite(shop_suite.utf8_lossy(), () => {
+    for seed in 1..=20 {
+      plain = run_command("suite.json -n 3 --drift 30 --seed {seed}")
+      stdout = plain.stdout.replace("more than once\n", "more than once, 0 skipped\n")
+      expect stdout != plain.stdout
+      expect run_command("suite.json -n 3 --drift 30 --seed {seed} --only '*'")
+        == CommandResult { ..plain, stdout }
+    }
+  })
+}
+
+test "chosen tests are rescued, and skipped ones aren't" with scenarios {
+  with_suite(forty_tests(), () => {
+    result = run_watched("-n 2 --only 't1*' --crash 2 5000")
+    expect report_of(result) == List.filled_by(40, at => {
+      name = "t{at + 1}".pad_end(3)
+      if name.starts_with("t1") {
+        "pass  {name}  passed on runner 1 in 10.000s"
+      } else {
+        "skip  {name}  not run"
+      }
+    })
+
+    expect tests_row(result) == "11 passed, 0 failed, 0 ran more than once, 29 skipped"
+    expect after(result, "runners") == ["1 crashed, 1 given up"]
+    expect after(result, "actual finish") == ["110.000s"]
+  })
+}
+
+test "choosing any test of a sequence runs all of it, and all of it counts" with scenarios {
+  with_suite(migration_suite, () => {
+    result = run_command("suite.json -n 1 --only {each("up", "fill", "down")}")
+    expect steps_of(result, 1) == ["set up db", "failed up", "passed fill", "passed down"]
+    expect tests_row(result) == "2 passed, 1 failed, 0 ran more than once, 1 skipped"
+    expect result.exit_code == 1
+  })
+}
+
+test "a skipped test is saved as it was, even with an estimate of 0" with scenarios {
+  suite = short_test_suite(0)
+  with_suite(suite, () => {
+    expect run_command("suite.json --only b --save suite.json").exit_code == 0
+    expect json.decode_strict<SuiteFile>(read_file("suite.json") else "")
+      == json.decode_strict<SuiteFile>(suite)
+  })
+}
+
+test "a pattern that matches no test is refused, and nothing is saved" with scenarios {
+  (options, shown) = each(
+    ("--only login", "login"),
+    ("--only 'UI/*'", "UI/*"),
+    ("--only ''", ""),
+    ("--only lint --only nope --only never", "nope"),
+    ("--only database", "database"),
+    ("--only=-x", "-x"),
+    ("--only 'a\nb'", `a\x0ab`),
+  )
+
+  with_suite(shop_suite.utf8_lossy(), () => {
+    expect run_command("suite.json --save out.json {options}")
+      == refusal("--only '{shown}' matches no test (see --help)")
+    expect read_file("out.json") is none
+  })
+}
+
+test "a mistake in a test that would be skipped is still refused" with scenarios {
+  with_suite(migration_suite.replace(`["db"]`, `["web"]`), () => {
+    expect run_command("suite.json --only {each("lint", "nope")}")
+      == refusal(`a test needs the unknown setup "web"`)
+  })
+}

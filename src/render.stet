@@ -14,12 +14,17 @@ const chart_width = 60
 // A wider label sticks out of its column, so that one long name doesn't pad every line.
 const max_label_width = 120
 
-pub fn render(suite: Suite, history: History, updated: SuiteFile) -> Text {
+pub fn render(
+  suite: Suite,
+  history: History,
+  updated: SuiteFile,
+  counts_skipped: Bool = false,
+) -> Text {
   sections = [
     report_section(suite, history),
     timelines_section(suite, history),
     estimates_section(suite, history, updated),
-    summary(suite, history),
+    summary(suite, history, counts_skipped),
   ]
   sections.join("\n")
 }
@@ -193,10 +198,16 @@ fn estimate_row(old_ms: Int, runs: [Run], new_ms: Int) -> List<Text> {
   [seconds(old_ms), measured_ms(runs).map(seconds) else "not run", seconds(new_ms)]
 }
 
-fn summary(suite: Suite, history: History) -> Text {
+fn summary(suite: Suite, history: History, counts_skipped: Bool) -> Text {
   passed = history.rows.count(row => row.outcome == :pass)
   failed = history.rows.count(row => row.outcome == :fail)
   repeated = history.rows.count(row => row.runs.size > 1)
+  skipped = if counts_skipped {
+    ", {history.rows.count(row => row.outcome is none)} skipped"
+  } else {
+    ""
+  }
+
   estimates = history.timelines.map(timeline => work_ms(suite.setups, Set(), timeline.dealt))
   moved = history.timelines.sum(timeline => {
     timeline.entries.count(entry => entry.activity is :decided(:accepted(_, _, _)))
@@ -204,7 +215,7 @@ fn summary(suite: Suite, history: History) -> Text {
 
   traffic = history.traffic
   var rows: List<List<Text>> = [
-    ["tests", "{passed} passed, {failed} failed, {repeated} ran more than once"],
+    ["tests", "{passed} passed, {failed} failed, {repeated} ran more than once{skipped}"],
     ["transfers", "{moved}"],
   ]
 
