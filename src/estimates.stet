@@ -18,6 +18,11 @@ pub fn update_estimates(take file: SuiteFile, record: Record) -> SuiteFile {
       and now.estimate_ms == learned(was.estimate_ms, record.tests[id])
   }
 
+  // So a test that wasn't run is saved just as it was.
+  claim every id, was in old file.tests {
+    if record.tests[id].is_empty() { result.tests[id] == was }
+  }
+
   for id, edit setup in file.setups {
     setup.estimate_ms = updated(setup.estimate_ms, record.setups[id])
   }

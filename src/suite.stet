@@ -161,14 +161,40 @@ pub fn Suite.new(file: SuiteFile) -> Suite {
 
 // Skips each job that has no chosen test. So a sequence is run whole, or not at all.
 pub fn Suite.keep_only(edit self, chosen: Set<Size>) {
-  for job in @jobs {
-    if not job.has_any(chosen) { @skipped.extend(job.tests) }
+  claim @setups == old @setups and @tests == old @tests
+
+  // No job is cut or made up, and none is run for nothing.
+  claim every job: Job {
+    @jobs.has(job) == ((old @jobs).has(job) and any id in job.tests { chosen.has(id) })
   }
 
-  @jobs.retain(job => job.has_any(chosen))
-}
+  // A chosen test is never skipped.
+  claim every id in 0..@tests.size {
+    if chosen.has(id) and not (old @skipped).has(id) { not @skipped.has(id) }
+  }
 
-fn Job.has_any(self, ids: Set<Size>) -> Bool { @tests.any(id => ids.has(id)) }
+  var kept = List<Job>(), skipped = copy @skipped
+  for at, job in @jobs {
+    invariant every id in 0..@tests.size {
+      kept.sum(own => own.tests.count(other => other == id))
+          + @jobs[at..].sum(own => own.tests.count(other => other == id))
+        == if skipped.has(id) { 0 } else { 1 }
+    }
+
+    invariant every own: Job {
+      kept.has(own) == (@jobs[..at].has(own) and any id in own.tests { chosen.has(id) })
+    }
+
+    invariant every id: Size {
+      if chosen.has(id) and not @skipped.has(id) { not skipped.has(id) }
+    }
+
+    if job.tests.any(id => chosen.has(id)) { kept.push(job) } else { skipped.extend(job.tests) }
+  }
+
+  @jobs = kept
+  @skipped = skipped
+}
 
 fn make_job(file: SuiteFile, setup_ids: Map<Text, Size>, take tests: List<Size>) -> Job {
   proved require every name, id in setup_ids {
