@@ -164,8 +164,4 @@ pub proof fn has_run(suite: Suite, record: Record, id: Size) {
   require id < suite.tests.size and not suite.skipped.has(id)
   require every job in suite.jobs { record.is_whole(job) }
   claim id < record.tests.size and record.tests[id].size > 0
-
-  if suite.jobs.first_where(job => job.tests.count(own => own == id) > 0) is some(job) {
-    prove record.is_whole(job) and job.tests.has(id)
-  }
 }

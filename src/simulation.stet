@@ -151,15 +151,7 @@ pub fn run_suite(suite: Suite, settings: Settings) -> History {
   }
 
   var world = World(suite, settings), wait = Wait {}
-  while not world.is_final(suite, edit wait) {
-    invariant world.record.tests.size == suite.tests.size
-    invariant identical(world.record.skipped, suite.skipped)
-    invariant (world.watch is none) == (settings.lost_after is none)
-    invariant identical(world.network.conditions, settings.conditions)
-    invariant wait.is_true_to(suite, world.record)
-
-    world.advance(suite)
-  }
+  while not world.is_final(suite, edit wait) { world.advance(suite) }
 
   world.log_crashes(settings.conditions.crashes)
 

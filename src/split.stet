@@ -29,7 +29,6 @@ pub fn split(queue: [Job], is_given: [Bool]) -> (List<Job>, List<Job>) {
   var given = List<Job>(), kept = List<Job>()
   for at, job in queue {
     invariant is_split(queue[..at], given, kept)
-    invariant given.size == range_list(0, at).sum(done => Int(is_given.get(done) == true))
 
     if is_given[at] { given.push(job) } else { kept.push(job) }
   }

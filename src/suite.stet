@@ -181,14 +181,6 @@ pub fn Suite.keep_only(edit self, chosen: Set<Size>) {
         == if skipped.has(id) { 0 } else { 1 }
     }
 
-    invariant every own: Job {
-      kept.has(own) == (@jobs[..at].has(own) and any id in own.tests { chosen.has(id) })
-    }
-
-    invariant every id: Size {
-      if chosen.has(id) and not @skipped.has(id) { not skipped.has(id) }
-    }
-
     if job.tests.any(id => chosen.has(id)) { kept.push(job) } else { skipped.extend(job.tests) }
   }
 
