@@ -25,7 +25,11 @@ To have a runner die, and the others carry on:
 
     tmp/main examples/shop.json -n 3 --lost-after 10000 --crash 2 25000
 
-`--help` lists the options. `--runners` is at most 10,000. The exit code is 0 if every test passed, 1 if any failed (as one does in the example), 2 for a bad suite or option, and 3 if the output or the estimates couldn't be written.
+To try just a few tests again:
+
+    tmp/main examples/shop.json --only ui/login --only 'unit/*'
+
+`--help` lists the options. `--runners` is at most 10,000. The exit code is 0 if every test passed or was skipped, 1 if any failed (as one does in the example), 2 for a bad suite or option, and 3 if the output or the estimates couldn't be written.
 
 ## The suite
 
@@ -44,6 +48,21 @@ Two fields script the simulation, and the runners don't look at them:
 - `actual_ms` is how long a test or a setup really takes. Without it, that's the estimate as written, give or take `--drift`.
 - `outcomes` is how a test's first run ends, then its second, and so on. The last repeats, and the default is to pass.
 
+## Running only some tests
+
+`--only PATTERN` can be repeated, and a test is *chosen* if any pattern matches its whole name. A `*` matches any run of characters, even an empty one or one with a `/`. Every other character matches only itself, and case matters. Quote a pattern to keep it from the shell, and write one that begins with a dash as `--only=-x`. A pattern that matches no test is refused, and so is a mistake anywhere in the suite.
+
+**A sequence runs whole if any of its tests is chosen,** and all of its results count. So `--only schema/seed` also runs `schema/up` and `schema/down`.
+
+Every other test is skipped, along with the setups that only those need, and counts in no time and not in the exit code. REPORT still lists it, and SUMMARY counts it:
+
+    skip  ui/checkout    not run
+    FAIL  ui/login       failed on runner 4 in 8.000s
+
+    tests              3 passed, 1 failed, 0 ran more than once, 10 skipped
+
+`--save` writes the whole suite, in which whatever was skipped keeps its estimate.
+
 ## How work moves
 
 1. An idle runner **polls** its peers, and says which setups it has.
@@ -52,7 +71,7 @@ Two fields script the simulation, and the runners don't look at them:
 4. That one sets a share aside, and repeats an **offer** until it's answered. Each copy has the giver's estimated finishes, with the work and without it, as they stand when that copy is sent.
 5. The taker checks that the move still helps, and that it has no unanswered offer of its own, and **answers**. Declined work goes back to the giver, and so does unanswered work once the giver is idle, which is how a test can run twice.
 
-A *job* is a whole sequence, or a test that's in none. By the giver's estimates, the two runners finish no later with the share that it chooses than with any *plain* share. That's any one job alone, or the shortest few of the jobs that need exactly the same setups, which may be none. The share needn't be the best of all.
+A *job* is a whole sequence, or a test that's in none. A skipped test is in no job. By the giver's estimates, the two runners finish no later with the share that it chooses than with any *plain* share. That's any one job alone, or the shortest few of the jobs that need exactly the same setups, which may be none. The share needn't be the best of all.
 
 A move is judged by estimates that are at most `--delay` old, and its "took over" line shows those figures. The giver doesn't confirm it. A taker can't know what the giver learned while the offer was on its way, so it may still take work that the giver has just found it could finish sooner.
 
@@ -87,12 +106,14 @@ A *step* is a setup or a test. Each proof is about calls that return, so none of
 
 These are proved of a whole run, whatever the network loses, repeats or delays, and whichever runners crash or are given up:
 - The report is final just when each job has a recorded run that's whole, in order and on one runner, and every runner that isn't given up has no work, no open offer and no unconfirmed result. Its rows are the suite's tests, once each.
-- Without `--lost-after`, no test is lost: once the runners have nothing left, each test has a recorded run. With it, the report waits for a whole run of each job, but that one always comes is only tested.
+- Without `--lost-after`, no test is lost: once the runners have nothing left, each test that isn't skipped has a recorded run. With it, the report waits for a whole run of each job, but that one always comes is only tested.
+- A test that isn't skipped has a result in the report. That a skipped one has none is checked on every run, which would otherwise panic before it printed or saved anything.
 - A test is a failure in the report just if a failed run of it reached the collector. That includes every failure on a runner that isn't given up when the report is final, and so all of them without `--lost-after`.
 - Every recorded run is in its runner's timeline, with the same times and outcome, ended before any crash of that runner, and is never forgotten.
 
 These are proved of each part by itself:
 - A suite with no mistake in its names is accepted. Each test is then in exactly one job, and each sequence is a whole job, in its own order. A job has just the setups that its tests name, and the sum of their estimates, with each 0 counted as 1 ms.
+- `--only` keeps just the jobs that have a chosen test, whole, and skips the tests of the rest. So a chosen test is never skipped. Which tests a pattern chooses is only tested.
 - The initial division deals every job once.
 - A runner starts a job only when the last has ended. The job's steps are the setups that the runner lacks, and then all of its tests in order. No message or timer cuts into them.
 - A runner keeps each run until the collector confirms the batch that it was sent in. Until then, it sends that batch again whenever its timer fires.
@@ -104,14 +125,15 @@ These are proved of each part by itself:
 - A taker answers every copy of an offer that reaches it, and always the same way. It says yes only when it has queued the jobs, which it does once.
 - The collector gives a runner up only when it has heard nothing from it for `--lost-after`, and any message puts that runner back in touch.
 - When a roll call ends with anyone in touch, each job that has no whole run, and that the collector doesn't believe a runner in touch to have, is in a new order to such a runner. A rescuer queues just the jobs that it hasn't queued or begun already.
-- A new estimate is halfway from the old one to the mean of that step's own recorded runs, and nothing else in the suite changes.
+- A new estimate is halfway from the old one to the mean of that step's own recorded runs, and nothing else in the suite changes. A test with no run, such as a skipped one, stays just as it was.
 
 These are only tested, mostly by random suites on random networks, whose timelines are checked against a slow model:
 - That every run ends, and that a seed repeats it.
 - That the parts add up to the rules about order: over a whole run, sequences stay together, and each setup runs before its tests and at most once on a runner.
 - That every repeat of a step is recorded, and that a test is repeated only after an unanswered offer or in a rescue.
 - That the collector's idea of who has each job is good enough: every stranded job is rescued promptly, and with no loss or outage, no living runner is given up and no job is reported whole twice.
-- That without `--lost-after`, runs print just what they did before it was added.
+- That without `--lost-after` and `--only`, runs print just what they did before those were added.
+- That no runner begins a skipped test or a setup that only those need, and that they count in no time.
 - That the estimates in an offer are at most `--delay` old when it's judged.
 - That changing a test's estimate from 0 to 1 changes only the ESTIMATES table, if every test has an `actual_ms`.
 - That steps take the times and outcomes that the suite scripts for them, and that one which is cut short uses no outcome.
@@ -119,4 +141,4 @@ These are only tested, mostly by random suites on random networks, whose timelin
 - That an idle runner looks for work, and that a peer offers some whenever any share would help.
 - That the division is a good one, and that a share is good beyond matching the plain ones. Both are heuristics.
 
-The tests include 100,000 tests on 100 runners, which takes about a second, with ten crashes or none. A million take about 6 seconds and 1 GB. Idle runners cost the most to simulate: 10,000 take some seconds, or up to half a minute with 100,000 tests. Every heartbeat is simulated too, at a few million a second, so a short `--lost-after` makes a long run slow to simulate: a year on one runner takes over a second with a wait of a minute, and would take about an hour with one of 10 ms.
+The tests include 100,000 tests on 100 runners, which takes about a second, with ten crashes or none. A million take about 6 seconds and 1 GB. Each pattern of `--only` is tried on every name, so a thousand patterns add about 2 seconds to 100,000 tests. Idle runners cost the most to simulate: 10,000 take some seconds, or up to half a minute with 100,000 tests. Every heartbeat is simulated too, at a few million a second, so a short `--lost-after` makes a long run slow to simulate: a year on one runner takes over a second with a wait of a minute, and would take about an hour with one of 10 ms.
