@@ -102,42 +102,44 @@ Start reading at src/runner.stet for a runner's rules, src/watch.stet for the co
 
 ## What's proved, and what's tested
 
-A *step* is a setup or a test. Each proof is about calls that return, so none of them says that a run ends or that it doesn't panic.
+A *step* is a setup or a test, and a run of one is *recorded* once its result has reached the collector. No proof says that the simulation ends, or that it doesn't panic. Reading the options and the JSON, refusing a bad suite, printing, saving and the exit code are only tested.
 
 These are proved of a whole run, whatever the network loses, repeats or delays, and whichever runners crash or are given up:
-- The report is final just when each job has a recorded run that's whole, in order and on one runner, and every runner that isn't given up has no work, no open offer and no unconfirmed result. Its rows are the suite's tests, once each.
-- Without `--lost-after`, no test is lost: once the runners have nothing left, each test that isn't skipped has a recorded run. With it, the report waits for a whole run of each job, but that one always comes is only tested.
-- A test that isn't skipped has a result in the report. That a skipped one has none is checked on every run, which would otherwise panic before it printed or saved anything.
-- A test is a failure in the report just if a failed run of it reached the collector. That includes every failure on a runner that isn't given up when the report is final, and so all of them without `--lost-after`.
-- Every recorded run is in its runner's timeline, with the same times and outcome, ended before any crash of that runner, and is never forgotten.
+- The report has each of the suite's tests exactly once.
+- The report is final as soon as two things hold, and no sooner. Each job has a recorded run that's whole, in order and on one runner. And each runner is either given up, or has no work, no open offer and no unconfirmed result.
+- Without `--lost-after`, no test is lost: once the runners have nothing left, each test that isn't skipped has a recorded run. With `--lost-after`, it's only tested that none is lost.
+- A test that isn't skipped has a result in the report. That a skipped one has none is checked on every run, before anything is printed or saved.
+- The report says that a test failed exactly when one of its recorded runs did. Without `--lost-after`, every failure is recorded. With it, a failure can be missed, but only if its runner is still given up when the report is final.
+- No result is made up. A recorded run is in its runner's timeline, with the same times and outcome, and ended before any crash of that runner. It's never forgotten.
 
-These are proved of each part by itself:
+These are proved of each part by itself. That the parts are called on when they should be is only tested.
 - A suite with no mistake in its names is accepted. Each test is then in exactly one job, and each sequence is a whole job, in its own order. A job has just the setups that its tests name, and the sum of their estimates, with each 0 counted as 1 ms.
 - `--only` keeps just the jobs that have a chosen test, whole, and skips the tests of the rest. So a chosen test is never skipped. Which tests a pattern chooses is only tested.
 - The initial division deals every job once.
 - A runner starts a job only when the last has ended. The job's steps are the setups that the runner lacks, and then all of its tests in order. No message or timer cuts into them.
-- A runner keeps each run until the collector confirms the batch that it was sent in. Until then, it sends that batch again whenever its timer fires.
-- A runner's estimated finish is what's left of its step, or as long again as that has overrun, plus its later steps, its queue and the setups that it lacks. A test's 0 counts as 1 ms there too.
+- A runner keeps each result until the collector confirms it, and sends it again whenever its resend timer fires.
+- In a move, a runner's estimated finish counts what's left of its current step, the rest of that job, its queue and the setups that it lacks. A step that has overrun is expected to need as long again as it has overrun, and a test's 0 counts as 1 ms. The figure that a runner gives in a roll call is worked out separately, and isn't proved.
 - By a giver's estimates as it makes an offer, no plain share would let the two runners finish sooner than the offered one. If it finds nothing to offer, no plain share would have helped.
 - Jobs that leave the queue for an offer stay in that offer, unchanged, until its own taker says yes, they're put back, or the collector says that the taker is given up. They're put back on a no, or by an idle giver that has had no answer. Other offers are left alone.
 - Each copy of an offer has the giver's estimated finishes, with its jobs and without them, as they stand when that copy is written. The network never picks an arrival more than `--delay` after the sending.
-- An offer is accepted exactly when its taker has no open offer of its own, and both runners' estimated finishes, with the setups that each still has to run, are earlier than the giver's was with the work.
+- A taker accepts an offer exactly when it has no open offer of its own, and both runners would finish sooner than the giver would by keeping the work. That's by their estimates, counting the setups that each still has to run.
 - A taker answers every copy of an offer that reaches it, and always the same way. It says yes only when it has queued the jobs, which it does once.
-- The collector gives a runner up only when it has heard nothing from it for `--lost-after`, and any message puts that runner back in touch.
-- When a roll call ends with anyone in touch, each job that has no whole run, and that the collector doesn't believe a runner in touch to have, is in a new order to such a runner. A rescuer queues just the jobs that it hasn't queued or begun already.
+- The collector gives a runner up only when it has heard nothing from it for `--lost-after`, and any message puts that runner back in touch. That a silent runner does get given up is only tested.
+- A job is *stranded* if it has no whole recorded run, and the collector believes that no runner in touch has it. When a roll call ends with anyone in touch, the collector deals every stranded job to such a runner.
+- Of the jobs that it's asked to rescue, a runner queues just those that it hasn't queued or begun already.
 - A new estimate is halfway from the old one to the mean of that step's own recorded runs, and nothing else in the suite changes. A test with no run, such as a skipped one, stays just as it was.
 
 These are only tested, mostly by random suites on random networks, whose timelines are checked against a slow model:
 - That every run ends, and that a seed repeats it.
 - That the parts add up to the rules about order: over a whole run, sequences stay together, and each setup runs before its tests and at most once on a runner.
-- That every repeat of a step is recorded, and that a test is repeated only after an unanswered offer or in a rescue.
-- That the collector's idea of who has each job is good enough: every stranded job is rescued promptly, and with no loss or outage, no living runner is given up and no job is reported whole twice.
+- That every repeat of a step is recorded, unless its runner is given up, and that a test is repeated only after an unanswered offer or in a rescue.
+- That the work a given-up runner leaves is really rescued, and promptly. This needs the collector to know well enough who has each job.
+- That with no loss or outage, no living runner is given up and no job is reported whole twice.
 - That without `--lost-after` and `--only`, runs print just what they did before those were added.
 - That no runner begins a skipped test or a setup that only those need, and that they count in no time.
 - That the estimates in an offer are at most `--delay` old when it's judged.
 - That changing a test's estimate from 0 to 1 changes only the ESTIMATES table, if every test has an `actual_ms`.
 - That steps take the times and outcomes that the suite scripts for them, and that one which is cut short uses no outcome.
-- Reading the options and the JSON, refusing a bad suite, printing, saving and the exit code.
 - That an idle runner looks for work, and that a peer offers some whenever any share would help.
 - That the division is a good one, and that a share is good beyond matching the plain ones. Both are heuristics.
 
