@@ -1,7 +1,7 @@
 # Notes
 
 ## Open questions
-- Should `--only` run all of a sequence when it chooses just part of it? The ticket skips "whatever isn't needed", and doesn't mention sequences. Rule 3 says that a sequence runs whole, so for now all of it runs, even the tests after the chosen one, which may be its cleanup.
+None.
 
 ## Rules that must always hold
 1. Every test of mine is in the final report exactly once, whichever runners crash or are given up. It has a result from a real run, unless `--only` skips it.
