@@ -859,3 +859,46 @@ test "a mistake in a test that would be skipped is still refused" with scenarios
       == refusal(`a test needs the unknown setup "web"`)
   })
 }
+
+test "SUMMARY shows a failure that was never reported, which sets no exit code" with scenarios {
+  with_suite(shop_suite.utf8_lossy(), () => {
+    result =
+      run_command("suite.json -n 3 --only ui/login --lost-after 10000 --outage 1 25000 100000")
+    expect tests_row(result) == "1 passed, 0 failed, 0 ran more than once, 13 skipped"
+    expect result.stdout.contains(" given up\nnever reported     0 passed, 1 failed\nmessages ")
+    expect result.exit_code == 0
+  })
+}
+
+test "SUMMARY has no row for unreported tests if there are none" with scenarios {
+  with_suite(shop_suite.utf8_lossy(), () => {
+    result = run_command("suite.json -n 3 {each("", "--lost-after 10000 --crash 2 25000")}")
+    expect result.exit_code == 1 and not result.stdout.contains("never reported")
+  })
+}
+
+test "SUMMARY counts each test that was never reported, and no setup" with scenarios {
+  suite = `
+    {
+      "setups": [{"name": "db", "estimate_ms": 1000}],
+      "tests": [
+        {"name": "a", "estimate_ms": 1000, "setups": ["db"]},
+        {"name": "b", "estimate_ms": 1000, "setups": ["db"]},
+        {"name": "c", "estimate_ms": 1000, "setups": ["db"], "outcomes": ["fail", "pass"]}
+      ],
+      "sequences": [["a", "b", "c"]]
+    }
+    `
+
+  with_suite(suite, () => {
+    result = run_watched("-n 2 --outage 1 0 100000")
+    expect log_of(result, "runner 1 was").count(line => line.ends_with("(never reported)")) == 4
+    expect tests_row(result) == "3 passed, 0 failed, 0 ran more than once"
+    expect after(result, "never reported  ") == ["2 passed, 1 failed"] and result.exit_code == 0
+
+    // Here the setup is all that goes unreported.
+    crashed = run_watched("-n 2 --outage 1 0 100000 --crash 1 1500")
+    expect after(crashed, "set up db in 1.000s") == ["(never reported)", ""]
+    expect after(crashed, "never reported  ") == []
+  })
+}
