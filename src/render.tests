@@ -1,6 +1,6 @@
 import crc
 import random
-import ./samples { random_file, random_settings, setup_of, test_of }
+import ./samples { random_crashes, random_file, random_settings, setup_of, test_of }
 import ./worker { Worker }
 
 test "an offer's tests are listed in the order that its taker would run them" {
@@ -92,4 +92,40 @@ test "without --lost-after, runs print exactly what they always have" {
   }
 
   expect checksum == 3_100_864_743
+}
+
+// This reads only what's printed. Returns how many failures were never reported.
+fn check_summary(file: SuiteFile, settings: simulation.Settings) -> ignorable Int {
+  suite = Suite(file)
+  output = render(suite, simulation.run_suite(suite, settings), file)
+  lines = output.lines()
+  var passed = 0, failed = 0, failed_names = Set<Text>()
+  for line in lines {
+    [_, verb, name, "in", _, ..] = line.words().list() else continue
+    if line.ends_with("(never reported)") {
+      if verb == "passed" { passed += 1 }
+      if verb == "failed" { failed += 1 }
+    } else if verb == "failed" {
+      failed_names.add(name)
+    }
+  }
+
+  expect output.contains(" passed, {failed_names.size} failed, ")
+  if passed + failed == 0 {
+    expect not lines.any(line => line.starts_with("never reported"))
+  } else {
+    expect output.contains(" given up\nnever reported     {passed} passed, {failed} failed\n")
+  }
+
+  failed
+}
+
+test "every failure in a timeline is in SUMMARY, as failed or as never reported" (seed: Int) {
+  check_summary(random_file(seed), random_settings(seed))
+  check_summary(random_file(seed), random_crashes(seed))
+}
+
+test "random runs reach a failure that's never reported" {
+  expect List.filled_by(100, seed => check_summary(random_file(seed), random_crashes(seed))).sum()
+    > 0
 }
