@@ -92,7 +92,11 @@ With `--lost-after MS`, which is at least ten times `--delay`:
 
 A runner that was only cut off keeps working, and is in touch as before once it's heard again. The report is final when every job has a whole reported run, and each runner has either finished and delivered its results, or is given up. Timelines stop there, and leave out any step that's still running.
 
-**A result that hasn't reached the collector by then counts for nothing, even if it's a failure.** It's not in REPORT, ESTIMATES, `--save` or the exit code. All that shows it is the runner's timeline, where its line ends in `(never reported)`.
+**A result that hasn't reached the collector by then counts for nothing, even if it's a failure.** It's not in REPORT, ESTIMATES, `--save` or the exit code. Its line in the runner's timeline ends in `(never reported)`. If any test's line does, SUMMARY has one more row, straight after `runners`:
+
+    never reported     0 passed, 1 failed
+
+That counts those lines, so a test can count more than once. Setups don't count.
 
 **Too short a wait** gives up on runners that are alive. Their work and its setups are then run again, the report waits for both runs if they come back, and their failures can go unreported if they don't. When it happens often, most tests run several times, and the run can be as slow as one runner alone, or slower. So make the wait longer than any outage that you'd sit out, and far more than ten delays if many messages are lost. A longer wait only delays each rescue by as much.
 
@@ -135,6 +139,7 @@ These are only tested, mostly by random suites on random networks, whose timelin
 - That every repeat of a step is recorded, unless its runner is given up, and that a test is repeated only after an unanswered offer or in a rescue.
 - That the work a given-up runner leaves is really rescued, and promptly. This needs the collector to know well enough who has each job.
 - That with no loss or outage, no living runner is given up and no job is reported whole twice.
+- That every failure in a timeline shows in SUMMARY, as a failed test or as never reported.
 - That without `--lost-after` and `--only`, runs print just what they did before those were added.
 - That no runner begins a skipped test or a setup that only those need, and that they count in no time.
 - That the estimates in an offer are at most `--delay` old when it's judged.

@@ -77,19 +77,33 @@ fn timelines_section(suite: Suite, history: History) -> Text {
 }
 
 fn runner_log(suite: Suite, history: History, id: Size) -> Text {
-  var rows = List<List<Text>>(), serial = 0
-  for entry in history.timelines[id].entries {
-    if entry.activity is :cut_short(_, _) or history.outlasts_report(entry) { continue }
-    var text = describe(suite, entry)
-    if entry.activity is :ran(step, _, _) {
-      if not is_reported(history, id, serial, step) { text += " (never reported)" }
-      serial += 1
-    }
-
-    rows.push([seconds(entry.at), text])
+  var rows = List<List<Text>>()
+  for line in log_lines(history, id) {
+    var text = describe(suite, line.entry)
+    if line.is_unreported { text += " (never reported)" }
+    rows.push([seconds(line.entry.at), text])
   }
 
   timed_lines(rows)
+}
+
+data Line { entry: read Entry, is_unreported: Bool }
+
+// The entries of a runner's timeline that are printed.
+fn log_lines(history: History, id: Size) -> List<Line> {
+  var lines = List<Line>(), serial = 0
+  for entry in history.timelines[id].entries {
+    if entry.activity is :cut_short(_, _) or history.outlasts_report(entry) { continue }
+    var is_unreported = false
+    if entry.activity is :ran(step, _, _) {
+      is_unreported = not is_reported(history, id, serial, step)
+      serial += 1
+    }
+
+    lines.push(Line { entry, is_unreported })
+  }
+
+  lines
 }
 
 // Only --lost-after can leave a step unreported, so other runs are spared the search.
@@ -220,6 +234,7 @@ fn summary(suite: Suite, history: History, counts_skipped: Bool) -> Text {
   ]
 
   if history.collector_log is some(log) { rows.push(["runners", losses(history.timelines, log)]) }
+  if unreported_tests(history) is some(counts) { rows.push(["never reported", counts]) }
   rows += [
     ["messages", "{traffic.sent} sent, {traffic.lost} lost, {traffic.duplicated} duplicated"],
     ["estimated finish", seconds(estimates.max() else 0)],
@@ -238,6 +253,20 @@ fn losses(timelines: [Timeline], collector_log: [Entry]) -> Text {
   })
 
   "{crashed} crashed, {Set.of(given_up).size} given up"
+}
+
+// Counts the tests' lines that end in "(never reported)", if there are any.
+fn unreported_tests(history: History) -> Text? {
+  var passed = 0, failed = 0
+  for id in 0..history.timelines.size {
+    for line in log_lines(history, id) {
+      if line.is_unreported and line.entry.activity is :ran(:test(_), _, outcome) {
+        if outcome == :pass { passed += 1 } else { failed += 1 }
+      }
+    }
+  }
+
+  if passed + failed == 0 { none } else { "{passed} passed, {failed} failed" }
 }
 
 fn finish_of(history: History, timeline: Timeline) -> Int {
