@@ -1,4 +1,5 @@
 // The division of jobs among runners, at the start or in a rescue, from the estimates alone.
+import ./board { Board }
 import ./cost { Load, cold_setups_ms }
 import ./suite { Job, Setup, Suite, has_test }
 
@@ -81,41 +82,29 @@ fn grouped_by_setups(setups: [Setup], jobs: [Job]) -> List<Job> {
 }
 
 // Gives each job, longest first, to the runner that would finish it soonest.
-fn spread(setups: [Setup], jobs: [Job], take loads: List<Load>) -> Plan {
-  var owners = List.filled(jobs.size, Size(0))
+fn spread(setups: [Setup], jobs: [Job], loads: [Load]) -> Plan {
+  var board = Board(setups, loads), owners = List.filled(jobs.size, Size(0))
   for at in List.filled_by(jobs.size, at => at).sorted_by(at => -jobs[at].estimate_ms) {
-    owner = loads.find_min_by(load => load.finish_with(setups, jobs[at])) else panic("no runners")
-    loads[owner].add(setups, jobs[at])
-    owners[at] = owner
+    owners[at] = board.soonest(jobs[at])
+    board.add(owners[at], jobs[at])
   }
 
-  Plan { owners, finish: latest_finish(loads) }
+  Plan { owners, finish: board.finishes.max() else 0 }
 }
 
 // Fills runners up to `target`, keeping jobs beside the setups that they need. Returns none if some
 // job fits nowhere.
 fn pack(setups: [Setup], jobs: [Job], runner_count: Int, target: Int) -> Plan? {
-  var loads = List.filled(runner_count, Load {}), owners = List<Size>(), owner: Size = 0
+  var board = Board(setups, List.filled(runner_count, Load {}))
+  var owners = List<Size>(), owner: Size = 0
   for job in jobs {
-    is_warm = cold_setups_ms(setups, loads[owner].warm, job) == 0
-    if not is_warm or loads[owner].finish_with(setups, job) > target {
-      owner = try cheapest_with_room(setups, loads, job, target)
+    if board.cold_ms(owner, job) > 0 or board.finishes[owner] + job.estimate_ms > target {
+      owner = try board.cheapest_with_room(job, target)
     }
 
-    loads[owner].add(setups, job)
+    board.add(owner, job)
     owners.push(owner)
   }
 
-  Plan { owners, finish: latest_finish(loads) }
+  Plan { owners, finish: board.finishes.max() else 0 }
 }
-
-fn cheapest_with_room(setups: [Setup], loads: [Load], job: Job, target: Int) -> Size? {
-  best = try loads.find_min_by(load => {
-    finish = load.finish_with(setups, job)
-    (finish > target, finish - load.finish)
-  })
-
-  if loads[best].finish_with(setups, job) <= target { best } else { none }
-}
-
-fn latest_finish(loads: [Load]) -> Int { loads.map(load => load.finish).max() else 0 }
