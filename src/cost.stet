@@ -25,39 +25,62 @@ pub fn work_ms(setups: [Setup], warm: Set<Size>, jobs: [Job]) -> Int {
     needed.extend(job.setups)
   }
 
-  var setups_ms = 0
-  for id, setup in setups {
-    invariant setups_ms == range_list(0, id).sum(done => setup_price(setups, warm, jobs, done))
+  ids = needed.into_list()
+  proof sum_over_range(ids, setups.size, id => cold_price(setups, warm, id))
+  jobs.sum(job => job.estimate_ms) + cold_ms(setups, warm, ids)
+}
 
-    if needed.has(id) and not warm.has(id) { setups_ms += setup.estimate_ms }
+// A sum over some distinct numbers is a sum over a range, with 0 for the others.
+pub proof fn sum_over_range(ids: [Size], size: Size, f: fn(Int) -> Int) {
+  require ids.all_distinct(id => id), every id in ids { id < size or f(id) == 0 }
+  claim ids.sum(id => f(id)) == range_list(0, size).sum(id => if ids.has(id) { f(id) } else { 0 })
+
+  if ids.last() is some(last) {
+    rest = ids[..ids.size - 1]
+    sum_over_range(rest, size, f)
+
+    if last < size {
+      sum_differs_at(
+        range_list(0, size),
+        last,
+        id => if ids.has(id) { f(id) } else { 0 },
+        id => if rest.has(id) { f(id) } else { 0 },
+      )
+    }
   }
-
-  jobs.sum(job => job.estimate_ms) + setups_ms
 }
 
 pub spec fn cold_price(setups: [Setup], warm: Set<Size>, id: Int) -> Int {
   if 0 <= id < setups.size and not warm.has(id) { setups[id].estimate_ms } else { 0 }
 }
 
+fn cold_ms(setups: [Setup], warm: Set<Size>, ids: [Size]) -> Int {
+  claim result == ids.sum(id => cold_price(setups, warm, id))
+
+  ids.sum(id => if warm.has(id) { 0 } else { Int(setups[id].estimate_ms) })
+}
+
 pub fn cold_setups_ms(setups: [Setup], warm: Set<Size>, job: Job) -> Int {
   claim result == job.setups.sum(id => cold_price(setups, warm, id))
 
-  job.setups.sum(id => if warm.has(id) { 0 } else { Int(setups[id].estimate_ms) })
+  cold_ms(setups, warm, job.setups)
 }
 
-// Counts, for each setup, the jobs that need it.
-pub fn count_users(setups: [Setup], jobs: [Job]) -> List<Int> {
-  claim result.size == setups.size
-  claim every id, count in result { count == jobs.count(job => job.setups.has(id)) }
+// Counts the jobs that need each setup, and leaves out the setups that none needs.
+pub fn count_users(jobs: [Job]) -> Map<Size, Int> {
+  claim every id: Size {
+    (result.get(id) else 0) == jobs.count(job => job.setups.has(id))
+  }
 
-  var users = List.filled(setups.size, 0)
+  var users = Map<Size, Int>()
   for done, job in jobs {
     for at, next in job.setups {
-      invariant every id, count in users {
-        count == jobs[..done].count(own => own.setups.has(id)) + Int(job.setups[..at].has(id))
+      invariant every id: Size {
+        (users.get(id) else 0)
+          == jobs[..done].count(own => own.setups.has(id)) + Int(job.setups[..at].has(id))
       }
 
-      users[next] += 1
+      users.increment(next)
     }
   }
 

@@ -1,6 +1,8 @@
 // The best of a giver's plain shares. A *plain* share is any one job, or the shortest few of those
 // that need exactly the same setups. All of them are priced, so no odd job can hide a good one.
-import ./cost { Load, cold_price, cold_setups_ms, count_users, price, setup_price, work_ms }
+import ./cost {
+  Load, cold_price, cold_setups_ms, count_users, price, setup_price, sum_over_range, work_ms,
+}
 import ./split { are_marked, is_split, marked_ms, pair_finish, split }
 import ./suite { Job, Setup }
 
@@ -46,11 +48,12 @@ type Pair {
   queue: [Job],
   taker: Load,
   finish_if_kept: Int,
-  users: List<Int>,
+  users: Map<Size, Int>,
 }
   claim @finish_if_kept == @giver.finish + price(@setups, @giver.warm, @queue)
-  claim @users.size == @setups.size
-  claim every id, count in @users { count == @queue.count(job => job.setups.has(id)) }
+  claim every id: Size {
+    (@users.get(id) else 0) == @queue.count(job => job.setups.has(id))
+  }
 
 // Returns the jobs to give and those to keep, if some plain share finishes before `to_beat`.
 // `giver` is the giver's load without that queue.
@@ -70,7 +73,7 @@ pub fn best_plain_share(
   }
 
   finish_if_kept = giver.finish + work_ms(setups, giver.warm, queue)
-  pair = Pair { setups, giver, queue, taker, finish_if_kept, users: count_users(setups, queue) }
+  pair = Pair { setups, giver, queue, taker, finish_if_kept, users: count_users(queue) }
   var best = Share { places: [], finish: to_beat }
   groups = pair.groups()
   for needs, alike in groups {

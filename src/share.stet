@@ -7,7 +7,7 @@ import ./suite { Job, Setup }
 
 // `is_given` has an item for each job in the queue, and `users` counts the kept jobs that need each
 // setup. The loads are as they'd be after the move.
-data Attempt { is_given: List<Bool>, users: List<Int>, giver: Load, taker: Load }
+data Attempt { is_given: List<Bool>, users: Map<Size, Int>, giver: Load, taker: Load }
 
 // Returns the jobs of `queue` to give, and those to keep. `giver` is the giver's load without them.
 //
@@ -58,7 +58,7 @@ fn give_in_order(
 fn Attempt.new(setups: [Setup], giver: Load, queue: [Job], taker: Load) -> Attempt {
   Attempt {
     is_given: List.filled(queue.size, false),
-    users: count_users(setups, queue),
+    users: count_users(queue),
     giver: Load { ..giver, finish: giver.finish + work_ms(setups, giver.warm, queue) },
     taker,
   }

@@ -12,26 +12,6 @@ spec fn Pair.finish_of(self, needs: [Size], count: Int, total_ms: Int) -> Int {
   )
 }
 
-// A sum over some distinct numbers is a sum over a range, with 0 for the others.
-proof fn sum_over_range(ids: [Size], size: Size, f: fn(Int) -> Int) {
-  require ids.all_distinct(id => id), every id in ids { id < size or f(id) == 0 }
-  claim ids.sum(id => f(id)) == range_list(0, size).sum(id => if ids.has(id) { f(id) } else { 0 })
-
-  if ids.last() is some(last) {
-    rest = ids[..ids.size - 1]
-    sum_over_range(rest, size, f)
-
-    if last < size {
-      sum_differs_at(
-        range_list(0, size),
-        last,
-        id => if ids.has(id) { f(id) } else { 0 },
-        id => if rest.has(id) { f(id) } else { 0 },
-      )
-    }
-  }
-}
-
 proof fn is_reordered(queue: [Job], given: [Job], kept: [Job]) {
   require is_split(queue, given, kept)
   claim is_permutation(queue, given + kept)
