@@ -4,7 +4,7 @@ import unicode
 import ./cost { work_ms }
 import ./estimates { measured_ms }
 import ./protocol { Note }
-import ./report { Row, Run, Step }
+import ./report { Row, Run }
 import ./simulation { Entry, History, Timeline }
 import ./suite { Job, Outcome, Suite, SuiteFile }
 import ./worker { Offer }
@@ -95,8 +95,9 @@ fn log_lines(history: History, id: Size) -> List<Line> {
   for entry in history.timelines[id].entries {
     if entry.activity is :cut_short(_, _) or history.outlasts_report(entry) { continue }
     var is_unreported = false
-    if entry.activity is :ran(step, _, _) {
-      is_unreported = not is_reported(history, id, serial, step)
+    if entry.activity is :ran(step, end, outcome) {
+      run = Run { runner: id, serial, step, start: entry.at, end, outcome }
+      is_unreported = not history.record.is_reported(run)
       serial += 1
     }
 
@@ -104,12 +105,6 @@ fn log_lines(history: History, id: Size) -> List<Line> {
   }
 
   lines
-}
-
-// Only --lost-after can leave a step unreported, so other runs are spared the search.
-fn is_reported(history: History, id: Size, serial: Int, step: Step) -> Bool {
-  history.collector_log is none
-    or history.record.runs_of(step).any(run => run.runner == id and run.serial == serial)
 }
 
 fn timed_lines(rows: [List<Text>]) -> Text { unicode.format_table(rows, [:right]) }

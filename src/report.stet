@@ -11,7 +11,11 @@ pub type Record {
   pub readonly tests: List<List<Run>>,
   pub readonly setups: List<List<Run>>,
   pub readonly skipped: Set<Size>,  // the tests that aren't to have any
+  setup_runs: Set<Run> = Set(),     // A setup may have a run on every runner, too many to search.
 }
+  claim every run: Run {
+    @setup_runs.has(run) == (run.step is :setup(id) and id < @setups.size and @setups[id].has(run))
+  }
   // Every run is filed under its own step.
   claim every id, runs in @tests {
     every run in runs { run.step == :test(id) }
@@ -61,14 +65,16 @@ pub fn Record.add(edit self, run: Run) {
 
   match run.step {
     :test(id) => @tests[id].push_unique(run)
-    :setup(id) => @setups[id].push_unique(run)
+    :setup(id) => if @setup_runs.add(run) { @setups[id].push(run) }
   }
 }
 
-pub fn Record.runs_of(self, step: Step) -> [Run] {
-  match step {
-    :test(id) => @tests[id]
-    :setup(id) => @setups[id]
+pub fn Record.is_reported(self, run: Run) -> Bool {
+  claim result == @has(run)
+
+  match run.step {
+    :test(id) => @tests[id].has(run)
+    :setup(_) => @setup_runs.has(run)
   }
 }
 

@@ -460,8 +460,11 @@ test "a step drifts as far when others are skipped as when they aren't" (seed: I
   whole = run_suite(suite, random_settings(seed)).record
   suite.keep_only(random_choice(file, seed))
   part = run_suite(suite, random_settings(seed)).record
+  all_runs = (whole.setups + whole.tests).join([])
   for run in (part.setups + part.tests).join([]) {
-    expect whole.runs_of(run.step).any(other => other.end - other.start == run.end - run.start)
+    expect all_runs.any(
+      other => other.step == run.step and other.end - other.start == run.end - run.start
+    )
   }
 }
 
