@@ -22,13 +22,14 @@ None.
 16. The collector gives a runner up once it has heard nothing from it for `--lost-after`, counting from 0. Being idle, or in a long test, doesn't get a runner given up. One that's heard again is in touch as before.
 17. The runners in touch promptly rescue each job that a given-up runner leaves without a whole reported run, wherever it was first dealt. If nobody is in touch, the work waits until someone is.
 18. With no loss or outage, no living runner is given up, and no job is reported whole twice.
-19. Without `--crash`, `--lost-after` and `--only`, a run's output is exactly what it was before they were added. Without `--only`, it's what it was before that was added, apart from the row of rule 22.
+19. Without `--crash`, `--lost-after` and `--only`, a run's output is exactly what it was before they were added. Without `--only`, it's what it was before that was added, apart from the row of rule 22 and the division of a very large suite.
 20. A test that `--only` chooses is never skipped. Whatever isn't needed to run the chosen tests, test or setup, is never run, and counts in no time and not in the exit code.
 21. `--save` loses nothing from the suite, and never changes a skipped test's estimate.
 22. Every failure in a timeline shows in SUMMARY, as a failed test or in the `never reported` row.
 
 ## Other rules
 - A setup never fails or expires, and a runner can hold any number of them. All of a sequence's setups run before its first test.
+- If jobs times runners is over 100 million, the initial division gives up on grouping jobs by their setups after one try that doesn't beat spreading them.
 - A job's setups run in the order of the suite's `setups`, and not the order in which a test names them.
 - A test that runs only because its sequence has a chosen test counts like any other: it's reported and measured, and its failure sets the exit code.
 - A seed gives a step the same `--drift` with `--only` as without it.

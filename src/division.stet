@@ -6,6 +6,11 @@ import ./suite { Job, Setup, Suite, has_test }
 // `owners` has a runner for each job.
 data Plan { owners: List<Size>, finish: Int }
 
+// Above this many pairs of a job and a runner, a packing can take seconds to fail. So one that
+// can't beat spreading by a millisecond isn't tried with earlier targets, which it would seldom
+// meet.
+const large_division = 100_000_000
+
 // Returns each runner's jobs, in the order that it should run them.
 //
 // Spreading balances long jobs well, but tends to repeat every setup on every runner. Packing
@@ -21,7 +26,9 @@ pub fn divide(suite: Suite, runner_count: Int) -> List<List<Job>> {
 
   jobs = grouped_by_setups(suite.setups, suite.jobs)
   var best = spread(suite.setups, jobs, List.filled(runner_count, Load {})), too_early = -1
-  while best.finish - too_early > 1 {
+  is_worth_packing = jobs.size * runner_count <= large_division
+    or pack(suite.setups, jobs, runner_count, best.finish - 1) is not none
+  while is_worth_packing and best.finish - too_early > 1 {
     target = (too_early + best.finish) / 2
     match pack(suite.setups, jobs, runner_count, target) {
       some(plan) => best = plan

@@ -48,3 +48,9 @@ test "no runner has more than the setups, an even share and one job" (
   bound = setups_ms + lengths.sum() / runner_count + (lengths.max() else 0)
   expect finishes(suite, runner_count).all(finish => finish <= bound)
 }
+
+test "tests that share a setup stay together in a large division too" {
+  setups = [setup_of("db", 100), setup_of("web", 100)]
+  tests = List.filled_by(20_000, id => test_of("t{id}", 10, [setups[id % 2].name]))
+  expect finishes(Suite(SuiteFile { setups, tests }), 10_000).max() == 120
+}
