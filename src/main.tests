@@ -902,3 +902,65 @@ test "SUMMARY counts each test that was never reported, and no setup" with scena
     expect after(crashed, "never reported  ") == []
   })
 }
+
+test "a runner doesn't take over a test that it has run, but does take the rest" with scenarios {
+  with_suite(shop_suite.utf8_lossy(), () => {
+    result =
+      run_command("suite.json -n 3 --lost-after 10000 --crash 2 25000 --outage 1 20000 40000")
+    expect steps_of(result, 1).count(step => step == "passed ui/basket") == 1
+    expect log_of(result, "runner 1 was").any(line => {
+      line.contains("took over")
+        and line.contains("from runner 3")
+        and 51_000 <= ms_of(line) < 52_000
+    })
+
+    expect after(result, "FAIL  ui/login").size == 1
+    expect ms_of(after(result, "actual finish")[0]) <= 139_000
+  })
+}
+
+// Runner 2 takes "c" and "d" back at 30.002s, and then offers "d" to runner 1 again.
+test "a runner that's offered only what it has run takes over nothing" with scenarios {
+  suite = `
+    {
+      "tests": [
+        {"name": "a", "estimate_ms": 2000, "actual_ms": 30000},
+        {"name": "b", "estimate_ms": 10000, "actual_ms": 10000},
+        {"name": "c", "estimate_ms": 1000, "actual_ms": 2000},
+        {"name": "d", "estimate_ms": 1000, "actual_ms": 1000}
+      ]
+    }
+    `
+
+  with_suite(suite, () => {
+    result = run_pair("--outage 2 10005 30000")
+    expect log_of(result, "runner 2 was").has("30.002s  took back 2 tests: no answer from runner 1")
+    expect after(result, "offered runner 1:") == ["c, d", "d"]
+    expect steps_of(result, 1).count(step => step == "passed d") == 1
+    expect after(result, "took over").size == 1
+      and after(result, "10.005s  took over 2 tests").size == 1
+    expect after(result, "transfers")[0] == "1"
+    expect tests_row(result).starts_with("4 passed, 0 failed") and result.exit_code == 0
+  })
+}
+
+test "on a bad network, no runner repeats a test and no failure is hidden" with scenarios {
+  set_time_limit(120s)
+  with_suite(shop_suite.utf8_lossy(), () => {
+    for seed in 1..=300 {
+      result = run_command("suite.json -n 3 --loss 90 --delay 500 --lost-after 5000 --seed {seed}")
+      for runner in 1..=3 {
+        names = steps_of(result, runner)
+          .filter_map(step => step.strip_prefix("passed ") else step.strip_prefix("failed "))
+        expect Set.of(names.map(name => "{name}")).size == names.size
+      }
+
+      unreported = result.stdout.lines().filter(line => line.ends_with("(never reported)"))
+      passed = unreported.count(line => line.contains("s  passed "))
+      failed = unreported.count(line => line.contains("s  failed "))
+      expect after(result, "never reported  ").first()
+        == if passed + failed == 0 { none } else { "{passed} passed, {failed} failed" }
+      if result.exit_code == 0 { expect after(result, "s  failed ").size == failed }
+    }
+  })
+}
