@@ -279,6 +279,15 @@ fn check_repeats(history: History) {
   }
 }
 
+// No runner begins a step twice, even if it's cut short or never reported.
+fn check_begun_once(timeline: Timeline) {
+  steps = timeline.entries.filter_map(entry => {
+    if entry.activity is :ran(step, _, _) | :cut_short(step, _) { step } else { none }
+  })
+
+  expect Set.of(steps).size == steps.size
+}
+
 // A move is judged by what its taker has to do, so no earlier offer of the taker's may come back
 // on top of it.
 fn check_returns(timeline: Timeline) {
@@ -317,6 +326,7 @@ fn check_rules(
   max_age = settings.conditions.max_delay_ms
   for timeline in history.timelines { check_news(file, timeline, spans, max_age) }
   for timeline in history.timelines { check_returns(timeline) }
+  for timeline in history.timelines { check_begun_once(timeline) }
   check_repeats(history)
   history
 }
@@ -436,6 +446,21 @@ test "the rules hold when many offers are unanswered at once" {
 
 test "the rules hold whichever runners crash or are given up" (seed: Int) {
   check_rules(random_file(seed), random_crashes(seed))
+}
+
+// Jobs are then copied again and again, so runners are offered, ordered and handed back jobs that
+// they have already.
+test "the rules hold when runners are given up all the time" (seed: Int) {
+  var rng = random.stream(seed, 13)
+  max_delay_ms: Millis = [50, 200, 500][rng.below(3)]
+  conditions = Conditions { loss: 60 + rng.below(31), duplication: 20, max_delay_ms }
+  runner_count = 2 + rng.below(4)
+  check_rules(random_file(seed), Settings {
+    runner_count,
+    conditions,
+    seed,
+    lost_after: 10 * max_delay_ms,
+  })
 }
 
 fn random_choice(file: SuiteFile, seed: Int) -> Set<Size> {

@@ -41,6 +41,11 @@ pub fn Worker.start_job(edit self, now: Int) -> Bool {
   claim result == ((old self).is_idle() and not (old @queue).is_empty())
   claim if not result { identical(self, old self) }
 
+  // No job is begun twice, however it came to be queued.
+  claim if result and (old @queue).last() is some(job) {
+    job.tests.size == 0 or not (old @begun).has(job.tests[0])
+  }
+
   // A job's steps are the setups that it lacks, and then all of its tests in order.
   claim if result and (old @queue).last() is some(job) {
     @queue + [job] == old @queue
