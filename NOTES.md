@@ -12,7 +12,7 @@ None.
 6. Whatever the network loses, repeats or delays, and whichever runners crash or are given up, the run ends, and the same seed gives the same run.
 7. However late or often an offer arrives, its taker queues the work at most once, and no test is lost.
 8. The estimated finish that has to improve is the later of the two runners' in a transfer, since no runner sees the whole pool. So work may move while some third runner is later than both.
-9. A giver whose offer is never answered runs the work itself, once it has nothing else to do. That isn't a move, so no estimate is compared. Apart from a rescue, it's the only way that a test, or a whole sequence, can run twice.
+9. A giver whose offer is never answered runs the work itself, once it has nothing else to do, unless it has rescued that work meanwhile. That isn't a move, so no estimate is compared. Apart from a rescue, it's the only way that a test, or a whole sequence, can run twice.
 10. The report is final when every job that isn't skipped has a whole reported run, and each runner has either finished and delivered its results, or is given up. A result that hasn't reached the collector by then counts for nothing, even if it's a failure.
 11. The share that a giver chooses is never worse, by its estimates, than any one job alone, or than the shortest few of the jobs that need exactly the same setups.
 12. If every test has an `actual_ms`, changing tests' estimates from 0 to 1 changes nothing in the output but the ESTIMATES table.
@@ -22,10 +22,11 @@ None.
 16. The collector gives a runner up once it has heard nothing from it for `--lost-after`, counting from 0. Being idle, or in a long test, doesn't get a runner given up. One that's heard again is in touch as before.
 17. The runners in touch promptly rescue each job that a given-up runner leaves without a whole reported run, wherever it was first dealt. If nobody is in touch, the work waits until someone is.
 18. With no loss or outage, no living runner is given up, and no job is reported whole twice.
-19. Without `--crash`, `--lost-after` and `--only`, a run's output is exactly what it was before they were added. Without `--only`, it's what it was before that was added, apart from the row of rule 22 and the division of a very large suite.
+19. A run without `--crash`, `--lost-after` or `--only` prints exactly what it did before that option was added. This gives way only to rules 22 and 23, and to the quicker division of a very large suite.
 20. A test that `--only` chooses is never skipped. Whatever isn't needed to run the chosen tests, test or setup, is never run, and counts in no time and not in the exit code.
 21. `--save` loses nothing from the suite, and never changes a skipped test's estimate.
 22. Every failure in a timeline shows in SUMMARY, as a failed test or in the `never reported` row.
+23. No runner begins the same job twice, whether it's offered, rescued or taken back. The other jobs of such an offer can still move, and two runners may run the same job.
 
 ## Other rules
 - A setup never fails or expires, and a runner can hold any number of them. All of a sequence's setups run before its first test.
@@ -40,8 +41,9 @@ None.
 - Any improvement is enough to move work, even a millisecond. A real finish can still get worse, since estimates can be wrong.
 - An offer's tests are fixed when it's made, and only its estimates change. The first copy to arrive settles the answer.
 - A runner's estimates leave out the work that it has on offer to others, which may already have been taken. Since it may also come back, the runner neither looks for work nor accepts an offer while one of its own offers is open.
+- An offer of nothing but jobs that the taker has had is judged like any other, so it can spare the giver a repeat. An "offered" or "declined" line counts all of an offer's tests.
 - Work that's taken back stays with the giver even if the taker's yes turns up later.
-- Rescued jobs go at the back of their rescuer's queue, even if it has an offer open. It skips any that it has queued or begun already, and its "rescued" line doesn't count those.
+- Rescued jobs go at the back of their rescuer's queue, even if it has an offer open.
 - Nothing is called off when a given-up runner is heard again, so it and its rescuers both run the work, and the report waits for both.
 - A runner that crashes after it has finished and had its results confirmed doesn't hold up the report, so it may count as crashed but not as given up.
 - A crash in the very millisecond that the report is final counts, and a step that ends in it is shown.

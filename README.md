@@ -69,9 +69,11 @@ Every other test is skipped, along with the setups that only those need, and cou
 2. A peer with unstarted work that's worth moving **quotes** its estimated finish.
 3. The idle runner **requests** work from the one that would finish last.
 4. That one sets a share aside, and repeats an **offer** until it's answered. Each copy has the giver's estimated finishes, with the work and without it, as they stand when that copy is sent.
-5. The taker checks that the move still helps, and that it has no unanswered offer of its own, and **answers**. Declined work goes back to the giver, and so does unanswered work once the giver is idle, which is how a test can run twice.
+5. The taker checks that the move still helps, and that it has no unanswered offer of its own, and **answers**. Declined work goes back to the giver, and so does unanswered work once the giver is idle, which is how a test can run on two runners.
 
 A *job* is a whole sequence, or a test that's in none. A skipped test is in no job. By the giver's estimates, the two runners finish no later with the share that it chooses than with any *plain* share. That's any one job alone, or the shortest few of the jobs that need exactly the same setups, which may be none. The share needn't be the best of all.
+
+A runner never begins the same job twice. Whether a job is offered to it, rescued or taken back, it leaves out any that it has queued or begun already, and those add nothing to its estimate. The rest of an offer still moves, and on a yes the giver drops all of it. A "took over", "took back" or "rescued" line counts only the tests that the runner really takes on. If there are none, there's no line, and no transfer is counted.
 
 A move is judged by estimates that are at most `--delay` old, and its "took over" line shows those figures. The giver doesn't confirm it. A taker can't know what the giver learned while the offer was on its way, so it may still take work that the giver has just found it could finish sooner.
 
@@ -120,27 +122,27 @@ These are proved of each part by itself. That the parts are called on when they 
 - A suite with no mistake in its names is accepted. Each test is then in exactly one job, and each sequence is a whole job, in its own order. A job has just the setups that its tests name, and the sum of their estimates, with each 0 counted as 1 ms.
 - `--only` keeps just the jobs that have a chosen test, whole, and skips the tests of the rest. So a chosen test is never skipped. Which tests a pattern chooses is only tested.
 - The initial division deals every job once.
+- A runner never begins the same job twice. Of the jobs that it accepts, rescues or takes back, it queues just those that it hasn't queued or begun already.
 - A runner starts a job only when the last has ended. The job's steps are the setups that the runner lacks, and then all of its tests in order. No message or timer cuts into them.
 - A runner keeps each result until the collector confirms it, and sends it again whenever its resend timer fires.
 - In a move, a runner's estimated finish counts what's left of its current step, the rest of that job, its queue and the setups that it lacks. A step that has overrun is expected to need as long again as it has overrun, and a test's 0 counts as 1 ms. The figure that a runner gives in a roll call is worked out separately, and isn't proved.
 - By a giver's estimates as it makes an offer, no plain share would let the two runners finish sooner than the offered one. If it finds nothing to offer, no plain share would have helped.
 - Jobs that leave the queue for an offer stay in that offer, unchanged, until its own taker says yes, they're put back, or the collector says that the taker is given up. They're put back on a no, or by an idle giver that has had no answer. Other offers are left alone.
 - Each copy of an offer has the giver's estimated finishes, with its jobs and without them, as they stand when that copy is written. The network never picks an arrival more than `--delay` after the sending.
-- A taker accepts an offer exactly when it has no open offer of its own, and both runners would finish sooner than the giver would by keeping the work. That's by their estimates, counting the setups that each still has to run.
-- A taker answers every copy of an offer that reaches it, and always the same way. It says yes only when it has queued the jobs, which it does once.
+- A taker accepts an offer exactly when it has no open offer of its own, and both runners would finish sooner than the giver would by keeping the work. That's by their estimates, counting the setups that each still has to run, and no job twice on one runner.
+- A taker answers every copy of an offer that reaches it, and always the same way. It says yes only when it has queued or begun each of the jobs, and a second copy queues nothing.
 - The collector gives a runner up only when it has heard nothing from it for `--lost-after`, and any message puts that runner back in touch. That a silent runner does get given up is only tested.
 - A job is *stranded* if it has no whole recorded run, and the collector believes that no runner in touch has it. When a roll call ends with anyone in touch, the collector deals every stranded job to such a runner.
-- Of the jobs that it's asked to rescue, a runner queues just those that it hasn't queued or begun already.
 - A new estimate is halfway from the old one to the mean of that step's own recorded runs, and nothing else in the suite changes. A test with no run, such as a skipped one, stays just as it was.
 
 These are only tested, mostly by random suites on random networks, whose timelines are checked against a slow model:
 - That every run ends, and that a seed repeats it.
-- That the parts add up to the rules about order: over a whole run, sequences stay together, and each setup runs before its tests and at most once on a runner.
+- That the parts add up to the rules about order: over a whole run, sequences stay together, each setup runs before its tests, and no step is begun twice on a runner.
 - That every repeat of a step is recorded, unless its runner is given up, and that a test is repeated only after an unanswered offer or in a rescue.
 - That the work a given-up runner leaves is really rescued, and promptly. This needs the collector to know well enough who has each job.
 - That with no loss or outage, no living runner is given up and no job is reported whole twice.
 - That every failure in a timeline shows in SUMMARY, as a failed test or as never reported.
-- That without `--lost-after` and `--only`, runs print just what they did before those were added.
+- That without `--lost-after` and `--only`, a sample of 200 runs print just what they always have.
 - That no runner begins a skipped test or a setup that only those need, and that they count in no time.
 - That the estimates in an offer are at most `--delay` old when it's judged.
 - That changing a test's estimate from 0 to 1 changes only the ESTIMATES table, if every test has an `actual_ms`.

@@ -138,6 +138,17 @@ pub spec fn is_in_hand(runners: [Runner], record: Record, id: Size) -> Bool {
     or any holder: Size { holds(runners, holder, id) }
 }
 
+// A runner drops its copy of a test that it has run, so it must still be sending the result, unless
+// that's recorded.
+pub spec fn stands_behind_runs(runner: Runner, record: Record) -> Bool {
+  every id: Size {
+    if runner.worker.has_run(id) {
+      (id < record.tests.size and record.tests[id].size > 0)
+        or any run in runner.outbox.held() { run.step == :test(id) }
+    }
+  }
+}
+
 // After one runner's turn, a test is where it was, or with that runner, or recorded.
 pub proof fn turn_loses_no_test(
   before: [Runner],
@@ -151,6 +162,7 @@ pub proof fn turn_loses_no_test(
   require actor < before.size and after.size == before.size
   require every other in 0..before.size { other == actor or identical(after[other], before[other]) }
   require after[actor].drops_nothing(before[actor], event)
+  require stands_behind_runs(after[actor], record)
   require answers_are_past(before) and is_truthful(before, record, :runner(actor), event)
   require event is not :received(:collector, :given_up(_, _))
   require holds(before, holder, id)

@@ -1,10 +1,10 @@
 // Moves jobs from a giver to a taker over a network that may lose any message.
 //
 // The giver sets the jobs aside, and repeats its offer until it's answered. It lets go of them only
-// when the taker says that it has queued them, or when the collector has given the taker up and
+// when the taker says that it has them, or when the collector has given the taker up and
 // will have them rescued. So a lost message can make a job run twice, but can't make it vanish.
 import ./cost { Load }
-import ./protocol { Message, Turn }
+import ./protocol { Message, Refusal, Turn }
 import ./split { is_split }
 import ./suite { Job, Suite }
 import ./worker { Offer, Worker, helps, is_current }
@@ -86,7 +86,7 @@ pub fn Giver.make_offer(
   warm: Set<Size>,
 ) {
   claim @changes_only(old self, taker)
-  claim identical(worker, (old worker).with_queue(worker.queue)) and turn.only_talks(old turn)
+  claim worker.only_requeues(old worker) and turn.only_talks(old turn)
 
   // An offer is made just if the taker has none open, and some share is worth moving.
   claim (@offers_made > old @offers_made)
@@ -104,7 +104,7 @@ pub fn Giver.make_offer(
   claim if @offers_made > old @offers_made {
     @open.get(taker) is some(open)
       and open.serial == @offers_made
-      and is_split(old worker.queue, open.jobs, worker.queue)
+      and is_split((old worker).queue.jobs(), open.jobs, worker.queue.jobs())
       and was_sent(old turn, turn, taker, open.serial)
   } else {
     identical(self, old self) and identical(worker, old worker) and identical(turn, old turn)
@@ -132,15 +132,15 @@ pub fn Giver.send_or_take_back(
   serial: Int,
 ) {
   claim @changes_only(old self, taker) and @offers_made == old @offers_made
-  claim identical(worker, (old worker).with_queue(worker.queue)) and turn.only_talks(old turn)
+  claim worker.only_requeues(old worker) and turn.only_talks(old turn)
 
   // The offer is either put back whole, by a giver that's idle, or stays open and is sent again.
   claim if (old @open).get(taker) is some(open) and open.serial == serial {
     if (old worker).is_idle() and open.sends >= min_sends {
-      not @open.has(taker) and worker.queue == open.jobs + old worker.queue
+      not @open.has(taker) and worker.has_taken_on(old worker, open.jobs)
     } else {
       @open.get(taker) == OpenOffer { ..open, sends: open.sends + 1 }
-        and worker.queue == old worker.queue
+        and identical(worker, old worker)
         and was_sent(old turn, turn, taker, serial)
     }
   } else {
@@ -151,14 +151,19 @@ pub fn Giver.send_or_take_back(
   if open.serial != serial { return }
 
   if worker.is_idle() and open.sends >= min_sends {
-    worker.take_back(open.jobs)
-    turn.note(:took_back(taker, open.jobs, :unanswered))
+    take_back(edit turn, edit worker, taker, open.jobs, :unanswered)
     @open.swap_remove(taker)
   } else {
     open.sends += 1
     turn.actions.push(:send_offer(taker))
     turn.set_resend_timer(open.sends, :resend_offer(taker, serial))
   }
+}
+
+// The giver may have rescued some of the jobs while they were on offer.
+fn take_back(edit turn: Turn, edit worker: Worker, taker: Size, jobs: [Job], why: Refusal) {
+  queued = worker.take_on(jobs)
+  if not queued.is_empty() { turn.note(:took_back(taker, queued, why)) }
 }
 
 // Writes out the open offer to `taker`, with our estimates as they stand.
@@ -182,12 +187,16 @@ pub fn Giver.hear_answer(
   is_accepted: Bool,
 ) {
   claim @changes_only(old self, taker) and @offers_made == old @offers_made
-  claim identical(worker, (old worker).with_queue(worker.queue)) and turn.only_talks(old turn)
+  claim worker.only_requeues(old worker) and turn.only_talks(old turn)
 
   // An answer closes only the offer that it names, and declined jobs go back in the queue.
   claim if (old @open).get(taker) is some(open) and open.serial == serial {
     not @open.has(taker)
-      and worker.queue == if is_accepted { old worker.queue } else { open.jobs + old worker.queue }
+      and if is_accepted {
+        identical(worker, old worker)
+      } else {
+        worker.has_taken_on(old worker, open.jobs)
+      }
   } else {
     identical(self, old self) and identical(worker, old worker)
   }
@@ -196,8 +205,7 @@ pub fn Giver.hear_answer(
   if open.serial != serial { return }
 
   if not is_accepted {
-    worker.take_back(open.jobs)
-    turn.note(:took_back(taker, open.jobs, :declined))
+    take_back(edit turn, edit worker, taker, open.jobs, :declined)
   }
 
   @open.swap_remove(taker)
@@ -222,7 +230,8 @@ pub spec fn Taker.changes_only(self, before: Taker, giver: Size, serial: Int) ->
 pub fn Taker.new() -> Taker { Taker {} }
 
 // Returns whether the offer is accepted. Jobs that this runner has on offer itself may come back,
-// and its estimate leaves them out, so it takes on no more until it knows.
+// and its estimate leaves them out, so it takes on no more until it knows. A yes also covers
+// the jobs that it has had already, so the giver drops its copies of those.
 pub fn Taker.consider(
   edit self,
   edit turn: Turn,
@@ -233,14 +242,18 @@ pub fn Taker.consider(
   serial: Int,
   offer: Frozen<Offer>,
 ) -> Bool {
-  claim identical(worker, (old worker).with_queue(worker.queue)) and turn.only_talks(old turn)
+  claim worker.only_requeues(old worker) and turn.only_talks(old turn)
   claim @changes_only(old self, giver, serial)
 
-  // An offer is accepted only by queuing its jobs, and a second copy gets the same answer.
+  // An offer is accepted only by queuing its new jobs, and a second copy gets the same answer.
   claim @answers.get((giver, serial)) == result
   claim match (old @answers).get((giver, serial)) {
-    some(earlier) => result == earlier and worker.queue == old worker.queue
-    none => worker.queue == if result { offer.jobs + old worker.queue } else { old worker.queue }
+    some(earlier) => result == earlier and identical(worker, old worker)
+    none => if result {
+      worker.has_taken_on(old worker, offer.jobs)
+    } else {
+      identical(worker, old worker)
+    }
   }
 
   claim if not (old @answers).has((giver, serial)) {
@@ -248,13 +261,15 @@ pub fn Taker.consider(
   }
 
   if @answers.get((giver, serial)) is some(earlier) { return earlier }
-  is_accepted = not has_open_offers and worker.take_over(suite, turn.now, offer.value)
-  @answers[(giver, serial)] = is_accepted
-  if is_accepted {
-    turn.note(:accepted(giver, offer, worker.finish(suite, turn.now)))
+  taken = if has_open_offers { none } else { worker.take_over(suite, turn.now, offer.value) }
+  @answers[(giver, serial)] = taken is not none
+  if taken is some(jobs) {
+    if not jobs.is_empty() {
+      turn.note(:accepted(giver, offer, jobs, worker.finish(suite, turn.now)))
+    }
   } else {
     turn.note(:declined(giver, offer, if has_open_offers { :own_offer_open } else { :no_gain }))
   }
 
-  is_accepted
+  taken is not none
 }

@@ -50,7 +50,7 @@ pub type Action =
 // A decision that goes in the runner's timeline, or in the collector's log.
 pub type Note =
   | offered(taker: Size, Frozen<Offer>)
-  | accepted(giver: Size, Frozen<Offer>, finish: Int)
+  | accepted(giver: Size, Frozen<Offer>, taken: List<Job>, finish: Int)
   | declined(giver: Size, Frozen<Offer>, Objection)
   | took_back(taker: Size, List<Job>, Refusal)
   | rescued(List<Job>)

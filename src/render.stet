@@ -161,10 +161,10 @@ fn describe(suite: Suite, entry: Entry) -> Text {
 fn describe_note(suite: Suite, note: Note) -> Text {
   match note {
     :offered(taker, offer) => "offered runner {taker + 1}: {test_names(suite, offer.value)}"
-    :accepted(giver, offer, finish) => {
+    :accepted(giver, offer, taken, finish) => {
       before = seconds(offer.finish_if_kept)
       after = seconds(max(finish, offer.finish_if_given))
-      "took over {test_count(offer.jobs)} from runner {giver + 1}: estimated finish {before} -> {after}"
+      "took over {test_count(taken)} from runner {giver + 1}: estimated finish {before} -> {after}"
     }
     :declined(giver, offer, :no_gain) => "declined {test_count(offer.jobs)} from runner {giver + 1}"
     :declined(giver, offer, :own_offer_open) =>
@@ -219,7 +219,7 @@ fn summary(suite: Suite, history: History, counts_skipped: Bool) -> Text {
 
   estimates = history.timelines.map(timeline => work_ms(suite.setups, Set(), timeline.dealt))
   moved = history.timelines.sum(timeline => {
-    timeline.entries.count(entry => entry.activity is :decided(:accepted(_, _, _)))
+    timeline.entries.count(entry => entry.activity is :decided(:accepted(_, _, _, _)))
   })
 
   traffic = history.traffic

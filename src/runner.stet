@@ -22,7 +22,9 @@ pub type Runner {
 }
 
 pub fn Runner.new(id: Size, jobs: [Job]) -> Runner {
-  claim result.worker.will_run_all(jobs)
+  claim every own: Size {
+    result.worker.will_run(own) == has_test(jobs, own) and not result.worker.has_run(own)
+  }
 
   Runner { id, worker: Worker(jobs), search: Search(id) }
 }
@@ -31,12 +33,12 @@ pub fn Runner.new(id: Size, jobs: [Job]) -> Runner {
 pub fn Runner.is_settled(self) -> Bool {
   claim result
     == (@worker.current_step() is none
-      and @worker.queue.size == 0
+      and @worker.queue.jobs().size == 0
       and @outbox.held().size == 0
       and not @giver.has_open_offers())
 
   @worker.is_idle()
-    and @worker.queue.is_empty()
+    and @worker.queue.jobs().is_empty()
     and @outbox.is_empty()
     and not @giver.has_open_offers()
 }
@@ -152,7 +154,7 @@ fn Runner.negotiate(edit self, edit turn: Turn, suite: Suite, peer: Size, messag
 fn Runner.hear_collector(edit self, edit turn: Turn, suite: Suite, message: Message) {
   require turn.pool.lost_after is not none
   claim turn.only_talks(old turn) and @giver.follows(old @giver)
-  claim identical(@worker, (old @worker).with_queue(@worker.queue))
+  claim @worker.only_requeues(old @worker)
   claim @drops_nothing(old self, :received(:collector, message))
 
   match message {
@@ -162,7 +164,7 @@ fn Runner.hear_collector(edit self, edit turn: Turn, suite: Suite, message: Mess
     :rescue(serial, jobs) => {
       if not @rescues_taken.has(serial) {
         @rescues_taken.add(serial)
-        queued = @worker.rescue(jobs.value)
+        queued = @worker.take_on(jobs.value.reversed())
         if not queued.is_empty() { turn.note(:rescued(queued)) }
       }
 
@@ -228,7 +230,7 @@ spec fn Runner.has_answered(
   is_accepted =
     earlier else (before.giver.open.size == 0 and helps(suite, turn.now, before.worker, offer))
   @taker.answers.get((giver, serial)) == is_accepted
-    and (earlier is not none or not is_accepted or @worker.will_run_all(offer.jobs))
+    and (earlier is not none or not is_accepted or @worker.sees_to_all(offer.jobs))
     and any action in turn.actions {
       action is :send(to, :answer(named, answer))
         and to == :runner(giver)
@@ -261,15 +263,24 @@ pub spec fn Runner.drops_nothing(self, before: Runner, event: Event) -> Bool {
       @taker.changes_only(before.taker, giver, serial)
         and (before.taker.answers.has((giver, serial))
           or @taker.answers.get((giver, serial)) != true
-          or @worker.will_run_all(offer.jobs))
+          or @worker.sees_to_all(offer.jobs))
     } else {
       identical(@taker, before.taker)
     }
 }
 
+// A test that the worker won't take on again, since it has run, has gone into the outbox.
+spec fn Runner.reports_runs(self, before: Runner) -> Bool {
+  every id: Size {
+    if @worker.has_run(id) and not before.worker.has_run(id) {
+      any run in @outbox.held() { run.step == :test(id) }
+    }
+  }
+}
+
 // A test stays with the worker until it has run, or has gone into a new offer.
 spec fn Runner.keeps_tests(self, before: Runner, event: Event) -> Bool {
-  every id: Size {
+  @reports_runs(before) and every id: Size {
     if before.worker.will_run(id) and not @worker.will_run(id) {
       match event {
         :step_ended(_) => any run in @outbox.held() { run.step == :test(id) }
@@ -288,7 +299,7 @@ spec fn Runner.keeps_offers(self, before: Runner, event: Event) -> Bool {
   every taker, was in before.giver.open {
     (@giver.open.get(taker) is some(open) and open.serial == was.serial and open.jobs == was.jobs)
       or event == :received(:runner(taker), :answer(was.serial, true))
-      or @worker.will_run_all(was.jobs)
+      or @worker.sees_to_all(was.jobs)
       or (event == :received(:collector, :given_up(taker, was.serial))
         and @heartbeat.unconfirmed.last() is some(news)
         and news.holder is none

@@ -68,7 +68,7 @@ test "a second copy of an offer is accepted again, but its jobs aren't queued ag
   actions = taker.react(5, :received(:runner(0), offer))
   expect actions.has(:begin(:test(1))) and sent_to(0, actions) == [:answer(1, true)]
   expect taker.react(200, :received(:runner(0), offer)) == [:send(:runner(0), :answer(1, true))]
-  expect taker.worker.queue.is_empty()
+  expect taker.worker.queue.jobs().is_empty()
 }
 
 test "an offer that no longer helps is declined, and its jobs go back to the giver" {
@@ -77,7 +77,7 @@ test "an offer that no longer helps is declined, and its jobs go back to the giv
   expect sent_to(0, taker.react(100, :received(:runner(0), offer)))
     == [:answer(1, false), :poll(Set())]
   for _ in 0..2 { giver.react(105, :received(:runner(1), :answer(1, false))) }
-  expect giver.worker.queue == [job_of(1, 50)] and taker.is_settled()
+  expect giver.worker.queue.jobs() == [job_of(1, 50)] and taker.is_settled()
 }
 
 test "offered jobs aren't offered to anyone else, and an old answer doesn't release them" {
@@ -86,7 +86,7 @@ test "offered jobs aren't offered to anyone else, and an old answer doesn't rele
   giver.react(2, :received(:runner(1), :answer(1, false)))
   giver.react(3, :received(:runner(1), :request(Set())))
   giver.react(4, :received(:runner(1), :answer(1, each(true, false))))
-  expect giver.giver.has_open_offers() and giver.worker.queue.is_empty()
+  expect giver.giver.has_open_offers() and giver.worker.queue.jobs().is_empty()
 }
 
 test "an unanswered offer is repeated while the giver is busy, and then taken back" {
@@ -123,7 +123,7 @@ test "the first answer stands, though a later copy of the offer has better figur
   if is_accepted { taker.react(55, :step_ended(:pass)) }
   expect taker.react(300, :received(:runner(0), giver.resend(299)))
     == [:send(:runner(0), :answer(1, is_accepted))]
-  expect taker.worker.queue.is_empty()
+  expect taker.worker.queue.jobs().is_empty()
 }
 
 test "an answer closes only its own taker's offer" {
@@ -143,7 +143,8 @@ test "two givers' offers with the same serial each get their own answer" {
   (_, offer) = giver_with_offer()
   var taker = Runner(1, [])
   expect sent_to(0, taker.react(5, :received(:runner(0), offer))) == [:answer(1, true)]
-  expect sent_to(2, taker.react(80, :received(:runner(2), offer))) == [:answer(1, false)]
+  other = Frozen.of(Offer { jobs: [job_of(2, 50)], finish_if_kept: 150, finish_if_given: 100 })
+  expect sent_to(2, taker.react(80, :received(:runner(2), :offer(1, other)))) == [:answer(1, false)]
   expect sent_to(0, taker.react(81, :received(:runner(0), offer))) == [:answer(1, true)]
 }
 
@@ -194,11 +195,34 @@ test "both sides tell the collector of a transfer at once, and until it's confir
 test "a rescue skips jobs that are queued or begun, and a late copy of it adds nothing" {
   var runner = Runner(0, [job_of(0, 100), job_of(1, 50)])
   runner.react(0, :boot)
-  order = Event.received(:collector, :rescue(1, Frozen.of(List.filled_by(3, id => job_of(id, 50)))))
+  jobs: List<Job> = [job_of(0, 100), job_of(1, 50), job_of(2, 50)]
+  order = Event.received(:collector, :rescue(1, Frozen.of(jobs)))
   expect runner.react(1, order, watched)
     == [:note(:rescued([job_of(2, 50)])), :send(:collector, :rescuing(1))]
 
   runner.react(2, :received(:runner(1), :request(Set())))
-  expect runner.worker.queue == []
+  expect runner.worker.queue.jobs() == []
   expect runner.react(3, order, watched) == [:send(:collector, :rescuing(1))]
+}
+
+test "an offer's jobs that are queued or begun aren't taken on, and cost the taker nothing" {
+  var taker = Runner(1, [job_of(0, 100), job_of(1, 50)])
+  taker.react(0, :boot)
+  jobs: List<Job> = [job_of(0, 100), job_of(2, 10), job_of(1, 50)]
+  offer = Frozen.of(Offer { jobs, finish_if_kept: 161, finish_if_given: 1 })
+  actions = taker.react(1, :received(:runner(0), :offer(1, offer)), watched)
+  expect actions.has(:note(:accepted(0, offer, [job_of(2, 10)], 160)))
+  expect taker.worker.queue.jobs() == [job_of(2, 10), job_of(1, 50)]
+
+  // The giver drops them all, so they're all to be rescued if the taker falls silent.
+  expect news_in(actions) == [Move { holder: 1, jobs, since: 1 }]
+}
+
+test "a job that's rescued while it's on offer isn't taken back, or counted twice in the offer" {
+  var giver = giver_with_offer().0
+  giver.react(1, :received(:collector, :rescue(1, Frozen.of([job_of(1, 50)]))), watched)
+  expect giver.resend(10) is :offer(_, offer)
+    and (offer.finish_if_kept, offer.finish_if_given) == (150, 150)
+  expect giver.react(15, :received(:runner(1), :answer(1, false))) == []
+  expect giver.worker.queue.jobs() == [job_of(1, 50)] and not giver.giver.has_open_offers()
 }

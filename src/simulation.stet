@@ -2,7 +2,7 @@
 import random
 import ./accounts {
   accounts_for, has_run, answers_are_past, ends_due, ends_truly, holds, is_in_hand, is_real,
-  is_truthful, tells_of_real_runs, turn_loses_no_test,
+  is_truthful, stands_behind_runs, tells_of_real_runs, turn_loses_no_test,
 }
 import ./division { divide, is_dealt }
 import ./network { Conditions, Network, Node, Percent, Traffic }
@@ -80,6 +80,7 @@ type World {
   }
   claim every next in @agenda.items() { is_truthful(@runners, @record, next.node, next.event) }
   claim answers_are_past(@runners)
+  claim every runner in @runners { stands_behind_runs(runner, @record) }
   // No outcome is lost.
   claim every id, runner in @runners {
     if runner.worker.is_idle() {

@@ -148,7 +148,12 @@ fn check_crash(history: History, runner: Size, crash: Int) {
 }
 
 // A slow model of one runner's estimate, rebuilt from its timeline.
-data Model { unstarted: List<Size>, set_up: List<Text> = [], latest: Seen? = none }
+data Model {
+  unstarted: List<Size>,
+  begun: List<Size> = [],
+  set_up: List<Text> = [],
+  latest: Seen? = none,
+}
 
 fn counted_ms(own: Test) -> Int {
   if own.estimate_ms == 0 { 1 } else { own.estimate_ms }
@@ -183,8 +188,18 @@ fn Model.finishes(self, file: SuiteFile, now: Int) -> List<Int> {
   @step_ends(file, now).map(end => end + @unstarted_ms(file))
 }
 
+fn Model.new_tests(self, jobs: [Job]) -> List<Size> {
+  tests_in(jobs).filter(id => not @unstarted.has(id) and not @begun.has(id))
+}
+
 fn Model.holding(self, jobs: [Job]) -> Model {
-  Model { ..self, unstarted: @unstarted + tests_in(jobs) }
+  Model { ..self, unstarted: @unstarted + @new_tests(jobs) }
+}
+
+// A line that counts tests is printed only if there are some, and they're all new to the runner.
+fn Model.take_on(edit self, jobs: [Job]) {
+  expect not jobs.is_empty() and @new_tests(jobs) == tests_in(jobs)
+  @unstarted.extend(tests_in(jobs))
 }
 
 fn Model.remove(edit self, id: Size) {
@@ -208,7 +223,10 @@ fn check_moves(file: SuiteFile, history: History, runner: Size) -> List<Span> {
         model.latest = Seen { runner: 0, step, start: entry.at, end, outcome: :pass }
         match step {
           :setup(id) => model.set_up.push(file.setups[id].name)
-          :test(id) => model.remove(id)
+          :test(id) => {
+            model.remove(id)
+            model.begun.push(id)
+          }
         }
       }
       :decided(:offered(_, offer)) => {
@@ -217,13 +235,14 @@ fn check_moves(file: SuiteFile, history: History, runner: Size) -> List<Span> {
         offers_not_back += 1
         expect model.finishes(file, entry.at).has(offer.finish_if_given)
       }
-      :decided(:accepted(_, offer, finish)) => {
-        model.unstarted.extend(tests_in(offer.jobs))
+      :decided(:accepted(_, offer, taken, finish)) => {
+        expect tests_in(taken) == model.new_tests(offer.jobs)
+        model.take_on(taken)
         expect model.finishes(file, entry.at).has(finish)
         expect finish < offer.finish_if_kept and offer.finish_if_given < offer.finish_if_kept
       }
       :decided(:took_back(_, jobs, _)) => {
-        model.unstarted.extend(tests_in(jobs))
+        model.take_on(jobs)
         offers_not_back -= 1
       }
       :decided(:declined(_, offer, :no_gain)) => {
@@ -231,7 +250,7 @@ fn check_moves(file: SuiteFile, history: History, runner: Size) -> List<Span> {
         expect finishes.any(finish => max(finish, offer.finish_if_given) >= offer.finish_if_kept)
       }
       :decided(:declined(_, _, :own_offer_open)) => expect offers_not_back > 0
-      :decided(:rescued(jobs)) => model.unstarted.extend(tests_in(jobs))
+      :decided(:rescued(jobs)) => model.take_on(jobs)
       :crashed(_) => {}
       :decided(:gave_up(_) | :heard_again(_)) => panic("only the collector gives runners up")
     }
@@ -259,7 +278,8 @@ fn Span.bears_out(self, file: SuiteFile, offer: Offer, from: Int, until: Int) ->
 // A taker says yes or no by estimates that the giver held at most `max_age` before.
 fn check_news(file: SuiteFile, timeline: Timeline, spans: [List<Span>], max_age: Int) {
   for entry in timeline.entries {
-    :decided(:accepted(giver, offer, _) | :declined(giver, offer, _)) = entry.activity else continue
+    :decided(:accepted(giver, offer, _, _) | :declined(giver, offer, _)) =
+      entry.activity else continue
     expect spans[giver].any(span => span.bears_out(file, offer.value, entry.at - max_age, entry.at))
   }
 }
@@ -295,7 +315,7 @@ fn check_returns(timeline: Timeline) {
   for entry in timeline.entries {
     match entry.activity {
       :decided(:offered(taker, _)) => has_taken_since_offer[taker] = false
-      :decided(:accepted(_, _, _)) => for _, edit has_taken in has_taken_since_offer {
+      :decided(:accepted(_, _, _, _)) => for _, edit has_taken in has_taken_since_offer {
         has_taken = true
       }
       :decided(:took_back(taker, _, _)) => expect has_taken_since_offer.get(taker) == false
@@ -366,7 +386,7 @@ test "random runs reach every turn of a handover" {
   histories = List.filled_by(1_000, seed => check_rules(random_file(seed), random_settings(seed)))
   notes = histories.flat_map(notes_in)
   expect notes.any(
-    note => note is :accepted(_, offer, _) and offer.jobs.any(job => job.tests.size > 1)
+    note => note is :accepted(_, offer, _, _) and offer.jobs.any(job => job.tests.size > 1)
   )
   expect notes.any(note => note is :took_back(_, _, :declined))
   expect notes.any(note => note is :took_back(_, _, :unanswered))
@@ -425,7 +445,7 @@ test "an offer from a long queue outlasts a long outage" {
   outages: List<Outage> = [Outage { runner: 0, from: 1_005, until: 3_600_000 }]
   history = run_suite(suite, Settings { runner_count: 2, conditions: Conditions { outages } })
   expect history.traffic.lost > 100_000 and history.rows.all(row => row.runs.size == 1)
-  expect history.timelines[0].entries[1].activity is :decided(:accepted(1, _, _))
+  expect history.timelines[0].entries[1].activity is :decided(:accepted(1, _, _, _))
 }
 
 test "the rules hold for 300 tests when loss alone makes offers late" {
@@ -574,11 +594,13 @@ test "the run ends after a crash even if nearly everything is lost" {
   })
 }
 
-// Only about one run in 500 leaves out a step that's still running.
+// Ill-timed crashes seldom leave out a step that's still running, so there are plain ones too.
 test "random crashes reach every turn of a rescue" {
   set_time_limit(120s)
-  histories =
-    List.filled_by(1_000, seed => check_ill_timed_crashes(seed, is_lossless: seed % 2 == 0))
+  histories = List.filled_by(
+    1_000,
+    seed => check_ill_timed_crashes(seed, is_lossless: seed % 2 == 0),
+  ) + List.filled_by(100, seed => check_rules(random_file(seed), random_crashes(seed)))
   entries = histories.flat_map(history => history.timelines.flat_map(timeline => timeline.entries))
   expect entries.any(entry => entry.activity is :crashed(some(:setup(_))))
   expect histories.flat_map(notes_in)

@@ -1,6 +1,7 @@
 // One runner's own work: the job in progress, and the unstarted jobs behind it.
 import ./cost { Load, price, work_ms }
 import ./plain_share { no_plain_share_beats }
+import ./queue { Queue }
 import ./report { Step }
 import ./share { choose_share }
 import ./split { is_split }
@@ -8,73 +9,83 @@ import ./suite { Job, Suite, has_test }
 
 // Only the jobs in `queue` can move, so a sequence that has begun stays where it is.
 pub type Worker {
-  pub readonly queue: List<Job>,  // The next job to run is the last.
+  pub readonly queue: Queue,
   pub readonly warm: Set<Size> = Set(),
   pub readonly steps: List<Step> = [],  // These are the steps of the latest job to start.
   pub readonly steps_done: Size = 0,
   pub readonly step_start: Int = 0,
-  begun: Set<Size> = Set(),  // the first test of each job that has started here
 }
 
-pub fn Worker.new(jobs_in_order: [Job]) -> Worker { Worker { queue: jobs_in_order.reversed() } }
+pub fn Worker.new(jobs_in_order: [Job]) -> Worker { Worker { queue: Queue(jobs_in_order) } }
 
 pub fn Worker.current_step(self) -> Step? { @steps.get(@steps_done) }
 
 pub fn Worker.is_idle(self) -> Bool { @steps_done >= @steps.size }
 
-pub spec fn Worker.with_queue(self, queue: List<Job>) -> Worker { Worker { ..self, queue } }
-
-// The test is in the queue, or it's a step of the job in progress that hasn't ended.
-pub spec fn Worker.will_run(self, id: Int) -> Bool {
-  has_test(@queue, id)
-    or any at in @steps_done..@steps.size { @steps[at] is :test(own) and own == id }
+// At most the unstarted jobs have changed since `before`.
+pub spec fn Worker.only_requeues(self, before: Worker) -> Bool {
+  identical(self, Worker { ..before, queue: @queue }) and @queue.begun == before.queue.begun
 }
 
-pub spec fn Worker.will_run_all(self, jobs: [Job]) -> Bool {
+// The test is a step of the job in progress that hasn't ended.
+spec fn Worker.is_ahead(self, id: Int) -> Bool {
+  any at in @steps_done..@steps.size { @steps[at] is :test(own) and own == id }
+}
+
+pub spec fn Worker.will_run(self, id: Int) -> Bool { has_test(@queue.jobs(), id) or @is_ahead(id) }
+
+pub spec fn Worker.has_run(self, id: Int) -> Bool {
+  has_test(@queue.begun, id) and not @is_ahead(id)
+}
+
+pub spec fn Worker.sees_to_all(self, jobs: [Job]) -> Bool {
   every id: Size {
-    if has_test(jobs, id) { @will_run(id) }
+    if has_test(jobs, id) { @will_run(id) or @has_run(id) }
   }
 }
 
 // Starts the next job, unless there's none or another is still in progress.
 pub fn Worker.start_job(edit self, now: Int) -> Bool {
-  claim result == ((old self).is_idle() and not (old @queue).is_empty())
+  claim result == ((old self).is_idle() and not (old @queue).jobs().is_empty())
   claim if not result { identical(self, old self) }
 
   // No job is begun twice, however it came to be queued.
-  claim if result and (old @queue).last() is some(job) {
-    job.tests.size == 0 or not (old @begun).has(job.tests[0])
+  claim if result and (old @queue).jobs().last() is some(job) {
+    not (old @queue).begun.has(job) and @queue.begun == (old @queue).begun + [job]
   }
 
   // A job's steps are the setups that it lacks, and then all of its tests in order.
-  claim if result and (old @queue).last() is some(job) {
-    @queue + [job] == old @queue
+  claim if result and (old @queue).jobs().last() is some(job) {
+    @queue.jobs() + [job] == (old @queue).jobs()
       and @steps_done == 0
       and @step_start == now
       and @steps == setup_steps(job, old @warm) + job.tests.map(id => Step.test(id))
   }
 
-  claim if result and (old @queue).last() is some(job) {
+  claim if result and (old @queue).jobs().last() is some(job) {
     every id: Size { @warm.has(id) == ((old @warm).has(id) or job.setups.has(id)) }
-  }
-
-  claim if result and (old @queue).last() is some(job) {
-    every id: Size {
-      @begun.has(id) == ((old @begun).has(id) or job.tests.first() == id)
-    }
   }
 
   claim every id: Size {
     if (old self).will_run(id) { @will_run(id) }
   }
 
+  claim every id: Size {
+    if @has_run(id) {
+      (old self).has_run(id)
+    } else if (old self).has_run(id) {
+      @will_run(id)
+    } else {
+      true
+    }
+  }
+
   if not @is_idle() { return false }
-  job = @queue.pop() else return false
+  job = @queue.begin_next() else return false
   @steps = setup_steps(job, @warm) + job.tests.map(id => Step.test(id))
   @steps_done = 0
   @step_start = now
   @warm.extend(job.setups)
-  @begun.add(job.tests[0])
   true
 }
 
@@ -139,15 +150,15 @@ fn estimate_ms(suite: Suite, step: Step) -> Int {
 
 // Estimates when all of this runner's work will be done.
 pub fn Worker.finish(self, suite: Suite, now: Int) -> Int {
-  claim result == @free_at(suite, now) + price(suite.setups, @warm, @queue)
+  claim result == @free_at(suite, now) + price(suite.setups, @warm, @queue.jobs())
 
-  @free_at(suite, now) + work_ms(suite.setups, @warm, @queue)
+  @free_at(suite, now) + work_ms(suite.setups, @warm, @queue.jobs())
 }
 
 // The estimated finish, with the setups that will be warm by then.
 pub fn Worker.load(self, suite: Suite, now: Int) -> Load {
   var load = Load { finish: @free_at(suite, now), warm: @warm }
-  for job in @queue { load.add(suite.setups, job) }
+  for job in @queue.jobs() { load.add(suite.setups, job) }
   load
 }
 
@@ -162,8 +173,8 @@ fn Offer.is_worthwhile(self, taker_finish: Int) -> Bool {
 // Works out what could be offered to `taker`, and returns it with the queue that would be left.
 pub fn Worker.plan_offer(self, suite: Suite, now: Int, taker: Load) -> (Offer, List<Job>)? {
   claim if result is some((offer, kept)) {
-    is_split(@queue, offer.jobs, kept)
-      and offer.finish_if_kept == @free_at(suite, now) + price(suite.setups, @warm, @queue)
+    is_split(@queue.jobs(), offer.jobs, kept)
+      and offer.finish_if_kept == @free_at(suite, now) + price(suite.setups, @warm, @queue.jobs())
       and offer.finish_if_given == @free_at(suite, now) + price(suite.setups, @warm, kept)
       and offer.finish_if_given < offer.finish_if_kept
       and taker.finish + price(suite.setups, taker.warm, offer.jobs) < offer.finish_if_kept
@@ -173,18 +184,18 @@ pub fn Worker.plan_offer(self, suite: Suite, now: Int, taker: Load) -> (Offer, L
   claim no_plain_share_beats(
     suite.setups,
     Load { finish: @free_at(suite, now), warm: @warm },
-    @queue,
+    @queue.jobs(),
     taker,
     match result {
       some((offer, _)) =>
         max(offer.finish_if_given, taker.finish + price(suite.setups, taker.warm, offer.jobs))
-      none => @free_at(suite, now) + price(suite.setups, @warm, @queue)
+      none => @free_at(suite, now) + price(suite.setups, @warm, @queue.jobs())
     },
   )
 
-  if @queue.is_empty() { return none }
+  if @queue.jobs().is_empty() { return none }
   giver = Load { finish: @free_at(suite, now), warm: @warm }
-  (jobs, kept) = choose_share(suite.setups, giver, @queue, taker)
+  (jobs, kept) = choose_share(suite.setups, giver, @queue.jobs(), taker)
   offer = Offer {
     jobs,
     finish_if_kept: @finish(suite, now),
@@ -197,24 +208,30 @@ pub fn Worker.plan_offer(self, suite: Suite, now: Int, taker: Load) -> (Offer, L
 
 // Takes a share out of the queue, if one is worth offering to `taker`.
 pub fn Worker.give(edit self, suite: Suite, now: Int, taker: Load) -> Offer? {
-  claim identical(self, Worker { ..old self, queue: @queue })
-  claim if result is none { @queue == old @queue }
+  claim @only_requeues(old self)
+  claim if result is none { identical(self, old self) }
   claim if result is some(offer) {
-    is_split(old @queue, offer.jobs, @queue)
+    is_split((old @queue).jobs(), offer.jobs, @queue.jobs())
       and offer.finish_if_kept == (old self).finish(suite, now)
       and offer.finish_if_given == @finish(suite, now)
   }
 
   (offer, kept) = try @plan_offer(suite, now, taker)
-  @queue = kept
+  @queue.give_away(offer.jobs, kept)
   offer
+}
+
+// The estimated finish if these jobs joined the queue. Any that it has had would add nothing.
+fn Worker.finish_with(self, suite: Suite, now: Int, jobs: [Job]) -> Int {
+  @free_at(suite, now) + work_ms(suite.setups, @warm, @queue.new_among(jobs) + @queue.jobs())
 }
 
 // The offer's figures are the giver's estimated finishes at `now`, with its jobs and without them.
 pub spec fn is_current(suite: Suite, now: Int, giver: Worker, offer: Offer) -> Bool {
   free_at = giver.free_at(suite, now)
-  offer.finish_if_kept == free_at + price(suite.setups, giver.warm, offer.jobs + giver.queue)
-    and offer.finish_if_given == free_at + price(suite.setups, giver.warm, giver.queue)
+  kept = giver.queue.new_among(offer.jobs) + giver.queue.jobs()
+  offer.finish_if_kept == free_at + price(suite.setups, giver.warm, kept)
+    and offer.finish_if_given == free_at + price(suite.setups, giver.warm, giver.queue.jobs())
 }
 
 // Estimates afresh for jobs that `give` took out of the queue.
@@ -223,7 +240,7 @@ pub fn Worker.offer_of(self, suite: Suite, now: Int, jobs: List<Job>) -> Offer {
 
   Offer {
     jobs,
-    finish_if_kept: @free_at(suite, now) + work_ms(suite.setups, @warm, jobs + @queue),
+    finish_if_kept: @finish_with(suite, now, jobs),
     finish_if_given: @finish(suite, now),
   }
 }
@@ -231,55 +248,41 @@ pub fn Worker.offer_of(self, suite: Suite, now: Int, jobs: List<Job>) -> Offer {
 // With the offered jobs moved, and the taker's setups paid for, both runners are estimated to
 // finish before the giver would have.
 pub spec fn helps(suite: Suite, now: Int, taker: Worker, offer: Offer) -> Bool {
-  finish = taker.free_at(suite, now) + price(suite.setups, taker.warm, offer.jobs + taker.queue)
+  queue = taker.queue.new_among(offer.jobs) + taker.queue.jobs()
+  finish = taker.free_at(suite, now) + price(suite.setups, taker.warm, queue)
   finish < offer.finish_if_kept and offer.finish_if_given < offer.finish_if_kept
 }
 
-// Queues the offered jobs if that's still worthwhile. The giver went by old news of this runner,
-// and the offer may have been slow to arrive, so the last word is the taker's.
-pub fn Worker.take_over(edit self, suite: Suite, now: Int, offer: Offer) -> Bool {
-  claim identical(self, Worker { ..old self, queue: @queue })
-  claim @queue == if result { offer.jobs + old @queue } else { old @queue }
-  claim result == helps(suite, now, old self, offer)
+// Accepts the offer if that's still worthwhile, and returns the jobs that are new to this runner.
+// The giver went by old news of this runner, and the offer may have been slow to arrive, so the
+// last word is the taker's.
+pub fn Worker.take_over(edit self, suite: Suite, now: Int, offer: Offer) -> List<Job>? {
+  claim @only_requeues(old self)
+  claim (result is not none) == helps(suite, now, old self, offer)
+  claim match result {
+    some(taken) =>
+      @has_taken_on(old self, offer.jobs) and taken == (old @queue).new_among(offer.jobs)
+    none => identical(self, old self)
+  }
 
   // Nobody waits longer for the pair of runners because work has moved.
-  claim if result {
+  claim if result is not none {
     max(offer.finish_if_given, @finish(suite, now))
       < max(offer.finish_if_kept, (old self).finish(suite, now))
   }
 
-  queue = offer.jobs + @queue
-  taker_finish = @free_at(suite, now) + work_ms(suite.setups, @warm, queue)
-  if not offer.is_worthwhile(taker_finish) { return false }
-  @queue = queue
-  true
+  if not offer.is_worthwhile(@finish_with(suite, now, offer.jobs)) { return none }
+  @take_on(offer.jobs)
 }
 
-// Puts back the jobs of an offer that this runner made.
-pub fn Worker.take_back(edit self, jobs: List<Job>) {
-  claim identical(self, Worker { ..old self, queue: @queue }) and @queue == jobs + old @queue
-
-  @queue = jobs + @queue
+pub spec fn Worker.has_taken_on(self, before: Worker, jobs: [Job]) -> Bool {
+  @queue.has_gained(before.queue, jobs) and @sees_to_all(jobs)
 }
 
-spec fn Worker.has_had(self, job: Job) -> Bool {
-  job.tests.first() is some(id)
-    and (@begun.has(id) or any own in @queue { own.tests.first() == id })
-}
+// Queues the jobs that this runner hasn't queued or begun already, and returns those.
+pub fn Worker.take_on(edit self, jobs: [Job]) -> List<Job> {
+  claim @only_requeues(old self) and @has_taken_on(old self, jobs)
+  claim result == (old @queue).new_among(jobs)
 
-// Queues the jobs that this runner hasn't queued or begun already, and returns those. A runner that
-// was given up for a while may be asked to rescue its own.
-pub fn Worker.rescue(edit self, jobs_in_order: [Job]) -> List<Job> {
-  claim identical(self, Worker { ..old self, queue: @queue }) and @queue == result + old @queue
-  claim every job: Job {
-    result.has(job) == (jobs_in_order.has(job) and not (old self).has_had(job))
-  }
-
-  queued = Set.of(@queue.map(job => job.tests[0]))
-  jobs = jobs_in_order.reversed().filter(job => {
-    not queued.has(job.tests[0]) and not @begun.has(job.tests[0])
-  })
-
-  @queue = jobs + @queue
-  jobs
+  @queue.add(jobs)
 }

@@ -84,16 +84,18 @@ test "an offer that arrives too late is declined" {
   var giver = copy before, taker = Worker([])
   offer = giver.give(suite, 0, Load {}) else panic("b is worth moving")
   expect (offer.finish_if_kept, offer.finish_if_given) == (40, 30)
-  expect not taker.take_over(suite, 30, offer)
-  expect taker.take_over(suite, 29, offer)
-  giver.take_back(offer.jobs)
-  expect giver.queue == before.queue
+  expect taker.take_over(suite, 30, offer) is none
+  expect taker.take_over(suite, 29, offer) == offer.jobs
+  _ = giver.take_on(offer.jobs)
+  expect giver.queue.jobs() == before.queue.jobs()
 }
 
 fn check_share(suite: Suite, worker: Worker, now: Int, taker: Load) {
-  helps = List.filled_by(1 << worker.queue.size, mask => mask).any(mask => {
-    (given, kept) =
-      split(worker.queue, List.filled_by(worker.queue.size, at => (mask >> at) % 2 == 1))
+  helps = List.filled_by(1 << worker.queue.jobs().size, mask => mask).any(mask => {
+    (given, kept) = split(
+      worker.queue.jobs(),
+      List.filled_by(worker.queue.jobs().size, at => (mask >> at) % 2 == 1),
+    )
     giver_finish = worker.free_at(suite, now) + work_ms(suite.setups, worker.warm, kept)
     taker_finish = taker.finish + work_ms(suite.setups, taker.warm, given)
     max(giver_finish, taker_finish) < worker.finish(suite, now)
@@ -135,11 +137,11 @@ test "an offer saves only its tests' time once its giver has to run the setup an
   first = giver.give(suite, 0, Load {}) else panic("b's setup is worth moving")
   expect giver.offer_of(suite, 0, first.jobs) == first
 
-  giver.take_back([job_of(2, 10, [0])])
+  _ = giver.take_on([job_of(2, 10, [0])])
   later = giver.offer_of(suite, 1, first.jobs)
   expect (later.finish_if_kept, later.finish_if_given) == (61, 60)
-  expect not taker.take_over(suite, 40, later)
-  expect taker.take_over(suite, 39, later)
+  expect taker.take_over(suite, 40, later) is none
+  expect taker.take_over(suite, 39, later) == later.jobs
 }
 
 // Any one job, or the shortest few of those that need the same setups. These are positions in the
@@ -160,8 +162,9 @@ fn check_against_plain_shares(suite: Suite, worker: Worker, now: Int, taker: Loa
     none => worker.finish(suite, now)
   }
 
-  for places in plain_shares(worker.queue) {
-    (given, kept) = split(worker.queue, List.filled_by(worker.queue.size, at => places.has(at)))
+  for places in plain_shares(worker.queue.jobs()) {
+    (given, kept) =
+      split(worker.queue.jobs(), List.filled_by(worker.queue.jobs().size, at => places.has(at)))
     giver_finish = worker.free_at(suite, now) + work_ms(suite.setups, worker.warm, kept)
     taker_finish = taker.finish + work_ms(suite.setups, taker.warm, given)
     expect chosen_finish <= max(giver_finish, taker_finish)

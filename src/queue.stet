@@ -1,0 +1,80 @@
+// One runner's unstarted jobs. Copies of a job can reach a runner in an offer, in a rescue or as
+// its own offer comes back, so the queue admits only the jobs that it doesn't hold and hasn't
+// begun.
+import ./split { is_split }
+import ./suite { Job }
+
+pub type Queue {
+  waiting: List<Job> = [],
+  had: Set<Job> = Set(),  // the jobs that are waiting or have begun
+  pub readonly begun: ProofOnly<List<Job>> = proof_only([]),
+}
+  // So no job is begun twice.
+  claim every job: Job {
+    @jobs().count(own => own == job) + @begun.count(own => own == job) == Int(@had.has(job))
+  }
+
+pub fn Queue.new(jobs_in_order: [Job]) -> Queue {
+  claim result.begun.size == 0
+    and every job: Job { result.jobs().has(job) == jobs_in_order.has(job) }
+
+  var queue = Queue {}
+  queue.add(jobs_in_order.reversed())
+  queue
+}
+
+// The next job to run is the last.
+pub fn Queue.jobs(self) -> [Job] { @waiting }
+
+// Returns those of the jobs that the queue would admit.
+pub fn Queue.new_among(self, jobs: [Job]) -> List<Job> {
+  claim every job: Job {
+    result.count(own => own == job)
+      == Int(jobs.has(job) and not @jobs().has(job) and not @begun.has(job))
+  }
+
+  Set.of(jobs.filter(job => not @had.has(job))).into_list()
+}
+
+// This is the queue `before`, with the new ones among `jobs` behind the rest.
+pub spec fn Queue.has_gained(self, before: Queue, jobs: [Job]) -> Bool {
+  @jobs() == before.new_among(jobs) + before.jobs() and @begun == before.begun
+}
+
+// Returns the jobs that were admitted.
+pub fn Queue.add(edit self, jobs: [Job]) -> ignorable List<Job> {
+  claim @has_gained(old self, jobs) and result == (old self).new_among(jobs)
+  claim every job in jobs { @jobs().has(job) or @begun.has(job) }
+
+  added = @new_among(jobs)
+  @had.extend(added)
+  @waiting = added + @waiting
+  added
+}
+
+pub fn Queue.begin_next(edit self) -> Job? {
+  claim match result {
+    some(job) => @jobs() + [job] == (old self).jobs() and @begun == old @begun + [job]
+    none => identical(self, old self) and @jobs().size == 0
+  }
+
+  job = try @waiting.pop()
+  @begun = proof_only(@begun + [job])
+  job
+}
+
+// Jobs that are given away may come back.
+pub fn Queue.give_away(edit self, given: [Job], take kept: List<Job>) {
+  proved require is_split(@jobs(), given, kept)
+  claim @jobs() == old kept and @begun == old @begun
+
+  for at, next in given {
+    invariant every job: Job {
+      @had.has(job) == ((old @had).has(job) and not given[..at].has(job))
+    }
+
+    @had.swap_remove(next)
+  }
+
+  @waiting = kept
+}
