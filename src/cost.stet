@@ -54,7 +54,7 @@ pub spec fn cold_price(setups: [Setup], warm: Set<Size>, id: Int) -> Int {
   if 0 <= id < setups.size and not warm.has(id) { setups[id].estimate_ms } else { 0 }
 }
 
-fn cold_ms(setups: [Setup], warm: Set<Size>, ids: [Size]) -> Int {
+pub fn cold_ms(setups: [Setup], warm: Set<Size>, ids: [Size]) -> Int {
   claim result == ids.sum(id => cold_price(setups, warm, id))
 
   ids.sum(id => if warm.has(id) { 0 } else { Int(setups[id].estimate_ms) })

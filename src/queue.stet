@@ -5,10 +5,14 @@ import ./split { is_split }
 import ./suite { Job }
 
 pub type Queue {
-  waiting: List<Job> = [],
+  waiting: GappedList = GappedList {},
   had: Set<Job> = Set(),  // the jobs that are waiting or have begun
   pub readonly begun: ProofOnly<List<Job>> = proof_only([]),
+  pub readonly total_ms: Int = 0,
+  // all that waiting jobs need, and some that begun ones did
+  pub readonly setups: Set<Size> = Set(),
 }
+  claim @total_ms == @jobs().sum(job => job.estimate_ms)
   // So no job is begun twice.
   claim every job: Job {
     @jobs().count(own => own == job) + @begun.count(own => own == job) == Int(@had.has(job))
@@ -24,7 +28,7 @@ pub fn Queue.new(jobs_in_order: [Job]) -> Queue {
 }
 
 // The next job to run is the last.
-pub fn Queue.jobs(self) -> [Job] { @waiting }
+pub fn Queue.jobs(self) -> [Job] { @waiting.jobs() }
 
 // Returns those of the jobs that the queue would admit.
 pub fn Queue.new_among(self, jobs: [Job]) -> List<Job> {
@@ -33,6 +37,7 @@ pub fn Queue.new_among(self, jobs: [Job]) -> List<Job> {
       == Int(jobs.has(job) and not @jobs().has(job) and not @begun.has(job))
   }
 
+  prove every job: Job { @had.has(job) == (@jobs().has(job) or @begun.has(job)) }
   Set.of(jobs.filter(job => not @had.has(job))).into_list()
 }
 
@@ -48,7 +53,9 @@ pub fn Queue.add(edit self, jobs: [Job]) -> ignorable List<Job> {
 
   added = @new_among(jobs)
   @had.extend(added)
-  @waiting = added + @waiting
+  @waiting.prepend(added)
+  @total_ms += added.sum(job => job.estimate_ms)
+  @setups.extend(added.flat_map(job => job.setups))
   added
 }
 
@@ -59,6 +66,7 @@ pub fn Queue.begin_next(edit self) -> Job? {
   }
 
   job = try @waiting.pop()
+  @total_ms -= job.estimate_ms
   @begun = proof_only(@begun + [job])
   job
 }
@@ -76,5 +84,34 @@ pub fn Queue.give_away(edit self, given: [Job], take kept: List<Job>) {
     @had.swap_remove(next)
   }
 
-  @waiting = kept
+  @total_ms = kept.sum(job => job.estimate_ms)
+  @setups = Set.of(kept.flat_map(job => job.setups))
+  @waiting = GappedList { slots: kept }
+}
+
+// A list of jobs that comes after a gap of blanks, so that it can grow at the front without moving.
+type GappedList { slots: List<Job> = [], gap: Size = 0 } where gap <= slots.size
+
+fn GappedList.jobs(self) -> [Job] { @slots[@gap..] }
+
+fn GappedList.prepend(edit self, jobs: List<Job>) {
+  claim @jobs() == jobs + (old self).jobs()
+
+  if jobs.size > @gap {
+    gap = jobs.size + @jobs().size
+    blanks = List.filled(gap, Job { tests: [], setups: [], estimate_ms: 0 })
+    self = GappedList { slots: blanks + @jobs(), gap }
+  }
+
+  @slots.replace_range(@gap - jobs.size, @gap, jobs)
+  @gap -= jobs.size
+}
+
+fn GappedList.pop(edit self) -> Job? {
+  claim match result {
+    some(job) => @jobs() + [job] == (old self).jobs()
+    none => identical(self, old self) and @jobs().size == 0
+  }
+
+  if @slots.size > @gap { @slots.pop() } else { none }
 }

@@ -11,7 +11,7 @@ import ./suite { Job, Suite }
 data Order { rescuer: Size, jobs: Frozen<List<Job>>, made_at: Int, sends: Int = 0 }
 
 pub type Rescues {
-  ledger: Ledger,
+  pub readonly ledger: Ledger,
   roll: Map<Size, Load>? = none,  // the answers so far, while the roll is being called
   orders: Map<Int, Order> = Map(),
   orders_made: Int = 0,
@@ -19,10 +19,16 @@ pub type Rescues {
   claim every serial, _ in @orders { serial <= @orders_made }
 
 pub fn Rescues.new(suite: Suite, dealt: [List<Job>]) -> Rescues {
+  claim every record: Record { result.ledger.is_true_to(suite, record) }
+
   Rescues { ledger: Ledger(suite, dealt) }
 }
 
-pub fn Rescues.hear_move(edit self, move: Move) { @ledger.enter(move) }
+pub fn Rescues.hear_move(edit self, move: Move) {
+  claim @ledger.follows(old @ledger)
+
+  @ledger.enter(move)
+}
 
 // Calls the roll if any job is stranded, unless it's being called already.
 pub fn Rescues.start(
@@ -32,9 +38,10 @@ pub fn Rescues.start(
   record: Record,
   is_given_up: [Bool],
 ) {
-  claim turn.only_talks(old turn)
+  proved require @ledger.is_true_to(suite, record)
+  claim turn.only_talks(old turn) and @ledger.is_true_to(suite, record)
 
-  if @roll is not none or @ledger.stranded(suite, record, is_given_up).is_empty() { return }
+  if @roll is not none or @ledger.find_stranded(suite, record, is_given_up).is_empty() { return }
   @roll = Map()
   for id in in_touch(is_given_up) {
     invariant turn.only_talks(old turn)
@@ -59,12 +66,15 @@ pub fn Rescues.hear_present(edit self, id: Size, load: Load) {
 // A runner that didn't answer may be the next to be given up, so it's passed over. But if nobody
 // answered, the jobs don't wait for a luckier call.
 pub fn Rescues.deal(edit self, edit turn: Turn, suite: Suite, record: Record, is_given_up: [Bool]) {
-  claim turn.only_talks(old turn)
+  proved require @ledger.is_true_to(suite, record)
+  claim turn.only_talks(old turn) and @ledger.is_true_to(suite, record)
 
   // If anyone is in touch, each stranded job is in a new order to such a runner.
   claim if is_given_up.has(false) {
-    every job in (old @ledger).stranded(suite, record, is_given_up) {
-      @has_ordered(job, old @orders_made, is_given_up)
+    every job in suite.jobs {
+      if (old @ledger).is_stranded(record, is_given_up, job) {
+        @has_ordered(job, old @orders_made, is_given_up)
+      }
     }
   }
 
@@ -74,8 +84,10 @@ pub fn Rescues.deal(edit self, edit turn: Turn, suite: Suite, record: Record, is
   if rescuers.is_empty() { return }
 
   loads = rescuers.map(id => roll.get(id) else Load { finish: turn.now })
-  shares = divide_among(suite.setups, @ledger.stranded(suite, record, is_given_up), loads)
+  stranded = @ledger.find_stranded(suite, record, is_given_up).map(place => suite.jobs[place])
+  shares = divide_among(suite.setups, stranded, loads)
   for at, jobs in shares {
+    invariant @ledger.is_true_to(suite, record)
     invariant turn.only_talks(old turn) and @orders_made >= old @orders_made
     invariant every share in shares[..at] {
       every job in share { @has_ordered(job, old @orders_made, is_given_up) }
@@ -116,7 +128,11 @@ pub fn Rescues.confirm(edit self, serial: Int) { @orders.swap_remove(serial) }
 // A given-up runner may never have had its unconfirmed orders, so their jobs stay stranded even if
 // it's heard again.
 pub fn Rescues.cancel_orders(edit self, rescuer: Size) {
+  claim @ledger.follows(old @ledger)
+
   for _, order in @orders {
+    invariant @ledger.follows(old @ledger)
+
     if order.rescuer == rescuer {
       @ledger.enter(Move { holder: none, jobs: order.jobs.value, since: order.made_at })
     }

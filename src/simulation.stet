@@ -152,7 +152,11 @@ pub fn run_suite(suite: Suite, settings: Settings) -> History {
   }
 
   var world = World(suite, settings), wait = Wait {}
-  while not world.is_final(suite, edit wait) { world.advance(suite) }
+  while not world.is_final(suite, edit wait) {
+    invariant world.is_watched_truly(suite)
+
+    world.advance(suite)
+  }
 
   world.log_crashes(settings.conditions.crashes)
 
@@ -182,6 +186,7 @@ fn World.new(suite: Suite, settings: Settings) -> World {
   claim identical(result.record.skipped, suite.skipped)
   claim (result.watch is none) == (settings.lost_after is none)
   claim identical(result.network.conditions, settings.conditions)
+  claim result.is_watched_truly(suite)
 
   runner_count = settings.runner_count
   queues = divide(suite, runner_count)
@@ -262,7 +267,13 @@ fn World.waits_for(self, runner: Runner) -> Bool {
   not runner.is_settled() and not (@watch is some(watch) and watch.is_given_up[runner.id])
 }
 
+spec fn World.is_watched_truly(self, suite: Suite) -> Bool {
+  if @watch is some(watch) { watch.is_true_to(suite, @record) } else { true }
+}
+
 fn World.advance(edit self, suite: Suite) {
+  proved require @is_watched_truly(suite)
+  claim @is_watched_truly(suite)
   claim @record.tests.size == old @record.tests.size and (@watch is none) == (old @watch is none)
   claim identical(@record.skipped, old @record.skipped)
 
@@ -316,6 +327,9 @@ fn World.collect(edit self, event: Event) {
 }
 
 fn World.keep_watch(edit self, suite: Suite, event: Event) {
+  proved require @is_watched_truly(suite)
+  claim @is_watched_truly(suite)
+
   edit watch = @watch else return
   var turn = Turn { now: @now, pool: @pool }
   watch.handle(edit turn, suite, @record, event)

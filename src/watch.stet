@@ -14,7 +14,13 @@ pub type Watch {
 }
   claim @is_given_up.size == @last_heard.size
 
+pub spec fn Watch.is_true_to(self, suite: Suite, record: Record) -> Bool {
+  @rescues.ledger.is_true_to(suite, record)
+}
+
 pub fn Watch.new(suite: Suite, dealt: [List<Job>], lost_after: Int) -> Watch {
+  claim every record: Record { result.is_true_to(suite, record) }
+
   Watch {
     lost_after,
     last_heard: List.filled(dealt.size, 0),
@@ -25,6 +31,8 @@ pub fn Watch.new(suite: Suite, dealt: [List<Job>], lost_after: Int) -> Watch {
 
 // `record` already has any results that the event brings.
 pub fn Watch.handle(edit self, edit turn: Turn, suite: Suite, record: Record, event: Event) {
+  proved require @is_true_to(suite, record)
+  claim @is_true_to(suite, record)
   claim turn.only_talks(old turn) and @last_heard.size == old @last_heard.size
 
   // Any message puts its sender in touch, and only a long enough silence gets a runner given up.
@@ -59,10 +67,18 @@ fn Watch.answer(
   id: Size,
   message: Message,
 ) {
+  proved require @is_true_to(suite, record)
+  claim @is_true_to(suite, record)
+
   match message {
     :results(_, _) => {}
     :heartbeat(serial, moves) => {
-      for move in moves { @rescues.hear_move(move.value) }
+      for move in moves {
+        invariant @is_true_to(suite, record)
+
+        @rescues.hear_move(move.value)
+      }
+
       if moves.any(move => is_lost(move.holder, @is_given_up)) {
         @rescues.start(edit turn, suite, record, @is_given_up)
       }
@@ -79,6 +95,9 @@ fn Watch.answer(
 }
 
 fn Watch.hear_from(edit self, edit turn: Turn, suite: Suite, record: Record, id: Size) {
+  proved require @is_true_to(suite, record)
+  claim @is_true_to(suite, record)
+
   @last_heard[id] = turn.now
   if not @is_given_up[id] { return }
   @is_given_up[id] = false
@@ -95,6 +114,9 @@ fn Watch.set_deadline(self, edit turn: Turn, id: Size) {
 }
 
 fn Watch.check_silence(edit self, edit turn: Turn, suite: Suite, record: Record, id: Size) {
+  proved require @is_true_to(suite, record)
+  claim @is_true_to(suite, record)
+
   if turn.now - @last_heard[id] < @lost_after {
     @set_deadline(edit turn, id)
     return

@@ -1,5 +1,5 @@
 // One runner's own work: the job in progress, and the unstarted jobs behind it.
-import ./cost { Load, price, work_ms }
+import ./cost { Load, cold_ms, price, work_ms }
 import ./plain_share { no_plain_share_beats }
 import ./queue { Queue }
 import ./report { Step }
@@ -157,9 +157,11 @@ pub fn Worker.finish(self, suite: Suite, now: Int) -> Int {
 
 // The estimated finish, with the setups that will be warm by then.
 pub fn Worker.load(self, suite: Suite, now: Int) -> Load {
-  var load = Load { finish: @free_at(suite, now), warm: @warm }
-  for job in @queue.jobs() { load.add(suite.setups, job) }
-  load
+  setups_ms = cold_ms(suite.setups, @warm, @queue.setups.keys())
+  Load {
+    finish: @free_at(suite, now) + setups_ms + @queue.total_ms,
+    warm: @warm.union(@queue.setups),
+  }
 }
 
 // Unstarted jobs, with the giver's estimated finish if it keeps them and if it doesn't.

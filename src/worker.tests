@@ -191,3 +191,19 @@ test "a chosen share is never worse than a plain one" {
     check_against_plain_shares(suite, worker, now, Load { finish: now + rng.below(500), warm })
   }
 }
+
+test "a load is what adding up the queue would give, however the queue has changed" (seed: Int) {
+  suite = random_suite(seed)
+  var rng = random.new(seed), worker = Worker(suite.jobs.first_items(3))
+  for _ in 0..40 {
+    match rng.below(3) {
+      0 => _ = worker.take_on(suite.jobs.filter(_ => rng.below(8) == 0))
+      1 => _ = worker.give(suite, 0, Load {})
+      else => if not worker.start_job(0) and not worker.is_idle() { worker.end_step(0) }
+    }
+
+    var expected = Load { finish: worker.free_at(suite, 0), warm: worker.warm }
+    for job in worker.queue.jobs() { expected.add(suite.setups, job) }
+    expect worker.load(suite, 0) == expected
+  }
+}
