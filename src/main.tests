@@ -1,5 +1,6 @@
 // These tests run the real main on a simulated machine.
 import server/scenarios { CommandResult, check_all_or_nothing, read_file, run_command }
+import ./samples { advised_wait }
 
 fn with_suite(suite: Str, scene: fn()) {
   scenarios.run(main, autostart: false, files: [("suite.json", suite)], scene)
@@ -961,6 +962,19 @@ test "on a bad network, no runner repeats a test and no failure is hidden" with 
       expect after(result, "never reported  ").first()
         == if passed + failed == 0 { none } else { "{passed} passed, {failed} failed" }
       if result.exit_code == 0 { expect after(result, "s  failed ").size == failed }
+    }
+  })
+}
+
+test "the advised wait sits out an outage of 8.5 seconds, whenever it starts" with scenarios {
+  set_time_limit(120s)
+  delay = each(1, 50, 1_000)
+  options =
+    "-n 3 --loss 0 --duplication 0 --delay {delay} --lost-after {advised_wait(8_500, delay)}"
+  with_suite(shop_suite.utf8_lossy(), () => {
+    for from in 10_000..=13_900 by 100 {
+      result = run_command("suite.json {options} --outage 2 {from} {from + 8_500}")
+      expect after(result, "runners") == ["0 crashed, 0 given up"]
     }
   })
 }
