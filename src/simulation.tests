@@ -1,7 +1,7 @@
 // These check the rules in NOTES.md against the timelines, which are what really happened. They go
 // by the names in the suite's file, and not by the jobs that were made from it.
 import ./network { Outage }
-import ./samples { random_crashes, random_file, random_settings, setup_of, test_of }
+import ./samples { advised_wait, random_crashes, random_file, random_settings, setup_of, test_of }
 import ./suite { Millis, SuiteFile, Test }
 import ./worker { Offer }
 
@@ -617,4 +617,33 @@ test "random crashes reach every turn of a rescue" {
   expect histories.any(history => {
     seen_on(history, 0)[reported_on(history, 0).size..].any(run => run.outcome == :fail)
   })
+}
+
+// The run outlasts the outage and the wait, and has transfers, which send heartbeats of their own.
+fn check_advised_wait(outage_ms: Int, max_delay_ms: Millis, seed: Int) {
+  var rng = random.new(seed)
+  wait = advised_wait(outage_ms, max_delay_ms)
+  others = List.filled_by(8, id => slow("t{id}", rng.below(wait), rng.below(wait)))
+  suite = Suite(SuiteFile { tests: [slow("long", wait, 3 * wait)] + others })
+  runner_count = 1 + rng.below(3)
+  from = rng.below(wait)
+  outages: List<Outage> = [
+    Outage { runner: rng.below(runner_count), from, until: from + outage_ms },
+  ]
+  conditions = Conditions { duplication: rng.below(101), max_delay_ms, outages }
+  history = run_suite(suite, Settings { runner_count, conditions, seed, lost_after: wait })
+  expect history.ended_at > from + wait and history.collector_log == []
+}
+
+test "with no other loss, the advised wait sits out any one outage" (seed: Int) {
+  var rng = random.stream(seed, 14)
+  for _ in 0..20 {
+    max_delay_ms = 1 + rng.below([1, 5, 1_000, 10_000_000][rng.below(4)])
+    outage_ms = rng.below(max_delay_ms * [2, 10, 100][rng.below(3)])
+    check_advised_wait(outage_ms, max_delay_ms, seed: rng.below(1_000_000))
+  }
+}
+
+test "the advised wait sits out an outage that's so long that resends slow down" {
+  check_advised_wait(200_000, 1, seed: each(1..=3))
 }
