@@ -27,6 +27,7 @@ None.
 21. `--save` loses nothing from the suite, and never changes a skipped test's estimate.
 22. Every failure in a timeline shows in SUMMARY, as a failed test or in the `never reported` row.
 23. No runner begins the same job twice, whether it's offered, rescued or taken back. The other jobs of such an offer can still move, and two runners may run the same job.
+24. With no other loss, a wait of twice an outage plus ten times `--delay`, as README.md advises, sits out that outage.
 
 ## Other rules
 - A setup never fails or expires, and a runner can hold any number of them. All of a sequence's setups run before its first test.

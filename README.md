@@ -100,11 +100,13 @@ A runner that was only cut off keeps working, and is in touch as before once it'
 
 That counts those lines, so a test can count more than once. Setups don't count.
 
-**Too short a wait** gives up on runners that are alive. Their work and its setups are then run again, the report waits for both runs if they come back, and their failures can go unreported if they don't. When it happens often, most tests run several times, and the run can be as slow as one runner alone, or slower. So make the wait longer than any outage that you'd sit out, and far more than ten delays if many messages are lost. A longer wait only delays each rescue by as much.
+**Too short a wait** gives up on runners that are alive. Their work and its setups are then run again, the report waits for both runs if they come back, and their failures can go unreported if they don't. When it happens often, most tests run several times, and the run can be as slow as one runner alone, or slower.
+
+**To sit out an outage, make the wait twice the outage plus ten times `--delay`.** For an outage of 8500 and the default delay of 50, that's `--lost-after 17500`. It's enough for a single outage with any delay, when nothing else is lost. A wait that's only a little longer than the outage isn't, since the silence counts from the last heartbeat before it until the first one after it arrives. If many messages are lost too, make it far longer. A longer wait only delays each rescue by as much.
 
 ## The code
 
-Start reading at src/runner.stet for a runner's rules, src/watch.stet for the collector's with `--lost-after`, and src/simulation.stet for the world around them. src/accounts.stet has the terms for the proofs about a whole run, and src/proofs/ has the lemmas about plain shares.
+Start reading at src/runner.stet for a runner's rules, src/watch.stet for the collector's with `--lost-after`, and src/simulation.stet for the world around them. src/queue.stet keeps a runner from beginning a job twice, src/accounts.stet has the terms for the proofs about a whole run, and src/proofs/ has the lemmas about plain shares.
 
 ## What's proved, and what's tested
 
@@ -141,6 +143,7 @@ These are only tested, mostly by random suites on random networks, whose timelin
 - That every repeat of a step is recorded, unless its runner is given up, and that a test is repeated only after an unanswered offer or in a rescue.
 - That the work a given-up runner leaves is really rescued, and promptly. This needs the collector to know well enough who has each job.
 - That with no loss or outage, no living runner is given up and no job is reported whole twice.
+- That with no other loss, the wait that's advised above sits out an outage.
 - That every failure in a timeline shows in SUMMARY, as a failed test or as never reported.
 - That without `--lost-after` and `--only`, a sample of 200 runs print just what they always have.
 - That no runner begins a skipped test or a setup that only those need, and that they count in no time.

@@ -4,7 +4,8 @@
 import ./protocol { Move, Turn }
 
 // The rest between heartbeats is this fraction of the collector's wait. That wait is at least ten
-// delays, so if nothing is lost, the collector hears one in every half of it.
+// delays, so if nothing is lost, the collector hears one in every half of it. An outage adds to a
+// silence of one rest and about four delays, which README.md's advice on the wait has to cover.
 const rest_divisor = 5
 
 pub type Heartbeat {

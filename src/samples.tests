@@ -17,7 +17,7 @@ pub fn job_of(id: Size, estimate_ms: Int, setups: List<Size> = []) -> Job {
 }
 
 // The wait that README.md advises for sitting out an outage.
-pub fn advised_wait(outage_ms: Int, delay_ms: Int) -> Int { max(outage_ms + 1_500, 10 * delay_ms) }
+pub fn advised_wait(outage_ms: Int, delay_ms: Int) -> Int { 2 * outage_ms + 10 * delay_ms }
 
 // Draws a small suite with shared setups, sequences, flaky tests and estimates that are often far
 // off. Some durations are zero, and many are equal.
