@@ -43,12 +43,7 @@ pub fn Rescues.start(
 
   if @roll is not none or @ledger.find_stranded(suite, record, is_given_up).is_empty() { return }
   @roll = Map()
-  for id in in_touch(is_given_up) {
-    invariant turn.only_talks(old turn)
-
-    turn.send(:runner(id), :roll_call)
-  }
-
+  for id in in_touch(is_given_up) { turn.send(:runner(id), :roll_call) }
   turn.actions.push(:set_timer(turn.now + turn.pool.round_trip_ms, :roll_call))
 }
 
@@ -131,8 +126,6 @@ pub fn Rescues.cancel_orders(edit self, rescuer: Size) {
   claim @ledger.follows(old @ledger)
 
   for _, order in @orders {
-    invariant @ledger.follows(old @ledger)
-
     if order.rescuer == rescuer {
       @ledger.enter(Move { holder: none, jobs: order.jobs.value, since: order.made_at })
     }

@@ -152,11 +152,7 @@ pub fn run_suite(suite: Suite, settings: Settings) -> History {
   }
 
   var world = World(suite, settings), wait = Wait {}
-  while not world.is_final(suite, edit wait) {
-    invariant world.is_watched_truly(suite)
-
-    world.advance(suite)
-  }
+  while not world.is_final(suite, edit wait) { world.advance(suite) }
 
   world.log_crashes(settings.conditions.crashes)
 

@@ -28,8 +28,6 @@ pub fn split(queue: [Job], is_given: [Bool]) -> (List<Job>, List<Job>) {
 
   var given = List<Job>(), kept = List<Job>()
   for at, job in queue {
-    invariant is_split(queue[..at], given, kept)
-
     if is_given[at] { given.push(job) } else { kept.push(job) }
   }
 

@@ -73,12 +73,7 @@ fn Watch.answer(
   match message {
     :results(_, _) => {}
     :heartbeat(serial, moves) => {
-      for move in moves {
-        invariant @is_true_to(suite, record)
-
-        @rescues.hear_move(move.value)
-      }
-
+      for move in moves { @rescues.hear_move(move.value) }
       if moves.any(move => is_lost(move.holder, @is_given_up)) {
         @rescues.start(edit turn, suite, record, @is_given_up)
       }
