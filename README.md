@@ -153,6 +153,6 @@ These are only tested, mostly by random suites on random networks, whose timelin
 - That an idle runner looks for work, and that a peer offers some whenever any share would help.
 - That the division is a good one, and that a share is good beyond matching the plain ones. Both are heuristics.
 
-The tests include 100,000 tests on 100 runners, which takes about a second, with ten crashes or none. A million take about 6 seconds and 1 GB. Each pattern of `--only` is tried on every name, so a thousand patterns add about 2 seconds to 100,000 tests. Idle runners cost the most to simulate: 10,000 take some seconds, or up to half a minute with 100,000 tests. That takes about 5 seconds if each test needs three setups, and grows with their number, to the full half minute at about twenty. Every heartbeat is simulated too, at a few million a second, so a short `--lost-after` makes a long run slow to simulate: a year on one runner takes over a second with a wait of a minute, and would take about an hour with one of 10 ms.
+The tests include 100,000 tests on 100 runners, which takes about a second, with ten crashes or none. A million take about 6 seconds and 1 GB. Each pattern of `--only` is tried on every name, so a thousand patterns add about 2 seconds to 100,000 tests. Idle runners cost the most to simulate: 10,000 take some seconds, or up to half a minute with 100,000 tests. That's 5 to 10 seconds if each test needs three setups, about 15 with ten, and the full half minute with twenty. More than that take longer still. Every heartbeat is simulated too, at a few million a second, so a short `--lost-after` makes a long run slow to simulate: a year on one runner takes over a second with a wait of a minute, and would take about an hour with one of 10 ms.
 
-When runners are given up often, the time grows about as the messages and the printed lines do: 20,000 tests with `-n 100 --loss 90 --delay 500 --lost-after 5000` take about 5 seconds. The exception is a few runners with very long queues, since each give-up deals all of that runner's work afresh. On 3 runners, those tests take about 7 seconds, and twice as many take four times as long.
+When runners are given up often, the time grows about as the messages and the printed lines do: 20,000 tests with `-n 100 --loss 90 --delay 500 --lost-after 5000` take about 5 seconds. The exception is a few runners with very long queues, since each give-up deals all of that runner's work afresh. On 3 runners, those tests take about 7 seconds, and twice as many take about 40.

@@ -9,7 +9,7 @@ pub type Queue {
   had: Set<Job> = Set(),  // the jobs that are waiting or have begun
   pub readonly begun: ProofOnly<List<Job>> = proof_only([]),
   pub readonly total_ms: Int = 0,
-  // all that waiting jobs need, and some that begun ones did
+  // This has each setup that a waiting job needs, and may have those of begun jobs too.
   pub readonly setups: Set<Size> = Set(),
 }
   claim @total_ms == @jobs().sum(job => job.estimate_ms)

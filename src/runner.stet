@@ -90,6 +90,9 @@ pub fn Runner.handle(edit self, edit turn: Turn, suite: Suite, event: Event) {
 
   claim @carries_on(old self, event)
 
+  // A begun job is never forgotten, so the queue never admits it again.
+  claim every job in (old @worker).queue.begun { @worker.queue.begun.has(job) }
+
   // No test is dropped on its way from the queue to the collector.
   claim @drops_nothing(old self, event)
   claim if event is :received(:collector, :given_up(_, _)) {
@@ -127,6 +130,7 @@ fn Runner.negotiate(edit self, edit turn: Turn, suite: Suite, peer: Size, messag
 
   claim every action in turn.actions { @stands_by(turn.now, action) and action is not :begin(_) }
   claim @keeps_tests(old self, :received(:runner(peer), message))
+  claim @worker.only_requeues(old @worker)
 
   match message {
     :poll(warm) => @giver.quote(edit turn, suite, @worker, peer, warm)

@@ -70,14 +70,9 @@ pub fn Worker.start_job(edit self, now: Int) -> Bool {
     if (old self).will_run(id) { @will_run(id) }
   }
 
+  // To start a test isn't to have run it, and a test that has run is still seen to.
   claim every id: Size {
-    if @has_run(id) {
-      (old self).has_run(id)
-    } else if (old self).has_run(id) {
-      @will_run(id)
-    } else {
-      true
-    }
+    if (old self).has_run(id) { @has_run(id) or @will_run(id) } else { not @has_run(id) }
   }
 
   if not @is_idle() { return false }
