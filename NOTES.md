@@ -4,54 +4,48 @@
 None.
 
 ## Rules that must always hold
-1. Every test of mine is in the final report exactly once, whichever runners crash or are given up. It has a result from a real run, unless `--only` skips it.
-2. If a failure reached the collector, the report says that the test failed, however many passes arrive before or after, even a rescue's. Without `--lost-after`, every failure reaches it.
-3. A sequence runs on one runner, in my order, with nothing else in between. It's rescued whole, from its first test, and always has a reported run that's whole. `--only` runs all of it if any of its tests is chosen, and otherwise skips all of it.
-4. Work moves only if the estimated finish gets earlier, counting the setups that the taker has to run, by estimates that are at most `--delay` old. A tie doesn't move work. A rescue isn't a move, and needn't improve any estimate.
+1. Whatever the network loses, repeats or delays, and whichever runners crash or are given up, the run ends, and the same seed gives the same run.
+2. No test is lost. Each is in the final report exactly once, with a result from a real run unless `--only` skips it.
+3. The report is final when every job that isn't skipped has a whole reported run, and each runner has either finished and delivered its results, or is given up. If a failure has reached the collector by then, the report says that the test failed, however many passes arrive before or after, even a rescue's. Without `--lost-after`, every failure reaches it. A result that hasn't reached it counts for nothing, even if it's a failure, but every failure in a timeline shows in SUMMARY, as a failed test or in the `never reported` row.
+4. A sequence runs on one runner, in the suite's order, with nothing else in between. It's rescued whole, from its first test, and always has a reported run that's whole. `--only` runs all of it if any of its tests is chosen, and otherwise skips all of it.
 5. A test starts only after its setups have run on that runner, and no runner runs a setup twice.
-6. Whatever the network loses, repeats or delays, and whichever runners crash or are given up, the run ends, and the same seed gives the same run.
-7. However late or often an offer arrives, its taker queues the work at most once, and no test is lost.
-8. The estimated finish that has to improve is the later of the two runners' in a transfer, since no runner sees the whole pool. So work may move while some third runner is later than both.
-9. A giver whose offer is never answered runs the work itself, once it has nothing else to do, unless it has rescued that work meanwhile. That isn't a move, so no estimate is compared. Apart from a rescue, it's the only way that a test, or a whole sequence, can run twice.
-10. The report is final when every job that isn't skipped has a whole reported run, and each runner has either finished and delivered its results, or is given up. A result that hasn't reached the collector by then counts for nothing, even if it's a failure.
-11. The share that a giver chooses is never worse, by its estimates, than any one job alone, or than the shortest few of the jobs that need exactly the same setups.
-12. If every test has an `actual_ms`, changing tests' estimates from 0 to 1 changes nothing in the output but the ESTIMATES table.
-13. Work that's on offer to a silent runner waits for its giver, even while others are idle, since nobody can tell whether it was taken. Once that runner is given up, the work is rescued instead.
-14. A giver doesn't confirm a move. The taker's yes settles it, even if the giver's estimates have changed since the offer was sent.
-15. From the moment of its crash a runner does nothing, and nobody is told. A step that hasn't ended before then has no result, uses none of `outcomes` and isn't measured.
-16. The collector gives a runner up once it has heard nothing from it for `--lost-after`, counting from 0. Being idle, or in a long test, doesn't get a runner given up. One that's heard again is in touch as before.
-17. The runners in touch promptly rescue each job that a given-up runner leaves without a whole reported run, wherever it was first dealt. If nobody is in touch, the work waits until someone is.
-18. With no loss or outage, no living runner is given up, and no job is reported whole twice.
-19. A run without `--crash`, `--lost-after` or `--only` prints exactly what it did before that option was added. This gives way only to rules 22 and 23, and to the quicker division of a very large suite.
-20. A test that `--only` chooses is never skipped. Whatever isn't needed to run the chosen tests, test or setup, is never run, and counts in no time and not in the exit code.
-21. `--save` loses nothing from the suite, and never changes a skipped test's estimate.
-22. Every failure in a timeline shows in SUMMARY, as a failed test or in the `never reported` row.
-23. No runner begins the same job twice, whether it's offered, rescued or taken back. The other jobs of such an offer can still move, and two runners may run the same job.
-24. With no other loss, a wait of twice an outage plus ten times `--delay`, as README.md advises, sits out that outage.
+6. Work moves only if the later of the two runners' estimated finishes gets earlier, counting the setups that the taker has to run, by estimates that are at most `--delay` old. A tie doesn't move work. No runner sees the whole pool, so work may move while some third runner is later than both. The taker's yes settles a move, and the giver doesn't confirm it, even if its estimates have changed since the offer was sent. A rescue isn't a move, and needn't improve any estimate.
+7. The share that a giver chooses is never worse, by its estimates, than any one job alone, or than the shortest few of the jobs that need exactly the same setups.
+8. Work that's on offer to a silent runner waits for its giver, even while others are idle, since nobody can tell whether it was taken. The giver runs it once it has nothing else to do, unless it has rescued that work meanwhile. That isn't a move, so no estimate is compared. If the silent runner is given up first, the work is rescued instead. These are the only ways that a job can run twice: after an unanswered offer, or in a rescue.
+9. No runner begins the same job twice, whether it's offered, rescued or taken back, though two runners may run the same job. However late or often an offer arrives, its taker queues the work at most once, and the offer's jobs that are new to the taker can still move.
+10. From the moment of its crash a runner does nothing, and nobody is told. A step that hasn't ended before then has no result, uses none of `outcomes` and isn't measured.
+11. The collector gives a runner up once it has heard nothing from it for `--lost-after`, counting from 0, and one that's heard again is in touch as before. Being idle, or in a long test, doesn't get a runner given up, so with no loss or outage no living runner is. With no other loss, a wait of twice an outage plus ten times `--delay` sits out that outage.
+12. The runners in touch promptly rescue each job that a given-up runner leaves without a whole reported run, wherever it was first dealt. If nobody is in touch, the work waits until someone is. With no loss or outage, no job is reported whole twice.
+13. A test that `--only` chooses is never skipped. Whatever isn't needed to run the chosen tests, test or setup, is never run, and counts in no time and not in the exit code.
+14. `--save` loses nothing from the suite, and never changes a skipped test's estimate.
+15. If every test has an `actual_ms`, changing tests' estimates from 0 to 1 changes nothing in the output but the ESTIMATES table.
 
 ## Other rules
-- A setup never fails or expires, and a runner can hold any number of them. All of a sequence's setups run before its first test.
-- If jobs times runners is over 100 million, the initial division gives up on grouping jobs by their setups after one try that doesn't beat spreading them.
-- A job's setups run in the order of the suite's `setups`, and not the order in which a test names them.
-- A test that runs only because its sequence has a chosen test counts like any other: it's reported and measured, and its failure sets the exit code.
-- A seed gives a step the same `--drift` with `--only` as without it.
+The suite:
+- Names can't be blank or repeated, though a test and a setup may share one. An unknown field in the suite is refused.
+- A test can be in only one sequence, once, and an empty sequence is ignored. A sequence carries on after a failure.
+- A setup never fails or expires, and a runner can hold any number of them.
+- All of a job's setups run before its first test, in the order of the suite's `setups`, and not the order in which a test names them.
+- A step takes the same time on every runner, and a seed gives it the same `--drift` with `--only` as without it.
 - If the suite has a mistake and a pattern matches no test, the message is about the suite. An empty suite refuses every pattern, even `*`.
+- Durations are whole milliseconds, from 0 to a year, so that their sums can't overflow. Loss is at most 99%, or no report could arrive.
+
+Dividing and moving work:
+- Runners share one clock. Every runner has the suite and the initial division from the start, so those don't cross the network.
+- If jobs times runners is over 100 million, the initial division gives up on grouping jobs by their setups after one try that doesn't beat spreading them.
 - An idle runner polls up to 16 peers at a time, and after a fruitless poll it pauses for a tenth of the time that it has been idle. Lost polls count as fruitless, so at 99% loss hardly any work moves.
-- A sequence carries on after a failure. A test can be in only one sequence, once, and an empty sequence is ignored.
-- A step that overruns its estimate is expected to need as long again as it has overrun. A step that has started is never moved or stopped.
+- A step that has started is never moved or stopped.
 - Any improvement is enough to move work, even a millisecond. A real finish can still get worse, since estimates can be wrong.
-- An offer's tests are fixed when it's made, and only its estimates change. The first copy to arrive settles the answer.
-- A runner's estimates leave out the work that it has on offer to others, which may already have been taken. Since it may also come back, the runner neither looks for work nor accepts an offer while one of its own offers is open.
-- An offer of nothing but jobs that the taker has had is judged like any other, so it can spare the giver a repeat. An "offered" or "declined" line counts all of an offer's tests.
+- A runner's estimates leave out the work that it has on offer to others, which may already have been taken. Since it may also come back, the runner doesn't look for work while one of its own offers is open.
+- An offer of nothing but jobs that the taker has had is judged like any other, so it can spare the giver a repeat.
 - Work that's taken back stays with the giver even if the taker's yes turns up later.
-- Rescued jobs go at the back of their rescuer's queue, even if it has an offer open.
-- Nothing is called off when a given-up runner is heard again, so it and its rescuers both run the work, and the report waits for both.
+- Jobs that are taken over, taken back or rescued go at the back of the queue, in their own order. A runner rescues jobs even if it has an offer open.
+
+Output:
+- An "offered" or "declined" line counts all of an offer's tests, and "offered" lists them in the order that they'd run.
 - A runner that crashes after it has finished and had its results confirmed doesn't hold up the report, so it may count as crashed but not as given up.
 - A crash in the very millisecond that the report is final counts, and a step that ends in it is shown.
 - "messages" counts all that `--lost-after` adds, such as heartbeats. One that's sent to a runner that has already crashed counts as lost.
-- Runners share one clock. Every runner has the suite and the initial division from the start, so those don't cross the network.
-- A step takes the same time on every runner. Its new estimate is halfway from the old one to the mean of its runs, failed ones included, and is at most a year. A setup that nothing needed keeps its estimate.
-- Durations are whole milliseconds, from 0 to a year, so that their sums can't overflow. Loss is at most 99%, or no report could arrive.
-- Names can't be blank or repeated, though a test and a setup may share one. An unknown field in the suite is refused.
+- Failed runs count toward a step's new estimate, which is at most a year. A setup that nothing needed keeps its estimate.
 - A name is printed in quotes, with JSON's escapes, if it has a control character, a space at either end or quotes at both. It's never cut short, but one of more than about 110 columns sticks out of its table.
 - `--save` may name the suite itself, which is then replaced whole or not at all. Nothing is saved if the output couldn't be written, as after `| head`.
