@@ -1,5 +1,8 @@
 // These tests run the real main on a simulated machine.
 import server/scenarios { CommandResult, check_all_or_nothing, read_file, run_command }
+import ./end_to_end/output {
+  after, log_of, ms_of, report_of, steps_of, summary_labels, summary_row, untimed,
+}
 import ./samples { advised_wait }
 
 fn with_suite(suite: Str, scene: fn()) {
@@ -154,18 +157,13 @@ fn run_pair(options: Str) -> CommandResult {
   run_command("suite.json -n 2 --loss 0 --duplication 0 --delay 1 {options}")
 }
 
-// Returns what follows `label` on each line of output that has it.
-fn after(result: CommandResult, label: Str) -> List<Text> {
-  result.stdout.lines().filter_map(line => line.cut_text(label).1.map(rest => "{rest.trim()}"))
-}
-
 test "a late offer moves nothing once the giver expects to finish sooner" with scenarios {
   with_suite(late_offer_suite(), () => {
     result = run_pair("--outage 1 1005 29000")
-    expect after(result, "took over") == [] and after(result, "transfers")[0] == "0"
+    expect after(result, "took over") == [] and summary_row(result, "transfers") == "0"
     expect after(result, "set up db").size == 1
     expect after(result, "pass  c") == ["passed on runner 2 in 1.000s"]
-    expect after(result, "actual finish") == ["31.000s"]
+    expect summary_row(result, "actual finish") == "31.000s"
   })
 }
 
@@ -176,7 +174,7 @@ test "an offer moves work, on time or late, while the giver's estimate stands" w
     expect after(result, "{at}  took over")
       == ["1 test from runner 2: estimated finish 86.000s -> 85.000s"]
     expect after(result, "pass  c") == ["passed on runner 1 in 1.000s"]
-    expect after(result, "actual finish") == ["30.000s"]
+    expect summary_row(result, "actual finish") == "30.000s"
   })
 }
 
@@ -186,16 +184,16 @@ test "a late move that still helps shows the figures that it was judged by" with
     expect after(result, "took over")
       == ["1 test from runner 2: estimated finish 31.000s -> 30.000s"]
     expect after(result, "pass  c") == ["passed on runner 1 in 1.000s"]
-    expect after(result, "actual finish") == ["30.000s"]
+    expect summary_row(result, "actual finish") == "30.000s"
   })
 }
 
 test "a late offer moves work if the giver has fallen behind meanwhile" with scenarios {
   with_suite(late_offer_suite(a_ms: 200_000), () => {
     result = run_pair("--outage 1 1005 100000")
-    expect after(result, "transfers")[0] == "1"
+    expect summary_row(result, "transfers") == "1"
     expect after(result, "pass  c") == ["passed on runner 1 in 1.000s"]
-    expect after(result, "actual finish") == ["225.000s"]
+    expect summary_row(result, "actual finish") == "225.000s"
   })
 }
 
@@ -214,7 +212,7 @@ test "a failure is printed, counted and sets the exit code, whichever run it was
   with_suite(late_offer_suite(c_fields: "\"setups\": [\"db\"], \"outcomes\": {outcomes}"), () => {
     result = run_pair("--outage 2 1005 40000")
     expect after(result, "FAIL  c").size == 1 and after(result, "pass  c") == []
-    expect result.stdout.contains("  3 passed, 1 failed, 1 ran more than once\n")
+    expect summary_row(result, "tests") == "3 passed, 1 failed, 1 ran more than once"
     expect result.exit_code == 1
   })
 }
@@ -267,7 +265,7 @@ test "an idle giver runs its unanswered work, and doesn't take another's first" 
     result = run_command("suite.json -n 3 {network}")
     expect after(result, "offered runner 1:") == ["own"]
     expect after(result, "took over") == []
-    expect after(result, "actual finish") == ["9000.000s"]
+    expect summary_row(result, "actual finish") == "9000.000s"
   })
 }
 
@@ -311,8 +309,8 @@ test "a short test with a costly setup doesn't block the move of a long one" wit
     expect after(result, "offered runner 1:") == ["b"]
     expect after(result, "took over")
       == ["1 test from runner 2: estimated finish 450.500s -> 400.005s"]
-    expect after(result, "set up web").size == 1 and after(result, "transfers")[0] == "1"
-    expect after(result, "actual finish") == ["400.005s"]
+    expect after(result, "set up web").size == 1 and summary_row(result, "transfers") == "1"
+    expect summary_row(result, "actual finish") == "400.005s"
   })
 }
 
@@ -322,7 +320,7 @@ test "a short test with a costly setup doesn't block the move of many shorter on
     expect after(result, "took over")
       == ["76 tests from runner 2: estimated finish 451.500s -> 376.005s"]
     expect after(result, "set up web").size == 1
-    expect after(result, "actual finish") == ["376.005s"]
+    expect summary_row(result, "actual finish") == "376.005s"
   })
 }
 
@@ -332,7 +330,8 @@ test "tests that are estimated at 0 are spread among the runners" with scenarios
   with_suite("\{\"tests\": [{tests.join(", ")}]}", () => {
     result = run_command("suite.json -n 4 --loss 0 --duplication 0 --delay 1")
     expect after(result, "was dealt") == List<Text>.filled(4, "25 tests, estimated at 0.025s")
-    expect after(result, "transfers")[0] == "0" and after(result, "actual finish") == ["25.000s"]
+    expect summary_row(result, "transfers") == "0"
+      and summary_row(result, "actual finish") == "25.000s"
     for id in 0..100 {
       expect after(result, "test t{id} ") == ["0.000s    1.000s  0.500s"]
     }
@@ -366,8 +365,8 @@ test "each 0 in a sequence counts as 1 ms, a setup's doesn't, and all are saved 
 
   with_suite(suite, () => {
     result = run_command("suite.json -n 1 --loss 0 --duplication 0 --delay 1 --save next.json")
-    expect after(result, "estimated finish") == ["0.002s"]
-    expect after(result, "actual finish") == ["0.000s"]
+    expect summary_row(result, "estimated finish") == "0.002s"
+    expect summary_row(result, "actual finish") == "0.000s"
     expect json.decode_strict<SuiteFile>(read_file("next.json") else "")
       == json.decode_strict<SuiteFile>(suite)
   })
@@ -400,20 +399,15 @@ test "work on offer to a silent runner waits for its giver, though another is id
     expect after(result, "offered runner") == ["1: d"]
     expect after(result, "took back") == ["1 test: no answer from runner 1"]
     expect after(result, "pass  d") == ["passed on runner 3 in 3600.000s"]
-    expect after(result, "transfers")[0] == "0" and after(result, "actual finish") == ["7200.011s"]
-    expect after(result, "report complete") == ["7200.013s"]
+    expect summary_row(result, "transfers") == "0"
+      and summary_row(result, "actual finish") == "7200.011s"
+    expect summary_row(result, "report complete") == "7200.013s"
   })
 }
 
 // The network of the cases about runners that are lost.
 fn run_watched(options: Str) -> CommandResult {
   run_command("suite.json --loss 0 --duplication 0 --delay 1 --lost-after 10000 {options}")
-}
-
-// Returns the lines of the block whose heading begins with `heading`.
-fn log_of(result: CommandResult, heading: Str) -> List<Text> {
-  block = result.stdout.cut_text("\n\n{heading}").1 else return []
-  block.cut_text("\n\n").0.lines()[1..].map(line => "{line.trim()}")
 }
 
 test "neither a long test nor idleness gets a runner given up" with scenarios {
@@ -444,12 +438,6 @@ const migration_suite = `
   }
   `
 
-fn ms_of(seconds: Str) -> Int {
-  seconds.cut('s').0.replace(".", "").to_int() else panic("that isn't a time")
-}
-
-fn untimed(log: [Text]) -> List<Text> { log.map(line => "{line.cut_text("s  ").1 else line[..]}") }
-
 test "a runner that was only cut off keeps working, and both runs count" with scenarios {
   with_suite(migration_suite, () => {
     result = run_watched("-n 2 --outage 1 14000 30000")
@@ -462,8 +450,8 @@ test "a runner that was only cut off keeps working, and both runs count" with sc
       == ["passed on runner 1 in 10.000s, failed on runner 2 in 10.000s"]
     expect after(result, "pass  down")
       == ["passed on runner 1 in 10.000s, passed on runner 2 in 10.000s"]
-    expect result.stdout.contains("  2 passed, 2 failed, 3 ran more than once\n")
-    expect after(result, "runners") == ["0 crashed, 1 given up"]
+    expect summary_row(result, "tests") == "2 passed, 2 failed, 3 ran more than once"
+    expect summary_row(result, "runners") == "0 crashed, 1 given up"
     expect result.exit_code == 1
   })
 }
@@ -480,7 +468,7 @@ test "a lone runner that's heard again doesn't rescue its own work" with scenari
   with_suite(migration_suite, () => {
     result = run_watched("-n 1 --outage 1 0 {each(15_000, 100_000)}")
     expect log_of(result, "collector").size == 2 and after(result, "rescued") == []
-    expect result.stdout.contains("  3 passed, 1 failed, 0 ran more than once\n")
+    expect summary_row(result, "tests") == "3 passed, 1 failed, 0 ran more than once"
   })
 }
 
@@ -495,8 +483,8 @@ test "a failure that hasn't arrived when the report is final counts for nothing"
       "25.000s  passed down in 10.000s (never reported)",
     ]
     expect after(result, "pass  up") == ["passed on runner 2 in 10.000s"]
-    expect result.stdout.contains("  4 passed, 0 failed, 0 ran more than once\n")
-    expect ms_of(after(result, "report complete")[0]) < 60_000 and result.exit_code == 0
+    expect summary_row(result, "tests") == "4 passed, 0 failed, 0 ran more than once"
+    expect ms_of(summary_row(result, "report complete")) < 60_000 and result.exit_code == 0
   })
 }
 
@@ -517,7 +505,7 @@ test "a step that's still running when the report is final is left out" with sce
     result = run_watched("-n 3 --outage 3 0 3600000")
     expect log_of(result, "runner 3 was") == ["0.000s  passed c in 50.000s (never reported)"]
     expect after(result, "runner 3  |") == ["{"=".repeat(50)}{".".repeat(10)}|  50.000s"]
-    expect after(result, "actual finish") == ["60.004s"]
+    expect summary_row(result, "actual finish") == "60.004s"
   })
 }
 
@@ -527,7 +515,7 @@ test "work on offer to a given-up runner doesn't wait for its giver" with scenar
     expect untimed(log_of(result, "runner 3 was")).has("offered runner 1: d")
     expect untimed(log_of(result, "collector")) == ["gave up on runner 1"]
     expect after(result, "pass  d") == ["passed on runner 2 in 3600.000s"]
-    expect ms_of(after(result, "report complete")[0]) <= 3_661_000
+    expect ms_of(summary_row(result, "report complete")) <= 3_661_000
   })
 }
 
@@ -539,17 +527,13 @@ test "a runner that has long been idle rescues work at once" with scenarios {
     log = log_of(result, "runner 2 was")
     expect untimed(log[1..]) == ["rescued 1 test", "passed d in 3600.000s"]
     expect ms_of(log[2]) - ms_of(log_of(result, "collector")[0]) < 1_000
-    expect after(result, "transfers")[0] == "0"
+    expect summary_row(result, "transfers") == "0"
   })
 }
 
 fn forty_tests() -> Text {
   tests = List.filled_by(40, at => "\{\"name\": \"t{at + 1}\", \"estimate_ms\": 10000}")
   "\{\"tests\": [{tests.join(", ")}]}"
-}
-
-fn report_of(result: CommandResult) -> List<Text> {
-  result.stdout.cut_text("\n\n").0.lines()[1..].map(line => "{line}")
 }
 
 test "a crashed runner's tests are shared among the others" with scenarios {
@@ -561,12 +545,12 @@ test "a crashed runner's tests are shared among the others" with scenarios {
     rows = report_of(result)
     expect rows.size == 40
       and rows.all(row => not row.contains(",") and not row.contains("runner 4"))
-    expect result.stdout.contains(
-      "transfers          0\nrunners            1 crashed, 1 given up\n"
-    )
-    expect after(result, "estimated finish") == ["100.000s"]
-    expect after(result, "without transfers") == ["100.000s"]
-    expect ms_of(after(result, "actual finish")[0]) <= 141_000 and result.exit_code == 0
+    expect summary_labels(result)[1..3] == ["transfers", "runners"]
+    expect summary_row(result, "transfers") == "0"
+    expect summary_row(result, "runners") == "1 crashed, 1 given up"
+    expect summary_row(result, "estimated finish") == "100.000s"
+    expect summary_row(result, "without transfers") == "100.000s"
+    expect ms_of(summary_row(result, "actual finish")) <= 141_000 and result.exit_code == 0
   })
 }
 
@@ -590,8 +574,8 @@ test "a sequence is rescued whole, and its reported failure stands" with scenari
       == ["failed on runner 1 in 10.000s, passed on runner 2 in 10.000s"]
     expect after(result, "pass  fill") == ["passed on runner 2 in 10.000s"]
     expect after(result, "test fill") == ["10.000s   10.000s  10.000s"]
-    expect after(result, "transfers")[0] == "0"
-    expect ms_of(after(result, "actual finish")[0]) <= 66_000 and result.exit_code == 1
+    expect summary_row(result, "transfers") == "0"
+    expect ms_of(summary_row(result, "actual finish")) <= 66_000 and result.exit_code == 1
 
     expect after(result, "TIMELINES")
       == ["(s setup, = pass, X fail, . idle, ~ cut short, ! crashed)"]
@@ -604,7 +588,7 @@ test "a failure that a crashed runner never reported is left out" with scenarios
     result = run_watched("-n 2 --crash 1 20000 --outage 1 14000 30000")
     expect log_of(result, "runner 1 was")[1] == "5.000s  failed up in 10.000s (never reported)"
     expect after(result, "pass  up") == ["passed on runner 2 in 10.000s"]
-    expect result.stdout.contains("  4 passed, 0 failed,") and result.exit_code == 0
+    expect summary_row(result, "tests").starts_with("4 passed, 0 failed,") and result.exit_code == 0
   })
 }
 
@@ -642,8 +626,8 @@ test "work that a runner took over is rescued when it crashes" with scenarios {
       "pass  b  passed on runner 2 in 50.000s",
       "pass  c  passed on runner 2 in 50.000s",
     ]
-    expect after(result, "transfers")[0] == "1"
-    expect ms_of(after(result, "actual finish")[0]) <= 101_000
+    expect summary_row(result, "transfers") == "1"
+    expect ms_of(summary_row(result, "actual finish")) <= 101_000
   })
 }
 
@@ -709,7 +693,7 @@ test "the default network gets no runner given up" with scenarios {
   with_suite(shop_suite.utf8_lossy(), () => {
     for seed in 1..=100 {
       result = run_command("suite.json -n 3 --lost-after 10000 --seed {seed}")
-      expect after(result, "runners") == ["0 crashed, 0 given up"]
+      expect summary_row(result, "runners") == "0 crashed, 0 given up"
     }
   })
 }
@@ -734,13 +718,6 @@ test "an order that never arrived is made afresh once its rescuer is given up" w
   })
 }
 
-// Returns a runner's steps, without their times.
-fn steps_of(result: CommandResult, runner: Int) -> List<Text> {
-  untimed(log_of(result, "runner {runner} was")).map(line => "{line.cut_text(" in ").0}")
-}
-
-fn tests_row(result: CommandResult) -> Text { after(result, "tests  ").last() else "" }
-
 test "only the chosen test and its setup are run, but all are listed and saved" with scenarios {
   var expected = json.decode_strict<SuiteFile>(shop_suite)
   expected.setups[1].estimate_ms = 21_000
@@ -757,9 +734,9 @@ test "only the chosen test and its setup are run, but all are listed and saved" 
     idle = "0 tests, estimated at 0.000s"
     expect after(result, "was dealt") == ["1 test, estimated at 28.000s", idle, idle]
     expect after(result, "set up") == ["browser in 22.000s"]
-    expect tests_row(result) == "0 passed, 1 failed, 0 ran more than once, 13 skipped"
-    expect after(result, "without transfers") == ["30.000s"]
-    expect after(result, "actual finish") == ["30.000s"] and result.exit_code == 1
+    expect summary_row(result, "tests") == "0 passed, 1 failed, 0 ran more than once, 13 skipped"
+    expect summary_row(result, "without transfers") == "30.000s"
+    expect summary_row(result, "actual finish") == "30.000s" and result.exit_code == 1
     expect json.decode_strict<SuiteFile>(read_file("out.json") else "") == expected
   })
 }
@@ -769,9 +746,9 @@ test "a test that two patterns choose runs once, and a skipped one can't fail" w
     result = run_command("suite.json -n 1 --only 'unit/*' --only lint --only '*/taxes'")
     expect steps_of(result, 1)
       == ["passed unit/prices", "passed unit/taxes", "passed unit/stock", "passed lint"]
-    expect tests_row(result) == "4 passed, 0 failed, 0 ran more than once, 10 skipped"
-    expect after(result, "estimated finish") == ["50.000s"]
-    expect after(result, "actual finish") == ["31.000s"]
+    expect summary_row(result, "tests") == "4 passed, 0 failed, 0 ran more than once, 10 skipped"
+    expect summary_row(result, "estimated finish") == "50.000s"
+    expect summary_row(result, "actual finish") == "31.000s"
     expect after(result, "test unit/prices") == ["22.000s    9.000s  15.500s"]
     expect after(result, "test ui/login") == ["8.000s   not run   8.000s"]
     expect result.exit_code == 0
@@ -783,8 +760,8 @@ test "a star matches across a slash" with scenarios {
     result = run_command("suite.json -n 1 --only '*port'")
     expect steps_of(result, 1)
       == ["set up database", "passed orders/import", "passed orders/export"]
-    expect after(result, "actual finish") == ["69.000s"]
-    expect tests_row(result) == "2 passed, 0 failed, 0 ran more than once, 12 skipped"
+    expect summary_row(result, "actual finish") == "69.000s"
+    expect summary_row(result, "tests") == "2 passed, 0 failed, 0 ran more than once, 12 skipped"
   })
 }
 
@@ -812,9 +789,9 @@ test "chosen tests are rescued, and skipped ones aren't" with scenarios {
       }
     })
 
-    expect tests_row(result) == "11 passed, 0 failed, 0 ran more than once, 29 skipped"
-    expect after(result, "runners") == ["1 crashed, 1 given up"]
-    expect after(result, "actual finish") == ["110.000s"]
+    expect summary_row(result, "tests") == "11 passed, 0 failed, 0 ran more than once, 29 skipped"
+    expect summary_row(result, "runners") == "1 crashed, 1 given up"
+    expect summary_row(result, "actual finish") == "110.000s"
   })
 }
 
@@ -822,7 +799,7 @@ test "choosing any test of a sequence runs all of it, and all of it counts" with
   with_suite(migration_suite, () => {
     result = run_command("suite.json -n 1 --only {each("up", "fill", "down")}")
     expect steps_of(result, 1) == ["set up db", "failed up", "passed fill", "passed down"]
-    expect tests_row(result) == "2 passed, 1 failed, 0 ran more than once, 1 skipped"
+    expect summary_row(result, "tests") == "2 passed, 1 failed, 0 ran more than once, 1 skipped"
     expect result.exit_code == 1
   })
 }
@@ -865,8 +842,10 @@ test "SUMMARY shows a failure that was never reported, which sets no exit code" 
   with_suite(shop_suite.utf8_lossy(), () => {
     result =
       run_command("suite.json -n 3 --only ui/login --lost-after 10000 --outage 1 25000 100000")
-    expect tests_row(result) == "1 passed, 0 failed, 0 ran more than once, 13 skipped"
-    expect result.stdout.contains(" given up\nnever reported     0 passed, 1 failed\nmessages ")
+    expect summary_row(result, "tests") == "1 passed, 0 failed, 0 ran more than once, 13 skipped"
+    expect summary_labels(result)[2..5] == ["runners", "never reported", "messages"]
+    expect summary_row(result, "runners") == "0 crashed, 1 given up"
+    expect summary_row(result, "never reported") == "0 passed, 1 failed"
     expect result.exit_code == 0
   })
 }
@@ -894,13 +873,13 @@ test "SUMMARY counts each test that was never reported, and no setup" with scena
   with_suite(suite, () => {
     result = run_watched("-n 2 --outage 1 0 100000")
     expect log_of(result, "runner 1 was").count(line => line.ends_with("(never reported)")) == 4
-    expect tests_row(result) == "3 passed, 0 failed, 0 ran more than once"
-    expect after(result, "never reported  ") == ["2 passed, 1 failed"] and result.exit_code == 0
+    expect summary_row(result, "tests") == "3 passed, 0 failed, 0 ran more than once"
+    expect summary_row(result, "never reported") == "2 passed, 1 failed" and result.exit_code == 0
 
     // Here the setup is all that goes unreported.
     crashed = run_watched("-n 2 --outage 1 0 100000 --crash 1 1500")
     expect after(crashed, "set up db in 1.000s") == ["(never reported)", ""]
-    expect after(crashed, "never reported  ") == []
+    expect not summary_labels(crashed).has("never reported")
   })
 }
 
@@ -916,7 +895,7 @@ test "a runner doesn't take over a test that it has run, but does take the rest"
     })
 
     expect after(result, "FAIL  ui/login").size == 1
-    expect ms_of(after(result, "actual finish")[0]) <= 139_000
+    expect ms_of(summary_row(result, "actual finish")) <= 139_000
   })
 }
 
@@ -940,8 +919,8 @@ test "a runner that's offered only what it has run takes over nothing" with scen
     expect steps_of(result, 1).count(step => step == "passed d") == 1
     expect after(result, "took over").size == 1
       and after(result, "10.005s  took over 2 tests").size == 1
-    expect after(result, "transfers")[0] == "1"
-    expect tests_row(result).starts_with("4 passed, 0 failed") and result.exit_code == 0
+    expect summary_row(result, "transfers") == "1"
+    expect summary_row(result, "tests").starts_with("4 passed, 0 failed") and result.exit_code == 0
   })
 }
 
@@ -959,8 +938,12 @@ test "on a bad network, no runner repeats a test and no failure is hidden" with 
       unreported = result.stdout.lines().filter(line => line.ends_with("(never reported)"))
       passed = unreported.count(line => line.contains("s  passed "))
       failed = unreported.count(line => line.contains("s  failed "))
-      expect after(result, "never reported  ").first()
-        == if passed + failed == 0 { none } else { "{passed} passed, {failed} failed" }
+      if passed + failed == 0 {
+        expect not summary_labels(result).has("never reported")
+      } else {
+        expect summary_row(result, "never reported") == "{passed} passed, {failed} failed"
+      }
+
       if result.exit_code == 0 { expect after(result, "s  failed ").size == failed }
     }
   })
@@ -974,7 +957,7 @@ test "the advised wait sits out an outage of 8.5 seconds, whenever it starts" wi
   with_suite(shop_suite.utf8_lossy(), () => {
     for from in 10_000..=13_900 by 100 {
       result = run_command("suite.json {options} --outage 2 {from} {from + 8_500}")
-      expect after(result, "runners") == ["0 crashed, 0 given up"]
+      expect summary_row(result, "runners") == "0 crashed, 0 given up"
     }
   })
 }
