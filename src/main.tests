@@ -3,27 +3,24 @@ import server/scenarios { CommandResult, check_all_or_nothing, read_file, run_co
 import ./end_to_end/output {
   after, log_of, ms_of, report_of, steps_of, summary_labels, summary_row, untimed,
 }
+import ./end_to_end/suites {
+  forty_tests, hour_suite, late_offer_suite, migration_suite, shop_suite, short_test_suite,
+  small_suite,
+}
 import ./samples { advised_wait }
 
 fn with_suite(suite: Str, scene: fn()) {
   scenarios.run(main, autostart: false, files: [("suite.json", suite)], scene)
 }
 
+// Runs the suite on a network that loses and repeats nothing, outside any --outage.
+fn run_lossless(options: Str, delay: Int = 1) -> CommandResult {
+  run_command("suite.json --loss 0 --duplication 0 --delay {delay} {options}")
+}
+
 fn refusal(message: Str) -> CommandResult {
   CommandResult { exit_code: 2, stderr: "shareout: {message}\n" }
 }
-
-const small_suite = `
-  {
-    "setups": [{"name": "db", "estimate_ms": 1000}],
-    "tests": [
-      {"name": "read", "estimate_ms": 1000, "setups": ["db"]},
-      {"name": "write", "estimate_ms": 1000, "setups": ["db"]},
-      {"name": "lint", "estimate_ms": 2000, "actual_ms": 1500, "outcomes": ["fail"]}
-    ],
-    "sequences": [["write", "read"]]
-  }
-  `
 
 test "a run prints all of its sections, and exits with 1 for a failure" with scenarios {
   stdout = """
@@ -63,8 +60,7 @@ test "a run prints all of its sections, and exits with 1 for a failure" with sce
     """
 
   with_suite(small_suite, () => {
-    expect run_command("suite.json -n 2 --loss 0 --duplication 0 --delay 1")
-      == CommandResult { exit_code: 1, stdout }
+    expect run_lossless("-n 2") == CommandResult { exit_code: 1, stdout }
   })
 }
 
@@ -139,27 +135,9 @@ test "a misspelled field is refused" with scenarios {
   })
 }
 
-// Runner 1 is idle from 1.000s, and is offered "c" at 1.004s. Runner 2 then expects to finish at
-// 86.000s, and learns better only as "a" ends or overruns.
-fn late_offer_suite(a_ms: Int = 5_000, c_fields: Str = `"setups": ["db"]`) -> Text {
-  """
-    \{"setups": [\{"name": "db", "estimate_ms": 20000}],
-     "tests": [
-      \{"name": "a", "estimate_ms": 60000, "actual_ms": {a_ms}, "setups": ["db"]},
-      \{"name": "b", "estimate_ms": 5000, "setups": ["db"]},
-      \{"name": "c", "estimate_ms": 1000, {c_fields}},
-      \{"name": "d", "estimate_ms": 86000, "actual_ms": 1000}],
-     "sequences": [["a", "b"]]}
-    """
-}
-
-fn run_pair(options: Str) -> CommandResult {
-  run_command("suite.json -n 2 --loss 0 --duplication 0 --delay 1 {options}")
-}
-
 test "a late offer moves nothing once the giver expects to finish sooner" with scenarios {
   with_suite(late_offer_suite(), () => {
-    result = run_pair("--outage 1 1005 29000")
+    result = run_lossless("-n 2 --outage 1 1005 29000")
     expect after(result, "took over") == [] and summary_row(result, "transfers") == "0"
     expect after(result, "set up db").size == 1
     expect after(result, "pass  c") == ["passed on runner 2 in 1.000s"]
@@ -170,7 +148,7 @@ test "a late offer moves nothing once the giver expects to finish sooner" with s
 test "an offer moves work, on time or late, while the giver's estimate stands" with scenarios {
   with_suite(late_offer_suite(), () => {
     (outage, at) = each(("", "1.005s"), ("--outage 1 1005 5000", "5.001s"))
-    result = run_pair(outage)
+    result = run_lossless("-n 2 {outage}")
     expect after(result, "{at}  took over")
       == ["1 test from runner 2: estimated finish 86.000s -> 85.000s"]
     expect after(result, "pass  c") == ["passed on runner 1 in 1.000s"]
@@ -180,7 +158,7 @@ test "an offer moves work, on time or late, while the giver's estimate stands" w
 
 test "a late move that still helps shows the figures that it was judged by" with scenarios {
   with_suite(late_offer_suite(c_fields: `"setups": []`), () => {
-    result = run_pair("--outage 1 1005 27000")
+    result = run_lossless("-n 2 --outage 1 1005 27000")
     expect after(result, "took over")
       == ["1 test from runner 2: estimated finish 31.000s -> 30.000s"]
     expect after(result, "pass  c") == ["passed on runner 1 in 1.000s"]
@@ -190,7 +168,7 @@ test "a late move that still helps shows the figures that it was judged by" with
 
 test "a late offer moves work if the giver has fallen behind meanwhile" with scenarios {
   with_suite(late_offer_suite(a_ms: 200_000), () => {
-    result = run_pair("--outage 1 1005 100000")
+    result = run_lossless("-n 2 --outage 1 1005 100000")
     expect summary_row(result, "transfers") == "1"
     expect after(result, "pass  c") == ["passed on runner 1 in 1.000s"]
     expect summary_row(result, "actual finish") == "225.000s"
@@ -199,7 +177,7 @@ test "a late offer moves work if the giver has fallen behind meanwhile" with sce
 
 test "a failure on the taker stands when a giver that's cut off passes the test" with scenarios {
   with_suite(late_offer_suite(c_fields: `"setups": ["db"], "outcomes": ["fail", "pass"]`), () => {
-    result = run_pair("--outage 2 1005 40000")
+    result = run_lossless("-n 2 --outage 2 1005 40000")
     expect after(result, "took back") == ["1 test: no answer from runner 1"]
     expect after(result, "FAIL  c")
       == ["failed on runner 1 in 1.000s, passed on runner 2 in 1.000s"]
@@ -210,7 +188,7 @@ test "a failure on the taker stands when a giver that's cut off passes the test"
 test "a failure is printed, counted and sets the exit code, whichever run it was" with scenarios {
   outcomes = each(`["fail", "pass"]`, `["pass", "fail"]`)
   with_suite(late_offer_suite(c_fields: "\"setups\": [\"db\"], \"outcomes\": {outcomes}"), () => {
-    result = run_pair("--outage 2 1005 40000")
+    result = run_lossless("-n 2 --outage 2 1005 40000")
     expect after(result, "FAIL  c").size == 1 and after(result, "pass  c") == []
     expect summary_row(result, "tests") == "3 passed, 1 failed, 1 ran more than once"
     expect result.exit_code == 1
@@ -261,8 +239,7 @@ test "an idle giver runs its unanswered work, and doesn't take another's first" 
     `
 
   with_suite(suite, () => {
-    network = "--loss 0 --duplication 0 --delay 1 --outage 1 1005 9000000"
-    result = run_command("suite.json -n 3 {network}")
+    result = run_lossless("-n 3 --outage 1 1005 9000000")
     expect after(result, "offered runner 1:") == ["own"]
     expect after(result, "took over") == []
     expect summary_row(result, "actual finish") == "9000.000s"
@@ -286,26 +263,9 @@ test "tests whose names differ only in what can't be shown are told apart" with 
   })
 }
 
-// Runner 1 is idle from 200s. Runner 2 has then set up "db" and "web", and has "a" to run before
-// "c" and the tests that need only "db".
-fn short_test_suite(c_ms: Int, db_tests: [(Text, Int)] = [("b", 100_000)]) -> Text {
-  lines = db_tests.map(((name, ms)) => {
-    "\{\"name\": \"{name}\", \"estimate_ms\": {ms}, \"setups\": [\"db\"]},"
-  })
-
-  """
-    \{"setups": [\{"name": "db", "estimate_ms": 100000}, \{"name": "web", "estimate_ms": 100000}],
-     "tests": [
-      \{"name": "a", "estimate_ms": 150000, "setups": ["db", "web"]},
-      {lines.join("\n")}
-      \{"name": "c", "estimate_ms": {c_ms}, "setups": ["web"]},
-      \{"name": "d", "estimate_ms": 450000, "actual_ms": 200000}]}
-    """
-}
-
 test "a short test with a costly setup doesn't block the move of a long one" with scenarios {
   with_suite(short_test_suite(500), () => {
-    result = run_pair("")
+    result = run_lossless("-n 2")
     expect after(result, "offered runner 1:") == ["b"]
     expect after(result, "took over")
       == ["1 test from runner 2: estimated finish 450.500s -> 400.005s"]
@@ -316,7 +276,7 @@ test "a short test with a costly setup doesn't block the move of a long one" wit
 
 test "a short test with a costly setup doesn't block the move of many shorter ones" with scenarios {
   with_suite(short_test_suite(1_500, List.filled_by(100, at => ("b{at + 1}", 1_000))), () => {
-    result = run_pair("")
+    result = run_lossless("-n 2")
     expect after(result, "took over")
       == ["76 tests from runner 2: estimated finish 451.500s -> 376.005s"]
     expect after(result, "set up web").size == 1
@@ -328,7 +288,7 @@ test "tests that are estimated at 0 are spread among the runners" with scenarios
   tests =
     List.filled_by(100, id => "\{\"name\": \"t{id}\", \"estimate_ms\": 0, \"actual_ms\": 1000}")
   with_suite("\{\"tests\": [{tests.join(", ")}]}", () => {
-    result = run_command("suite.json -n 4 --loss 0 --duplication 0 --delay 1")
+    result = run_lossless("-n 4")
     expect after(result, "was dealt") == List<Text>.filled(4, "25 tests, estimated at 0.025s")
     expect summary_row(result, "transfers") == "0"
       and summary_row(result, "actual finish") == "25.000s"
@@ -340,7 +300,7 @@ test "tests that are estimated at 0 are spread among the runners" with scenarios
 
 test "a test that's estimated at 0 counts as 1 ms in a move, but takes no time" with scenarios {
   with_suite(short_test_suite(0), () => {
-    result = run_pair("")
+    result = run_lossless("-n 2")
     expect after(result, "runner 2 was dealt") == ["3 tests, estimated at 450.001s"]
     expect after(result, "offered runner 1:") == ["b"]
     expect after(result, "took over")
@@ -364,7 +324,7 @@ test "each 0 in a sequence counts as 1 ms, a setup's doesn't, and all are saved 
     `
 
   with_suite(suite, () => {
-    result = run_command("suite.json -n 1 --loss 0 --duplication 0 --delay 1 --save next.json")
+    result = run_lossless("-n 1 --save next.json")
     expect summary_row(result, "estimated finish") == "0.002s"
     expect summary_row(result, "actual finish") == "0.000s"
     expect json.decode_strict<SuiteFile>(read_file("next.json") else "")
@@ -381,21 +341,9 @@ test "too many runners are refused, and nothing is saved" with scenarios {
   })
 }
 
-const hour_suite = `
-  {
-    "tests": [
-      {"name": "a", "estimate_ms": 7200000, "actual_ms": 1000},
-      {"name": "b", "estimate_ms": 7200000, "actual_ms": 60000},
-      {"name": "c", "estimate_ms": 3600000},
-      {"name": "d", "estimate_ms": 3600000}
-    ]
-  }
-  `
-
 test "work on offer to a silent runner waits for its giver, though another is idle" with scenarios {
   with_suite(hour_suite, () => {
-    network = "--loss 0 --duplication 0 --delay 1 --outage 1 1005 9000000"
-    result = run_command("suite.json -n 3 {network}")
+    result = run_lossless("-n 3 --outage 1 1005 9000000")
     expect after(result, "offered runner") == ["1: d"]
     expect after(result, "took back") == ["1 test: no answer from runner 1"]
     expect after(result, "pass  d") == ["passed on runner 3 in 3600.000s"]
@@ -405,42 +353,24 @@ test "work on offer to a silent runner waits for its giver, though another is id
   })
 }
 
-// The network of the cases about runners that are lost.
-fn run_watched(options: Str) -> CommandResult {
-  run_command("suite.json --loss 0 --duplication 0 --delay 1 --lost-after 10000 {options}")
-}
-
 test "neither a long test nor idleness gets a runner given up" with scenarios {
   with_suite(`{"tests": [{"name": "a", "estimate_ms": 3600000}]}`, () => {
-    result = run_watched("-n 2")
+    result = run_lossless("-n 2 --lost-after 10000")
     expect result.exit_code == 0 and not result.stdout.contains("collector")
   })
 }
 
 test "a silent runner is given up, counting from 0, until it's heard again" with scenarios {
   with_suite(`{"tests": [{"name": "a", "estimate_ms": 60000}]}`, () => {
-    expect log_of(run_watched("-n 2 --outage 2 0 15000"), "collector")
+    expect log_of(run_lossless("-n 2 --lost-after 10000 --outage 2 0 15000"), "collector")
       == ["10.000s  gave up on runner 2", "15.001s  heard from runner 2 again"]
-    expect log_of(run_watched("-n 2 --outage 2 0 9990"), "collector") == []
+    expect log_of(run_lossless("-n 2 --lost-after 10000 --outage 2 0 9990"), "collector") == []
   })
 }
 
-const migration_suite = `
-  {
-    "setups": [{"name": "db", "estimate_ms": 5000}],
-    "tests": [
-      {"name": "up", "estimate_ms": 10000, "setups": ["db"], "outcomes": ["fail", "pass"]},
-      {"name": "fill", "estimate_ms": 10000, "outcomes": ["pass", "fail"]},
-      {"name": "down", "estimate_ms": 10000},
-      {"name": "lint", "estimate_ms": 1000}
-    ],
-    "sequences": [["up", "fill", "down"]]
-  }
-  `
-
 test "a runner that was only cut off keeps working, and both runs count" with scenarios {
   with_suite(migration_suite, () => {
-    result = run_watched("-n 2 --outage 1 14000 30000")
+    result = run_lossless("-n 2 --lost-after 10000 --outage 1 14000 30000")
     log = log_of(result, "collector")
     expect untimed(log) == ["gave up on runner 1", "heard from runner 1 again"]
     expect ms_of(log[0]) <= 24_001 and ms_of(log[1]) >= 30_000
@@ -458,7 +388,7 @@ test "a runner that was only cut off keeps working, and both runs count" with sc
 
 test "if nobody is in touch, the work waits for the first runner to be heard" with scenarios {
   with_suite(migration_suite, () => {
-    result = run_watched("-n 2 --outage 1 0 500000 --outage 2 0 100000")
+    result = run_lossless("-n 2 --lost-after 10000 --outage 1 0 500000 --outage 2 0 100000")
     log = log_of(result, "runner 2 was")
     expect untimed(log)[1] == "rescued 3 tests" and 100_000 < ms_of(log[1]) < 100_100
   })
@@ -466,7 +396,7 @@ test "if nobody is in touch, the work waits for the first runner to be heard" wi
 
 test "a lone runner that's heard again doesn't rescue its own work" with scenarios {
   with_suite(migration_suite, () => {
-    result = run_watched("-n 1 --outage 1 0 {each(15_000, 100_000)}")
+    result = run_lossless("-n 1 --lost-after 10000 --outage 1 0 {each(15_000, 100_000)}")
     expect log_of(result, "collector").size == 2 and after(result, "rescued") == []
     expect summary_row(result, "tests") == "3 passed, 1 failed, 0 ran more than once"
   })
@@ -475,7 +405,7 @@ test "a lone runner that's heard again doesn't rescue its own work" with scenari
 // Runner 1 is heard from no more after 14s.
 test "a failure that hasn't arrived when the report is final counts for nothing" with scenarios {
   with_suite(migration_suite.replace(`["pass", "fail"]`, `["fail", "pass"]`), () => {
-    result = run_watched("-n 2 --outage 1 14000 3600000")
+    result = run_lossless("-n 2 --lost-after 10000 --outage 1 14000 3600000")
     expect log_of(result, "runner 1 was") == [
       "0.000s  set up db in 5.000s",
       "5.000s  failed up in 10.000s (never reported)",
@@ -502,7 +432,7 @@ test "a step that's still running when the report is final is left out" with sce
     `
 
   with_suite(suite, () => {
-    result = run_watched("-n 3 --outage 3 0 3600000")
+    result = run_lossless("-n 3 --lost-after 10000 --outage 3 0 3600000")
     expect log_of(result, "runner 3 was") == ["0.000s  passed c in 50.000s (never reported)"]
     expect after(result, "runner 3  |") == ["{"=".repeat(50)}{".".repeat(10)}|  50.000s"]
     expect summary_row(result, "actual finish") == "60.004s"
@@ -511,7 +441,7 @@ test "a step that's still running when the report is final is left out" with sce
 
 test "work on offer to a given-up runner doesn't wait for its giver" with scenarios {
   with_suite(hour_suite, () => {
-    result = run_watched("-n 3 --outage 1 1005 9000000")
+    result = run_lossless("-n 3 --lost-after 10000 --outage 1 1005 9000000")
     expect untimed(log_of(result, "runner 3 was")).has("offered runner 1: d")
     expect untimed(log_of(result, "collector")) == ["gave up on runner 1"]
     expect after(result, "pass  d") == ["passed on runner 2 in 3600.000s"]
@@ -522,8 +452,7 @@ test "work on offer to a given-up runner doesn't wait for its giver" with scenar
 // Runner 2 is idle from 60s, and by 1,800s it pauses for minutes between polls.
 test "a runner that has long been idle rescues work at once" with scenarios {
   with_suite(hour_suite, () => {
-    network = "--loss 0 --duplication 0 --delay 1 --outage 1 1005 9000000"
-    result = run_command("suite.json -n 3 {network} --lost-after 1800000")
+    result = run_lossless("-n 3 --outage 1 1005 9000000 --lost-after 1800000")
     log = log_of(result, "runner 2 was")
     expect untimed(log[1..]) == ["rescued 1 test", "passed d in 3600.000s"]
     expect ms_of(log[2]) - ms_of(log_of(result, "collector")[0]) < 1_000
@@ -531,14 +460,9 @@ test "a runner that has long been idle rescues work at once" with scenarios {
   })
 }
 
-fn forty_tests() -> Text {
-  tests = List.filled_by(40, at => "\{\"name\": \"t{at + 1}\", \"estimate_ms\": 10000}")
-  "\{\"tests\": [{tests.join(", ")}]}"
-}
-
 test "a crashed runner's tests are shared among the others" with scenarios {
   with_suite(forty_tests(), () => {
-    result = run_watched("-n 4 --crash 4 5000")
+    result = run_lossless("-n 4 --lost-after 10000 --crash 4 5000")
     expect log_of(result, "runner 4 was") == ["5.000s  crashed during t4"]
     log = log_of(result, "collector")
     expect untimed(log) == ["gave up on runner 4"] and 10_000 <= ms_of(log[0]) <= 15_001
@@ -556,7 +480,7 @@ test "a crashed runner's tests are shared among the others" with scenarios {
 
 test "a sequence is rescued whole, and its reported failure stands" with scenarios {
   with_suite(migration_suite, () => {
-    result = run_watched("-n 2 --crash 1 20000")
+    result = run_lossless("-n 2 --lost-after 10000 --crash 1 20000")
     expect log_of(result, "runner 1 was") == [
       "0.000s  set up db in 5.000s",
       "5.000s  failed up in 10.000s",
@@ -585,7 +509,7 @@ test "a sequence is rescued whole, and its reported failure stands" with scenari
 
 test "a failure that a crashed runner never reported is left out" with scenarios {
   with_suite(migration_suite, () => {
-    result = run_watched("-n 2 --crash 1 20000 --outage 1 14000 30000")
+    result = run_lossless("-n 2 --lost-after 10000 --crash 1 20000 --outage 1 14000 30000")
     expect log_of(result, "runner 1 was")[1] == "5.000s  failed up in 10.000s (never reported)"
     expect after(result, "pass  up") == ["passed on runner 2 in 10.000s"]
     expect summary_row(result, "tests").starts_with("4 passed, 0 failed,") and result.exit_code == 0
@@ -601,7 +525,8 @@ test "a step that would end at the moment of the crash is cut short" with scenar
   )
 
   with_suite(migration_suite, () => {
-    expect log_of(run_watched("-n 2 --crash 1 {at}"), "runner 1 was").last() == line
+    expect log_of(run_lossless("-n 2 --lost-after 10000 --crash 1 {at}"), "runner 1 was").last()
+      == line
   })
 }
 
@@ -617,7 +542,7 @@ test "work that a runner took over is rescued when it crashes" with scenarios {
     `
 
   with_suite(suite, () => {
-    result = run_watched("-n 2 --crash 1 20000")
+    result = run_lossless("-n 2 --lost-after 10000 --crash 1 20000")
     log = untimed(log_of(result, "runner 1 was"))
     expect log[1].starts_with("took over 1 test from runner 2") and log[2] == "crashed during c"
     expect untimed(log_of(result, "runner 2 was")).has("rescued 1 test")
@@ -643,12 +568,10 @@ test "a bar shows both a last failure and a crash after it" with scenarios {
     `
 
   with_suite(suite, () => {
-    result = run_watched("-n 2 --crash 1 60003")
+    result = run_lossless("-n 2 --lost-after 10000 --crash 1 60003")
     expect after(result, "runner 1  |") == ["{"=".repeat(58)}X!|  60.000s"]
   })
 }
-
-const shop_suite: [u8] = embed "../examples/shop.json"
 
 test "a bad crash or wait is refused, and nothing is saved" with scenarios {
   (options, message) = each(
@@ -660,7 +583,7 @@ test "a bad crash or wait is refused, and nothing is saved" with scenarios {
     ("--lost-after 500 --crash 1 5 --crash 2 9", "--crash must leave at least one runner"),
   )
 
-  with_suite(shop_suite.utf8_lossy(), () => {
+  with_suite(shop_suite(), () => {
     result = run_command("suite.json -n 2 --save out.json {options}")
     expect result.exit_code == 2 and result.stdout == "" and read_file("out.json") is none
     expect result.stderr.contains(message)
@@ -668,7 +591,7 @@ test "a bad crash or wait is refused, and nothing is saved" with scenarios {
 }
 
 test "a runner can crash before it does anything" with scenarios {
-  with_suite(shop_suite.utf8_lossy(), () => {
+  with_suite(shop_suite(), () => {
     result = run_command("suite.json -n 2 --save out.json --lost-after 500 --crash 1 0")
     expect log_of(result, "runner 1 was") == ["0.000s  crashed"]
       and read_file("out.json") is not none
@@ -690,7 +613,7 @@ test "every test is reported though three of four runners crash on a bad network
 }
 
 test "the default network gets no runner given up" with scenarios {
-  with_suite(shop_suite.utf8_lossy(), () => {
+  with_suite(shop_suite(), () => {
     for seed in 1..=100 {
       result = run_command("suite.json -n 3 --lost-after 10000 --seed {seed}")
       expect summary_row(result, "runners") == "0 crashed, 0 given up"
@@ -700,7 +623,7 @@ test "the default network gets no runner given up" with scenarios {
 
 test "a rescue passes over a runner that's silent but not yet given up" with scenarios {
   with_suite(forty_tests(), () => {
-    result = run_watched("-n 4 --crash 4 0 --crash 3 9000")
+    result = run_lossless("-n 4 --lost-after 10000 --crash 4 0 --crash 3 9000")
     for heading in ["runner 1 was", "runner 2 was"] {
       expect log_of(result, heading).has("10.004s  rescued 5 tests")
     }
@@ -711,7 +634,7 @@ test "a rescue passes over a runner that's silent but not yet given up" with sce
 test "an order that never arrived is made afresh once its rescuer is given up" with scenarios {
   (runners, rescuer) = each((2, 2), (3, 3))
   with_suite(migration_suite, () => {
-    result = run_watched("-n {runners} --crash 1 0 --outage 2 10003 30000")
+    result = run_lossless("-n {runners} --lost-after 10000 --crash 1 0 --outage 2 10003 30000")
     expect after(result, "gave up on") == ["runner 1", "runner 2"]
     expect after(result, "rescued") == ["3 tests"]
     expect after(result, "pass  down") == ["passed on runner {rescuer} in 10.000s"]
@@ -719,9 +642,9 @@ test "an order that never arrived is made afresh once its rescuer is given up" w
 }
 
 test "only the chosen test and its setup are run, but all are listed and saved" with scenarios {
-  var expected = json.decode_strict<SuiteFile>(shop_suite)
+  var expected = json.decode_strict<SuiteFile>(shop_suite())
   expected.setups[1].estimate_ms = 21_000
-  with_suite(shop_suite.utf8_lossy(), () => {
+  with_suite(shop_suite(), () => {
     result = run_command("suite.json -n 3 --only ui/login --save out.json")
     expect report_of(result) == expected.tests.map(own => {
       if own.name == "ui/login" {
@@ -742,7 +665,7 @@ test "only the chosen test and its setup are run, but all are listed and saved" 
 }
 
 test "a test that two patterns choose runs once, and a skipped one can't fail" with scenarios {
-  with_suite(shop_suite.utf8_lossy(), () => {
+  with_suite(shop_suite(), () => {
     result = run_command("suite.json -n 1 --only 'unit/*' --only lint --only '*/taxes'")
     expect steps_of(result, 1)
       == ["passed unit/prices", "passed unit/taxes", "passed unit/stock", "passed lint"]
@@ -756,7 +679,7 @@ test "a test that two patterns choose runs once, and a skipped one can't fail" w
 }
 
 test "a star matches across a slash" with scenarios {
-  with_suite(shop_suite.utf8_lossy(), () => {
+  with_suite(shop_suite(), () => {
     result = run_command("suite.json -n 1 --only '*port'")
     expect steps_of(result, 1)
       == ["set up database", "passed orders/import", "passed orders/export"]
@@ -766,7 +689,7 @@ test "a star matches across a slash" with scenarios {
 }
 
 test "choosing every test changes nothing but the count of skipped tests" with scenarios {
-  with_suite(shop_suite.utf8_lossy(), () => {
+  with_suite(shop_suite(), () => {
     for seed in 1..=20 {
       plain = run_command("suite.json -n 3 --drift 30 --seed {seed}")
       stdout = plain.stdout.replace("more than once\n", "more than once, 0 skipped\n")
@@ -779,7 +702,7 @@ test "choosing every test changes nothing but the count of skipped tests" with s
 
 test "chosen tests are rescued, and skipped ones aren't" with scenarios {
   with_suite(forty_tests(), () => {
-    result = run_watched("-n 2 --only 't1*' --crash 2 5000")
+    result = run_lossless("-n 2 --lost-after 10000 --only 't1*' --crash 2 5000")
     expect report_of(result) == List.filled_by(40, at => {
       name = "t{at + 1}".pad_end(3)
       if name.starts_with("t1") {
@@ -824,7 +747,7 @@ test "a pattern that matches no test is refused, and nothing is saved" with scen
     ("--only 'a\nb'", `a\x0ab`),
   )
 
-  with_suite(shop_suite.utf8_lossy(), () => {
+  with_suite(shop_suite(), () => {
     expect run_command("suite.json --save out.json {options}")
       == refusal("--only '{shown}' matches no test (see --help)")
     expect read_file("out.json") is none
@@ -839,7 +762,7 @@ test "a mistake in a test that would be skipped is still refused" with scenarios
 }
 
 test "SUMMARY shows a failure that was never reported, which sets no exit code" with scenarios {
-  with_suite(shop_suite.utf8_lossy(), () => {
+  with_suite(shop_suite(), () => {
     result =
       run_command("suite.json -n 3 --only ui/login --lost-after 10000 --outage 1 25000 100000")
     expect summary_row(result, "tests") == "1 passed, 0 failed, 0 ran more than once, 13 skipped"
@@ -851,7 +774,7 @@ test "SUMMARY shows a failure that was never reported, which sets no exit code" 
 }
 
 test "SUMMARY has no row for unreported tests if there are none" with scenarios {
-  with_suite(shop_suite.utf8_lossy(), () => {
+  with_suite(shop_suite(), () => {
     result = run_command("suite.json -n 3 {each("", "--lost-after 10000 --crash 2 25000")}")
     expect result.exit_code == 1 and not result.stdout.contains("never reported")
   })
@@ -871,20 +794,20 @@ test "SUMMARY counts each test that was never reported, and no setup" with scena
     `
 
   with_suite(suite, () => {
-    result = run_watched("-n 2 --outage 1 0 100000")
+    result = run_lossless("-n 2 --lost-after 10000 --outage 1 0 100000")
     expect log_of(result, "runner 1 was").count(line => line.ends_with("(never reported)")) == 4
     expect summary_row(result, "tests") == "3 passed, 0 failed, 0 ran more than once"
     expect summary_row(result, "never reported") == "2 passed, 1 failed" and result.exit_code == 0
 
     // Here the setup is all that goes unreported.
-    crashed = run_watched("-n 2 --outage 1 0 100000 --crash 1 1500")
+    crashed = run_lossless("-n 2 --lost-after 10000 --outage 1 0 100000 --crash 1 1500")
     expect after(crashed, "set up db in 1.000s") == ["(never reported)", ""]
     expect not summary_labels(crashed).has("never reported")
   })
 }
 
 test "a runner doesn't take over a test that it has run, but does take the rest" with scenarios {
-  with_suite(shop_suite.utf8_lossy(), () => {
+  with_suite(shop_suite(), () => {
     result =
       run_command("suite.json -n 3 --lost-after 10000 --crash 2 25000 --outage 1 20000 40000")
     expect steps_of(result, 1).count(step => step == "passed ui/basket") == 1
@@ -913,7 +836,7 @@ test "a runner that's offered only what it has run takes over nothing" with scen
     `
 
   with_suite(suite, () => {
-    result = run_pair("--outage 2 10005 30000")
+    result = run_lossless("-n 2 --outage 2 10005 30000")
     expect log_of(result, "runner 2 was").has("30.002s  took back 2 tests: no answer from runner 1")
     expect after(result, "offered runner 1:") == ["c, d", "d"]
     expect steps_of(result, 1).count(step => step == "passed d") == 1
@@ -926,7 +849,7 @@ test "a runner that's offered only what it has run takes over nothing" with scen
 
 test "on a bad network, no runner repeats a test and no failure is hidden" with scenarios {
   set_time_limit(120s)
-  with_suite(shop_suite.utf8_lossy(), () => {
+  with_suite(shop_suite(), () => {
     for seed in 1..=300 {
       result = run_command("suite.json -n 3 --loss 90 --delay 500 --lost-after 5000 --seed {seed}")
       for runner in 1..=3 {
@@ -952,11 +875,10 @@ test "on a bad network, no runner repeats a test and no failure is hidden" with 
 test "the advised wait sits out an outage of 8.5 seconds, whenever it starts" with scenarios {
   set_time_limit(120s)
   delay = each(1, 50, 1_000)
-  options =
-    "-n 3 --loss 0 --duplication 0 --delay {delay} --lost-after {advised_wait(8_500, delay)}"
-  with_suite(shop_suite.utf8_lossy(), () => {
+  wait = advised_wait(8_500, delay)
+  with_suite(shop_suite(), () => {
     for from in 10_000..=13_900 by 100 {
-      result = run_command("suite.json {options} --outage 2 {from} {from + 8_500}")
+      result = run_lossless("-n 3 --lost-after {wait} --outage 2 {from} {from + 8_500}", delay)
       expect summary_row(result, "runners") == "0 crashed, 0 given up"
     }
   })
