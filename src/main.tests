@@ -1,5 +1,6 @@
-// These tests run the real main on a simulated machine.
-import server/scenarios { CommandResult, check_all_or_nothing, read_file, run_command }
+// These tests run the real main on a simulated machine. end_to_end/ has more, in a file for each
+// topic.
+import server/scenarios { CommandResult, read_file, run_command }
 import ./end_to_end/output {
   after, log_of, ms_of, report_of, steps_of, summary_labels, summary_row, untimed,
 }
@@ -9,17 +10,13 @@ import ./end_to_end/suites {
 }
 import ./samples { advised_wait }
 
-fn with_suite(suite: Str, scene: fn()) {
+pub fn with_suite(suite: Str, scene: fn()) {
   scenarios.run(main, autostart: false, files: [("suite.json", suite)], scene)
 }
 
 // Runs the suite on a network that loses and repeats nothing, outside any --outage.
-fn run_lossless(options: Str, delay: Int = 1) -> CommandResult {
+pub fn run_lossless(options: Str, delay: Int = 1) -> CommandResult {
   run_command("suite.json --loss 0 --duplication 0 --delay {delay} {options}")
-}
-
-fn refusal(message: Str) -> CommandResult {
-  CommandResult { exit_code: 2, stderr: "shareout: {message}\n" }
 }
 
 test "a run prints all of its sections, and exits with 1 for a failure" with scenarios {
@@ -64,74 +61,9 @@ test "a run prints all of its sections, and exits with 1 for a failure" with sce
   })
 }
 
-test "a saved suite differs only in its estimates, and can be run again" with scenarios {
-  with_suite(small_suite, () => {
-    expect run_command("suite.json --save next.json").exit_code == 1
-    expect run_command("next.json --save next.json").exit_code == 1
-    var expected = json.decode_strict<SuiteFile>(small_suite)
-    expected.tests[2].estimate_ms = 1_625
-    expect json.decode_strict<SuiteFile>(read_file("next.json") else "") == expected
-  })
-}
-
-test "a save that fails is reported, after the report" with scenarios {
-  with_suite(small_suite, () => {
-    result = run_command("suite.json --save missing/next.json")
-    expect result.exit_code == 3 and result.stdout.contains("FAIL  lint")
-    expect result.stderr.contains("the estimates weren't saved")
-  })
-}
-
-test "whatever fails, saving over the suite leaves the old one or the new one" with scenarios {
-  with_suite(`{"tests": [{"name": "a", "estimate_ms": 1, "actual_ms": 2}]}`, () => {
-    check_all_or_nothing("suite.json --save suite.json", reads: ["suite.json"])
-  })
-}
-
 test "an empty suite passes, and so does one that takes no time" with scenarios {
   with_suite(each(`{"tests": []}`, `{"tests": [{"name": "a", "estimate_ms": 0}]}`), () => {
     expect run_command("suite.json").exit_code == 0
-  })
-}
-
-test "a name can't forge a line of the report" with scenarios {
-  with_suite(`{"tests": [{"name": "a\npass  b", "estimate_ms": 1}]}`, () => {
-    expect run_command("suite.json").stdout.lines().count(line => line.starts_with("pass")) == 1
-  })
-}
-
-test "an option that is out of range is refused" with scenarios {
-  (option, message) = each(
-    ("-n 0", "--runners must be at least 1"),
-    ("--delay 0", "--delay must be at least 1"),
-    ("--loss 100", "0 to 99"),
-    ("--outage 0 1 2", "--outage names no runner"),
-    ("--outage 5 1 2", "--outage names no runner"),
-    ("--outage 1 2 1", "--outage ends before it starts"),
-    ("--lost-after 9 --delay 1", "--lost-after must be at least ten times --delay"),
-    ("--lost-after 500 --crash 1 -1", "--crash"),
-    ("--lost-after 500 --crash 1 31536000001", "--crash"),
-    ("--lost-after -1", "--lost-after"),
-    ("--lost-after 31536000001", "--lost-after"),
-  )
-
-  with_suite(small_suite, () => {
-    result = run_command("suite.json {option}")
-    expect result.exit_code == 2 and result.stdout == "" and result.stderr.contains(message)
-  })
-}
-
-test "a suite that is missing or has a mistake is refused" with scenarios {
-  with_suite(`{"tests": [], "sequences": [["a"]]}`, () => {
-    expect run_command("x") == refusal(`"x": no such file or folder`)
-    expect run_command("suite.json") == refusal(`a sequence names the unknown test "a"`)
-  })
-}
-
-test "a misspelled field is refused" with scenarios {
-  with_suite(`{"tests": [], "sequence": []}`, () => {
-    expect run_command("suite.json")
-      == refusal("line 1: sequence isn't allowed here. Did you mean sequences?")
   })
 }
 
@@ -195,22 +127,6 @@ test "a failure is printed, counted and sets the exit code, whichever run it was
   })
 }
 
-test "a brief failure isn't drawn over by the pass that follows it" with scenarios {
-  suite = `
-    {
-      "tests": [
-        {"name": "a", "estimate_ms": 1, "outcomes": ["fail"]},
-        {"name": "b", "estimate_ms": 60000}
-      ],
-      "sequences": [["a", "b"]]
-    }
-    `
-
-  with_suite(suite, () => {
-    expect after(run_command("suite.json -n 1"), "runner 1  |") == ["X{"=".repeat(59)}|  60.001s"]
-  })
-}
-
 test "each option reaches the simulation" with scenarios {
   file = json.decode_strict<SuiteFile>(small_suite)
   outages: List<Outage> = [Outage { runner: 1, from: 1_000, until: 5_000 }]
@@ -243,23 +159,6 @@ test "an idle giver runs its unanswered work, and doesn't take another's first" 
     expect after(result, "offered runner 1:") == ["own"]
     expect after(result, "took over") == []
     expect summary_row(result, "actual finish") == "9000.000s"
-  })
-}
-
-test "tests whose names differ only in what can't be shown are told apart" with scenarios {
-  suite = `
-    {
-      "tests": [
-        {"name": "splits on \n", "estimate_ms": 1},
-        {"name": "splits on \t", "estimate_ms": 1, "outcomes": ["fail"]}
-      ]
-    }
-    `
-
-  with_suite(suite, () => {
-    result = run_command("suite.json -n 1")
-    expect after(result, `pass  "splits on \n"`) == ["passed on runner 1 in 0.001s"]
-    expect after(result, `FAIL  "splits on \t"`) == ["failed on runner 1 in 0.001s"]
   })
 }
 
@@ -329,15 +228,6 @@ test "each 0 in a sequence counts as 1 ms, a setup's doesn't, and all are saved 
     expect summary_row(result, "actual finish") == "0.000s"
     expect json.decode_strict<SuiteFile>(read_file("next.json") else "")
       == json.decode_strict<SuiteFile>(suite)
-  })
-}
-
-test "too many runners are refused, and nothing is saved" with scenarios {
-  with_suite(short_test_suite(500), () => {
-    runners = each("10001", "4000000000", "99999999999999999999")
-    result = run_command("suite.json -n {runners} --save out.json")
-    expect result.exit_code == 2 and result.stdout == "" and read_file("out.json") is none
-    expect result.stderr.contains("--runners") and result.stderr.contains("10000")
   })
 }
 
@@ -556,40 +446,6 @@ test "work that a runner took over is rescued when it crashes" with scenarios {
   })
 }
 
-test "a bar shows both a last failure and a crash after it" with scenarios {
-  suite = `
-    {
-      "tests": [
-        {"name": "a", "estimate_ms": 60000},
-        {"name": "b", "estimate_ms": 0, "outcomes": ["fail"]}
-      ],
-      "sequences": [["a", "b"]]
-    }
-    `
-
-  with_suite(suite, () => {
-    result = run_lossless("-n 2 --lost-after 10000 --crash 1 60003")
-    expect after(result, "runner 1  |") == ["{"=".repeat(58)}X!|  60.000s"]
-  })
-}
-
-test "a bad crash or wait is refused, and nothing is saved" with scenarios {
-  (options, message) = each(
-    ("--crash 1 5", "--crash needs --lost-after"),
-    ("--lost-after 499", "--lost-after must be at least ten times --delay"),
-    ("--lost-after 500 --crash 3 5", "--crash names no runner"),
-    ("--lost-after 500 --crash 0 5", "--crash names no runner"),
-    ("--lost-after 500 --crash 1 5 --crash 1 9", "--crash names the same runner twice"),
-    ("--lost-after 500 --crash 1 5 --crash 2 9", "--crash must leave at least one runner"),
-  )
-
-  with_suite(shop_suite(), () => {
-    result = run_command("suite.json -n 2 --save out.json {options}")
-    expect result.exit_code == 2 and result.stdout == "" and read_file("out.json") is none
-    expect result.stderr.contains(message)
-  })
-}
-
 test "a runner can crash before it does anything" with scenarios {
   with_suite(shop_suite(), () => {
     result = run_command("suite.json -n 2 --save out.json --lost-after 500 --crash 1 0")
@@ -724,40 +580,6 @@ test "choosing any test of a sequence runs all of it, and all of it counts" with
     expect steps_of(result, 1) == ["set up db", "failed up", "passed fill", "passed down"]
     expect summary_row(result, "tests") == "2 passed, 1 failed, 0 ran more than once, 1 skipped"
     expect result.exit_code == 1
-  })
-}
-
-test "a skipped test is saved as it was, even with an estimate of 0" with scenarios {
-  suite = short_test_suite(0)
-  with_suite(suite, () => {
-    expect run_command("suite.json --only b --save suite.json").exit_code == 0
-    expect json.decode_strict<SuiteFile>(read_file("suite.json") else "")
-      == json.decode_strict<SuiteFile>(suite)
-  })
-}
-
-test "a pattern that matches no test is refused, and nothing is saved" with scenarios {
-  (options, shown) = each(
-    ("--only login", "login"),
-    ("--only 'UI/*'", "UI/*"),
-    ("--only ''", ""),
-    ("--only lint --only nope --only never", "nope"),
-    ("--only database", "database"),
-    ("--only=-x", "-x"),
-    ("--only 'a\nb'", `a\x0ab`),
-  )
-
-  with_suite(shop_suite(), () => {
-    expect run_command("suite.json --save out.json {options}")
-      == refusal("--only '{shown}' matches no test (see --help)")
-    expect read_file("out.json") is none
-  })
-}
-
-test "a mistake in a test that would be skipped is still refused" with scenarios {
-  with_suite(migration_suite.replace(`["db"]`, `["web"]`), () => {
-    expect run_command("suite.json --only {each("lint", "nope")}")
-      == refusal(`a test needs the unknown setup "web"`)
   })
 }
 
