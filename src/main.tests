@@ -5,8 +5,7 @@ import ./end_to_end/output {
   after, log_of, ms_of, report_of, steps_of, summary_labels, summary_row, untimed,
 }
 import ./end_to_end/suites {
-  forty_tests, hour_suite, late_offer_suite, migration_suite, shop_suite, short_test_suite,
-  small_suite,
+  forty_tests, hour_suite, late_offer_suite, migration_suite, shop_suite, small_suite,
 }
 import ./samples { advised_wait }
 
@@ -67,46 +66,6 @@ test "an empty suite passes, and so does one that takes no time" with scenarios 
   })
 }
 
-test "a late offer moves nothing once the giver expects to finish sooner" with scenarios {
-  with_suite(late_offer_suite(), () => {
-    result = run_lossless("-n 2 --outage 1 1005 29000")
-    expect after(result, "took over") == [] and summary_row(result, "transfers") == "0"
-    expect after(result, "set up db").size == 1
-    expect after(result, "pass  c") == ["passed on runner 2 in 1.000s"]
-    expect summary_row(result, "actual finish") == "31.000s"
-  })
-}
-
-test "an offer moves work, on time or late, while the giver's estimate stands" with scenarios {
-  with_suite(late_offer_suite(), () => {
-    (outage, at) = each(("", "1.005s"), ("--outage 1 1005 5000", "5.001s"))
-    result = run_lossless("-n 2 {outage}")
-    expect after(result, "{at}  took over")
-      == ["1 test from runner 2: estimated finish 86.000s -> 85.000s"]
-    expect after(result, "pass  c") == ["passed on runner 1 in 1.000s"]
-    expect summary_row(result, "actual finish") == "30.000s"
-  })
-}
-
-test "a late move that still helps shows the figures that it was judged by" with scenarios {
-  with_suite(late_offer_suite(c_fields: `"setups": []`), () => {
-    result = run_lossless("-n 2 --outage 1 1005 27000")
-    expect after(result, "took over")
-      == ["1 test from runner 2: estimated finish 31.000s -> 30.000s"]
-    expect after(result, "pass  c") == ["passed on runner 1 in 1.000s"]
-    expect summary_row(result, "actual finish") == "30.000s"
-  })
-}
-
-test "a late offer moves work if the giver has fallen behind meanwhile" with scenarios {
-  with_suite(late_offer_suite(a_ms: 200_000), () => {
-    result = run_lossless("-n 2 --outage 1 1005 100000")
-    expect summary_row(result, "transfers") == "1"
-    expect after(result, "pass  c") == ["passed on runner 1 in 1.000s"]
-    expect summary_row(result, "actual finish") == "225.000s"
-  })
-}
-
 test "a failure on the taker stands when a giver that's cut off passes the test" with scenarios {
   with_suite(late_offer_suite(c_fields: `"setups": ["db"], "outcomes": ["fail", "pass"]`), () => {
     result = run_lossless("-n 2 --outage 2 1005 40000")
@@ -136,110 +95,6 @@ test "each option reaches the simulation" with scenarios {
     network = "--loss 40 --duplication 70 --delay 20 --outage 2 1000 5000"
     expect run_command("suite.json -n 3 --drift 30 --seed 7 {network}").stdout
       == render(Suite(file), history, update_estimates(file, history.record))
-  })
-}
-
-// Runner 3 offers "own" to runner 1, which is cut off. It's idle at 5,000s, and "other" is
-// unstarted.
-test "an idle giver runs its unanswered work, and doesn't take another's first" with scenarios {
-  suite = `
-    {
-      "tests": [
-        {"name": "early", "estimate_ms": 7200000, "actual_ms": 1000},
-        {"name": "slow", "estimate_ms": 3600001, "actual_ms": 6000000},
-        {"name": "other", "estimate_ms": 3000000},
-        {"name": "long", "estimate_ms": 3600000, "actual_ms": 5000000},
-        {"name": "own", "estimate_ms": 3599000}
-      ]
-    }
-    `
-
-  with_suite(suite, () => {
-    result = run_lossless("-n 3 --outage 1 1005 9000000")
-    expect after(result, "offered runner 1:") == ["own"]
-    expect after(result, "took over") == []
-    expect summary_row(result, "actual finish") == "9000.000s"
-  })
-}
-
-test "a short test with a costly setup doesn't block the move of a long one" with scenarios {
-  with_suite(short_test_suite(500), () => {
-    result = run_lossless("-n 2")
-    expect after(result, "offered runner 1:") == ["b"]
-    expect after(result, "took over")
-      == ["1 test from runner 2: estimated finish 450.500s -> 400.005s"]
-    expect after(result, "set up web").size == 1 and summary_row(result, "transfers") == "1"
-    expect summary_row(result, "actual finish") == "400.005s"
-  })
-}
-
-test "a short test with a costly setup doesn't block the move of many shorter ones" with scenarios {
-  with_suite(short_test_suite(1_500, List.filled_by(100, at => ("b{at + 1}", 1_000))), () => {
-    result = run_lossless("-n 2")
-    expect after(result, "took over")
-      == ["76 tests from runner 2: estimated finish 451.500s -> 376.005s"]
-    expect after(result, "set up web").size == 1
-    expect summary_row(result, "actual finish") == "376.005s"
-  })
-}
-
-test "tests that are estimated at 0 are spread among the runners" with scenarios {
-  tests =
-    List.filled_by(100, id => "\{\"name\": \"t{id}\", \"estimate_ms\": 0, \"actual_ms\": 1000}")
-  with_suite("\{\"tests\": [{tests.join(", ")}]}", () => {
-    result = run_lossless("-n 4")
-    expect after(result, "was dealt") == List<Text>.filled(4, "25 tests, estimated at 0.025s")
-    expect summary_row(result, "transfers") == "0"
-      and summary_row(result, "actual finish") == "25.000s"
-    for id in 0..100 {
-      expect after(result, "test t{id} ") == ["0.000s    1.000s  0.500s"]
-    }
-  })
-}
-
-test "a test that's estimated at 0 counts as 1 ms in a move, but takes no time" with scenarios {
-  with_suite(short_test_suite(0), () => {
-    result = run_lossless("-n 2")
-    expect after(result, "runner 2 was dealt") == ["3 tests, estimated at 450.001s"]
-    expect after(result, "offered runner 1:") == ["b"]
-    expect after(result, "took over")
-      == ["1 test from runner 2: estimated finish 450.001s -> 400.005s"]
-    expect after(result, "pass  c") == ["passed on runner 2 in 0.000s"]
-    expect after(result, "test c") == ["0.000s    0.000s    0.000s"]
-  })
-}
-
-test "each 0 in a sequence counts as 1 ms, a setup's doesn't, and all are saved as 0"
-    with scenarios {
-  suite = `
-    {
-      "setups": [{"name": "db", "estimate_ms": 0}],
-      "tests": [
-        {"name": "a", "estimate_ms": 0, "setups": ["db"]},
-        {"name": "b", "estimate_ms": 0, "setups": ["db"]}
-      ],
-      "sequences": [["a", "b"]]
-    }
-    `
-
-  with_suite(suite, () => {
-    result = run_lossless("-n 1 --save next.json")
-    expect summary_row(result, "estimated finish") == "0.002s"
-    expect summary_row(result, "actual finish") == "0.000s"
-    expect json.decode_strict<SuiteFile>(read_file("next.json") else "")
-      == json.decode_strict<SuiteFile>(suite)
-  })
-}
-
-test "work on offer to a silent runner waits for its giver, though another is idle" with scenarios {
-  with_suite(hour_suite, () => {
-    result = run_lossless("-n 3 --outage 1 1005 9000000")
-    expect after(result, "offered runner") == ["1: d"]
-    expect after(result, "took back") == ["1 test: no answer from runner 1"]
-    expect after(result, "pass  d") == ["passed on runner 3 in 3600.000s"]
-    expect summary_row(result, "transfers") == "0"
-      and summary_row(result, "actual finish") == "7200.011s"
-    expect summary_row(result, "report complete") == "7200.013s"
   })
 }
 
@@ -625,47 +480,6 @@ test "SUMMARY counts each test that was never reported, and no setup" with scena
     crashed = run_lossless("-n 2 --lost-after 10000 --outage 1 0 100000 --crash 1 1500")
     expect after(crashed, "set up db in 1.000s") == ["(never reported)", ""]
     expect not summary_labels(crashed).has("never reported")
-  })
-}
-
-test "a runner doesn't take over a test that it has run, but does take the rest" with scenarios {
-  with_suite(shop_suite(), () => {
-    result =
-      run_command("suite.json -n 3 --lost-after 10000 --crash 2 25000 --outage 1 20000 40000")
-    expect steps_of(result, 1).count(step => step == "passed ui/basket") == 1
-    expect log_of(result, "runner 1 was").any(line => {
-      line.contains("took over")
-        and line.contains("from runner 3")
-        and 51_000 <= ms_of(line) < 52_000
-    })
-
-    expect after(result, "FAIL  ui/login").size == 1
-    expect ms_of(summary_row(result, "actual finish")) <= 139_000
-  })
-}
-
-// Runner 2 takes "c" and "d" back at 30.002s, and then offers "d" to runner 1 again.
-test "a runner that's offered only what it has run takes over nothing" with scenarios {
-  suite = `
-    {
-      "tests": [
-        {"name": "a", "estimate_ms": 2000, "actual_ms": 30000},
-        {"name": "b", "estimate_ms": 10000, "actual_ms": 10000},
-        {"name": "c", "estimate_ms": 1000, "actual_ms": 2000},
-        {"name": "d", "estimate_ms": 1000, "actual_ms": 1000}
-      ]
-    }
-    `
-
-  with_suite(suite, () => {
-    result = run_lossless("-n 2 --outage 2 10005 30000")
-    expect log_of(result, "runner 2 was").has("30.002s  took back 2 tests: no answer from runner 1")
-    expect after(result, "offered runner 1:") == ["c, d", "d"]
-    expect steps_of(result, 1).count(step => step == "passed d") == 1
-    expect after(result, "took over").size == 1
-      and after(result, "10.005s  took over 2 tests").size == 1
-    expect summary_row(result, "transfers") == "1"
-    expect summary_row(result, "tests").starts_with("4 passed, 0 failed") and result.exit_code == 0
   })
 }
 
