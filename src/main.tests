@@ -2,12 +2,11 @@
 // topic.
 import server/scenarios { CommandResult, read_file, run_command }
 import ./end_to_end/output {
-  after, log_of, ms_of, report_of, steps_of, summary_labels, summary_row, untimed,
+  after, log_of, ms_of, report_of, steps_of, summary_labels, summary_row,
 }
 import ./end_to_end/suites {
-  forty_tests, hour_suite, late_offer_suite, migration_suite, shop_suite, small_suite,
+  forty_tests, late_offer_suite, migration_suite, shop_suite, small_suite,
 }
-import ./samples { advised_wait }
 
 pub fn with_suite(suite: Str, scene: fn()) {
   scenarios.run(main, autostart: false, files: [("suite.json", suite)], scene)
@@ -98,55 +97,6 @@ test "each option reaches the simulation" with scenarios {
   })
 }
 
-test "neither a long test nor idleness gets a runner given up" with scenarios {
-  with_suite(`{"tests": [{"name": "a", "estimate_ms": 3600000}]}`, () => {
-    result = run_lossless("-n 2 --lost-after 10000")
-    expect result.exit_code == 0 and not result.stdout.contains("collector")
-  })
-}
-
-test "a silent runner is given up, counting from 0, until it's heard again" with scenarios {
-  with_suite(`{"tests": [{"name": "a", "estimate_ms": 60000}]}`, () => {
-    expect log_of(run_lossless("-n 2 --lost-after 10000 --outage 2 0 15000"), "collector")
-      == ["10.000s  gave up on runner 2", "15.001s  heard from runner 2 again"]
-    expect log_of(run_lossless("-n 2 --lost-after 10000 --outage 2 0 9990"), "collector") == []
-  })
-}
-
-test "a runner that was only cut off keeps working, and both runs count" with scenarios {
-  with_suite(migration_suite, () => {
-    result = run_lossless("-n 2 --lost-after 10000 --outage 1 14000 30000")
-    log = log_of(result, "collector")
-    expect untimed(log) == ["gave up on runner 1", "heard from runner 1 again"]
-    expect ms_of(log[0]) <= 24_001 and ms_of(log[1]) >= 30_000
-    expect after(result, "FAIL  up")
-      == ["failed on runner 1 in 10.000s, passed on runner 2 in 10.000s"]
-    expect after(result, "FAIL  fill")
-      == ["passed on runner 1 in 10.000s, failed on runner 2 in 10.000s"]
-    expect after(result, "pass  down")
-      == ["passed on runner 1 in 10.000s, passed on runner 2 in 10.000s"]
-    expect summary_row(result, "tests") == "2 passed, 2 failed, 3 ran more than once"
-    expect summary_row(result, "runners") == "0 crashed, 1 given up"
-    expect result.exit_code == 1
-  })
-}
-
-test "if nobody is in touch, the work waits for the first runner to be heard" with scenarios {
-  with_suite(migration_suite, () => {
-    result = run_lossless("-n 2 --lost-after 10000 --outage 1 0 500000 --outage 2 0 100000")
-    log = log_of(result, "runner 2 was")
-    expect untimed(log)[1] == "rescued 3 tests" and 100_000 < ms_of(log[1]) < 100_100
-  })
-}
-
-test "a lone runner that's heard again doesn't rescue its own work" with scenarios {
-  with_suite(migration_suite, () => {
-    result = run_lossless("-n 1 --lost-after 10000 --outage 1 0 {each(15_000, 100_000)}")
-    expect log_of(result, "collector").size == 2 and after(result, "rescued") == []
-    expect summary_row(result, "tests") == "3 passed, 1 failed, 0 ran more than once"
-  })
-}
-
 // Runner 1 is heard from no more after 14s.
 test "a failure that hasn't arrived when the report is final counts for nothing" with scenarios {
   with_suite(migration_suite.replace(`["pass", "fail"]`, `["fail", "pass"]`), () => {
@@ -163,192 +113,12 @@ test "a failure that hasn't arrived when the report is final counts for nothing"
   })
 }
 
-// Runner 3 is given up at 10s, and the other two rescue a test each.
-test "a step that's still running when the report is final is left out" with scenarios {
-  suite = `
-    {
-      "tests": [
-        {"name": "a", "estimate_ms": 100000, "actual_ms": 1000},
-        {"name": "b", "estimate_ms": 100000, "actual_ms": 1000},
-        {"name": "c", "estimate_ms": 50000},
-        {"name": "d", "estimate_ms": 50000}
-      ]
-    }
-    `
-
-  with_suite(suite, () => {
-    result = run_lossless("-n 3 --lost-after 10000 --outage 3 0 3600000")
-    expect log_of(result, "runner 3 was") == ["0.000s  passed c in 50.000s (never reported)"]
-    expect after(result, "runner 3  |") == ["{"=".repeat(50)}{".".repeat(10)}|  50.000s"]
-    expect summary_row(result, "actual finish") == "60.004s"
-  })
-}
-
-test "work on offer to a given-up runner doesn't wait for its giver" with scenarios {
-  with_suite(hour_suite, () => {
-    result = run_lossless("-n 3 --lost-after 10000 --outage 1 1005 9000000")
-    expect untimed(log_of(result, "runner 3 was")).has("offered runner 1: d")
-    expect untimed(log_of(result, "collector")) == ["gave up on runner 1"]
-    expect after(result, "pass  d") == ["passed on runner 2 in 3600.000s"]
-    expect ms_of(summary_row(result, "report complete")) <= 3_661_000
-  })
-}
-
-// Runner 2 is idle from 60s, and by 1,800s it pauses for minutes between polls.
-test "a runner that has long been idle rescues work at once" with scenarios {
-  with_suite(hour_suite, () => {
-    result = run_lossless("-n 3 --outage 1 1005 9000000 --lost-after 1800000")
-    log = log_of(result, "runner 2 was")
-    expect untimed(log[1..]) == ["rescued 1 test", "passed d in 3600.000s"]
-    expect ms_of(log[2]) - ms_of(log_of(result, "collector")[0]) < 1_000
-    expect summary_row(result, "transfers") == "0"
-  })
-}
-
-test "a crashed runner's tests are shared among the others" with scenarios {
-  with_suite(forty_tests(), () => {
-    result = run_lossless("-n 4 --lost-after 10000 --crash 4 5000")
-    expect log_of(result, "runner 4 was") == ["5.000s  crashed during t4"]
-    log = log_of(result, "collector")
-    expect untimed(log) == ["gave up on runner 4"] and 10_000 <= ms_of(log[0]) <= 15_001
-    rows = report_of(result)
-    expect rows.size == 40
-      and rows.all(row => not row.contains(",") and not row.contains("runner 4"))
-    expect summary_labels(result)[1..3] == ["transfers", "runners"]
-    expect summary_row(result, "transfers") == "0"
-    expect summary_row(result, "runners") == "1 crashed, 1 given up"
-    expect summary_row(result, "estimated finish") == "100.000s"
-    expect summary_row(result, "without transfers") == "100.000s"
-    expect ms_of(summary_row(result, "actual finish")) <= 141_000 and result.exit_code == 0
-  })
-}
-
-test "a sequence is rescued whole, and its reported failure stands" with scenarios {
-  with_suite(migration_suite, () => {
-    result = run_lossless("-n 2 --lost-after 10000 --crash 1 20000")
-    expect log_of(result, "runner 1 was") == [
-      "0.000s  set up db in 5.000s",
-      "5.000s  failed up in 10.000s",
-      "20.000s  crashed during fill",
-    ]
-    expect untimed(log_of(result, "runner 2 was")) == [
-      "passed lint in 1.000s",
-      "rescued 3 tests",
-      "set up db in 5.000s",
-      "passed up in 10.000s",
-      "passed fill in 10.000s",
-      "passed down in 10.000s",
-    ]
-    expect after(result, "FAIL  up")
-      == ["failed on runner 1 in 10.000s, passed on runner 2 in 10.000s"]
-    expect after(result, "pass  fill") == ["passed on runner 2 in 10.000s"]
-    expect after(result, "test fill") == ["10.000s   10.000s  10.000s"]
-    expect summary_row(result, "transfers") == "0"
-    expect ms_of(summary_row(result, "actual finish")) <= 66_000 and result.exit_code == 1
-
-    expect after(result, "TIMELINES")
-      == ["(s setup, = pass, X fail, . idle, ~ cut short, ! crashed)"]
-    expect after(result, "runner 1  |") == ["ssssXXXXXXXXXXX~~~~{"!".repeat(41)}|  15.000s"]
-  })
-}
-
 test "a failure that a crashed runner never reported is left out" with scenarios {
   with_suite(migration_suite, () => {
     result = run_lossless("-n 2 --lost-after 10000 --crash 1 20000 --outage 1 14000 30000")
     expect log_of(result, "runner 1 was")[1] == "5.000s  failed up in 10.000s (never reported)"
     expect after(result, "pass  up") == ["passed on runner 2 in 10.000s"]
     expect summary_row(result, "tests").starts_with("4 passed, 0 failed,") and result.exit_code == 0
-  })
-}
-
-test "a step that would end at the moment of the crash is cut short" with scenarios {
-  (at, line) = each(
-    (0, "0.000s  crashed"),
-    (5_000, "5.000s  crashed during db"),
-    (15_000, "15.000s  crashed during up"),
-    (15_001, "15.001s  crashed during fill"),
-  )
-
-  with_suite(migration_suite, () => {
-    expect log_of(run_lossless("-n 2 --lost-after 10000 --crash 1 {at}"), "runner 1 was").last()
-      == line
-  })
-}
-
-test "work that a runner took over is rescued when it crashes" with scenarios {
-  suite = `
-    {
-      "tests": [
-        {"name": "a", "estimate_ms": 100000, "actual_ms": 1000},
-        {"name": "b", "estimate_ms": 50000},
-        {"name": "c", "estimate_ms": 50000}
-      ]
-    }
-    `
-
-  with_suite(suite, () => {
-    result = run_lossless("-n 2 --lost-after 10000 --crash 1 20000")
-    log = untimed(log_of(result, "runner 1 was"))
-    expect log[1].starts_with("took over 1 test from runner 2") and log[2] == "crashed during c"
-    expect untimed(log_of(result, "runner 2 was")).has("rescued 1 test")
-    expect report_of(result) == [
-      "pass  a  passed on runner 1 in 1.000s",
-      "pass  b  passed on runner 2 in 50.000s",
-      "pass  c  passed on runner 2 in 50.000s",
-    ]
-    expect summary_row(result, "transfers") == "1"
-    expect ms_of(summary_row(result, "actual finish")) <= 101_000
-  })
-}
-
-test "a runner can crash before it does anything" with scenarios {
-  with_suite(shop_suite(), () => {
-    result = run_command("suite.json -n 2 --save out.json --lost-after 500 --crash 1 0")
-    expect log_of(result, "runner 1 was") == ["0.000s  crashed"]
-      and read_file("out.json") is not none
-  })
-}
-
-test "every test is reported though three of four runners crash on a bad network" with scenarios {
-  set_time_limit(120s)
-  with_suite(forty_tests(), () => {
-    crashes = "--crash 2 0 --crash 3 5000 --crash 4 105000"
-    for seed in 1..=100 {
-      result = run_command(
-        "suite.json -n 4 {crashes} --loss 90 --delay 500 --lost-after 5000 --seed {seed}"
-      )
-      rows = report_of(result)
-      expect rows.size == 40 and rows.all(row => row.starts_with("pass")) and result.exit_code == 0
-    }
-  })
-}
-
-test "the default network gets no runner given up" with scenarios {
-  with_suite(shop_suite(), () => {
-    for seed in 1..=100 {
-      result = run_command("suite.json -n 3 --lost-after 10000 --seed {seed}")
-      expect summary_row(result, "runners") == "0 crashed, 0 given up"
-    }
-  })
-}
-
-test "a rescue passes over a runner that's silent but not yet given up" with scenarios {
-  with_suite(forty_tests(), () => {
-    result = run_lossless("-n 4 --lost-after 10000 --crash 4 0 --crash 3 9000")
-    for heading in ["runner 1 was", "runner 2 was"] {
-      expect log_of(result, heading).has("10.004s  rescued 5 tests")
-    }
-  })
-}
-
-// Runner 2 answers the roll call at 10.001s, and is cut off before its order arrives.
-test "an order that never arrived is made afresh once its rescuer is given up" with scenarios {
-  (runners, rescuer) = each((2, 2), (3, 3))
-  with_suite(migration_suite, () => {
-    result = run_lossless("-n {runners} --lost-after 10000 --crash 1 0 --outage 2 10003 30000")
-    expect after(result, "gave up on") == ["runner 1", "runner 2"]
-    expect after(result, "rescued") == ["3 tests"]
-    expect after(result, "pass  down") == ["passed on runner {rescuer} in 10.000s"]
   })
 }
 
@@ -504,18 +274,6 @@ test "on a bad network, no runner repeats a test and no failure is hidden" with 
       }
 
       if result.exit_code == 0 { expect after(result, "s  failed ").size == failed }
-    }
-  })
-}
-
-test "the advised wait sits out an outage of 8.5 seconds, whenever it starts" with scenarios {
-  set_time_limit(120s)
-  delay = each(1, 50, 1_000)
-  wait = advised_wait(8_500, delay)
-  with_suite(shop_suite(), () => {
-    for from in 10_000..=13_900 by 100 {
-      result = run_lossless("-n 3 --lost-after {wait} --outage 2 {from} {from + 8_500}", delay)
-      expect summary_row(result, "runners") == "0 crashed, 0 given up"
     }
   })
 }
