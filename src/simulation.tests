@@ -1,18 +1,10 @@
 // These check the rules in NOTES.md against the timelines, which are what really happened. They go
 // by the names in the suite's file, and not by the jobs that were made from it.
+import ./checks/model { check_estimates }
+import ./checks/seen { Seen, is_given_up, notes_in, reported_on, seen_on, tests_in }
 import ./network { Outage }
 import ./samples { advised_wait, random_crashes, random_file, random_settings, setup_of, test_of }
 import ./suite { Millis, SuiteFile, Test }
-import ./worker { Offer }
-
-data Seen { runner: Size, step: Step, start: Int, end: Int, outcome: Outcome }
-
-fn seen_on(history: History, runner: Size) -> List<Seen> {
-  history.timelines[runner].entries.filter_map(entry => {
-    :ran(step, end, outcome) = entry.activity else return none
-    Seen { runner, step, start: entry.at, end, outcome }
-  })
-}
 
 fn as_seen(runs: [Run]) -> List<Seen> {
   runs.sorted_by(run => (run.runner, run.serial)).map(run => {
@@ -24,21 +16,6 @@ fn as_seen(runs: [Run]) -> List<Seen> {
       outcome: run.outcome,
     }
   })
-}
-
-// Whether the collector had given the runner up when the report was final.
-fn is_given_up(history: History, runner: Size) -> Bool {
-  log = history.collector_log else return false
-  times_given_up = log.count(entry => entry.activity == :decided(:gave_up(runner)))
-  times_given_up > log.count(entry => entry.activity == :decided(:heard_again(runner)))
-}
-
-// All of a runner's steps are reported, unless it's given up. Then it's those up to some point.
-fn reported_on(history: History, runner: Size) -> List<Seen> {
-  seen = seen_on(history, runner)
-  if not is_given_up(history, runner) { return seen }
-  runs = (history.record.setups + history.record.tests).join([])
-  copy seen[..runs.count(run => run.runner == runner)]
 }
 
 // The tests that are needed to run the chosen ones, which are all of them if there's no choice.
@@ -147,143 +124,6 @@ fn check_crash(history: History, runner: Size, crash: Int) {
   expect seen_on(history, runner).all(run => run.end < crash)
 }
 
-// A slow model of one runner's estimate, rebuilt from its timeline.
-data Model {
-  unstarted: List<Size>,
-  begun: List<Size> = [],
-  set_up: List<Text> = [],
-  latest: Seen? = none,
-}
-
-fn counted_ms(own: Test) -> Int {
-  if own.estimate_ms == 0 { 1 } else { own.estimate_ms }
-}
-
-fn Model.unstarted_ms(self, file: SuiteFile) -> Int {
-  var total = 0
-  for id in @unstarted { total += counted_ms(file.tests[id]) }
-  for setup in file.setups {
-    is_needed = @unstarted.any(id => file.tests[id].setups.has(setup.name))
-    if is_needed and not @set_up.has(setup.name) { total += setup.estimate_ms }
-  }
-
-  total
-}
-
-// Returns when the runner could expect its latest step to end. If that ends this very millisecond,
-// the timeline doesn't say whether it knew that yet.
-fn Model.step_ends(self, file: SuiteFile, now: Int) -> List<Int> {
-  run = @latest else return [now]
-  due = run.start + match run.step {
-    :setup(id) => file.setups[id].estimate_ms
-    :test(id) => counted_ms(file.tests[id])
-  }
-
-  running = if now <= due { due } else { now + (now - due) }
-  if now < run.end { [running] } else if now > run.end { [now] } else { [running, now] }
-}
-
-// Returns the estimates that the runner could hold.
-fn Model.finishes(self, file: SuiteFile, now: Int) -> List<Int> {
-  @step_ends(file, now).map(end => end + @unstarted_ms(file))
-}
-
-fn Model.new_tests(self, jobs: [Job]) -> List<Size> {
-  tests_in(jobs).filter(id => not @unstarted.has(id) and not @begun.has(id))
-}
-
-fn Model.holding(self, jobs: [Job]) -> Model {
-  Model { ..self, unstarted: @unstarted + @new_tests(jobs) }
-}
-
-// A line that counts tests is printed only if there are some, and they're all new to the runner.
-fn Model.take_on(edit self, jobs: [Job]) {
-  expect not jobs.is_empty() and @new_tests(jobs) == tests_in(jobs)
-  @unstarted.extend(tests_in(jobs))
-}
-
-fn Model.remove(edit self, id: Size) {
-  @unstarted.remove(@unstarted.find(id) else panic("a runner used a test that it didn't hold"))
-}
-
-fn tests_in(jobs: [Job]) -> List<Size> { jobs.flat_map(job => job.tests) }
-
-// How a runner stood between two entries of its timeline.
-data Span { from: Int, until: Int, model: Model }
-
-fn check_moves(file: SuiteFile, history: History, runner: Size) -> List<Span> {
-  timeline = history.timelines[runner]
-  var model = Model { unstarted: tests_in(timeline.dealt) }, spans = List<Span>(), from = 0
-  var offers_not_back = 0
-  for entry in timeline.entries {
-    spans.push(Span { from, until: entry.at, model })
-    from = entry.at
-    match entry.activity {
-      :ran(step, end, _) | :cut_short(step, end) => {
-        model.latest = Seen { runner: 0, step, start: entry.at, end, outcome: :pass }
-        match step {
-          :setup(id) => model.set_up.push(file.setups[id].name)
-          :test(id) => {
-            model.remove(id)
-            model.begun.push(id)
-          }
-        }
-      }
-      :decided(:offered(_, offer)) => {
-        expect model.finishes(file, entry.at).has(offer.finish_if_kept)
-        for id in tests_in(offer.jobs) { model.remove(id) }
-        offers_not_back += 1
-        expect model.finishes(file, entry.at).has(offer.finish_if_given)
-      }
-      :decided(:accepted(_, offer, taken, finish)) => {
-        expect tests_in(taken) == model.new_tests(offer.jobs)
-        model.take_on(taken)
-        expect model.finishes(file, entry.at).has(finish)
-        expect finish < offer.finish_if_kept and offer.finish_if_given < offer.finish_if_kept
-      }
-      :decided(:took_back(_, jobs, _)) => {
-        model.take_on(jobs)
-        offers_not_back -= 1
-      }
-      :decided(:declined(_, offer, :no_gain)) => {
-        finishes = model.holding(offer.jobs).finishes(file, entry.at)
-        expect finishes.any(finish => max(finish, offer.finish_if_given) >= offer.finish_if_kept)
-      }
-      :decided(:declined(_, _, :own_offer_open)) => expect offers_not_back > 0
-      :decided(:rescued(jobs)) => model.take_on(jobs)
-      :crashed(_) => {}
-      :decided(:gave_up(_) | :heard_again(_)) => panic("only the collector gives runners up")
-    }
-  }
-
-  expect model.unstarted.is_empty() or is_given_up(history, runner)
-  spans + [Span { from, until: history.ended_at, model }]
-}
-
-// Whether both of the offer's figures were this runner's estimates at one moment in a period.
-fn Span.bears_out(self, file: SuiteFile, offer: Offer, from: Int, until: Int) -> Bool {
-  if until < @from or @until < from { return false }
-  step_end = offer.finish_if_given - @model.unstarted_ms(file)
-  if offer.finish_if_kept != step_end + @model.holding(offer.jobs).unstarted_ms(file) {
-    return false
-  }
-
-  for now in max(from, @from)..=min(until, @until) {
-    if @model.step_ends(file, now).has(step_end) { return true }
-  }
-
-  false
-}
-
-// A taker says yes or no by estimates that the giver held at most `max_age` before.
-fn check_news(file: SuiteFile, timeline: Timeline, spans: [List<Span>], max_age: Int) {
-  for entry in timeline.entries {
-    :decided(:accepted(giver, offer, _, _) | :declined(giver, offer, _)) =
-      entry.activity else continue
-    expect spans[giver].any(span => span.bears_out(file, offer.value, entry.at - max_age, entry.at))
-  }
-}
-
 // A test runs again only if it was in an offer that went unanswered, or was rescued.
 fn check_repeats(history: History) {
   doubtful = notes_in(history).flat_map(note => {
@@ -342,9 +182,8 @@ fn check_rules(
     check_order(file, seen_on(history, runner), may_stop: is_given_up(history, runner))
   }
 
-  spans = List.filled_by(settings.runner_count, runner => check_moves(file, history, runner))
-  max_age = settings.conditions.max_delay_ms
-  for timeline in history.timelines { check_news(file, timeline, spans, max_age) }
+  expect history.timelines.size == settings.runner_count
+  check_estimates(file, history, max_age: settings.conditions.max_delay_ms)
   for timeline in history.timelines { check_returns(timeline) }
   for timeline in history.timelines { check_begun_once(timeline) }
   check_repeats(history)
@@ -372,12 +211,6 @@ test "a seed repeats a run exactly" (seed: Int) {
 test "the run ends even if nearly everything is lost" {
   conditions = Conditions { loss: 99, max_delay_ms: 50 }
   check_rules(random_file(each(1, 2, 3)), Settings { runner_count: 3, conditions })
-}
-
-fn notes_in(history: History) -> List<Note> {
-  history.timelines.flat_map(timeline => timeline.entries).filter_map(entry => {
-    if entry.activity is :decided(note) { note } else { none }
-  })
 }
 
 // If the random runs never got this far, the rules would pass without being tried. Only about one
