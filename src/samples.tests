@@ -90,6 +90,16 @@ pub fn random_crashes(seed: Int) -> Settings {
   settings
 }
 
+pub fn random_choice(file: SuiteFile, seed: Int) -> Set<Size> {
+  var rng = random.stream(seed, 12), chosen = Set<Size>()
+  percent = rng.below(101)
+  for id in 0..file.tests.size {
+    if rng.below(100) < percent { chosen.add(id) }
+  }
+
+  chosen
+}
+
 fn random_ms(edit rng: random.Rng) -> Millis { rng.below(9) * 500 }
 
 fn random_actual(edit rng: random.Rng) -> Millis? {
