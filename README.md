@@ -145,7 +145,7 @@ These are only tested, mostly by random suites on random networks, whose timelin
 - That with no loss or outage, no living runner is given up and no job is reported whole twice.
 - That with no other loss, the wait that's advised above sits out an outage.
 - That every failure in a timeline shows in SUMMARY, as a failed test or as never reported.
-- That without `--lost-after` and `--only`, a sample of 200 runs print just what they always have.
+- That without `--lost-after` and `--only`, a sample of 200 runs print what they did when their checksum was last set.
 - That no runner begins a skipped test or a setup that only those need, and that they count in no time.
 - That the estimates in an offer are at most `--delay` old when it's judged.
 - That changing a test's estimate from 0 to 1 changes only the ESTIMATES table, if every test has an `actual_ms`.

@@ -80,8 +80,9 @@ test "changing tests' estimates from 0 to 1 changes only the table of estimates"
   expect without_estimates_table(zeros, settings) == without_estimates_table(ones, settings)
 }
 
-// Nothing that --crash and --lost-after add may change this checksum.
-test "without --lost-after, runs print exactly what they always have" {
+// This catches a change in the output that wasn't meant. A ticket that changes a rule may change
+// the checksum too, and then its commit says which runs differ, and why.
+test "200 runs without --lost-after print what they did when their checksum was last set" {
   var checksum: u32 = 0
   for seed in 0..200 {
     file = random_file(seed)

@@ -12,6 +12,16 @@ pub fn test_of(name: Str, estimate_ms: Millis, setups: List<Text> = []) -> Test 
   Test { name, estimate_ms, setups, actual_ms: none }
 }
 
+// A test that really takes `actual_ms`, which may be more or less than its estimate.
+pub fn scripted_test(
+  name: Str,
+  estimate_ms: Millis,
+  actual_ms: Millis,
+  setups: List<Text> = [],
+) -> Test {
+  Test { name, estimate_ms, setups, actual_ms }
+}
+
 pub fn job_of(id: Size, estimate_ms: Int, setups: List<Size> = []) -> Job {
   Job { tests: [id], setups, estimate_ms }
 }

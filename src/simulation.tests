@@ -3,7 +3,8 @@ import ./checks/rules { check_crash, check_lossless, check_rules }
 import ./checks/seen { notes_in, reported_on, seen_on }
 import ./network { Outage }
 import ./samples {
-  advised_wait, random_choice, random_crashes, random_file, random_settings, setup_of, test_of,
+  advised_wait, random_choice, random_crashes, random_file, random_settings, scripted_test,
+  setup_of, test_of,
 }
 import ./suite { Millis, SuiteFile, Test }
 
@@ -45,20 +46,20 @@ test "random runs reach every turn of a handover" {
   })
 }
 
-fn slow(name: Str, estimate_ms: Millis, actual_ms: Millis, setups: List<Text> = []) -> Test {
-  Test { ..test_of(name, estimate_ms, setups), actual_ms }
-}
-
 test "the tests behind a slow one are run elsewhere meanwhile" {
   quick = List.filled_by(59, id => test_of("t{id}", 1_000))
-  file = SuiteFile { tests: [slow("stuck", 1_001, 60_000)] + quick }
+  file = SuiteFile { tests: [scripted_test("stuck", 1_001, 60_000)] + quick }
   conditions = Conditions { loss: each(0, 30), duplication: 20, max_delay_ms: 50 }
   history = check_rules(file, Settings { runner_count: 3, conditions })
   expect seen_on(history, 0).size == 1 and history.ended_at < 61_000
 }
 
 test "an idle runner stays idle if the setup would cost more than it saves" {
-  tests = [slow("a", 1_000, 9_000, ["db"]), test_of("b", 1_000, ["db"]), slow("c", 62_000, 60_000)]
+  tests = [
+    scripted_test("a", 1_000, 9_000, ["db"]),
+    test_of("b", 1_000, ["db"]),
+    scripted_test("c", 62_000, 60_000),
+  ]
   file = SuiteFile { setups: [setup_of("db", 60_000)], tests }
   history = check_rules(file, Settings { runner_count: 2 })
   expect notes_in(history).is_empty() and history.ended_at == 70_002
@@ -68,7 +69,7 @@ test "an idle runner stays idle if the setup would cost more than it saves" {
 test "a failure survives a second run that passes, whichever is reported first" {
   outcomes: List<Outcome> = each([Outcome.fail, Outcome.pass], [Outcome.pass, Outcome.fail])
   flaky = Test { ..test_of("flaky", 1_000), outcomes }
-  file = SuiteFile { tests: [slow("early", 6_000, 1_001), test_of("long", 5_000), flaky] }
+  file = SuiteFile { tests: [scripted_test("early", 6_000, 1_001), test_of("long", 5_000), flaky] }
   outages: List<Outage> = [Outage { runner: 1, from: 1_007, until: 20_000 }]
   history = check_rules(file, Settings { runner_count: 2, conditions: Conditions { outages } })
   expect history.rows[2].outcome == :fail
@@ -77,7 +78,8 @@ test "a failure survives a second run that passes, whichever is reported first" 
 
 test "a year's wait takes few messages" {
   year = 31_536_000_000
-  history = check_rules(SuiteFile { tests: [slow("a", 1, year)] }, Settings { runner_count: 2 })
+  history =
+    check_rules(SuiteFile { tests: [scripted_test("a", 1, year)] }, Settings { runner_count: 2 })
   expect history.traffic.sent < 300
 }
 
@@ -91,7 +93,7 @@ test "results outlast a long outage, and their resends slow down" {
 // This would run out of time if each of the lost offers took a pass over the giver's queue.
 test "an offer from a long queue outlasts a long outage" {
   quick = List.filled_by(20_000, id => test_of("t{id}", 1_000))
-  suite = Suite(SuiteFile { tests: [slow("early", 20_000_000, 1_000)] + quick })
+  suite = Suite(SuiteFile { tests: [scripted_test("early", 20_000_000, 1_000)] + quick })
   outages: List<Outage> = [Outage { runner: 0, from: 1_005, until: 3_600_000 }]
   history = run_suite(suite, Settings { runner_count: 2, conditions: Conditions { outages } })
   expect history.traffic.lost > 100_000 and history.rows.all(row => row.runs.size == 1)
@@ -100,7 +102,7 @@ test "an offer from a long queue outlasts a long outage" {
 
 test "the rules hold for 300 tests when loss alone makes offers late" {
   var rng = random.new(1)
-  tests = List.filled_by(300, id => slow("t{id}", rng.below(10_000), rng.below(10_000)))
+  tests = List.filled_by(300, id => scripted_test("t{id}", rng.below(10_000), rng.below(10_000)))
   conditions = Conditions { loss: 60, max_delay_ms: 500 }
   check_rules(SuiteFile { tests }, Settings { runner_count: 6, conditions, seed: each(1..=10) })
 }
@@ -109,7 +111,7 @@ test "the rules hold for 300 tests when loss alone makes offers late" {
 test "the rules hold when many offers are unanswered at once" {
   seed = each(1..=40)
   var rng = random.new(seed)
-  tests = List.filled_by(100, id => slow("t{id}", rng.below(100), rng.below(8).pow(3)))
+  tests = List.filled_by(100, id => scripted_test("t{id}", rng.below(100), rng.below(8).pow(3)))
   conditions = Conditions { loss: 60, max_delay_ms: 5 }
   check_rules(SuiteFile { tests }, Settings { runner_count: 10, conditions, seed })
 }
@@ -243,8 +245,8 @@ test "random crashes reach every turn of a rescue" {
 fn check_advised_wait(outage_ms: Int, max_delay_ms: Millis, seed: Int) {
   var rng = random.new(seed)
   wait = advised_wait(outage_ms, max_delay_ms)
-  others = List.filled_by(8, id => slow("t{id}", rng.below(wait), rng.below(wait)))
-  suite = Suite(SuiteFile { tests: [slow("long", wait, 3 * wait)] + others })
+  others = List.filled_by(8, id => scripted_test("t{id}", rng.below(wait), rng.below(wait)))
+  suite = Suite(SuiteFile { tests: [scripted_test("long", wait, 3 * wait)] + others })
   runner_count = 1 + rng.below(3)
   from = rng.below(wait)
   outages: List<Outage> = [
