@@ -1,6 +1,7 @@
 // These tests run the real main on a simulated machine. end_to_end/ has more, in a file for each
 // topic.
 import server/scenarios { CommandResult, run_command }
+import ./end_to_end/output { log_of }
 import ./end_to_end/suites { small_suite }
 
 pub fn with_suite(suite: Str, scene: fn()) {
@@ -69,5 +70,27 @@ test "each option reaches the simulation" with scenarios {
     network = "--loss 40 --duplication 70 --delay 20 --outage 2 1000 5000"
     expect run_command("suite.json -n 3 --drift 30 --seed 7 {network}").stdout
       == render(Suite(file), history, update_estimates(file, history.record))
+  })
+}
+
+test "a job's setups run in the suite's order, before any of its tests" with scenarios {
+  suite = `
+    {
+      "setups": [{"name": "db", "estimate_ms": 1000}, {"name": "web", "estimate_ms": 2000}],
+      "tests": [
+        {"name": "a", "estimate_ms": 1000, "setups": ["web"]},
+        {"name": "b", "estimate_ms": 1000, "setups": ["web", "db"]}
+      ],
+      "sequences": [["a", "b"]]
+    }
+    `
+
+  with_suite(suite, () => {
+    expect log_of(run_lossless("-n 1"), "runner 1 was") == [
+      "0.000s  set up db in 1.000s",
+      "1.000s  set up web in 2.000s",
+      "3.000s  passed a in 1.000s",
+      "4.000s  passed b in 1.000s",
+    ]
   })
 }

@@ -37,3 +37,9 @@ timeout 20 cat pipe > piped.json &
 expect_exit 0 "$PROGRAM" suite.json --save pipe
 wait
 expect_exit 0 "$PROGRAM" piped.json
+
+# Nothing is saved if the output couldn't be written.
+into_full_device() { "$@" > /dev/full; }
+expect_exit 3 into_full_device "$PROGRAM" suite.json --loss 0 --duplication 0 --delay 1 --save next.json
+expect_text err 'output was lost'
+[ ! -e next.json ] || { echo "next.json was saved, though the output was lost"; exit 1; }

@@ -112,3 +112,20 @@ test "every test is reported though three of four runners crash on a bad network
     }
   })
 }
+
+test "a finished runner's crash counts until the report is final, and delays nothing"
+    with scenarios {
+  suite = `{"tests": [{"name": "a", "estimate_ms": 60000}, {"name": "b", "estimate_ms": 1000}]}`
+  (at, last_line, runners) = each(
+    (59_000, "59.000s  crashed", "1 crashed, 0 given up"),
+    (60_002, "60.002s  crashed", "1 crashed, 0 given up"),
+    (60_003, "0.000s  passed b in 1.000s", "0 crashed, 0 given up"),
+  )
+
+  with_suite(suite, () => {
+    result = run_lossless("-n 2 --lost-after 10000 --crash 2 {at}")
+    expect log_of(result, "runner 2 was").last() == last_line
+    expect summary_row(result, "runners") == runners
+    expect summary_row(result, "report complete") == "60.002s"
+  })
+}

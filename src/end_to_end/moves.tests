@@ -1,7 +1,7 @@
 // Offers of work, and when it moves or comes back.
 import server/scenarios { run_command }
 import ../main { run_lossless, with_suite }
-import ./output { after, log_of, ms_of, steps_of, summary_row }
+import ./output { after, log_of, ms_of, steps_of, summary_row, untimed }
 import ./suites { hour_suite, late_offer_suite, shop_suite, short_test_suite }
 
 test "a late offer moves nothing once the giver expects to finish sooner" with scenarios {
@@ -138,5 +138,57 @@ test "a runner that's offered only what it has run takes over nothing" with scen
       and after(result, "10.005s  took over 2 tests").size == 1
     expect summary_row(result, "transfers") == "1"
     expect summary_row(result, "tests").starts_with("4 passed, 0 failed") and result.exit_code == 0
+  })
+}
+
+test "work that's taken over runs in the order that it was offered in" with scenarios {
+  suite = `
+    {
+      "tests": [
+        {"name": "early", "estimate_ms": 100000, "actual_ms": 1000},
+        {"name": "long", "estimate_ms": 40000},
+        {"name": "p", "estimate_ms": 3000},
+        {"name": "q", "estimate_ms": 2000},
+        {"name": "r", "estimate_ms": 1000},
+        {"name": "s", "estimate_ms": 4000}
+      ],
+      "sequences": [["r", "s"]]
+    }
+    `
+
+  with_suite(suite, () => {
+    result = run_lossless("-n 2")
+    expect untimed(log_of(result, "runner 2 was")).has("offered runner 1: r, s, p, q")
+    expect log_of(result, "runner 1 was") == [
+      "0.000s  passed early in 1.000s",
+      "1.005s  took over 4 tests from runner 2: estimated finish 50.000s -> 40.000s",
+      "1.005s  passed r in 1.000s",
+      "2.005s  passed s in 4.000s",
+      "6.005s  passed p in 3.000s",
+      "9.005s  passed q in 2.000s",
+    ]
+  })
+}
+
+test "an offer that's declined goes back to its giver, and isn't a transfer" with scenarios {
+  suite = `
+    {
+      "setups": [{"name": "db", "estimate_ms": 2000}],
+      "tests": [
+        {"name": "early", "estimate_ms": 100000, "actual_ms": 1000},
+        {"name": "long", "estimate_ms": 10000, "setups": ["db"]},
+        {"name": "p", "estimate_ms": 3000, "setups": ["db"]}
+      ]
+    }
+    `
+
+  with_suite(suite, () => {
+    result = run_lossless("-n 2 --outage 1 1005 11000")
+    expect untimed(log_of(result, "runner 1 was")).has("declined 1 test from runner 2")
+    log = log_of(result, "runner 2 was")
+    expect untimed(log).has("took back 1 test: runner 1 declined")
+    expect log.last() == "12.000s  passed p in 3.000s"
+    expect summary_row(result, "transfers") == "0"
+    expect summary_row(result, "actual finish") == "15.000s"
   })
 }

@@ -1,7 +1,7 @@
 // How names and bars are printed.
 import server/scenarios { run_command }
 import ../main { run_lossless, with_suite }
-import ./output { after }
+import ./output { after, report_of }
 
 test "a name can't forge a line of the report" with scenarios {
   with_suite(`{"tests": [{"name": "a\npass  b", "estimate_ms": 1}]}`, () => {
@@ -23,6 +23,26 @@ test "tests whose names differ only in what can't be shown are told apart" with 
     result = run_command("suite.json -n 1")
     expect after(result, `pass  "splits on \n"`) == ["passed on runner 1 in 0.001s"]
     expect after(result, `FAIL  "splits on \t"`) == ["failed on runner 1 in 0.001s"]
+  })
+}
+
+test "a name is quoted if it has a space at an end, or quotes at both" with scenarios {
+  suite = `
+    {
+      "tests": [
+        {"name": " a", "estimate_ms": 1000},
+        {"name": "\"b\"", "estimate_ms": 1000},
+        {"name": "c d", "estimate_ms": 1000}
+      ]
+    }
+    `
+
+  with_suite(suite, () => {
+    expect report_of(run_lossless("-n 1")) == [
+      `pass  " a"     passed on runner 1 in 1.000s`,
+      `pass  "\"b\""  passed on runner 1 in 1.000s`,
+      `pass  c d      passed on runner 1 in 1.000s`,
+    ]
   })
 }
 

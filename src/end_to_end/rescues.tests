@@ -60,3 +60,30 @@ test "a lone runner that's heard again doesn't rescue its own work" with scenari
     expect summary_row(result, "tests") == "3 passed, 1 failed, 0 ran more than once"
   })
 }
+
+test "rescued work runs in its own order, after its rescuer's" with scenarios {
+  suite = `
+    {
+      "tests": [
+        {"name": "a", "estimate_ms": 30000},
+        {"name": "b", "estimate_ms": 5000},
+        {"name": "c", "estimate_ms": 25000},
+        {"name": "d", "estimate_ms": 6000},
+        {"name": "e", "estimate_ms": 4000}
+      ]
+    }
+    `
+
+  with_suite(suite, () => {
+    result = run_lossless("-n 2 --lost-after 10000 --crash 2 0")
+    expect log_of(result, "runner 1 was") == [
+      "0.000s  passed a in 30.000s",
+      "10.004s  rescued 3 tests",
+      "30.000s  passed b in 5.000s",
+      "35.000s  passed c in 25.000s",
+      "60.000s  passed d in 6.000s",
+      "66.000s  passed e in 4.000s",
+    ]
+    expect summary_row(result, "actual finish") == "70.000s"
+  })
+}
