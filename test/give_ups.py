@@ -3,7 +3,7 @@
 # them has to grow about as their messages and their printed lines do.
 import random
 
-from timing import summary_row, timed_run
+from harness import timed_run
 
 
 def equal_tests(size):
@@ -27,8 +27,8 @@ def drawn_tests(size):
 
 # A printed line takes about as long as ten messages.
 def time_per_message(suite, options, limit):
-    output, seconds = timed_run(suite, options, limit)
-    return seconds / (int(summary_row(output, "messages").split()[0]) + 10 * output.count("\n"))
+    run = timed_run(suite, options, limit)
+    return run.seconds / (int(run.summary["messages"].split()[0]) + 10 * run.output.count("\n"))
 
 
 # A pass over the suite for each give-up would make the ratio 4 or more.

@@ -1,12 +1,10 @@
 #!/usr/bin/env python3
 # Runs 100,000 tests on 100 runners through the built program, $PROGRAM, on a bad network, and
 # checks the printed report against the printed timelines.
-import collections
-import json
-import os
 import random
 import re
-import subprocess
+
+from harness import Run, check_report, saved_tests
 
 rng = random.Random(1)
 setups = [{"name": f"s{n}", "estimate_ms": rng.randrange(1_000, 60_000)} for n in range(50)]
@@ -23,36 +21,27 @@ for n in range(100_000):
         test["actual_ms"] = estimate * 10
     tests.append(test)
 sequences = [[f"t{n + 2}", f"t{n}", f"t{n + 1}"] for n in range(0, len(tests), 50)]
-with open("suite.json", "w") as file:
-    json.dump({"setups": setups, "tests": tests, "sequences": sequences}, file)
+suite = {"setups": setups, "tests": tests, "sequences": sequences}
 
 options = "-n 100 --drift 50 --loss 60 --duplication 20 --delay 2000 --save next.json"
-run = subprocess.run([os.environ["PROGRAM"], "suite.json", *options.split()], capture_output=True, text=True)
-assert run.returncode == 1, run.stderr
-_, report, timelines, _, summary = re.split(r"^(?:REPORT|TIMELINES|ESTIMATES|SUMMARY).*\n", run.stdout, flags=re.M)
-
-outcomes = collections.defaultdict(list)
-sequence_of = {name: sequence for sequence in sequences for name in sequence}
-for timeline in timelines.split(" was dealt ")[1:]:
-    runs = re.findall(r"s  (passed|failed) (\S+) in", timeline)
-    for at, (outcome, name) in enumerate(runs):
-        outcomes[name].append(outcome)
-        if name in sequence_of:
-            first = at - sequence_of[name].index(name)
-            assert [ran for _, ran in runs[first : first + 3]] == sequence_of[name], name
-
-rows = [line.split()[:2] for line in report.strip().splitlines()]
-assert [name for _, name in rows] == [test["name"] for test in tests]
-for verdict, name in rows:
-    assert outcomes[name] and verdict == ("FAIL" if "failed" in outcomes[name] else "pass"), name
+run = Run(suite, options, exit_code=1)
+assert "never reported" not in run.output
+outcomes = check_report(run, tests)
 assert any(len(set(seen)) == 2 for seen in outcomes.values()), "no test both passed and failed"
 
-moves = re.findall(r"estimated finish ([\d.]+)s -> ([\d.]+)s", timelines)
+sequence_of = {name: sequence for sequence in sequences for name in sequence}
+for reported in run.reported_tests():
+    names = [name for _, name in reported]
+    for at, name in enumerate(names):
+        if name in sequence_of:
+            first = at - sequence_of[name].index(name)
+            assert names[first : first + 3] == sequence_of[name], name
+
+moves = re.findall(r"estimated finish ([\d.]+)s -> ([\d.]+)s", run.timelines)
 assert moves and all(float(after) < float(before) for before, after in moves)
 
 # Transfers win back most of the time that the wrong estimates would have cost.
-times = {label: float(time) for label, time in re.findall(r"^(.+?)  +([\d.]+)s$", summary, flags=re.M)}
-assert times["actual finish"] < (times["estimated finish"] + times["without transfers"]) / 2, summary
+halfway = (run.time("estimated finish") + run.time("without transfers")) / 2
+assert run.time("actual finish") < halfway, run.summary
 
-with open("next.json") as file:
-    assert len(json.load(file)["tests"]) == len(tests)
+assert len(saved_tests("next.json")) == len(tests)

@@ -1,7 +1,7 @@
 #!/usr/bin/env python3
 # Runs 100,000 tests, which each need up to three of 100 setups, on pools of several sizes. Each has
 # to be simulated in half a minute, and to finish within 5% of what a search of every runner gives.
-from timing import summary_row, timed_run
+from harness import timed_run
 
 suite = {
     "setups": [{"name": f"s{n}", "estimate_ms": 5_000} for n in range(100)],
@@ -16,6 +16,5 @@ suite = {
 }
 
 for runners, finish in [(100, 3216.624), (1_000, 392.598), (3_000, 161.242), (10_000, 69.134)]:
-    output, _ = timed_run(suite, f"-n {runners}", limit=30)
-    actual = summary_row(output, "actual finish")
-    assert float(actual.removesuffix("s")) <= 1.05 * finish, (runners, actual)
+    actual = timed_run(suite, f"-n {runners}", limit=30).time("actual finish")
+    assert actual <= 1.05 * finish, (runners, actual)

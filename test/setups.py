@@ -3,7 +3,7 @@
 # way that tests can share their setups.
 import random
 
-from timing import timed_run
+from harness import timed_run
 
 rng = random.Random(1)
 teams = [rng.sample(range(200), 4) for _ in range(500)]
