@@ -172,7 +172,7 @@ pub proof fn turn_loses_no_test(
 }
 
 // Once every job is whole, every test that isn't skipped has a result.
-pub proof fn has_run(suite: Suite, record: Record, id: Size) {
+pub proof fn has_result(suite: Suite, record: Record, id: Size) {
   require id < suite.tests.size and not suite.skipped.has(id)
   require every job in suite.jobs { record.is_whole(job) }
   claim id < record.tests.size and record.tests[id].size > 0

@@ -43,12 +43,12 @@ fn Board.is_warm(self, runner: Size, id: Size) -> Bool {
 }
 
 // What the runner would have to spend on setups before it could run the job.
-pub fn Board.cold_ms(self, runner: Size, job: Job) -> Int {
+pub fn Board.setup_ms_on(self, runner: Size, job: Job) -> Int {
   job.setups.sum(id => if @is_warm(runner, id) { 0 } else { Int(@setups[id].estimate_ms) })
 }
 
 pub fn Board.add(edit self, runner: Size, job: Job) {
-  @finishes[runner] += @cold_ms(runner, job) + job.estimate_ms
+  @finishes[runner] += @setup_ms_on(runner, job) + job.estimate_ms
   for id in job.setups { @warm_up(runner, id) }
 
   block = runner / block_size
@@ -61,13 +61,13 @@ fn Board.finishes_in(self, block: Size) -> [Int] {
 
 // Returns the first of the runners that would finish the job soonest.
 pub fn Board.soonest(self, job: Job) -> Size {
-  @best_for(job, (finish, cold_ms) => finish + cold_ms) else panic("no runners")
+  @best_for(job, (finish, setup_ms) => finish + setup_ms) else panic("no runners")
 }
 
 // Of the runners that would finish the job by `target`, returns the first with the least to set up.
 pub fn Board.cheapest_with_room(self, job: Job, target: Int) -> Size? {
   start_by = target - job.estimate_ms
-  @best_for(job, (finish, cold_ms) => if cold_ms <= start_by - finish { cold_ms } else { unfit })
+  @best_for(job, (finish, setup_ms) => if setup_ms <= start_by - finish { setup_ms } else { unfit })
 }
 
 const unfit = Int.max_value()

@@ -27,7 +27,7 @@ pub fn work_ms(setups: [Setup], warm: Set<Size>, jobs: [Job]) -> Int {
 
   ids = needed.into_list()
   proof sum_over_range(ids, setups.size, id => cold_price(setups, warm, id))
-  jobs.sum(job => job.estimate_ms) + cold_ms(setups, warm, ids)
+  jobs.sum(job => job.estimate_ms) + cold_setups_ms(setups, warm, ids)
 }
 
 // A sum over some distinct numbers is a sum over a range, with 0 for the others.
@@ -54,16 +54,11 @@ pub spec fn cold_price(setups: [Setup], warm: Set<Size>, id: Int) -> Int {
   if 0 <= id < setups.size and not warm.has(id) { setups[id].estimate_ms } else { 0 }
 }
 
-pub fn cold_ms(setups: [Setup], warm: Set<Size>, ids: [Size]) -> Int {
+// What a runner would have to spend to have all of these setups warm.
+pub fn cold_setups_ms(setups: [Setup], warm: Set<Size>, ids: [Size]) -> Int {
   claim result == ids.sum(id => cold_price(setups, warm, id))
 
   ids.sum(id => if warm.has(id) { 0 } else { Int(setups[id].estimate_ms) })
-}
-
-pub fn cold_setups_ms(setups: [Setup], warm: Set<Size>, job: Job) -> Int {
-  claim result == job.setups.sum(id => cold_price(setups, warm, id))
-
-  cold_ms(setups, warm, job.setups)
 }
 
 // Counts the jobs that need each setup, and leaves out the setups that none needs.
@@ -91,7 +86,7 @@ pub fn count_users(jobs: [Job]) -> Map<Size, Int> {
 pub data Load { finish: Int = 0, warm: Set<Size> = Set() }
 
 pub fn Load.finish_with(self, setups: [Setup], job: Job) -> Int {
-  @finish + cold_setups_ms(setups, @warm, job) + job.estimate_ms
+  @finish + cold_setups_ms(setups, @warm, job.setups) + job.estimate_ms
 }
 
 pub fn Load.add(edit self, setups: [Setup], job: Job) {

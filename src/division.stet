@@ -85,7 +85,9 @@ spec fn times_dealt(queues: [List<Job>], job: Job) -> Int {
 // Jobs with costly setups come first, and longer jobs first among those with the same setups. So
 // what's left at the end of a queue is what's cheapest to hand over.
 fn grouped_by_setups(setups: [Setup], jobs: [Job]) -> List<Job> {
-  jobs.sorted_by(job => (-cold_setups_ms(setups, Set(), job), job.setups[..], -job.estimate_ms))
+  jobs.sorted_by(
+    job => (-cold_setups_ms(setups, Set(), job.setups), job.setups[..], -job.estimate_ms)
+  )
 }
 
 // Gives each job, longest first, to the runner that would finish it soonest.
@@ -105,7 +107,7 @@ fn pack(setups: [Setup], jobs: [Job], runner_count: Int, target: Int) -> Plan? {
   var board = Board(setups, List.filled(runner_count, Load {}))
   var owners = List<Size>(), owner: Size = 0
   for job in jobs {
-    if board.cold_ms(owner, job) > 0 or board.finishes[owner] + job.estimate_ms > target {
+    if board.setup_ms_on(owner, job) > 0 or board.finishes[owner] + job.estimate_ms > target {
       owner = try board.cheapest_with_room(job, target)
     }
 

@@ -1,7 +1,7 @@
 // Keeps a runner in touch with a collector that would otherwise give it up, whether it's busy or
 // idle. A heartbeat is repeated until it's confirmed, so only a long run of losses goes unheard.
-// It also brings the collector news of the jobs that have moved.
-import ./protocol { Move, Turn }
+// It also brings the collector news of the jobs that have changed hands.
+import ./protocol { Whereabouts, Turn }
 
 // The rest between heartbeats is this fraction of the collector's wait. That wait is at least ten
 // delays, so if nothing is lost, the collector hears one in every half of it. An outage adds to a
@@ -11,7 +11,7 @@ const rest_divisor = 5
 pub type Heartbeat {
   serial: Int = 0,  // This names both the latest heartbeat and its timer.
   sends: Int = 0,
-  pub readonly unconfirmed: List<Frozen<Move>> = [],
+  pub readonly unconfirmed: List<Frozen<Whereabouts>> = [],
 }
 
 pub fn Heartbeat.new() -> Heartbeat { Heartbeat {} }
@@ -28,14 +28,14 @@ pub fn Heartbeat.send(edit self, edit turn: Turn) {
 }
 
 // The news goes at once. If it waited, a crash could hide a move that the other runner acts on.
-pub fn Heartbeat.tell(edit self, edit turn: Turn, take move: Move) {
+pub fn Heartbeat.tell(edit self, edit turn: Turn, take whereabouts: Whereabouts) {
   claim turn.only_talks(old turn)
   claim if turn.pool.lost_after is not none {
-    @unconfirmed.last() is some(news) and news.value == old move
+    @unconfirmed.last() is some(news) and news.value == old whereabouts
   }
 
   if turn.pool.lost_after is none { return }
-  @unconfirmed.push(Frozen.of(move))
+  @unconfirmed.push(Frozen.of(whereabouts))
   @send(edit turn)
 }
 

@@ -1,9 +1,9 @@
-// The collector's idea of which runner has each job. It follows the newest move that it has heard
-// of, so news may arrive late, twice or out of order.
+// The collector's idea of which runner has each job. It follows the newest word of a job, from a
+// transfer or a rescue, so news may arrive late, twice or out of order.
 //
 // If a job has been copied, as by an offer that was both taken and taken back, this follows just
 // one copy. That's enough to see that the job gets run.
-import ./protocol { Move }
+import ./protocol { Whereabouts }
 import ./report { Record }
 import ./suite { Job, Suite }
 
@@ -124,16 +124,16 @@ pub spec fn Ledger.follows(self, before: Ledger) -> Bool {
   }
 }
 
-pub fn Ledger.enter(edit self, move: Move) {
+pub fn Ledger.enter(edit self, news: Whereabouts) {
   claim @follows(old self)
 
-  for job in move.jobs {
+  for job in news.jobs {
     invariant @follows(old self)
 
     edit holding = @holdings[job.tests[0]]
-    if move.since < holding.since { continue }
-    if move.holder != holding.holder { @pending.get_or_insert(move.holder, []).push(holding.place) }
-    holding.holder = move.holder
-    holding.since = move.since
+    if news.since < holding.since { continue }
+    if news.holder != holding.holder { @pending.get_or_insert(news.holder, []).push(holding.place) }
+    holding.holder = news.holder
+    holding.since = news.since
   }
 }

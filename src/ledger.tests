@@ -3,15 +3,19 @@ import ./report { Run }
 import ./samples { test_of }
 import ./suite { SuiteFile }
 
-test "the newest move names the holder, in whatever order the news comes" (seed: Int) {
+test "the newest news names the holder, in whatever order it comes" (seed: Int) {
   suite = Suite(SuiteFile { tests: [test_of("a", 1), test_of("b", 1)] })
   var ledger = Ledger(suite, [[], suite.jobs]), rng = random.new(seed)
   holders: List<Size?> = [0, none, 1, 2]
-  moves =
-    List.filled_by(4, at => Move { holder: holders[at], jobs: [suite.jobs[0]], since: at + 1 })
-  var news = moves + moves
+  in_order = List.filled_by(4, at => Whereabouts {
+    holder: holders[at],
+    jobs: [suite.jobs[0]],
+    since: at + 1,
+  })
+
+  var news = in_order + in_order
   rng.shuffle(edit news)
-  for move in news { ledger.enter(move) }
+  for item in news { ledger.enter(item) }
   expect ledger.holder(suite.jobs[0]) == 2 and ledger.holder(suite.jobs[1]) == 1
 }
 
@@ -22,7 +26,7 @@ test "stranded jobs are listed once each and in order, wherever they've been" (s
   for now in 0..30 {
     for _ in 0..rng.below(4) {
       jobs = suite.jobs.filter(_ => rng.below(2) == 0)
-      ledger.enter(Move { holder: holders[rng.below(4)], jobs, since: now - rng.below(3) })
+      ledger.enter(Whereabouts { holder: holders[rng.below(4)], jobs, since: now - rng.below(3) })
     }
 
     if rng.below(6) == 0 {

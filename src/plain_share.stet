@@ -153,6 +153,6 @@ fn Pair.finish_after(self, job: Job, count: Int, total_ms: Int) -> Int {
 
   max(
     @finish_if_kept - total_ms - spared_ms,
-    @taker.finish + cold_setups_ms(@setups, @taker.warm, job) + total_ms,
+    @taker.finish + cold_setups_ms(@setups, @taker.warm, job.setups) + total_ms,
   )
 }

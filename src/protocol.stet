@@ -16,7 +16,7 @@ pub type Message =
   | offer(serial: Int, Frozen<Offer>)
   | answer(serial: Int, is_accepted: Bool)
   // The rest pass between a runner and the collector, and only with --lost-after.
-  | heartbeat(serial: Int, List<Frozen<Move>>)
+  | heartbeat(serial: Int, List<Frozen<Whereabouts>>)
   | heard(serial: Int)
   | unanswered(taker: Size, serial: Int)  // "Is this offer's taker given up?"
   | given_up(taker: Size, serial: Int)    // "Yes, so leave its jobs to me."
@@ -25,8 +25,9 @@ pub type Message =
   | rescue(serial: Int, Frozen<List<Job>>)  // from the collector, until it's answered
   | rescuing(serial: Int)
 
-// News for the collector that `holder` has had these jobs since that time, or that nobody has.
-pub data Move { holder: Size?, jobs: List<Job>, since: Int }
+// News for the collector that `holder` has had these jobs since that time, or that nobody has. It
+// comes of a transfer, a rescue or a give-up.
+pub data Whereabouts { holder: Size?, jobs: List<Job>, since: Int }
 
 pub type Timer =
   | resend_results(batch: Int)

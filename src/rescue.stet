@@ -4,7 +4,7 @@
 import ./cost { Load }
 import ./division { divide_among }
 import ./ledger { Ledger }
-import ./protocol { Move, Turn }
+import ./protocol { Whereabouts, Turn }
 import ./report { Record }
 import ./suite { Job, Suite }
 
@@ -24,10 +24,10 @@ pub fn Rescues.new(suite: Suite, dealt: [List<Job>]) -> Rescues {
   Rescues { ledger: Ledger(suite, dealt) }
 }
 
-pub fn Rescues.hear_move(edit self, move: Move) {
+pub fn Rescues.hear_news(edit self, news: Whereabouts) {
   claim @ledger.follows(old @ledger)
 
-  @ledger.enter(move)
+  @ledger.enter(news)
 }
 
 // Calls the roll if any job is stranded, unless it's being called already.
@@ -89,7 +89,7 @@ pub fn Rescues.deal(edit self, edit turn: Turn, suite: Suite, record: Record, is
     }
 
     if jobs.is_empty() { continue }
-    @ledger.enter(Move { holder: rescuers[at], jobs, since: turn.now })
+    @ledger.enter(Whereabouts { holder: rescuers[at], jobs, since: turn.now })
     @orders_made += 1
     @orders[@orders_made] = Order {
       rescuer: rescuers[at],
@@ -127,7 +127,7 @@ pub fn Rescues.cancel_orders(edit self, rescuer: Size) {
 
   for _, order in @orders {
     if order.rescuer == rescuer {
-      @ledger.enter(Move { holder: none, jobs: order.jobs.value, since: order.made_at })
+      @ledger.enter(Whereabouts { holder: none, jobs: order.jobs.value, since: order.made_at })
     }
   }
 

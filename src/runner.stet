@@ -3,7 +3,7 @@
 import ./handover { Giver, Taker }
 import ./heartbeat { Heartbeat }
 import ./outbox { Outbox }
-import ./protocol { Action, Event, Message, Move, Turn, is_binding }
+import ./protocol { Action, Event, Message, Whereabouts, Turn, is_binding }
 import ./report { Run }
 import ./search { Search }
 import ./suite { Job, Outcome, Suite, has_test }
@@ -144,7 +144,7 @@ fn Runner.negotiate(edit self, edit turn: Turn, suite: Suite, peer: Size, messag
 
       // Both sides tell the collector of a transfer, since either may fall silent.
       if is_accepted and is_first_copy {
-        @heartbeat.tell(edit turn, Move { holder: @id, jobs: offer.jobs, since: turn.now })
+        @heartbeat.tell(edit turn, Whereabouts { holder: @id, jobs: offer.jobs, since: turn.now })
       }
 
       turn.send(:runner(peer), :answer(serial, is_accepted))
@@ -186,7 +186,7 @@ fn Runner.let_go(edit self, edit turn: Turn, taker: Size, serial: Int, holder: S
   // This is the earliest that the offer can have arrived. So it's after this runner got the jobs,
   // and before they can have moved again.
   open = @giver.open[taker]
-  @heartbeat.tell(edit turn, Move { holder, jobs: open.jobs, since: open.made_at + 1 })
+  @heartbeat.tell(edit turn, Whereabouts { holder, jobs: open.jobs, since: open.made_at + 1 })
   @giver.hear_answer(edit turn, edit @worker, taker, serial, is_accepted: true)
 }
 

@@ -167,26 +167,26 @@ test "an idle runner looks for work and accepts it only once its own offer is an
   expect sent_to(2, runner.react(4, :received(:runner(2), :offer(2, offer)))) == [:answer(2, true)]
 }
 
-fn news_in(actions: [Action]) -> List<Move> {
+fn news_in(actions: [Action]) -> List<Whereabouts> {
   actions.flat_map(action => match action {
-    :send(:collector, :heartbeat(_, moves)) => moves.map(move => move.value)
-    else => List<Move>()
+    :send(:collector, :heartbeat(_, news)) => news.map(item => item.value)
+    else => List<Whereabouts>()
   })
 }
 
 test "both sides tell the collector of a transfer at once, and until it's confirmed" {
   (before, offer) = giver_with_offer()
   var giver = copy before, taker = Runner(1, [])
-  move = Move { holder: 1, jobs: [job_of(1, 50)], since: 5 }
-  expect news_in(taker.react(5, :received(:runner(0), offer), watched)) == [move]
+  news = Whereabouts { holder: 1, jobs: [job_of(1, 50)], since: 5 }
+  expect news_in(taker.react(5, :received(:runner(0), offer), watched)) == [news]
   expect news_in(taker.react(6, :received(:runner(0), offer), watched)) == []
   expect news_in(giver.react(9, :received(:runner(1), :answer(1, true)), watched))
-    == [Move { ..move, since: 1 }]
+    == [Whereabouts { ..news, since: 1 }]
 
   // Only the latest heartbeat is sure to have had all the news.
-  expect news_in(taker.react(15, :timer(:heartbeat(1)), watched)) == [move]
+  expect news_in(taker.react(15, :timer(:heartbeat(1)), watched)) == [news]
   taker.react(16, :received(:collector, :heard(1)), watched)
-  expect news_in(taker.react(25, :timer(:heartbeat(2)), watched)) == [move]
+  expect news_in(taker.react(25, :timer(:heartbeat(2)), watched)) == [news]
   expect taker.react(26, :received(:collector, :heard(3)), watched)
     == [:set_timer(226, :heartbeat(4))]
   expect taker.react(226, :timer(:heartbeat(4)), watched).has(:send(:collector, :heartbeat(5, [])))
@@ -215,7 +215,7 @@ test "an offer's jobs that are queued or begun aren't taken on, and cost the tak
   expect taker.worker.queue.jobs() == [job_of(2, 10), job_of(1, 50)]
 
   // The giver drops them all, so they're all to be rescued if the taker falls silent.
-  expect news_in(actions) == [Move { holder: 1, jobs, since: 1 }]
+  expect news_in(actions) == [Whereabouts { holder: 1, jobs, since: 1 }]
 }
 
 test "a job that's rescued while it's on offer isn't taken back, or counted twice in the offer" {

@@ -30,7 +30,7 @@ pub fn choose_share(
   )
 
   last_first = List.filled_by(queue.size, at => Size(at))
-  cheapest_first = last_first.sorted_by(at => cold_setups_ms(setups, taker.warm, queue[at]))
+  cheapest_first = last_first.sorted_by(at => cold_setups_ms(setups, taker.warm, queue[at].setups))
   last = give_in_order(setups, giver, queue, taker, last_first)
   cheapest = give_in_order(setups, giver, queue, taker, cheapest_first)
   best = if last.finish() < cheapest.finish() { last } else { cheapest }

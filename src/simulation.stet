@@ -1,7 +1,7 @@
 // Drives the runners, the collector and the network on a simulated clock.
 import random
 import ./accounts {
-  accounts_for, has_run, answers_are_past, ends_due, ends_truly, holds, is_in_hand, is_real,
+  accounts_for, has_result, answers_are_past, ends_due, ends_truly, holds, is_in_hand, is_real,
   is_truthful, stands_behind_runs, tells_of_real_runs, turn_loses_no_test,
 }
 import ./division { divide, is_dealt }
@@ -151,8 +151,8 @@ pub fn run_suite(suite: Suite, settings: Settings) -> History {
     }
   }
 
-  var world = World(suite, settings), wait = Wait {}
-  while not world.is_final(suite, edit wait) { world.advance(suite) }
+  var world = World(suite, settings), bookmark = Bookmark {}
+  while not world.is_final(suite, edit bookmark) { world.advance(suite) }
 
   world.log_crashes(settings.conditions.crashes)
 
@@ -160,7 +160,7 @@ pub fn run_suite(suite: Suite, settings: Settings) -> History {
   prove every id in 0..suite.tests.size {
     if not suite.skipped.has(id) { world.record.tests[id].size > 0 }
   } by {
-    has_run(suite, world.record, id)
+    has_result(suite, world.record, id)
   }
 
   rows = world.record.rows() else panic("a skipped test was run")
@@ -213,15 +213,15 @@ fn World.new(suite: Suite, settings: Settings) -> World {
 
 // The job and the runner that the report was last found waiting for. They're looked at first, so
 // that most events don't take a pass over either list.
-data Wait { job: Size = 0, runner: Size = 0 }
+data Bookmark { job: Size = 0, runner: Size = 0 }
 
-spec fn Wait.is_true_to(self, suite: Suite, record: Record) -> Bool {
+spec fn Bookmark.is_true_to(self, suite: Suite, record: Record) -> Bool {
   every at, job in suite.jobs { at >= @job or record.is_whole(job) }
 }
 
-fn World.is_final(self, suite: Suite, edit wait: Wait) -> Bool {
-  proved require wait.is_true_to(suite, @record)
-  claim wait.is_true_to(suite, @record)
+fn World.is_final(self, suite: Suite, edit bookmark: Bookmark) -> Bool {
+  proved require bookmark.is_true_to(suite, @record)
+  claim bookmark.is_true_to(suite, @record)
 
   // The report waits for every job, and for every runner that isn't given up, and for nothing else.
   claim result
@@ -245,13 +245,13 @@ fn World.is_final(self, suite: Suite, edit wait: Wait) -> Bool {
     every id, runs in @record.tests { runs.size > 0 or @record.skipped.has(id) }
   }
 
-  while wait.job < suite.jobs.size {
-    if not @record.has_whole_run(suite.jobs[wait.job]) { return false }
-    wait.job += 1
+  while bookmark.job < suite.jobs.size {
+    if not @record.has_whole_run(suite.jobs[bookmark.job]) { return false }
+    bookmark.job += 1
   }
 
-  if @waits_for(@runners[wait.runner]) { return false }
-  wait.runner = @runners.find_where(runner => @waits_for(runner)) else return true
+  if @waits_for(@runners[bookmark.runner]) { return false }
+  bookmark.runner = @runners.find_where(runner => @waits_for(runner)) else return true
   false
 }
 

@@ -72,9 +72,9 @@ fn Watch.answer(
 
   match message {
     :results(_, _) => {}
-    :heartbeat(serial, moves) => {
-      for move in moves { @rescues.hear_move(move.value) }
-      if moves.any(move => is_lost(move.holder, @is_given_up)) {
+    :heartbeat(serial, news) => {
+      for item in news { @rescues.hear_news(item.value) }
+      if news.any(item => is_lost(item.holder, @is_given_up)) {
         @rescues.start(edit turn, suite, record, @is_given_up)
       }
 

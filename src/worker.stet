@@ -1,5 +1,5 @@
 // One runner's own work: the job in progress, and the unstarted jobs behind it.
-import ./cost { Load, cold_ms, price, work_ms }
+import ./cost { Load, cold_setups_ms, price, work_ms }
 import ./plain_share { no_plain_share_beats }
 import ./queue { Queue }
 import ./report { Step }
@@ -152,7 +152,7 @@ pub fn Worker.finish(self, suite: Suite, now: Int) -> Int {
 
 // The estimated finish, with the setups that will be warm by then.
 pub fn Worker.load(self, suite: Suite, now: Int) -> Load {
-  setups_ms = cold_ms(suite.setups, @warm, @queue.setups.keys())
+  setups_ms = cold_setups_ms(suite.setups, @warm, @queue.setups.keys())
   Load {
     finish: @free_at(suite, now) + setups_ms + @queue.total_ms,
     warm: @warm.union(@queue.setups),
