@@ -3,7 +3,7 @@
 import ./cost {
   Load, cold_price, cold_setups_ms, count_users, price, setup_price, sum_over_range, work_ms,
 }
-import ./split { are_marked, is_split, marked_ms, pair_finish, split }
+import ./split { are_marked, is_split, last_first, marked_ms, pair_finish, split }
 import ./suite { Job, Setup }
 
 part proofs/plain_share
@@ -98,12 +98,13 @@ pub fn best_plain_share(
   if best.places.is_empty() { none } else { pair.split_for(best) }
 }
 
-// The positions of the jobs that need each set of setups.
+// The positions of the jobs that need each set of setups. They go from the back of the queue, so
+// that a tie gives away what the giver would reach last.
 fn Pair.groups(self) -> Map<List<Size>, List<Size>> {
   claim every job in @queue { result.has(job.setups) }
   claim every needs, places in result { @is_group(places, needs) }
 
-  List.filled_by(@queue.size, at => Size(at)).group_by(at => @queue[at].setups)
+  last_first(@queue).group_by(at => @queue[at].setups)
 }
 
 fn Pair.split_for(self, share: Share) -> (List<Job>, List<Job>) {

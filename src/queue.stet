@@ -18,16 +18,15 @@ pub type Queue {
     @jobs().count(own => own == job) + @begun.count(own => own == job) == Int(@had.has(job))
   }
 
-pub fn Queue.new(jobs_in_order: [Job]) -> Queue {
-  claim result.begun.size == 0
-    and every job: Job { result.jobs().has(job) == jobs_in_order.has(job) }
+pub fn Queue.new(jobs: [Job]) -> Queue {
+  claim result.begun.size == 0 and every job: Job { result.jobs().has(job) == jobs.has(job) }
 
   var queue = Queue {}
-  queue.add(jobs_in_order.reversed())
+  queue.add(jobs)
   queue
 }
 
-// The next job to run is the last.
+// Like every list of jobs that a runner is dealt, offered or ordered, these run first to last.
 pub fn Queue.jobs(self) -> [Job] { @waiting.jobs() }
 
 // Returns those of the jobs that the queue would admit.
@@ -43,7 +42,7 @@ pub fn Queue.new_among(self, jobs: [Job]) -> List<Job> {
 
 // This is the queue `before`, with the new ones among `jobs` behind the rest.
 pub spec fn Queue.has_gained(self, before: Queue, jobs: [Job]) -> Bool {
-  @jobs() == before.new_among(jobs) + before.jobs() and @begun == before.begun
+  @jobs() == before.jobs() + before.new_among(jobs) and @begun == before.begun
 }
 
 // Returns the jobs that were admitted.
@@ -53,7 +52,7 @@ pub fn Queue.add(edit self, jobs: [Job]) -> ignorable List<Job> {
 
   added = @new_among(jobs)
   @had.extend(added)
-  @waiting.prepend(added)
+  @waiting.extend(added)
   @total_ms += added.sum(job => job.estimate_ms)
   @setups.extend(added.flat_map(job => job.setups))
   added
@@ -61,11 +60,11 @@ pub fn Queue.add(edit self, jobs: [Job]) -> ignorable List<Job> {
 
 pub fn Queue.begin_next(edit self) -> Job? {
   claim match result {
-    some(job) => @jobs() + [job] == (old self).jobs() and @begun == old @begun + [job]
+    some(job) => [job] + @jobs() == (old self).jobs() and @begun == old @begun + [job]
     none => identical(self, old self) and @jobs().size == 0
   }
 
-  job = try @waiting.pop()
+  job = try @waiting.pop_first()
   @total_ms -= job.estimate_ms
   @begun = proof_only(@begun + [job])
   job
@@ -89,29 +88,26 @@ pub fn Queue.give_away(edit self, given: [Job], take kept: List<Job>) {
   @waiting = GappedList { slots: kept }
 }
 
-// A list of jobs that comes after a gap of blanks, so that it can grow at the front without moving.
+// A list of jobs that comes after a gap of blanks, so that the first can leave without the rest
+// moving up.
 type GappedList { slots: List<Job> = [], gap: Size = 0 } where gap <= slots.size
 
 fn GappedList.jobs(self) -> [Job] { @slots[@gap..] }
 
-fn GappedList.prepend(edit self, jobs: List<Job>) {
-  claim @jobs() == jobs + (old self).jobs()
+fn GappedList.extend(edit self, jobs: [Job]) {
+  claim @jobs() == (old self).jobs() + jobs
 
-  if jobs.size > @gap {
-    gap = jobs.size + @jobs().size
-    blanks = List.filled(gap, Job { tests: [], setups: [], estimate_ms: 0 })
-    self = GappedList { slots: blanks + @jobs(), gap }
-  }
-
-  @slots.replace_range(@gap - jobs.size, @gap, jobs)
-  @gap -= jobs.size
+  @slots.extend(jobs)
 }
 
-fn GappedList.pop(edit self) -> Job? {
+fn GappedList.pop_first(edit self) -> Job? {
   claim match result {
-    some(job) => @jobs() + [job] == (old self).jobs()
+    some(job) => [job] + @jobs() == (old self).jobs()
     none => identical(self, old self) and @jobs().size == 0
   }
 
-  if @slots.size > @gap { @slots.pop() } else { none }
+  if @gap == @slots.size { return none }
+  job = replace(edit @slots[@gap], Job { tests: [], setups: [], estimate_ms: 0 })
+  @gap += 1
+  job
 }

@@ -180,7 +180,7 @@ fn describe_note(suite: Suite, note: Note) -> Text {
 }
 
 fn test_names(suite: Suite, offer: Offer) -> Text {
-  offer.jobs.reversed().flat_map(job => job.tests).map(id => shown(suite.tests[id].name)).join(", ")
+  offer.jobs.flat_map(job => job.tests).map(id => shown(suite.tests[id].name)).join(", ")
 }
 
 fn test_count(jobs: [Job]) -> Text { jobs.sum(job => job.tests.size).with_noun("test", "tests") }

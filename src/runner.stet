@@ -168,7 +168,7 @@ fn Runner.hear_collector(edit self, edit turn: Turn, suite: Suite, message: Mess
     :rescue(serial, jobs) => {
       if not @rescues_taken.has(serial) {
         @rescues_taken.add(serial)
-        queued = @worker.take_on(jobs.value.reversed())
+        queued = @worker.take_on(jobs.value)
         if not queued.is_empty() { turn.note(:rescued(queued)) }
       }
 

@@ -212,7 +212,7 @@ test "an offer's jobs that are queued or begun aren't taken on, and cost the tak
   offer = Frozen.of(Offer { jobs, finish_if_kept: 161, finish_if_given: 1 })
   actions = taker.react(1, :received(:runner(0), :offer(1, offer)), watched)
   expect actions.has(:note(:accepted(0, offer, [job_of(2, 10)], 160)))
-  expect taker.worker.queue.jobs() == [job_of(2, 10), job_of(1, 50)]
+  expect taker.worker.queue.jobs() == [job_of(1, 50), job_of(2, 10)]
 
   // The giver drops them all, so they're all to be rescued if the taker falls silent.
   expect news_in(actions) == [Whereabouts { holder: 1, jobs, since: 1 }]

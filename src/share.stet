@@ -2,7 +2,7 @@
 // whether a share is worth moving.
 import ./cost { Load, cold_setups_ms, count_users, work_ms }
 import ./plain_share { best_plain_share, no_plain_share_beats }
-import ./split { is_split, later_finish, pair_finish, split }
+import ./split { is_split, last_first, later_finish, pair_finish, split }
 import ./suite { Job, Setup }
 
 // `is_given` has an item for each job in the queue, and `users` counts the kept jobs that need each
@@ -29,9 +29,9 @@ pub fn choose_share(
     pair_finish(setups, giver, taker, result.0, result.1),
   )
 
-  last_first = List.filled_by(queue.size, at => Size(at))
-  cheapest_first = last_first.sorted_by(at => cold_setups_ms(setups, taker.warm, queue[at].setups))
-  last = give_in_order(setups, giver, queue, taker, last_first)
+  places = last_first(queue)
+  cheapest_first = places.sorted_by(at => cold_setups_ms(setups, taker.warm, queue[at].setups))
+  last = give_in_order(setups, giver, queue, taker, places)
   cheapest = give_in_order(setups, giver, queue, taker, cheapest_first)
   best = if last.finish() < cheapest.finish() { last } else { cheapest }
   (given, kept) = split(queue, best.is_given)

@@ -23,6 +23,13 @@ pub spec fn marked_ms(queue: [Job], is_given: [Bool], at: Int) -> Int {
   if is_given.get(at) == true and queue.get(at) is some(job) { job.estimate_ms } else { 0 }
 }
 
+// The positions in a queue, beginning with the job that its giver would reach last.
+pub fn last_first(queue: [Job]) -> List<Size> {
+  claim result.all_distinct(at => at) and every at: Size { result.has(at) == (at < queue.size) }
+
+  List.filled_by(queue.size, at => Size(at)).reversed()
+}
+
 pub fn split(queue: [Job], is_given: [Bool]) -> (List<Job>, List<Job>) {
   claim is_split(queue, result.0, result.1) and are_marked(queue, is_given, result.0)
 

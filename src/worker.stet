@@ -16,7 +16,7 @@ pub type Worker {
   pub readonly step_start: Int = 0,
 }
 
-pub fn Worker.new(jobs_in_order: [Job]) -> Worker { Worker { queue: Queue(jobs_in_order) } }
+pub fn Worker.new(jobs: [Job]) -> Worker { Worker { queue: Queue(jobs) } }
 
 pub fn Worker.current_step(self) -> Step? { @steps.get(@steps_done) }
 
@@ -50,19 +50,19 @@ pub fn Worker.start_job(edit self, now: Int) -> Bool {
   claim if not result { identical(self, old self) }
 
   // No job is begun twice, however it came to be queued.
-  claim if result and (old @queue).jobs().last() is some(job) {
+  claim if result and (old @queue).jobs().first() is some(job) {
     not (old @queue).begun.has(job) and @queue.begun == (old @queue).begun + [job]
   }
 
   // A job's steps are the setups that it lacks, and then all of its tests in order.
-  claim if result and (old @queue).jobs().last() is some(job) {
-    @queue.jobs() + [job] == (old @queue).jobs()
+  claim if result and (old @queue).jobs().first() is some(job) {
+    [job] + @queue.jobs() == (old @queue).jobs()
       and @steps_done == 0
       and @step_start == now
       and @steps == setup_steps(job, old @warm) + job.tests.map(id => Step.test(id))
   }
 
-  claim if result and (old @queue).jobs().last() is some(job) {
+  claim if result and (old @queue).jobs().first() is some(job) {
     every id: Size { @warm.has(id) == ((old @warm).has(id) or job.setups.has(id)) }
   }
 
@@ -220,13 +220,13 @@ pub fn Worker.give(edit self, suite: Suite, now: Int, taker: Load) -> Offer? {
 
 // The estimated finish if these jobs joined the queue. Any that it has had would add nothing.
 fn Worker.finish_with(self, suite: Suite, now: Int, jobs: [Job]) -> Int {
-  @free_at(suite, now) + work_ms(suite.setups, @warm, @queue.new_among(jobs) + @queue.jobs())
+  @free_at(suite, now) + work_ms(suite.setups, @warm, @queue.jobs() + @queue.new_among(jobs))
 }
 
 // The offer's figures are the giver's estimated finishes at `now`, with its jobs and without them.
 pub spec fn is_current(suite: Suite, now: Int, giver: Worker, offer: Offer) -> Bool {
   free_at = giver.free_at(suite, now)
-  kept = giver.queue.new_among(offer.jobs) + giver.queue.jobs()
+  kept = giver.queue.jobs() + giver.queue.new_among(offer.jobs)
   offer.finish_if_kept == free_at + price(suite.setups, giver.warm, kept)
     and offer.finish_if_given == free_at + price(suite.setups, giver.warm, giver.queue.jobs())
 }
@@ -245,7 +245,7 @@ pub fn Worker.offer_of(self, suite: Suite, now: Int, jobs: List<Job>) -> Offer {
 // With the offered jobs moved, and the taker's setups paid for, both runners are estimated to
 // finish before the giver would have.
 pub spec fn helps(suite: Suite, now: Int, taker: Worker, offer: Offer) -> Bool {
-  queue = taker.queue.new_among(offer.jobs) + taker.queue.jobs()
+  queue = taker.queue.jobs() + taker.queue.new_among(offer.jobs)
   finish = taker.free_at(suite, now) + price(suite.setups, taker.warm, queue)
   finish < offer.finish_if_kept and offer.finish_if_given < offer.finish_if_kept
 }
