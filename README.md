@@ -127,7 +127,7 @@ These are proved of each part by itself. That the parts are called on when they 
 - A runner never begins the same job twice. Of the jobs that it accepts, rescues or takes back, it queues just those that it hasn't queued or begun already.
 - A runner starts a job only when the last has ended. The job's steps are the setups that the runner lacks, and then all of its tests in order. No message or timer cuts into them.
 - A runner keeps each result until the collector confirms it, and sends it again whenever its resend timer fires.
-- In a move, a runner's estimated finish counts what's left of its current step, the rest of that job, its queue and the setups that it lacks. A step that has overrun is expected to need as long again as it has overrun, and a test's 0 counts as 1 ms. The figure that a runner gives in a roll call is worked out separately, and isn't proved.
+- In a move or a roll call, a runner's estimated finish counts what's left of its current step, the rest of that job, its queue and the setups that it lacks. A step that has overrun is expected to need as long again as it has overrun, and a test's 0 counts as 1 ms.
 - By a giver's estimates as it makes an offer, no plain share would let the two runners finish sooner than the offered one. If it finds nothing to offer, no plain share would have helped.
 - Jobs that leave the queue for an offer stay in that offer, unchanged, until its own taker says yes, they're put back, or the collector says that the taker is given up. They're put back on a no, or by an idle giver that has had no answer. Other offers are left alone.
 - Each copy of an offer has the giver's estimated finishes, with its jobs and without them, as they stand when that copy is written. The network never picks an arrival more than `--delay` after the sending.

@@ -9,14 +9,26 @@ pub type Queue {
   had: Set<Job> = Set(),  // the jobs that are waiting or have begun
   pub readonly begun: ProofOnly<List<Job>> = proof_only([]),
   pub readonly total_ms: Int = 0,
-  // This has each setup that a waiting job needs, and may have those of begun jobs too.
   pub readonly setups: Set<Size> = Set(),
 }
+  // These two are kept up to date so that an estimate takes no pass over the jobs. A setup may be
+  // left out once a job that needs it has begun, since it's warm from then on.
   claim @total_ms == @jobs().sum(job => job.estimate_ms)
+  claim every id: Size {
+    if @setups.has(id) {
+      any_needs(@jobs(), id)
+    } else {
+      not any_needs(@jobs(), id) or any_needs(@begun, id)
+    }
+  }
   // So no job is begun twice.
   claim every job: Job {
     @jobs().count(own => own == job) + @begun.count(own => own == job) == Int(@had.has(job))
   }
+
+pub spec fn any_needs(jobs: [Job], id: Size) -> Bool {
+  any job in jobs { job.setups.has(id) }
+}
 
 pub fn Queue.new(jobs: [Job]) -> Queue {
   claim result.begun.size == 0 and every job: Job { result.jobs().has(job) == jobs.has(job) }
@@ -66,6 +78,14 @@ pub fn Queue.begin_next(edit self) -> Job? {
 
   job = try @waiting.pop_first()
   @total_ms -= job.estimate_ms
+  for at, next in job.setups {
+    invariant every id: Size {
+      @setups.has(id) == ((old @setups).has(id) and not job.setups[..at].has(id))
+    }
+
+    @setups.swap_remove(next)
+  }
+
   @begun = proof_only(@begun + [job])
   job
 }

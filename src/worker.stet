@@ -1,7 +1,7 @@
 // One runner's own work: the job in progress, and the unstarted jobs behind it.
-import ./cost { Load, cold_setups_ms, price, work_ms }
+import ./cost { Load, cold_price, cold_setups_ms, price, sum_over_range, work_ms }
 import ./plain_share { no_plain_share_beats }
-import ./queue { Queue }
+import ./queue { Queue, any_needs }
 import ./report { Step }
 import ./share { choose_share }
 import ./split { is_split }
@@ -15,6 +15,9 @@ pub type Worker {
   pub readonly steps_done: Size = 0,
   pub readonly step_start: Int = 0,
 }
+  claim every id: Size {
+    if any_needs(@queue.begun, id) { @warm.has(id) }
+  }
 
 pub fn Worker.new(jobs: [Job]) -> Worker { Worker { queue: Queue(jobs) } }
 
@@ -143,20 +146,26 @@ fn estimate_ms(suite: Suite, step: Step) -> Int {
   }
 }
 
-// Estimates when all of this runner's work will be done.
-pub fn Worker.finish(self, suite: Suite, now: Int) -> Int {
-  claim result == @free_at(suite, now) + price(suite.setups, @warm, @queue.jobs())
+// When the job in progress is expected to end, plus the price of the queue, job by job.
+spec fn Worker.priced_finish(self, suite: Suite, now: Int) -> Int {
+  @free_at(suite, now) + price(suite.setups, @warm, @queue.jobs())
+}
 
-  @free_at(suite, now) + work_ms(suite.setups, @warm, @queue.jobs())
+// Estimates when all of this runner's work will be done. It goes by the queue's running totals,
+// since every roll call asks every runner, however long its queue.
+pub fn Worker.finish(self, suite: Suite, now: Int) -> Int {
+  claim result == @priced_finish(suite, now)
+
+  ids = @queue.setups.keys()
+  proof sum_over_range(ids, suite.setups.size, id => cold_price(suite.setups, @warm, id))
+  @free_at(suite, now) + @queue.total_ms + cold_setups_ms(suite.setups, @warm, ids)
 }
 
 // The estimated finish, with the setups that will be warm by then.
 pub fn Worker.load(self, suite: Suite, now: Int) -> Load {
-  setups_ms = cold_setups_ms(suite.setups, @warm, @queue.setups.keys())
-  Load {
-    finish: @free_at(suite, now) + setups_ms + @queue.total_ms,
-    warm: @warm.union(@queue.setups),
-  }
+  claim result.finish == @priced_finish(suite, now)
+
+  Load { finish: @finish(suite, now), warm: @warm.union(@queue.setups) }
 }
 
 // Unstarted jobs, with the giver's estimated finish if it keeps them and if it doesn't.
@@ -171,7 +180,7 @@ fn Offer.is_worthwhile(self, taker_finish: Int) -> Bool {
 pub fn Worker.plan_offer(self, suite: Suite, now: Int, taker: Load) -> (Offer, List<Job>)? {
   claim if result is some((offer, kept)) {
     is_split(@queue.jobs(), offer.jobs, kept)
-      and offer.finish_if_kept == @free_at(suite, now) + price(suite.setups, @warm, @queue.jobs())
+      and offer.finish_if_kept == @priced_finish(suite, now)
       and offer.finish_if_given == @free_at(suite, now) + price(suite.setups, @warm, kept)
       and offer.finish_if_given < offer.finish_if_kept
       and taker.finish + price(suite.setups, taker.warm, offer.jobs) < offer.finish_if_kept
@@ -186,7 +195,7 @@ pub fn Worker.plan_offer(self, suite: Suite, now: Int, taker: Load) -> (Offer, L
     match result {
       some((offer, _)) =>
         max(offer.finish_if_given, taker.finish + price(suite.setups, taker.warm, offer.jobs))
-      none => @free_at(suite, now) + price(suite.setups, @warm, @queue.jobs())
+      none => @priced_finish(suite, now)
     },
   )
 
@@ -209,8 +218,8 @@ pub fn Worker.give(edit self, suite: Suite, now: Int, taker: Load) -> Offer? {
   claim if result is none { identical(self, old self) }
   claim if result is some(offer) {
     is_split((old @queue).jobs(), offer.jobs, @queue.jobs())
-      and offer.finish_if_kept == (old self).finish(suite, now)
-      and offer.finish_if_given == @finish(suite, now)
+      and offer.finish_if_kept == (old self).priced_finish(suite, now)
+      and offer.finish_if_given == @priced_finish(suite, now)
   }
 
   (offer, kept) = try @plan_offer(suite, now, taker)
@@ -264,8 +273,8 @@ pub fn Worker.take_over(edit self, suite: Suite, now: Int, offer: Offer) -> List
 
   // Nobody waits longer for the pair of runners because work has moved.
   claim if result is not none {
-    max(offer.finish_if_given, @finish(suite, now))
-      < max(offer.finish_if_kept, (old self).finish(suite, now))
+    max(offer.finish_if_given, @priced_finish(suite, now))
+      < max(offer.finish_if_kept, (old self).priced_finish(suite, now))
   }
 
   if not offer.is_worthwhile(@finish_with(suite, now, offer.jobs)) { return none }
