@@ -4,7 +4,7 @@
 // when the taker says that it has them, or when the collector has given the taker up and
 // will have them rescued. So a lost message can make a job run twice, but can't make it vanish.
 import ./cost { Load }
-import ./protocol { Message, Refusal, Turn }
+import ./protocol { Message, Refusal, Turn, Whereabouts }
 import ./split { is_split }
 import ./suite { Job, Suite }
 import ./worker { Offer, Worker, helps, is_current }
@@ -14,6 +14,13 @@ const min_sends = 5
 
 // This holds no estimates, since they would be out of date by the time that it was sent again.
 pub data OpenOffer { serial: Int, jobs: List<Job>, made_at: Int, sends: Int = 0 }
+
+// Every way that an open offer can end. Giver.close says what each does with the jobs.
+pub type Ending =
+  | accepted        // The taker said yes.
+  | declined        // The taker said no.
+  | unanswered      // The giver has nothing else to run, and has stopped waiting.
+  | taker_given_up  // The collector has given the taker up.
 
 // The giver's side. It has at most one open offer for each taker, so a repeated request is
 // harmless.
@@ -134,7 +141,8 @@ pub fn Giver.send_or_take_back(
   claim @changes_only(old self, taker) and @offers_made == old @offers_made
   claim worker.only_requeues(old worker) and turn.only_talks(old turn)
 
-  // The offer is either put back whole, by a giver that's idle, or stays open and is sent again.
+  // Either an idle giver closes the offer, and queues those of its jobs that it hasn't queued or
+  // begun meanwhile, or the offer stays open and is sent again.
   claim if (old @open).get(taker) is some(open) and open.serial == serial {
     if (old worker).is_idle() and open.sends >= min_sends {
       not @open.has(taker) and worker.has_taken_on(old worker, open.jobs)
@@ -151,8 +159,7 @@ pub fn Giver.send_or_take_back(
   if open.serial != serial { return }
 
   if worker.is_idle() and open.sends >= min_sends {
-    take_back(edit turn, edit worker, taker, open.jobs, :unanswered)
-    @open.swap_remove(taker)
+    _ = @close(edit turn, edit worker, taker, serial, :unanswered)
   } else {
     open.sends += 1
     turn.actions.push(:send_offer(taker))
@@ -160,9 +167,56 @@ pub fn Giver.send_or_take_back(
   }
 }
 
+// Ends the offer, if it's still open. If that lets go of its jobs, this returns who has them now,
+// for the collector, which has them rescued if nobody does.
+pub fn Giver.close(
+  edit self,
+  edit turn: Turn,
+  edit worker: Worker,
+  taker: Size,
+  serial: Int,
+  ending: Ending,
+) -> Whereabouts? {
+  claim @changes_only(old self, taker) and @offers_made == old @offers_made
+  claim worker.only_requeues(old worker) and turn.only_talks(old turn)
+
+  // Only the offer that's named is closed, and its jobs either go back in the queue or are let go.
+  claim if (old @open).get(taker) is some(open) and open.serial == serial {
+    not @open.has(taker)
+      and if ending is :declined | :unanswered {
+        worker.has_taken_on(old worker, open.jobs) and result is none
+      } else {
+        identical(worker, old worker)
+          and result is some(news)
+          and news.jobs == open.jobs
+          and (news.holder == taker) == (ending is :accepted)
+          and (news.holder is none) == (ending is :taker_given_up)
+      }
+  } else {
+    identical(self, old self) and identical(worker, old worker) and result is none
+  }
+
+  if not @is_open(taker, serial) { return none }
+  open = @open.swap_remove(taker) else panic("the offer is open")
+  match ending {
+    :accepted => return open.let_go(holder: taker)
+    :taker_given_up => return open.let_go(holder: none)
+    :declined => open.take_back(edit turn, edit worker, taker, :declined)
+    :unanswered => open.take_back(edit turn, edit worker, taker, :unanswered)
+  }
+
+  none
+}
+
+// The news is dated the earliest that the offer can have arrived. So it's after the giver got the
+// jobs, and before they can have moved again.
+fn OpenOffer.let_go(take self, holder: Size?) -> Whereabouts {
+  Whereabouts { holder, jobs: @jobs, since: @made_at + 1 }
+}
+
 // The giver may have rescued some of the jobs while they were on offer.
-fn take_back(edit turn: Turn, edit worker: Worker, taker: Size, jobs: [Job], why: Refusal) {
-  queued = worker.take_on(jobs)
+fn OpenOffer.take_back(self, edit turn: Turn, edit worker: Worker, taker: Size, why: Refusal) {
+  queued = worker.take_on(@jobs)
   if not queued.is_empty() { turn.note(:took_back(taker, queued, why)) }
 }
 
@@ -176,39 +230,6 @@ pub fn Giver.write_offer(self, suite: Suite, now: Int, worker: Worker, taker: Si
 
   open = @open.get(taker) else panic("only an open offer is sent")
   :offer(open.serial, Frozen.of(worker.offer_of(suite, now, open.jobs)))
-}
-
-pub fn Giver.hear_answer(
-  edit self,
-  edit turn: Turn,
-  edit worker: Worker,
-  taker: Size,
-  serial: Int,
-  is_accepted: Bool,
-) {
-  claim @changes_only(old self, taker) and @offers_made == old @offers_made
-  claim worker.only_requeues(old worker) and turn.only_talks(old turn)
-
-  // An answer closes only the offer that it names, and declined jobs go back in the queue.
-  claim if (old @open).get(taker) is some(open) and open.serial == serial {
-    not @open.has(taker)
-      and if is_accepted {
-        identical(worker, old worker)
-      } else {
-        worker.has_taken_on(old worker, open.jobs)
-      }
-  } else {
-    identical(self, old self) and identical(worker, old worker)
-  }
-
-  open = @open.get(taker) else return
-  if open.serial != serial { return }
-
-  if not is_accepted {
-    take_back(edit turn, edit worker, taker, open.jobs, :declined)
-  }
-
-  @open.swap_remove(taker)
 }
 
 // The taker's side. It remembers its answer to each giver's offers, since to accept an offer that

@@ -1,7 +1,7 @@
 // Keeps a runner in touch with a collector that would otherwise give it up, whether it's busy or
 // idle. A heartbeat is repeated until it's confirmed, so only a long run of losses goes unheard.
 // It also brings the collector news of the jobs that have changed hands.
-import ./protocol { Whereabouts, Turn }
+import ./protocol { Turn, Whereabouts }
 
 // The rest between heartbeats is this fraction of the collector's wait. That wait is at least ten
 // delays, so if nothing is lost, the collector hears one in every half of it. An outage adds to a

@@ -4,7 +4,7 @@
 import ./cost { Load }
 import ./division { divide_among }
 import ./ledger { Ledger }
-import ./protocol { Whereabouts, Turn }
+import ./protocol { Turn, Whereabouts }
 import ./report { Record }
 import ./suite { Job, Suite }
 

@@ -1,9 +1,9 @@
 // The rules that each runner follows. A runner knows only its own state, the estimates and the
 // messages that reach it.
-import ./handover { Giver, Taker }
+import ./handover { Ending, Giver, Taker }
 import ./heartbeat { Heartbeat }
 import ./outbox { Outbox }
-import ./protocol { Action, Event, Message, Whereabouts, Turn, is_binding }
+import ./protocol { Action, Event, Message, Turn, Whereabouts, is_binding }
 import ./report { Run }
 import ./search { Search }
 import ./suite { Job, Outcome, Suite, has_test }
@@ -149,8 +149,8 @@ fn Runner.negotiate(edit self, edit turn: Turn, suite: Suite, peer: Size, messag
 
       turn.send(:runner(peer), :answer(serial, is_accepted))
     }
-    :answer(serial, true) => @let_go(edit turn, peer, serial, holder: peer)
-    :answer(serial, false) => @giver.hear_answer(edit turn, edit @worker, peer, serial, false)
+    :answer(serial, true) => @close_offer(edit turn, peer, serial, :accepted)
+    :answer(serial, false) => @close_offer(edit turn, peer, serial, :declined)
     else => panic("that message passes only between a runner and the collector")
   }
 }
@@ -163,7 +163,7 @@ fn Runner.hear_collector(edit self, edit turn: Turn, suite: Suite, message: Mess
 
   match message {
     :heard(serial) => @heartbeat.confirm(edit turn, serial)
-    :given_up(taker, serial) => @let_go(edit turn, taker, serial, holder: none)
+    :given_up(taker, serial) => @close_offer(edit turn, taker, serial, :taker_given_up)
     :roll_call => turn.send(:collector, :present(Frozen.of(@worker.load(suite, turn.now))))
     :rescue(serial, jobs) => {
       if not @rescues_taken.has(serial) {
@@ -178,16 +178,9 @@ fn Runner.hear_collector(edit self, edit turn: Turn, suite: Suite, message: Mess
   }
 }
 
-// Closes an offer without taking its jobs back, and tells the collector who has them. If that's
-// nobody, it has them rescued.
-fn Runner.let_go(edit self, edit turn: Turn, taker: Size, serial: Int, holder: Size?) {
-  if not @giver.is_open(taker, serial) { return }
-
-  // This is the earliest that the offer can have arrived. So it's after this runner got the jobs,
-  // and before they can have moved again.
-  open = @giver.open[taker]
-  @heartbeat.tell(edit turn, Whereabouts { holder, jobs: open.jobs, since: open.made_at + 1 })
-  @giver.hear_answer(edit turn, edit @worker, taker, serial, is_accepted: true)
+fn Runner.close_offer(edit self, edit turn: Turn, taker: Size, serial: Int, ending: Ending) {
+  news = @giver.close(edit turn, edit @worker, taker, serial, ending) else return
+  @heartbeat.tell(edit turn, news)
 }
 
 fn Runner.end_step(edit self, edit turn: Turn, outcome: Outcome) {

@@ -1,7 +1,7 @@
 // Drives the runners, the collector and the network on a simulated clock.
 import random
 import ./accounts {
-  accounts_for, has_result, answers_are_past, ends_due, ends_truly, holds, is_in_hand, is_real,
+  accounts_for, answers_are_past, ends_due, ends_truly, has_result, holds, is_in_hand, is_real,
   is_truthful, stands_behind_runs, tells_of_real_runs, turn_loses_no_test,
 }
 import ./division { divide, is_dealt }
