@@ -47,7 +47,7 @@ pub spec fn accounts_for(
   coming: Outcome?,
 ) -> Bool {
   every entry in timeline.entries {
-    if entry.activity is :ran(step, _, outcome) {
+    if entry.activity is :ran(Run { step, outcome, .. }) {
       is_kept(runner, record, step, outcome)
         or (runner.worker.current_step() == step and coming == outcome)
     }
@@ -81,7 +81,7 @@ pub spec fn ends_due(agenda: [Scheduled], id: Int) -> Int {
 pub spec fn is_real(timelines: [Timeline], run: Run) -> Bool {
   run.runner < timelines.size and any entry in timelines[run.runner].entries {
     entry.at == run.start
-      and entry.activity is :ran(step, end, outcome)
+      and entry.activity is :ran(Run { step, end, outcome, .. })
       and step == run.step
       and end == run.end
       and outcome == run.outcome

@@ -65,12 +65,12 @@ fn timelines_section(suite: Suite, history: History) -> Text {
     details += runner_log(suite, history, id)
   }
 
-  if history.collector_log is some(log) and not log.is_empty() {
+  if not history.collector_log.is_empty() {
     details += "\ncollector\n"
-      + timed_lines(log.map(entry => [seconds(entry.at), describe(suite, entry)]))
+      + timed_lines(history.collector_log.map(entry => [seconds(entry.at), describe(suite, entry)]))
   }
 
-  crash_legend = if history.collector_log is none { "" } else { ", ~ cut short, ! crashed" }
+  crash_legend = if history.lost_after is none { "" } else { ", ~ cut short, ! crashed" }
   "TIMELINES (s setup, = pass, X fail, . idle{crash_legend})\n"
     + unicode.format_table(chart, [:left, :left, :right])
     + details
@@ -91,16 +91,10 @@ data Line { entry: read Entry, is_unreported: Bool }
 
 // The entries of a runner's timeline that are printed.
 fn log_lines(history: History, id: Size) -> List<Line> {
-  var lines = List<Line>(), serial = 0
+  var lines = List<Line>()
   for entry in history.timelines[id].entries {
     if entry.activity is :cut_short(_, _) or history.outlasts_report(entry) { continue }
-    var is_unreported = false
-    if entry.activity is :ran(step, end, outcome) {
-      run = Run { runner: id, serial, step, start: entry.at, end, outcome }
-      is_unreported = not history.record.is_reported(run)
-      serial += 1
-    }
-
+    is_unreported = entry.activity is :ran(run) and not history.record.is_reported(run)
     lines.push(Line { entry, is_unreported })
   }
 
@@ -116,7 +110,7 @@ fn bar(history: History, timeline: Timeline, finish: Int) -> Text {
   for entry in timeline.entries {
     if history.outlasts_report(entry) { continue }
     match entry.activity {
-      :ran(step, end, outcome) => {
+      :ran(Run { step, end, outcome, .. }) => {
         mark: u8 = if outcome == :fail { 'X' } else if step is :setup(_) { 's' } else { '=' }
         draw(edit columns, span, entry.at, end, mark)
       }
@@ -147,8 +141,9 @@ fn draw(edit columns: [u8], span: Int, from: Int, until: Int, mark: u8) {
 
 fn describe(suite: Suite, entry: Entry) -> Text {
   match entry.activity {
-    :ran(:setup(id), end, _) => "set up {shown(suite.setups[id].name)} in {seconds(end - entry.at)}"
-    :ran(:test(id), end, outcome) =>
+    :ran(Run { step: :setup(id), end, .. }) =>
+      "set up {shown(suite.setups[id].name)} in {seconds(end - entry.at)}"
+    :ran(Run { step: :test(id), end, outcome, .. }) =>
       "{past_tense(outcome)} {shown(suite.tests[id].name)} in {seconds(end - entry.at)}"
     :decided(note) => describe_note(suite, note)
     :cut_short(_, _) => panic("the crash's own line names this step")
@@ -228,7 +223,10 @@ fn summary(suite: Suite, history: History, counts_skipped: Bool) -> Text {
     ["transfers", "{moved}"],
   ]
 
-  if history.collector_log is some(log) { rows.push(["runners", losses(history.timelines, log)]) }
+  if history.lost_after is not none {
+    rows.push(["runners", losses(history.timelines, history.collector_log)])
+  }
+
   if unreported_tests(history) is some(counts) { rows.push(["never reported", counts]) }
   rows += [
     ["messages", "{traffic.sent} sent, {traffic.lost} lost, {traffic.duplicated} duplicated"],
@@ -255,7 +253,7 @@ fn unreported_tests(history: History) -> Text? {
   var passed = 0, failed = 0
   for id in 0..history.timelines.size {
     for line in log_lines(history, id) {
-      if line.is_unreported and line.entry.activity is :ran(:test(_), _, outcome) {
+      if line.is_unreported and line.entry.activity is :ran(Run { step: :test(_), outcome, .. }) {
         if outcome == :pass { passed += 1 } else { failed += 1 }
       }
     }
@@ -266,7 +264,7 @@ fn unreported_tests(history: History) -> Text? {
 
 fn finish_of(history: History, timeline: Timeline) -> Int {
   ends = timeline.entries.filter_map(entry => {
-    if entry.activity is :ran(_, end, _) and not history.outlasts_report(entry) {
+    if entry.activity is :ran(Run { end, .. }) and not history.outlasts_report(entry) {
       end
     } else {
       none

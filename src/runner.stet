@@ -18,7 +18,7 @@ pub type Runner {
   pub readonly taker: Taker = Taker(),
   heartbeat: Heartbeat = Heartbeat(),
   rescues_taken: Set<Int> = Set(),  // A late copy mustn't bring back jobs that have moved on.
-  runs_ended: Int = 0,
+  pub readonly runs_ended: Int = 0,
 }
 
 pub fn Runner.new(id: Size, jobs: [Job]) -> Runner {

@@ -10,7 +10,7 @@ import ./protocol { Event, Message, Note, Pool, Turn }
 import ./reality { Reality }
 import ./report { Record, Row, Run, Step }
 import ./runner { Runner }
-import ./suite { Job, Millis, Outcome, Suite, has_test }
+import ./suite { Job, Millis, Suite, has_test }
 import ./watch { Watch }
 
 // Each runner takes memory and time to simulate, even if it has nothing to run.
@@ -27,7 +27,7 @@ pub data Settings {
 } where runner_count >= 1
 
 pub type Activity =
-  | ran(step: Step, end: Int, outcome: Outcome)
+  | ran(Run)
   | cut_short(step: Step, end: Int)
   | decided(Note)
   | crashed(during: Step?)
@@ -42,7 +42,8 @@ pub data History {
   record: Record,
   rows: List<Row>,
   timelines: List<Timeline>,
-  collector_log: List<Entry>?,  // There's one only with --lost-after.
+  lost_after: Millis?,
+  collector_log: List<Entry>,
   traffic: Traffic,
   ended_at: Int,
   finish_without_transfers: Int,
@@ -50,7 +51,7 @@ pub data History {
 
 // Whether this is a step that's still running when the report is final.
 pub fn History.outlasts_report(self, entry: Entry) -> Bool {
-  entry.activity is :ran(_, end, _) | :cut_short(_, end) and end > @ended_at
+  entry.activity is :ran(Run { end, .. }) | :cut_short(_, end) and end > @ended_at
 }
 
 // Events at the same time happen in the order of their `serial`.
@@ -94,7 +95,8 @@ type World {
   // No step ends on a runner that has crashed.
   claim every id, timeline in @timelines {
     every entry in timeline.entries {
-      if entry.activity is :ran(_, end, _) and @network.conditions.crashes.get(id) is some(at) {
+      if entry.activity is :ran(Run { end, .. })
+          and @network.conditions.crashes.get(id) is some(at) {
         end < at
       }
     }
@@ -132,7 +134,7 @@ pub fn run_suite(suite: Suite, settings: Settings) -> History {
   claim if settings.lost_after is none {
     every timeline in result.timelines {
       every entry in timeline.entries {
-        if entry.activity is :ran(:test(id), _, :fail) {
+        if entry.activity is :ran(Run { step: :test(id), outcome: :fail, .. }) {
           id < result.rows.size and result.rows[id].outcome == :fail
         }
       }
@@ -170,7 +172,8 @@ pub fn run_suite(suite: Suite, settings: Settings) -> History {
     record: world.record,
     rows,
     timelines: world.timelines,
-    collector_log: if world.watch is none { none } else { world.collector_log },
+    lost_after: settings.lost_after,
+    collector_log: world.collector_log,
     traffic: world.network.traffic,
     ended_at: world.now,
     finish_without_transfers,
@@ -231,7 +234,7 @@ fn World.is_final(self, suite: Suite, edit bookmark: Bookmark) -> Bool {
   // So it has all that those runners did.
   claim every id, timeline in @timelines {
     every entry in timeline.entries {
-      if result and not @has_given_up(id) and entry.activity is :ran(step, _, outcome) {
+      if result and not @has_given_up(id) and entry.activity is :ran(Run { step, outcome, .. }) {
         any run: Run {
           run.step == step and run.outcome == outcome and @record.has(run)
         }
@@ -391,7 +394,8 @@ fn World.begin(edit self, suite: Suite, id: Size, step: Step) {
   }
 
   outcome = @reality.next_outcome(suite, step)
-  @timelines[id].entries.push(Entry { at: @now, activity: :ran(step, end, outcome) })
+  run = Run { runner: id, serial: @runners[id].runs_ended, step, start: @now, end, outcome }
+  @timelines[id].entries.push(Entry { at: @now, activity: :ran(run) })
   @schedule(end, :runner(id), :step_ended(outcome))
 }
 

@@ -6,7 +6,7 @@ import ./samples {
   advised_wait, random_choice, random_crashes, random_file, random_settings, scripted_test,
   setup_of, test_of,
 }
-import ./suite { Millis, SuiteFile, Test }
+import ./suite { Millis, Outcome, SuiteFile, Test }
 
 test "the rules hold for any suite on any network" (seed: Int) {
   check_rules(random_file(seed), random_settings(seed))
@@ -228,7 +228,7 @@ test "random crashes reach every turn of a rescue" {
   expect histories.flat_map(notes_in)
     .any(note => note is :rescued(jobs) and jobs.any(job => job.tests.size > 1))
   expect histories.any(history => {
-    (history.collector_log else []).any(entry => entry.activity is :decided(:heard_again(_)))
+    history.collector_log.any(entry => entry.activity is :decided(:heard_again(_)))
   })
 
   // Some step is left out, and some failure is never reported.

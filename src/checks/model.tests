@@ -1,5 +1,6 @@
 // A slow model of each runner's estimate, rebuilt from its timeline. It shares no code with the
 // runners, so that one slip can't change both.
+import ../report { Run }
 import ../simulation { History, Timeline }
 import ../suite { Job, SuiteFile, Test }
 import ../worker { Offer }
@@ -74,7 +75,7 @@ fn check_moves(file: SuiteFile, history: History, runner: Size) -> List<Span> {
     spans.push(Span { from, until: entry.at, model })
     from = entry.at
     match entry.activity {
-      :ran(step, end, _) | :cut_short(step, end) => {
+      :ran(Run { step, end, .. }) | :cut_short(step, end) => {
         model.latest = Seen { runner: 0, step, start: entry.at, end, outcome: :pass }
         match step {
           :setup(id) => model.set_up.push(file.setups[id].name)

@@ -45,7 +45,7 @@ fn check_skips(file: SuiteFile, history: History, needed: [Text]) {
   tests = file.tests.filter(own => needed.has(own.name))
   expect history.timelines.sum(timeline => tests_in(timeline.dealt).size) == tests.size
   for entry in history.timelines.flat_map(timeline => timeline.entries) {
-    :ran(step, _, _) | :cut_short(step, _) = entry.activity else continue
+    :ran(Run { step, .. }) | :cut_short(step, _) = entry.activity else continue
     match step {
       :setup(id) => expect tests.any(own => own.setups.has(file.setups[id].name))
       :test(id) => expect needed.has(file.tests[id].name)
@@ -62,6 +62,10 @@ fn check_report(file: SuiteFile, history: History, needed: [Text]) {
     expect row.test_id == id and real.is_empty() == not needed.has(file.tests[id].name)
     expect (row.outcome is none) == real.is_empty()
     expect as_seen(row.runs) == real
+    for run in row.runs {
+      expect history.timelines[run.runner].entries.has(Entry { at: run.start, activity: :ran(run) })
+    }
+
     expect (row.outcome == :fail) == real.any(run => run.outcome == :fail)
   }
 
@@ -170,7 +174,7 @@ fn check_returns(timeline: Timeline) {
 // No runner begins a step twice, even if it's cut short or never reported.
 fn check_begun_once(timeline: Timeline) {
   steps = timeline.entries.filter_map(entry => {
-    if entry.activity is :ran(step, _, _) | :cut_short(step, _) { step } else { none }
+    if entry.activity is :ran(Run { step, .. }) | :cut_short(step, _) { step } else { none }
   })
 
   expect Set.of(steps).size == steps.size
@@ -197,7 +201,7 @@ pub fn check_lossless(file: SuiteFile, settings: Settings, history: History) {
 
   delay = settings.conditions.max_delay_ms
   wait = settings.lost_after else panic("there's a wait")
-  log = history.collector_log else panic("there's a log")
+  log = history.collector_log
   for entry in log {
     :decided(:gave_up(runner)) = entry.activity else panic("a given-up runner was heard again")
     expect settings.conditions.crashes.get(runner) is some(crash)

@@ -1,6 +1,6 @@
 // Reads what really happened from a run's timelines.
 import ../protocol { Note }
-import ../report { Step }
+import ../report { Run, Step }
 import ../simulation { History }
 import ../suite { Job, Outcome }
 
@@ -8,14 +8,14 @@ pub data Seen { runner: Size, step: Step, start: Int, end: Int, outcome: Outcome
 
 pub fn seen_on(history: History, runner: Size) -> List<Seen> {
   history.timelines[runner].entries.filter_map(entry => {
-    :ran(step, end, outcome) = entry.activity else return none
+    :ran(Run { step, end, outcome, .. }) = entry.activity else return none
     Seen { runner, step, start: entry.at, end, outcome }
   })
 }
 
 // Whether the collector had given the runner up when the report was final.
 pub fn is_given_up(history: History, runner: Size) -> Bool {
-  log = history.collector_log else return false
+  log = history.collector_log
   times_given_up = log.count(entry => entry.activity == :decided(:gave_up(runner)))
   times_given_up > log.count(entry => entry.activity == :decided(:heard_again(runner)))
 }
