@@ -1,11 +1,11 @@
 // Turns a finished run into text. People count runners from 1.
 import json
 import unicode
-import ./cost { work_ms }
 import ./estimates { measured_ms }
 import ./protocol { Note }
-import ./report { Row, Run }
-import ./simulation { Entry, History, Timeline }
+import ./recap { Happening, Line, Recap, RunnerRecap }
+import ./report { Row, Run, Step }
+import ./simulation { History }
 import ./suite { Job, Outcome, Suite, SuiteFile }
 import ./worker { Offer }
 
@@ -20,11 +20,12 @@ pub fn render(
   updated: SuiteFile,
   counts_skipped: Bool = false,
 ) -> Text {
+  recap = Recap(suite, history)
   sections = [
     report_section(suite, history),
-    timelines_section(suite, history),
+    timelines_section(suite, history, recap),
     estimates_section(suite, history, updated),
-    summary(suite, history, counts_skipped),
+    summary_section(history, recap, counts_skipped),
   ]
   sections.join("\n")
 }
@@ -53,21 +54,18 @@ fn runs_text(row: Row) -> Text {
     .join(", ")
 }
 
-fn timelines_section(suite: Suite, history: History) -> Text {
-  finish = last_finish(history)
+fn timelines_section(suite: Suite, history: History, recap: Recap) -> Text {
+  finish = recap.actual_finish()
   var chart = List<List<Text>>(), details = ""
-  for id, timeline in history.timelines {
-    own_finish = seconds(finish_of(history, timeline))
-    chart.push(["runner {id + 1}", "|{bar(history, timeline, finish)}|", own_finish])
-    tests = test_count(timeline.dealt)
-    estimate = seconds(work_ms(suite.setups, Set(), timeline.dealt))
-    details += "\nrunner {id + 1} was dealt {tests}, estimated at {estimate}\n"
-    details += runner_log(suite, history, id)
+  for id, runner in recap.runners {
+    chart.push(["runner {id + 1}", "|{bar(runner, finish)}|", seconds(runner.finish)])
+    estimate = seconds(runner.estimated_finish)
+    details += "\nrunner {id + 1} was dealt {test_count(runner.dealt)}, estimated at {estimate}\n"
+    details += log_text(suite, runner.lines)
   }
 
-  if not history.collector_log.is_empty() {
-    details += "\ncollector\n"
-      + timed_lines(history.collector_log.map(entry => [seconds(entry.at), describe(suite, entry)]))
+  if not recap.collector_lines.is_empty() {
+    details += "\ncollector\n" + log_text(suite, recap.collector_lines)
   }
 
   crash_legend = if history.lost_after is none { "" } else { ", ~ cut short, ! crashed" }
@@ -76,47 +74,21 @@ fn timelines_section(suite: Suite, history: History) -> Text {
     + details
 }
 
-fn runner_log(suite: Suite, history: History, id: Size) -> Text {
-  var rows = List<List<Text>>()
-  for line in log_lines(history, id) {
-    var text = describe(suite, line.entry)
-    if line.is_unreported { text += " (never reported)" }
-    rows.push([seconds(line.entry.at), text])
-  }
-
-  timed_lines(rows)
+fn log_text(suite: Suite, lines: [Line]) -> Text {
+  rows: List<List<Text>> = lines.map(line => [seconds(line.at), describe(suite, line.happening)])
+  unicode.format_table(rows, [:right])
 }
-
-data Line { entry: read Entry, is_unreported: Bool }
-
-// The entries of a runner's timeline that are printed.
-fn log_lines(history: History, id: Size) -> List<Line> {
-  var lines = List<Line>()
-  for entry in history.timelines[id].entries {
-    if entry.activity is :cut_short(_, _) or history.outlasts_report(entry) { continue }
-    is_unreported = entry.activity is :ran(run) and not history.record.is_reported(run)
-    lines.push(Line { entry, is_unreported })
-  }
-
-  lines
-}
-
-fn timed_lines(rows: [List<Text>]) -> Text { unicode.format_table(rows, [:right]) }
 
 // A step marks every column that it touches, and nothing is drawn over a failure.
-fn bar(history: History, timeline: Timeline, finish: Int) -> Text {
+fn bar(runner: RunnerRecap, finish: Int) -> Text {
   var columns = List.filled(chart_width, u8('.'))
   span = max(finish, 1)
-  for entry in timeline.entries {
-    if history.outlasts_report(entry) { continue }
-    match entry.activity {
-      :ran(Run { step, end, outcome, .. }) => {
-        mark: u8 = if outcome == :fail { 'X' } else if step is :setup(_) { 's' } else { '=' }
-        draw(edit columns, span, entry.at, end, mark)
-      }
-      :cut_short(_, end) => draw(edit columns, span, entry.at, end, '~')
+  for line in runner.lines {
+    match line.happening {
+      :ran(run, _) => draw(edit columns, span, run.start, run.end, mark_of(run))
       :crashed(_) => {
-        draw(edit columns, span, entry.at, span, '!')
+        if runner.cut_short_from is some(start) { draw(edit columns, span, start, line.at, '~') }
+        draw(edit columns, span, line.at, span, '!')
 
         // The last column may be all that the crash has, so a failure there moves up to make room.
         if columns[chart_width - 1] == 'X' {
@@ -131,6 +103,10 @@ fn bar(history: History, timeline: Timeline, finish: Int) -> Text {
   columns.utf8_lossy()
 }
 
+fn mark_of(run: Run) -> u8 {
+  if run.outcome == :fail { 'X' } else if run.step is :setup(_) { 's' } else { '=' }
+}
+
 // A crash can come after the last step has ended, which is past the end of the bar.
 fn draw(edit columns: [u8], span: Int, from: Int, until: Int, mark: u8) {
   first = min(from * chart_width / span, chart_width - 1)
@@ -139,17 +115,23 @@ fn draw(edit columns: [u8], span: Int, from: Int, until: Int, mark: u8) {
   }
 }
 
-fn describe(suite: Suite, entry: Entry) -> Text {
-  match entry.activity {
-    :ran(Run { step: :setup(id), end, .. }) =>
-      "set up {shown(suite.setups[id].name)} in {seconds(end - entry.at)}"
-    :ran(Run { step: :test(id), end, outcome, .. }) =>
-      "{past_tense(outcome)} {shown(suite.tests[id].name)} in {seconds(end - entry.at)}"
+fn describe(suite: Suite, happening: Happening) -> Text {
+  match happening {
+    :ran(run, is_reported) => {
+      verb = if run.step is :setup(_) { "set up" } else { past_tense(run.outcome) }
+      remark = if is_reported { "" } else { " (never reported)" }
+      "{verb} {step_name(suite, run.step)} in {seconds(run.end - run.start)}{remark}"
+    }
     :decided(note) => describe_note(suite, note)
-    :cut_short(_, _) => panic("the crash's own line names this step")
     :crashed(none) => "crashed"
-    :crashed(some(:setup(id))) => "crashed during {shown(suite.setups[id].name)}"
-    :crashed(some(:test(id))) => "crashed during {shown(suite.tests[id].name)}"
+    :crashed(some(step)) => "crashed during {step_name(suite, step)}"
+  }
+}
+
+fn step_name(suite: Suite, step: Step) -> Text {
+  match step {
+    :setup(id) => shown(suite.setups[id].name)
+    :test(id) => shown(suite.tests[id].name)
   }
 }
 
@@ -202,80 +184,39 @@ fn estimate_row(old_ms: Int, runs: [Run], new_ms: Int) -> List<Text> {
   [seconds(old_ms), measured_ms(runs).map(seconds) else "not run", seconds(new_ms)]
 }
 
-fn summary(suite: Suite, history: History, counts_skipped: Bool) -> Text {
-  passed = history.rows.count(row => row.outcome == :pass)
-  failed = history.rows.count(row => row.outcome == :fail)
-  repeated = history.rows.count(row => row.runs.size > 1)
-  skipped = if counts_skipped {
-    ", {history.rows.count(row => row.outcome is none)} skipped"
-  } else {
-    ""
-  }
-
-  estimates = history.timelines.map(timeline => work_ms(suite.setups, Set(), timeline.dealt))
-  moved = history.timelines.sum(timeline => {
-    timeline.entries.count(entry => entry.activity is :decided(:accepted(_, _, _, _)))
-  })
-
-  traffic = history.traffic
+fn summary_section(history: History, recap: Recap, counts_skipped: Bool) -> Text {
   var rows: List<List<Text>> = [
-    ["tests", "{passed} passed, {failed} failed, {repeated} ran more than once{skipped}"],
-    ["transfers", "{moved}"],
+    ["tests", tests_text(history.rows, counts_skipped)],
+    ["transfers", "{recap.transfers()}"],
   ]
 
   if history.lost_after is not none {
-    rows.push(["runners", losses(history.timelines, history.collector_log)])
+    rows.push(["runners", "{recap.crashes()} crashed, {recap.runners_given_up()} given up"])
   }
 
-  if unreported_tests(history) is some(counts) { rows.push(["never reported", counts]) }
+  (passed, failed) = (recap.unreported(:pass), recap.unreported(:fail))
+  if passed + failed > 0 {
+    rows.push(["never reported", "{passed} passed, {failed} failed"])
+  }
+
+  traffic = history.traffic
   rows += [
     ["messages", "{traffic.sent} sent, {traffic.lost} lost, {traffic.duplicated} duplicated"],
-    ["estimated finish", seconds(estimates.max() else 0)],
+    ["estimated finish", seconds(recap.estimated_finish())],
     ["without transfers", seconds(history.finish_without_transfers)],
-    ["actual finish", seconds(last_finish(history))],
+    ["actual finish", seconds(recap.actual_finish())],
     ["report complete", seconds(history.ended_at)],
   ]
 
   "SUMMARY\n" + unicode.format_table(rows, [])
 }
 
-fn losses(timelines: [Timeline], collector_log: [Entry]) -> Text {
-  crashed = timelines.count(timeline => timeline.entries.last()?.activity is some(:crashed(_)))
-  given_up = collector_log.filter_map(entry => {
-    if entry.activity is :decided(:gave_up(id)) { id } else { none }
-  })
-
-  "{crashed} crashed, {Set.of(given_up).size} given up"
-}
-
-// Counts the tests' lines that end in "(never reported)", if there are any.
-fn unreported_tests(history: History) -> Text? {
-  var passed = 0, failed = 0
-  for id in 0..history.timelines.size {
-    for line in log_lines(history, id) {
-      if line.is_unreported and line.entry.activity is :ran(Run { step: :test(_), outcome, .. }) {
-        if outcome == :pass { passed += 1 } else { failed += 1 }
-      }
-    }
-  }
-
-  if passed + failed == 0 { none } else { "{passed} passed, {failed} failed" }
-}
-
-fn finish_of(history: History, timeline: Timeline) -> Int {
-  ends = timeline.entries.filter_map(entry => {
-    if entry.activity is :ran(Run { end, .. }) and not history.outlasts_report(entry) {
-      end
-    } else {
-      none
-    }
-  })
-
-  ends.max() else 0
-}
-
-fn last_finish(history: History) -> Int {
-  history.timelines.map(timeline => finish_of(history, timeline)).max() else 0
+fn tests_text(rows: [Row], counts_skipped: Bool) -> Text {
+  passed = rows.count(row => row.outcome == :pass)
+  failed = rows.count(row => row.outcome == :fail)
+  repeated = rows.count(row => row.runs.size > 1)
+  skipped = if counts_skipped { ", {rows.count(row => row.outcome is none)} skipped" } else { "" }
+  "{passed} passed, {failed} failed, {repeated} ran more than once{skipped}"
 }
 
 // A name is quoted if it could otherwise be taken for another.
