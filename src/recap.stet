@@ -46,6 +46,7 @@ fn lines_of(history: History, entries: [Entry]) -> List<Line> {
   from entries
 
   var lines = List<Line>()
+  lines.reserve(entries.size)
   for entry in entries {
     if history.outlasts_report(entry) { continue }
     happening: Happening = match entry.activity {
