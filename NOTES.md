@@ -28,7 +28,6 @@ The suite:
 - All of a job's setups run before its first test, in the order of the suite's `setups`, and not the order in which a test names them.
 - A step takes the same time on every runner, and a seed gives it the same `--drift` with `--only` as without it.
 - If the suite has a mistake and a pattern matches no test, the message is about the suite. An empty suite refuses every pattern, even `*`.
-- Durations are whole milliseconds, from 0 to a year, so that their sums can't overflow. Loss is at most 99%, or no report could arrive.
 
 Dividing and moving work:
 - Runners share one clock. Every runner has the suite and the initial division from the start, so those don't cross the network.
